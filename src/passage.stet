@@ -1,0 +1,78 @@
+// The text of one paragraph, with the references in it. A reference is written in braces, in the
+// same way in every language: {3.2} for a paragraph, {3} or {3, 5} for whole articles, and
+// {struck} for text that has been struck out.
+
+pub type Ordinal = Int where it >= 1
+
+// Where a paragraph stands at one moment. Amendments change it.
+pub data Number { article: Ordinal, paragraph: Ordinal }
+
+pub Number is Shown {
+  fn text(self) -> Text { "{@article}.{@paragraph}" }
+}
+
+// A reference as it's written or printed, in the numbers of one moment.
+pub type Citation = paragraph(Number) | articles(List<Ordinal>) | struck
+
+pub Citation is Shown {
+  fn text(self) -> Text {
+    inside = match self {
+      :paragraph(number) => "{number}"
+      :articles(articles) => articles.map(article => "{article}").join(", ")
+      :struck => "struck"
+    }
+
+    "\{{inside}}"
+  }
+}
+
+// Each citation stands between two runs of words, which may be empty.
+pub data Passage { words: List<Text>, citations: List<Citation> }
+  where words.size == citations.size + 1
+
+pub Passage is Shown {
+  fn text(self) -> Text {
+    var text = @words[0]
+    for at, citation in @citations { text.add("{citation}{@words[at + 1]}") }
+    text
+  }
+}
+
+pub type BadReference = unpaired_brace | unreadable(Text)
+
+pub fn parse_ordinal(text: Str) -> Ordinal? { Ordinal.of(try text.parse_digits(10)) }
+
+pub fn Number.parse(text: Str) -> Number? {
+  (article, paragraph) = text.cut('.')
+  Number { article: try parse_ordinal(article), paragraph: try parse_ordinal(try paragraph) }
+}
+
+fn Citation.parse(inside: Str) -> Citation? {
+  if inside == "struck" { return :struck }
+  if Number.parse(inside) is some(number) { return :paragraph(number) }
+
+  var articles = List<Ordinal>()
+  for digits in inside.split(',') {
+    article = try parse_ordinal(digits.trim())
+
+    // They have to rise, so that there's just one way to cite a set of articles.
+    if articles.last() is some(previous) and previous >= article { return none }
+    articles.push(article)
+  }
+
+  :articles(articles)
+}
+
+pub fn Passage.parse(text: Str) -> Passage {
+  var words = List<Text>(), citations = List<Citation>(), rest = text
+  loop {
+    (before, opened) = rest.cut('{')
+    if before.has('}') { fail BadReference.unpaired_brace }
+    words.push(before)
+
+    reference = opened else return Passage { words, citations }
+    (inside, some(after)) = reference.cut('}') else fail BadReference.unpaired_brace
+    citations.push(Citation.parse(inside.trim()) else fail BadReference.unreadable(inside))
+    rest = after
+  }
+}
