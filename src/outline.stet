@@ -1,0 +1,181 @@
+// The numbering, which all six languages share. A paragraph is known by a permanent identity, and
+// its number is never stored, but worked out from where that identity stands.
+import ./passage { Number, Ordinal }
+
+// Identities are issued in turn from 0, and never used again.
+pub type ParagraphId = Size
+
+pub type Misplaced =
+  | no_article(Ordinal)
+  | no_paragraph(Number)
+  | gap_before_article(Ordinal)
+  | gap_before_paragraph(Number)
+  | split_at_start(Number)
+
+type ArticleSize = Size where it >= 1
+
+pub type Outline {
+  pub readonly order: List<ParagraphId> = [],  // the paragraphs that stand, first to last
+  pub readonly sizes: List<ArticleSize> = [],  // how many of those each article has
+  pub readonly issued: Size = 0,
+}
+  claim @sizes.sum() == @order.size
+  claim every id in @order { id < @issued }
+
+  // No paragraph has two numbers.
+  claim every id in @order { @order.count(other => other == id) == 1 }
+
+  // A paragraph that has been struck out never comes back, so its identity can't mean other text.
+  claim every method {
+    @issued >= old @issued and every id in @order { id >= old @issued or (old @order).has(id) }
+  }
+
+pub fn Outline.new() -> Outline { Outline {} }
+
+// How many paragraphs come before an article.
+pub spec fn Outline.ahead_of(self, article: Int) -> Int { @sizes[..article - 1].sum() }
+
+// Where in `order` a number points.
+pub spec fn Outline.place(self, number: Number) -> Int {
+  @ahead_of(number.article) + number.paragraph - 1
+}
+
+// Whether this is the paragraph's number.
+pub spec fn Outline.names(self, number: Number, id: Int) -> Bool {
+  @has(number) and @order.get(@place(number)) is some(found) and found == id
+}
+
+fn Outline.start(self, article: Ordinal) -> Int { @sizes[..article - 1].sum() }
+
+pub fn Outline.has(self, number: Number) -> Bool {
+  number.article <= @sizes.size and number.paragraph <= @sizes[number.article - 1]
+}
+
+fn Outline.position(self, number: Number) -> Int { @start(number.article) + number.paragraph - 1 }
+
+pub fn Outline.paragraph(self, number: Number) -> ParagraphId {
+  claim succeeds == @has(number)
+  claim if succeeds { @names(number, result) and @order.has(result) }
+
+  if not @has(number) { fail Misplaced.no_paragraph(number) }
+  @order[@position(number)]
+}
+
+pub fn Outline.article(self, article: Ordinal) -> [ParagraphId] {
+  if article > @sizes.size { fail Misplaced.no_article(article) }
+  start = @start(article)
+  @order[start..start + @sizes[article - 1]]
+}
+
+// Returns none if the paragraph has been struck out.
+pub fn Outline.number_of(self, id: ParagraphId) -> Number? {
+  claim (result is none) == not @order.has(id)
+  claim if result is some(number) { @names(number, id) }
+
+  position = try @order.find(id)
+  var start = 0
+  for at, size in @sizes {
+    invariant start == @sizes[..at].sum() and start <= position
+
+    if position < start + size {
+      return Number { article: at + 1, paragraph: position - start + 1 }
+    }
+
+    start += size
+  }
+
+  panic("the articles hold every paragraph")
+}
+
+// Returns the number of each paragraph in `order`.
+pub fn Outline.numbers(self) -> List<Number> {
+  var numbers = List<Number>()
+  for at, size in @sizes {
+    for paragraph in 0..size {
+      numbers.push(Number { article: at + 1, paragraph: paragraph + 1 })
+    }
+  }
+
+  numbers
+}
+
+// The new article has one paragraph.
+pub fn Outline.insert_article(edit self, article: Ordinal) {
+  claim if fails { self == old self }
+  claim if succeeds { is_added(old self, self, Number { article, paragraph: 1 }) }
+
+  if article - 1 > @sizes.size { fail Misplaced.gap_before_article(article) }
+  @order.insert(@start(article), @issued)
+  @sizes.insert(article - 1, 1)
+  @issued += 1
+}
+
+pub fn Outline.insert_paragraph(edit self, number: Number) {
+  claim if fails { self == old self }
+  claim if succeeds { is_added(old self, self, number) }
+
+  size = @sizes.get(number.article - 1) else fail Misplaced.no_article(number.article)
+  if number.paragraph - 1 > size { fail Misplaced.gap_before_paragraph(number) }
+  @order.insert(@position(number), @issued)
+  @sizes[number.article - 1] += 1
+  @issued += 1
+}
+
+// A new paragraph has this number, and the others are all still there, in the same order.
+spec fn is_added(before: Outline, after: Outline, number: Number) -> Bool {
+  after.names(number, before.issued)
+    and after.issued == before.issued + 1
+    and after.order.without(after.place(number)) == before.order
+}
+
+// This paragraph and the rest of its article become the next article.
+pub fn Outline.split(edit self, number: Number) {
+  claim if fails { self == old self }
+  claim @order == old @order and @issued == old @issued
+
+  if not @has(number) { fail Misplaced.no_paragraph(number) }
+  if number.paragraph == 1 { fail Misplaced.split_at_start(number) }
+  kept = number.paragraph - 1
+  @sizes.insert(number.article, @sizes[number.article - 1] - kept)
+  @sizes[number.article - 1] = kept
+}
+
+// This article's paragraphs join the end of the one before it.
+pub fn Outline.merge_into_previous(edit self, article: Ordinal) {
+  require article >= 2
+
+  claim if fails { self == old self }
+  claim @order == old @order and @issued == old @issued
+
+  if article > @sizes.size { fail Misplaced.no_article(article) }
+  joined = @sizes.remove(article - 1)
+  @sizes[article - 2] += joined
+}
+
+pub fn Outline.strike_article(edit self, article: Ordinal) {
+  claim if fails { self == old self }
+  claim @issued == old @issued
+  claim if succeeds {
+    @order == old (@order[..@ahead_of(article)] + @order[@ahead_of(article + 1)..])
+  }
+
+  if article > @sizes.size { fail Misplaced.no_article(article) }
+  start = @start(article)
+  size = @sizes.remove(article - 1)
+  @order.remove_range(start, start + size)
+}
+
+// An article goes with its last paragraph.
+pub fn Outline.strike_paragraph(edit self, number: Number) {
+  claim if fails { self == old self }
+  claim @issued == old @issued
+  claim if succeeds { @order == old @order.without(@place(number)) }
+
+  if not @has(number) { fail Misplaced.no_paragraph(number) }
+  _ = @order.remove(@position(number))
+  if @sizes[number.article - 1] == 1 {
+    _ = @sizes.remove(number.article - 1)
+  } else {
+    @sizes[number.article - 1] -= 1
+  }
+}
