@@ -26,9 +26,11 @@ pub type Outline {
   claim every id in @order { @order.count(other => other == id) == 1 }
 
   // A paragraph that has been struck out never comes back, so its identity can't mean other text.
-  claim every method {
-    @issued >= old @issued and every id in @order { id >= old @issued or (old @order).has(id) }
-  }
+  claim every method { @revives_nothing_of(old self) }
+
+pub spec fn Outline.revives_nothing_of(self, earlier: Outline) -> Bool {
+  @issued >= earlier.issued and every id in @order { id >= earlier.issued or earlier.order.has(id) }
+}
 
 pub fn Outline.new() -> Outline { Outline {} }
 

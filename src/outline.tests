@@ -1,4 +1,4 @@
-fn at(article: Ordinal, paragraph: Ordinal) -> Number { Number { article, paragraph } }
+import ./helpers { at }
 
 // Article 1 has paragraphs 0, 1 and 2, and article 2 has paragraph 3.
 fn sample() -> Outline {

@@ -1,6 +1,4 @@
-import ./passage { Number }
-
-fn at(article: Ordinal, paragraph: Ordinal) -> Number { Number { article, paragraph } }
+import ./helpers { at }
 
 // Two articles, of two paragraphs each.
 fn sample() -> Outline {
