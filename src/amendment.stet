@@ -1,5 +1,6 @@
 // What delegates can do to the draft. An amendment's own number is read in the draft as it stood
 // before, and the references in its text are read in the draft as it stands after.
+import ./language { Language }
 import ./passage { Number, Ordinal, Passage }
 
 pub type Article = List<Passage> where it.size >= 1
@@ -31,3 +32,7 @@ pub fn Amendment.new_texts(self) -> List<(Number, Passage)> {
     :split(_) | :merge(_) | :strike_article(_) | :strike_paragraph(_) => []
   }
 }
+
+// A translator works from a circulated revision, so the number and the references are that
+// revision's, whatever has happened to the draft since.
+pub data Translation { revision: Text, number: Number, language: Language, passage: Passage }

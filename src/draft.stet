@@ -1,5 +1,5 @@
 // All that's known about the draft apart from its words, which are in the text store.
-import ./amendment { Amendment }
+import ./amendment { Amendment, Translation }
 import ./language { Language }
 import ./outline { Outline, ParagraphId }
 import ./passage { Citation, Number, Passage }
@@ -8,17 +8,42 @@ import ./reference { Target }
 // One wording of one paragraph, in one language. A paragraph's wordings are counted from 1.
 pub data TextId { paragraph: ParagraphId, wording: Size, language: Language }
 
+// The draft as it was when it was circulated.
+pub data Revision { outline: Outline, wordings: List<Size> }
+
+// What a language has for a paragraph. An outdated text is that of the latest wording translated.
+pub type Standing = current(TextId) | outdated(TextId) | missing
+
+pub type Refusal =
+  | revision_exists(Text)
+  | no_revision(Text)
+  | into_original
+  | extra_reference(Citation)
+  | missing_reference(Citation)
+
 pub type Draft {
   pub readonly original: Language,
   pub readonly outline: Outline,
   pub readonly wordings: List<Size> = [],  // each paragraph's present wording, by its identity
   pub readonly texts: Map<TextId, List<Target>> = Map(),  // what each text refers to, in order
+  pub readonly revisions: Map<Text, Revision> = Map(),
 }
   claim @wordings.size == @outline.issued
 
   // No text is filed under a wording that's still to come.
   claim every text, _ in @texts {
     text.paragraph < @wordings.size and text.wording <= @wordings[text.paragraph]
+  }
+
+  // Nor does a revision hold such a wording.
+  claim every _, revision in @revisions {
+    revision.wordings.size <= @wordings.size
+      and every id, wording in revision.wordings { wording <= @wordings[id] }
+  }
+
+  // A revision never changes once it has been circulated.
+  claim every method {
+    every name, revision in old @revisions { @revisions.get(name) == revision }
   }
 
   // A paragraph never goes back to an earlier wording.
@@ -44,6 +69,25 @@ pub fn Draft.present(self, paragraph: ParagraphId, language: Language) -> TextId
   TextId { paragraph, wording: @wordings[paragraph], language }
 }
 
+pub spec fn Draft.is_current(self, paragraph: ParagraphId, language: Language) -> Bool {
+  paragraph < @wordings.size
+    and @texts.has(TextId { paragraph, wording: @wordings[paragraph], language })
+}
+
+pub fn Draft.standing(self, paragraph: ParagraphId, language: Language) -> Standing {
+  claim (result is :current(_)) == @is_current(paragraph, language)
+  claim if result is :current(text) { text == @present(paragraph, language) }
+
+  present = @present(paragraph, language)
+  if @texts.has(present) { return :current(present) }
+  for wording in reverse 1..present.wording {
+    earlier = TextId { ..present, wording }
+    if @texts.has(earlier) { return :outdated(earlier) }
+  }
+
+  :missing
+}
+
 // Returns how a text's references read now.
 pub fn Draft.citations(self, text: TextId) -> List<Citation> {
   @texts[text].map(target => target.citation(@outline))
@@ -51,7 +95,6 @@ pub fn Draft.citations(self, text: TextId) -> List<Citation> {
 
 fn renumbered(before: Outline, amendment: Amendment) -> Outline {
   claim if succeeds { result.revives_nothing_of(before) }
-  claim if succeeds and amendment is :reword(_, _) { result == before }
 
   var outline = before
   match amendment {
@@ -85,8 +128,32 @@ fn NewWording.of(number: Number, passage: Passage, outline: Outline) -> NewWordi
   NewWording { paragraph, targets }
 }
 
+fn Draft.adopt(edit self, take new: NewWording) {
+  @wordings[new.paragraph] += 1
+  @texts[@present(new.paragraph, @original)] = new.targets
+}
+
 pub fn Draft.amend(edit self, amendment: Amendment) {
   claim if fails { identical(self, old self) }
+
+  // No amendment makes a translation current.
+  claim every id: ParagraphId, language: Language {
+    if language != @original and @is_current(id, language) { (old self).is_current(id, language) }
+  }
+
+  // A rewording outdates all of the paragraph's translations, and every revision so far.
+  claim if succeeds and amendment is :reword(number, _) {
+    every id: ParagraphId {
+      if @outline.names(number, id) {
+        (every language: Language { @is_current(id, language) == (language == @original) })
+          and every _, revision in @revisions { revision.wordings.get(id) != @wordings[id] }
+      }
+    }
+  }
+
+  if amendment is :reword(number, passage) {
+    return @adopt(NewWording.of(number, passage, @outline))
+  }
 
   // Everything that can be refused comes before the first change.
   outline = renumbered(@outline, amendment)
@@ -97,8 +164,62 @@ pub fn Draft.amend(edit self, amendment: Amendment) {
 
   @wordings.grow_to(outline.issued, 0)
   @outline = outline
-  for new in take new_wordings {
-    @wordings[new.paragraph] += 1
-    @texts[@present(new.paragraph, @original)] = new.targets
+  for new in take new_wordings { @adopt(new) }
+}
+
+pub fn Draft.circulate(edit self, name: Str) {
+  claim identical(@texts, old @texts) and @wordings == old @wordings and @outline == old @outline
+  claim if succeeds {
+    @revisions.get(name) == Revision { outline: @outline, wordings: @wordings }
   }
+
+  if @revisions.has(name) { fail Refusal.revision_exists(name) }
+  @revisions[name] = Revision { outline: @outline, wordings: @wordings }
+}
+
+// A translation takes its targets from the original, so that the two can never come to cite
+// different places. It may cite them in another order.
+fn translated_targets(cited: [Citation], original: [Target], outline: Outline) -> List<Target> {
+  var unused = copy original, targets = List<Target>()
+  for citation in cited {
+    at = unused.find_where(target => target.citation(outline) == citation)
+      else fail Refusal.extra_reference(citation)
+    targets.push(unused.remove(at))
+  }
+
+  if unused.first() is some(left_out) { fail Refusal.missing_reference(left_out.citation(outline)) }
+  targets
+}
+
+// Files a translation under the wording that it was made from, and returns where.
+pub fn Draft.receive(edit self, translation: Translation) -> TextId {
+  claim if fails { identical(self, old self) }
+  claim @wordings == old @wordings and @outline == old @outline
+  claim if succeeds {
+    @revisions.get(translation.revision) is some(revision)
+      and revision.outline.names(translation.number, result.paragraph)
+      and revision.wordings.get(result.paragraph) == result.wording
+      and result.language == translation.language
+  }
+
+  // A translation of the present wording counts at once.
+  claim if succeeds and result.wording == @wordings[result.paragraph] {
+    @is_current(result.paragraph, result.language)
+  }
+
+  // One of an earlier wording makes nothing current, and displaces nothing that is.
+  claim if succeeds and result.wording != @wordings[result.paragraph] {
+    every id in 0..@wordings.size, language: Language {
+      @texts.get(@present(id, language)) == (old @texts).get(@present(id, language))
+    }
+  }
+
+  Translation { revision: name, number, language, passage } = translation
+  if language == @original { fail Refusal.into_original }
+  revision = @revisions.get(name) else fail Refusal.no_revision(name)
+  paragraph = revision.outline.paragraph(number)
+  text = TextId { paragraph, wording: revision.wordings[paragraph], language }
+  original = @texts[TextId { ..text, language: @original }]
+  @texts[text] = translated_targets(passage.citations, original, revision.outline)
+  text
 }

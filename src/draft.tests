@@ -47,3 +47,67 @@ test "an amendment that cites what isn't there changes nothing" {
   expect draft.amend(:reword(at(2, 3), text("nowhere"))) fails :no_paragraph(_)
   expect draft == sample()
 }
+
+fn Draft.french(edit self, revision: Str, number: Number, words: Str) -> TextId {
+  @receive(Translation { revision, number, language: :fr, passage: text(words) })
+}
+
+test "a translation is current until its paragraph is reworded, whatever is renumbered" {
+  var draft = sample()
+  draft.circulate("A")
+  french = draft.french("A", at(2, 2), "second")
+  draft.amend(:split(at(2, 2)))
+  expect draft.standing(2, :fr) == :current(french) and draft.standing(2, :ru) == :missing
+  draft.amend(:reword(at(3, 1), text("second")))
+  expect draft.standing(2, :fr) == :outdated(french)
+}
+
+test "a late translation isn't current, and doesn't displace a newer one" {
+  var draft = sample()
+  draft.circulate("A")
+  draft.amend(:reword(at(2, 1), text("changed")))
+  draft.circulate("B")
+  late = draft.french("A", at(2, 1), "premier")
+  expect draft.standing(1, :fr) == :outdated(late)
+  newer = draft.french("B", at(2, 1), "changé")
+  _ = draft.french("A", at(2, 1), "premier")
+  expect draft.standing(1, :fr) == :current(newer)
+
+  // Going back to the first words doesn't revive their translation.
+  draft.amend(:reword(at(2, 1), text("first")))
+  expect draft.standing(1, :fr) == :outdated(newer)
+}
+
+test "a translation is read in the numbers of its revision" {
+  var draft = sample()
+  draft.circulate("A")
+  draft.amend(:insert_articles(1, [[text("new")]]))
+  draft.amend(:strike_paragraph(at(3, 1)))
+  french = draft.french("A", at(1, 1), `{2.2} {2.1}`)
+  expect draft.standing(0, :fr) == :current(french) and draft.standing(3, :fr) == :missing
+  expect draft.cited_by(at(2, 1), :fr) == `{3.1} {struck}`
+}
+
+test "a translation cites an article for the same paragraphs as its original" {
+  var draft = sample()
+  draft.amend(:reword(at(1, 1), text(`{2}`)))
+  draft.amend(:insert_paragraph(at(2, 3), text("third")))
+  draft.circulate("A")
+  _ = draft.french("A", at(1, 1), `{2}`)
+  draft.amend(:split(at(2, 3)))
+  expect draft.cited_by(at(1, 1), each(:en, :fr)) == `{2}`
+}
+
+test "a translation that doesn't fit its revision is refused" {
+  var draft = sample()
+  draft.circulate("A")
+  draft.amend(:insert_articles(3, [[text("new")]]))
+  expect draft.circulate("A") fails :revision_exists("A")
+  expect draft.french("B", at(2, 1), "premier") fails :no_revision("B")
+  expect draft.french("A", at(3, 1), "nouveau") fails :no_paragraph(_)
+  expect draft.french("A", at(1, 1), `{2.1} {2.1}`) fails :extra_reference(_)
+  expect draft.french("A", at(1, 1), `{2.1}`) fails :missing_reference(_)
+
+  english = Translation { revision: "A", number: at(2, 1), language: :en, passage: text("first") }
+  expect draft.receive(english) fails :into_original
+}
