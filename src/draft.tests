@@ -1,8 +1,4 @@
-import ./helpers { at }
-
-fn text(words: Str) -> Passage {
-  Passage.parse(words) catch _ { panic("a test's text is valid") }
-}
+import ./helpers { at, text }
 
 // 1.1 refers ahead to 2.1 and 2.2.
 fn sample() -> Draft {

@@ -1,0 +1,64 @@
+import ./helpers { at, text }
+
+fn event(lines: Str) -> Event { Record.parse("draft in en\n{lines}").steps[1].event }
+
+fn complaint(record: Str) -> Text {
+  _ = Record.parse(record) catch bad { return "{bad.line}: {bad.message}" }
+  "accepted"
+}
+
+test "the opening articles are the first step" {
+  lines = "\u{feff}# A comment\ndraft in fr\n\narticle 1\n  a: b\n\n\t# c\r\narticle  2\n d \n"
+  opening: Amendment = :insert_articles(1, [[text("a: b"), text("# c")], [text("d")]])
+  expect Record.parse(lines) == Record {
+    original: :fr,
+    steps: [Step { line: 2, heading: "draft in fr", event: :amend(opening) }],
+  }
+}
+
+test "each kind of step is read" {
+  expect event("insert article 2\n a\n b") == :amend(:insert_articles(2, [[text("a"), text("b")]]))
+  expect event("insert paragraph 2.3: a: b") == :amend(:insert_paragraph(at(2, 3), text("a: b")))
+  expect event(`reword 2.3:see {1}`) == :amend(:reword(at(2, 3), text(`see {1}`)))
+  expect event("split article 2 before paragraph 3") == :amend(:split(at(2, 3)))
+  expect event("merge articles 2 and 3") == :amend(:merge(3))
+  expect event("strike article 2") == :amend(:strike_article(2))
+  expect event("strike paragraph 2.3") == :amend(:strike_paragraph(at(2, 3)))
+  expect event("circulate A/1") == :circulate("A/1")
+  expect event("translate 2.3 of A/1 into ar: نص") == :receive(Translation {
+    revision: "A/1",
+    number: at(2, 3),
+    language: :ar,
+    passage: text("نص"),
+  })
+}
+
+test "a record has to open properly" {
+  expect complaint("") == "1: the record is empty"
+  expect complaint(" draft in en") == "1: the first line can't be indented"
+  expect complaint("article 1\n a").starts_with("1: a record begins with its original language")
+  expect complaint("draft in de") == "1: expected ar, en, es, fr, ru or zh, but found de"
+  expect complaint("draft in en\n a") == "1: this step takes no text"
+  expect complaint("draft in en\narticle 2\n a") == "2: expected article 1"
+}
+
+table Mistake   | lines: Str                 | start: Str {
+  unknown       | "delete 1"                 | `2: there's no step like "delete 1"`
+  late_opening  | "circulate A\narticle 1"   | `3: there's no step like "article 1"`
+  zero          | "strike article 0"         | "2: expected a number from 1 up, but found 0"
+  whole_article | "reword 1: a"              | "2: expected a paragraph's number"
+  blank         | "reword 1.1: "             | "2: expected a colon"
+  two_lines     | "reword 1.1: a\n b"        | "2: expected a colon"
+  no_paragraphs | "insert article 1"         | "2: expected no colon"
+  stray_text    | "strike article 1\n a"     | "2: this step takes no text"
+  far_apart     | "merge articles 1 and 3"   | "2: an article can only be merged"
+  backwards     | "merge articles 2 and 1"   | "2: an article can only be merged"
+  brace         | "article 1\n a\n b }"      | "4: a brace isn't one of a pair"
+  reference     | `reword 1.1: {one}`        | `2: {one} isn't a reference like {3.2}`
+  control       | "reword 1.1: a\rArticle 9" | "2: it has a control character"
+}
+
+test "a mistake is reported with its line" {
+  mistake = each(Mistake.all)
+  expect complaint("draft in en\n{mistake.lines}").starts_with(mistake.start)
+}
