@@ -18,8 +18,23 @@ pub type Refusal =
   | revision_exists(Text)
   | no_revision(Text)
   | into_original
+  | unknown_reference(Number, Citation)
   | extra_reference(Citation)
   | missing_reference(Citation)
+
+pub Refusal is Shown {
+  fn text(self) -> Text {
+    match self {
+      :revision_exists(name) => "{name} has already been circulated"
+      :no_revision(name) => "{name} hasn't been circulated"
+      :into_original => "the original language is changed by an amendment, not by a translation"
+      :unknown_reference(number, cited) => "paragraph {number} cites {cited}, which doesn't exist"
+      :extra_reference(cited) =>
+        "the translation has a reference to {cited} that its original lacks"
+      :missing_reference(cited) => "the translation lacks its original's reference to {cited}"
+    }
+  }
+}
 
 pub type Draft {
   pub readonly original: Language,
@@ -124,7 +139,14 @@ data NewWording { paragraph: ParagraphId, targets: List<Target> }
 fn NewWording.of(number: Number, passage: Passage, outline: Outline) -> NewWording {
   paragraph = outline.paragraph(number)
   var targets = List<Target>()
-  for citation in passage.citations { targets.push(Target.of(citation, outline)) }
+  for citation in passage.citations {
+    target = Target.of(citation, outline) catch _ {
+      fail Refusal.unknown_reference(number, citation)
+    }
+
+    targets.push(target)
+  }
+
   NewWording { paragraph, targets }
 }
 

@@ -39,7 +39,10 @@ test "an inserted text cites the numbers that the insertion leads to" {
 
 test "an amendment that cites what isn't there changes nothing" {
   var draft = sample()
-  expect draft.amend(:insert_articles(1, [[text("fine"), text(`{4}`)]])) fails :no_article(4)
+  expect draft.amend(:insert_articles(1, [[text("fine"), text(`{4}`)]])) fails :unknown_reference(
+    Number { article: 1, paragraph: 2 },
+    :articles([4]),
+  )
   expect draft.amend(:reword(at(2, 3), text("nowhere"))) fails :no_paragraph(_)
   expect draft == sample()
 }

@@ -12,6 +12,18 @@ pub type Misplaced =
   | gap_before_paragraph(Number)
   | split_at_start(Number)
 
+pub Misplaced is Shown {
+  fn text(self) -> Text {
+    match self {
+      :no_article(article) => "there's no article {article}"
+      :no_paragraph(number) => "there's no paragraph {number}"
+      :gap_before_article(article) => "article {article} would leave a gap in the numbers"
+      :gap_before_paragraph(number) => "paragraph {number} would leave a gap in the numbers"
+      :split_at_start(number) => "paragraph {number} already begins an article"
+    }
+  }
+}
+
 type ArticleSize = Size where it >= 1
 
 pub type Outline {
@@ -45,6 +57,13 @@ pub spec fn Outline.place(self, number: Number) -> Int {
 // Whether this is the paragraph's number.
 pub spec fn Outline.names(self, number: Number, id: Int) -> Bool {
   @has(number) and @order.get(@place(number)) is some(found) and found == id
+}
+
+// So two languages can't number a paragraph differently.
+pub proof fn one_number_each(outline: Outline, a: Number, b: Number, id: ParagraphId) {
+  require outline.names(a, id), outline.names(b, id)
+
+  claim a == b
 }
 
 fn Outline.start(self, article: Ordinal) -> Int { @sizes[..article - 1].sum() }
@@ -91,9 +110,17 @@ pub fn Outline.number_of(self, id: ParagraphId) -> Number? {
 
 // Returns the number of each paragraph in `order`.
 pub fn Outline.numbers(self) -> List<Number> {
+  claim result.size == @order.size and every at, number in result { @names(number, @order[at]) }
+
   var numbers = List<Number>()
   for at, size in @sizes {
+    invariant numbers.size == @sizes[..at].sum()
+    invariant every i, number in numbers { @has(number) and @place(number) == i }
+
     for paragraph in 0..size {
+      invariant numbers.size == @sizes[..at].sum() + paragraph
+      invariant every i, number in numbers { @has(number) and @place(number) == i }
+
       numbers.push(Number { article: at + 1, paragraph: paragraph + 1 })
     }
   }

@@ -1,0 +1,8 @@
+"""The Python side of text_store.stet."""
+import drafting
+
+
+class TextStore(drafting.TextStore):
+    @staticmethod
+    def open():
+        return TextStore()

@@ -1,0 +1,38 @@
+import ./helpers { at, text }
+import ./record { Record }
+import ./text_store { TextStores }
+
+fn sample() -> Treaty {
+  record = Record.parse("""
+    draft in en
+    article 1
+      See \{2.1}.
+    article 2
+      Old words.
+    circulate A
+    reword 2.1: New words.
+    insert article 1
+      First.
+    translate 1.1 of A into fr: Voir \{2.1}.
+    translate 2.1 of A into fr: Anciens mots.
+    """)
+
+  var treaty = Treaty.new(record.original)
+  for step in record.steps { treaty.apply(step.event) }
+  treaty
+}
+
+test "the words come from the Python store, and the numbers and flags from the draft" {
+  expect sample().edition(:fr) == [
+    Row { id: 2, number: at(1, 1), content: :missing },
+    Row { id: 0, number: at(2, 1), content: :current(text(`Voir {3.1}.`)) },
+    Row { id: 1, number: at(3, 1), content: :outdated(text("Anciens mots.")) },
+  ]
+  expect sample().edition(:en)[2].content == :current(text("New words."))
+}
+
+test "a text that the store loses or damages is reported" {
+  treaty = sample()
+  TextStores.get.answer_next(each(none, "Voir.", `Voir {`))
+  expect treaty.edition(:fr) fails LostText { language: :fr, .. }
+}
