@@ -12,6 +12,7 @@ import ./treaty { LostText, Treaty }
 // Follows a treaty's six parallel texts through the amendments in a record.
 type Command =
   | text(language: Language, record: cli.File)  // print the amended draft in one language
+  | flags(record: cli.File)  // list references to deleted text, and translations that are due
 
 Command is cli.Cli
 
@@ -35,9 +36,18 @@ fn replay(file: cli.File) -> Treaty {
   amended
 }
 
-fn run(command: Command) -> Text {
+// `has_findings` makes the command exit with 1, as diff does.
+data Outcome { output: Text, has_findings: Bool = false }
+
+fn run(command: Command) -> Outcome {
   match command {
-    :text(language, file) => report.edition(language, replay(file).edition(language))
+    :text(language, file) => Outcome {
+      output: report.edition(language, replay(file).edition(language)),
+    }
+    :flags(file) => {
+      output = report.flags(replay(file).draft)
+      Outcome { output, has_findings: not output.is_empty() }
+    }
   }
 }
 
@@ -47,7 +57,7 @@ fn complain(exit_code: u8, message: Str) -> u8 {
 
 fn main() -> u8 {
   command = cli.read<Command>("amendments") catch e { return cli.report(e) }
-  output = run(command) catch e {
+  outcome = run(command) catch e {
     return match e {
       io.Error(reason) => complain(2, "{reason}")
       BadLine(bad) => complain(2, "line {bad.line}: {bad.message}")
@@ -55,6 +65,6 @@ fn main() -> u8 {
     }
   }
 
-  io.write_stdout(output) catch e { return complain(3, "the output is incomplete: {e}") }
-  0
+  io.write_stdout(outcome.output) catch e { return complain(3, "the output is incomplete: {e}") }
+  if outcome.has_findings { 1 } else { 0 }
 }

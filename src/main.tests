@@ -36,6 +36,26 @@ test "text prints one language, with its flags" with scenarios {
   })
 }
 
+test "flags lists references to deleted text, and translations that are due" with scenarios {
+  with_tool(() => {
+    expect run_command("flags river") == printed(1, [
+      "1.1: outdated in ar, es, fr, ru",
+      "1.1: not translated into zh",
+      "1.2: not translated into ar, es, ru, zh",
+      "2.1: not translated into ar, es, fr, ru, zh",
+      "3.1: not translated into ar, es, fr, ru, zh",
+      "3.2: not translated into ar, es, fr, ru, zh",
+      "4.1: not translated into ar, es, ru",
+      "5.1: reference 1 is to deleted text",
+      "5.1: not translated into ar, es, fr, ru, zh",
+    ])
+
+    translations = ["ar", "en", "es", "fr", "zh"].map(code => "translate 1.1 of A into {code}: b\n")
+    write_file("done", "draft in ru\narticle 1\n a\ncirculate A\n" + translations.join(""))
+    expect run_command("flags done") == printed(0, [])
+  })
+}
+
 table Refused | step: Str                           | message: Str {
   unreadable  | "strike it"                         | `there's no step like "strike it"`
   no_article  | "strike article 6"                  | "there's no article 6"

@@ -1,4 +1,5 @@
 // What the commands print.
+import ./draft { Draft }
 import ./language { Language }
 import ./passage { Ordinal }
 import ./treaty { Row }
@@ -27,6 +28,31 @@ pub fn edition(language: Language, rows: [Row]) -> Text {
       :outdated(passage) => "  {row.number} [OUTDATED] {passage}\n"
       :missing => "  {row.number} [NOT TRANSLATED]\n"
     })
+  }
+
+  output
+}
+
+fn codes(languages: [Language]) -> Text { languages.map(language => language.name).join(", ") }
+
+// Lists what still needs a drafter or a translator. A current translation has its original's
+// references, so just the original's are listed.
+pub fn flags(draft: Draft) -> Text {
+  var output = ""
+  for at, number in draft.outline.numbers() {
+    id = draft.outline.order[at]
+    for nth, citation in draft.citations(draft.present(id, draft.original)) {
+      if citation is :struck {
+        output.add("{number}: reference {nth + 1} is to deleted text\n")
+      }
+    }
+
+    outdated = Language.all.filter(language => draft.standing(id, language) is :outdated(_))
+    missing = Language.all.filter(language => draft.standing(id, language) is :missing)
+    if not outdated.is_empty() { output.add("{number}: outdated in {codes(outdated)}\n") }
+    if not missing.is_empty() {
+      output.add("{number}: not translated into {codes(missing)}\n")
+    }
   }
 
   output
