@@ -13,7 +13,7 @@ The spec is a short brief, so these were decided without the owner.
 - **Does going back to an earlier wording revive its translations?** No. Every rewording is a new
   wording, even if its words are the same, and needs new translations.
 - **What does the older module get wrong?** The spec only says that it stores paragraphs by number,
-  so it has the faults that follow from that, and no others on purpose.
+  so it was given the faults that such a module would likely have. README.md lists them.
 
 ## Rules that must always hold
 1. Every language has exactly the same article and paragraph numbers.

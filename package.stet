@@ -5,3 +5,5 @@ limits src/main.stet
   may read args
 
 foreign src/text_store sandboxed
+
+foreign src/old_draft sandboxed
