@@ -2,8 +2,10 @@
 import cli
 import io
 import system
+import ./comparison { DamagedText }
 import ./draft { Refusal }
 import ./language { Language }
+import ./old_draft { OldDraft }
 import ./outline { Misplaced }
 import ./record { BadLine, Record, Step }
 import ./report
@@ -11,6 +13,7 @@ import ./treaty { LostText, Treaty }
 
 // Follows a treaty's six parallel texts through the amendments in a record.
 type Command =
+  | compare(record: cli.File)  // list where the old module and the new one disagree
   | text(language: Language, record: cli.File)  // print the amended draft in one language
   | flags(record: cli.File)  // list references to deleted text, and translations that are due
 
@@ -39,8 +42,21 @@ fn replay(file: cli.File) -> Treaty {
 // `has_findings` makes the command exit with 1, as diff does.
 data Outcome { output: Text, has_findings: Bool = false }
 
+fn compare(file: cli.File) -> Outcome {
+  record = read_record(file)
+  var older = OldDraft.open(record.original.name), newer = Treaty.new(record.original)
+  for step in record.steps {
+    apply(edit newer, step)
+    older.apply(step.event)
+  }
+
+  differences = comparison.differences(older, newer)
+  Outcome { output: report.comparison(differences), has_findings: not differences.is_empty() }
+}
+
 fn run(command: Command) -> Outcome {
   match command {
+    :compare(file) => compare(file)
     :text(language, file) => Outcome {
       output: report.edition(language, replay(file).edition(language)),
     }
@@ -61,6 +77,7 @@ fn main() -> u8 {
     return match e {
       io.Error(reason) => complain(2, "{reason}")
       BadLine(bad) => complain(2, "line {bad.line}: {bad.message}")
+      DamagedText(text) => complain(3, "the old module damaged {text.number}, in {text.language}")
       LostText(lost) => complain(3, "the text store lost {lost.key}, in {lost.language}")
     }
   }

@@ -56,6 +56,24 @@ test "flags lists references to deleted text, and translations that are due" wit
   })
 }
 
+test "compare lists the references and translations on which the two disagree" with scenarios {
+  with_tool(() => {
+    expect run_command("compare river") == printed(1, [
+      "References that point to different places:",
+      `  1.2 en: reference 1 is {4.2} in the old module, and {5.1} in the new one`,
+      `  1.2 fr: reference 1 is {4.2} in the old module, and {5.1} in the new one`,
+      `  5.1 en: reference 1 is {4} in the old module, and {struck} in the new one`,
+      "Translations that only one considers current:",
+      "  1.1 fr: current only in the old module",
+      "  3.1 fr: current only in the old module",
+      "  4.1 fr: current only in the new one",
+    ])
+
+    write_file("calm", "draft in en\narticle 1\n a \{1}\ninsert article 1\n b")
+    expect run_command("compare calm") == printed(0, [])
+  })
+}
+
 table Refused | step: Str                           | message: Str {
   unreadable  | "strike it"                         | `there's no step like "strike it"`
   no_article  | "strike article 6"                  | "there's no article 6"
@@ -66,9 +84,10 @@ table Refused | step: Str                           | message: Str {
 
 test "a step that can't be applied stops the run, and nothing is printed" with scenarios {
   refused = each(Refused.all)
+  command = each("text en", "flags", "compare")
   with_tool(() => {
     write_file("bad", concat([river, refused.step]))
-    expect run_command("text en bad")
+    expect run_command("{command} bad")
       == CommandResult { exit_code: 2, stderr: "amendments: line 34: {refused.message}\n" }
   })
 }

@@ -1,4 +1,5 @@
 // What the commands print.
+import ./comparison { Difference }
 import ./draft { Draft }
 import ./language { Language }
 import ./passage { Ordinal }
@@ -56,4 +57,30 @@ pub fn flags(draft: Draft) -> Text {
   }
 
   output
+}
+
+fn describe(difference: Difference) -> Text {
+  what = match difference.disagreement {
+    :only_old_current => "current only in the old module"
+    :only_new_current => "current only in the new one"
+    :other_words => "each has a different text as current"
+    :stray => "only the old module has this number"
+    :reference(nth, older, newer) =>
+      "reference {nth} is {older} in the old module, and {newer} in the new one"
+  }
+
+  "{difference.number} {difference.language}: {what}"
+}
+
+// Lists the references and then the translations, or nothing if there are no differences.
+pub fn comparison(differences: [Difference]) -> Text {
+  references = differences.filter(difference => difference.disagreement is :reference(_, _, _))
+  others = differences.filter(difference => difference.disagreement is not :reference(_, _, _))
+  section("References that point to different places", references)
+    + section("Translations that only one considers current", others)
+}
+
+fn section(title: Str, differences: [Difference]) -> Text {
+  if differences.is_empty() { return "" }
+  "{title}:\n" + differences.map(difference => "  {describe(difference)}\n").join("")
 }

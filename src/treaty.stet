@@ -11,6 +11,13 @@ pub type Treaty { pub readonly draft: Draft, store: TextStore }
 
 pub type Content = current(Passage) | outdated(Passage) | missing
 
+pub fn Content.passage(self) -> read Passage? {
+  match self {
+    :current(passage) | :outdated(passage) => passage
+    :missing => none
+  }
+}
+
 // One paragraph of the draft in one language.
 pub data Row { id: ParagraphId, number: Number, content: Content }
 
