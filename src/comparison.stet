@@ -86,3 +86,21 @@ pub fn differences(older: OldDraft, newer: Treaty) -> List<Difference> {
   found.sort_by(difference => (difference.number.article, difference.number.paragraph))
   found
 }
+
+// What a difference is about, in terms that outlast renumbering. A stray text has only its number.
+data Subject { paragraph: ParagraphId?, stray: Number?, language: Language, reference: Int? }
+
+fn Difference.subject(self) -> Subject {
+  Subject {
+    paragraph: @paragraph,
+    stray: if @disagreement is :stray { @number } else { none },
+    language: @language,
+    reference: if @disagreement is :reference(nth, _, _) { nth } else { none },
+  }
+}
+
+// Returns the differences about something on which the two agreed before.
+pub fn arisen(before: [Difference], after: [Difference]) -> List<Difference> {
+  known = Set.of(before.map(difference => difference.subject()))
+  after.filter(difference => not known.has(difference.subject()))
+}

@@ -2,7 +2,7 @@
 import cli
 import io
 import system
-import ./comparison { DamagedText }
+import ./comparison { DamagedText, Difference }
 import ./draft { Refusal }
 import ./language { Language }
 import ./old_draft { OldDraft }
@@ -13,11 +13,16 @@ import ./treaty { LostText, Treaty }
 
 // Follows a treaty's six parallel texts through the amendments in a record.
 type Command =
-  | compare(record: cli.File)  // list where the old module and the new one disagree
+  | compare(record: cli.File, CompareOptions)  // list where the old module and the new one disagree
   | text(language: Language, record: cli.File)  // print the amended draft in one language
   | flags(record: cli.File)  // list references to deleted text, and translations that are due
 
+data CompareOptions {
+  each_step: Bool,  // also compare after each step, and say where each difference arose
+}
+
 Command is cli.Cli
+CompareOptions is cli.Cli { each_step as "--each-step" }
 
 fn read_record(file: cli.File) -> Record { Record.parse(io.read_text(file.path())) }
 
@@ -42,21 +47,27 @@ fn replay(file: cli.File) -> Treaty {
 // `has_findings` makes the command exit with 1, as diff does.
 data Outcome { output: Text, has_findings: Bool = false }
 
-fn compare(file: cli.File) -> Outcome {
+fn compare(file: cli.File, options: CompareOptions) -> Outcome {
   record = read_record(file)
   var older = OldDraft.open(record.original.name), newer = Treaty.new(record.original)
+  var history = "", before = List<Difference>()
   for step in record.steps {
     apply(edit newer, step)
     older.apply(step.event)
+    if options.each_step {
+      after = comparison.differences(older, newer)
+      history.add(report.arisen(step, comparison.arisen(before, after)))
+      before = after
+    }
   }
 
-  differences = comparison.differences(older, newer)
-  Outcome { output: report.comparison(differences), has_findings: not differences.is_empty() }
+  output = history + report.comparison(comparison.differences(older, newer))
+  Outcome { output, has_findings: not output.is_empty() }
 }
 
 fn run(command: Command) -> Outcome {
   match command {
-    :compare(file) => compare(file)
+    :compare(file, options) => compare(file, options)
     :text(language, file) => Outcome {
       output: report.edition(language, replay(file).edition(language)),
     }

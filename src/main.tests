@@ -74,6 +74,42 @@ test "compare lists the references and translations on which the two disagree" w
   })
 }
 
+test "--each-step says where each difference arose, once, in that moment's numbers" with scenarios {
+  with_tool(() => {
+    history = printed(1, [
+      "After line 21, split article 3 before paragraph 2:",
+      `  1.2 en: reference 1 is {3.2} in the old module, and {4.1} in the new one`,
+      `  1.2 fr: reference 1 is {3.2} in the old module, and {4.1} in the new one`,
+      "After line 22, strike article 2:",
+      `  3.1 en: reference 1 is {2} in the old module, and {struck} in the new one`,
+      "After line 32, translate 1.1 of Rev.1 into fr:",
+      "  1.1 fr: current only in the old module",
+      "After line 33, translate 3.1 of Rev.1 into fr:",
+      "  3.1 fr: current only in the old module",
+      "  4.1 fr: current only in the new one",
+    ])
+
+    expect run_command("compare --each-step river") == CommandResult {
+      exit_code: 1,
+      stdout: history.stdout + run_command("compare river").stdout,
+    }
+  })
+}
+
+test "--each-step finds a difference that a later step removes" with scenarios {
+  with_tool(() => {
+    write_file(
+      "mended",
+      "draft in en\narticle 1\n a \{1.2}\n b\nstrike paragraph 1.2\nreword 1.1: a",
+    )
+    expect run_command("compare mended") == printed(0, [])
+    expect run_command("compare --each-step mended") == printed(1, [
+      "After line 5, strike paragraph 1.2:",
+      `  1.1 en: reference 1 is {1.2} in the old module, and {struck} in the new one`,
+    ])
+  })
+}
+
 table Refused | step: Str                           | message: Str {
   unreadable  | "strike it"                         | `there's no step like "strike it"`
   no_article  | "strike article 6"                  | "there's no article 6"

@@ -3,6 +3,7 @@ import ./comparison { Difference }
 import ./draft { Draft }
 import ./language { Language }
 import ./passage { Ordinal }
+import ./record { Step }
 import ./treaty { Row }
 
 fn heading(language: Language, article: Ordinal) -> Text {
@@ -78,6 +79,10 @@ pub fn comparison(differences: [Difference]) -> Text {
   others = differences.filter(difference => difference.disagreement is not :reference(_, _, _))
   section("References that point to different places", references)
     + section("Translations that only one considers current", others)
+}
+
+pub fn arisen(step: Step, differences: [Difference]) -> Text {
+  section("After line {step.line}, {step.heading}", differences)
 }
 
 fn section(title: Str, differences: [Difference]) -> Text {
