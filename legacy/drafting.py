@@ -6,6 +6,7 @@ text as {3.2}, {3} or {3, 5}, and are rewritten when the numbers shift.
 TextStore is still in use. Draft is kept as it was, to be compared with what replaces it, so don't
 mend it: README.md lists where it goes wrong.
 """
+import functools
 import re
 
 REFERENCE = re.compile(r"\{([0-9., ]+)\}")
@@ -102,17 +103,18 @@ class Draft:
     def _shift(self, renumber):
         """Renumbers the paragraphs, and the references to them in every language."""
 
-        def rewrite(match):
-            if "." in match[1]:
-                return "{%d.%d}" % renumber(*map(int, match[1].split(".")))
-            articles = {renumber(int(article), 0)[0] for article in match[1].split(",")}
+        @functools.cache
+        def rewrite(cited):
+            if "." in cited:
+                return "{%d.%d}" % renumber(*map(int, cited.split(".")))
+            articles = {renumber(int(article), 0)[0] for article in cited.split(",")}
             return "{%s}" % ", ".join(map(str, sorted(articles)))
 
         self._move(renumber)
         for language in self.store.languages():
             for number, text in self.store.items(language):
                 if "{" in text:
-                    self.store.put(language, number, REFERENCE.sub(rewrite, text))
+                    self.store.put(language, number, REFERENCE.sub(lambda match: rewrite(match[1]), text))
 
     def _move(self, renumber):
         """Files each text and its flag under a new number, or drops them if that's None."""

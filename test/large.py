@@ -1,0 +1,55 @@
+#!/usr/bin/env python3
+"""Runs each command of the built program, $PROGRAM, on a treaty as long as the Law of the Sea.
+
+It has 320 articles unless a number is given, all translated, and then four amendments for each.
+"""
+import os
+import subprocess
+import sys
+import time
+
+ARTICLES = int(sys.argv[1]) if len(sys.argv) > 1 else 320
+WORDS = "The Parties shall co-operate in good faith. " * 8
+NUMBERS = [(article, paragraph) for article in range(1, ARTICLES + 1) for paragraph in (1, 2, 3)]
+TEXT = f"{WORDS}{{{ARTICLES}.3}}"
+
+
+def translations(language):
+    return [f"translate {a}.{p} of A into {language}: {TEXT}" for a, p in NUMBERS]
+
+
+def run(expected_code, *arguments):
+    start = time.monotonic()
+    done = subprocess.run([os.environ["PROGRAM"], *arguments, "record"], capture_output=True)
+    assert done.returncode == expected_code, done.stderr
+    print(f"{' '.join(arguments)}: {time.monotonic() - start:.1f} s")
+    return done.stdout.decode().splitlines()
+
+
+lines = ["draft in en"]
+for article in range(1, ARTICLES + 1):
+    lines += [f"article {article}"] + [f"  {TEXT}"] * 3
+lines.append("circulate A")
+for language in ("ar", "es", "ru", "zh"):
+    lines += translations(language)
+
+# Each round leaves the numbers as they were, until the last split moves the paragraph that all cite.
+for article in range(1, ARTICLES):
+    lines += [f"insert article {article}", "  New.", f"strike article {article}"]
+    lines += [f"split article {article} before paragraph 2", f"merge articles {article} and {article + 1}"]
+lines.append(f"reword 1.1: Reworded {{{ARTICLES}.3}}")
+lines += translations("fr")
+lines.append(f"split article {ARTICLES} before paragraph 3")
+with open("record", "w", encoding="utf-8") as record:
+    record.write("\n".join(lines))
+
+french = run(0, "text", "fr")
+assert sum(line.endswith(f"{{{ARTICLES + 1}.1}}") for line in french) == len(NUMBERS)
+assert run(1, "flags") == ["1.1: outdated in ar, es, fr, ru, zh"]
+
+listed = run(1, "compare")
+assert sum("reference 1 is" in line for line in listed) == 6 * len(NUMBERS)
+assert listed[-2:] == [
+    "Translations that only one considers current:",
+    "  1.1 fr: current only in the old module",
+]
