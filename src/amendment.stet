@@ -15,6 +15,8 @@ pub type Amendment =
   | strike_article(Ordinal)
   | strike_paragraph(Number)
 
+pub spec fn Amendment.strikes(self) -> Bool { self is :strike_article(_) | :strike_paragraph(_) }
+
 // Returns each text that the amendment brings, with the number that it has afterwards.
 pub fn Amendment.new_texts(self) -> List<(Number, Passage)> {
   match self {

@@ -32,6 +32,17 @@ table currency_disagreement(older: Content, newer: Content) -> Disagreement? {
 
 // Both number the draft alike, so two references point to the same place if they read the same.
 fn reference_disagreements(older: Passage, newer: Passage) -> List<Disagreement> {
+  // Each reference that differs is listed, and no other.
+  claim if older.words == newer.words {
+    every at, citation in older.citations {
+      citation == newer.citations[at]
+        or result.has(:reference(at + 1, citation, newer.citations[at]))
+    }
+  }
+
+  claim every listed in result { listed is :reference(_, a, b) and a != b }
+  claim if older == newer { result.is_empty() }
+
   // The references of two different texts don't correspond.
   if older.words != newer.words { return [] }
 
@@ -46,6 +57,12 @@ fn reference_disagreements(older: Passage, newer: Passage) -> List<Disagreement>
 }
 
 fn disagreements(older: Content, newer: Content) -> List<Disagreement> {
+  claim result.has(:only_old_current) == (older is :current(_) and newer is not :current(_))
+  claim result.has(:only_new_current) == (newer is :current(_) and older is not :current(_))
+
+  // Nothing is listed for a text on which the two agree.
+  claim if older == newer { result.is_empty() }
+
   var found = List<Disagreement>()
   if currency_disagreement(older, newer) is some(disagreement) { found.push(disagreement) }
   if older.passage() is some(a) and newer.passage() is some(b) {

@@ -110,15 +110,16 @@ pub fn Draft.citations(self, text: TextId) -> List<Citation> {
 
 fn renumbered(before: Outline, amendment: Amendment) -> Outline {
   claim if succeeds { result.revives_nothing_of(before) }
+  claim if succeeds and not amendment.strikes() { result.keeps_all_of(before) }
 
   var outline = before
   match amendment {
     :insert_articles(first, articles) => for offset, article in articles {
-      invariant outline.revives_nothing_of(before)
+      invariant outline.revives_nothing_of(before) and outline.keeps_all_of(before)
 
       outline.insert_article(first + offset)
       for at in 1..article.size {
-        invariant outline.revives_nothing_of(before)
+        invariant outline.revives_nothing_of(before) and outline.keeps_all_of(before)
 
         outline.insert_paragraph(Number { article: first + offset, paragraph: at + 1 })
       }
@@ -157,6 +158,9 @@ fn Draft.adopt(edit self, take new: NewWording) {
 
 pub fn Draft.amend(edit self, amendment: Amendment) {
   claim if fails { identical(self, old self) }
+
+  // Only striking out removes a paragraph.
+  claim if not amendment.strikes() { @outline.keeps_all_of(old @outline) }
 
   // No amendment makes a translation current.
   claim every id: ParagraphId, language: Language {
@@ -202,6 +206,10 @@ pub fn Draft.circulate(edit self, name: Str) {
 // A translation takes its targets from the original, so that the two can never come to cite
 // different places. It may cite them in another order.
 fn translated_targets(cited: [Citation], original: [Target], outline: Outline) -> List<Target> {
+  claim if succeeds {
+    result.size == original.size and every target in result { original.has(target) }
+  }
+
   var unused = copy original, targets = List<Target>()
   for citation in cited {
     at = unused.find_where(target => target.citation(outline) == citation)

@@ -44,6 +44,10 @@ pub spec fn Outline.revives_nothing_of(self, earlier: Outline) -> Bool {
   @issued >= earlier.issued and every id in @order { id >= earlier.issued or earlier.order.has(id) }
 }
 
+pub spec fn Outline.keeps_all_of(self, earlier: Outline) -> Bool {
+  every id in earlier.order { @order.has(id) }
+}
+
 pub fn Outline.new() -> Outline { Outline {} }
 
 // How many paragraphs come before an article.
