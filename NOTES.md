@@ -23,3 +23,24 @@ The spec is a short brief, so these were decided without the owner.
    displaces a translation of the present wording.
 5. An amendment loses no paragraph but those that it strikes out, and reorders none.
 6. The comparison lists each reference and translation on which the two disagree, and nothing else.
+
+## Other rules
+- A step that can't be applied stops the run, with its line, and nothing else is printed. A wrong
+  reference in the opening articles is reported at the `draft in` line, with its paragraph's number.
+- Striking out an article's only paragraph strikes out the article.
+- A control character other than a tab is refused, except in a comment.
+- A revision's name is one word with no colon, and can be circulated only once.
+- A second translation of the same wording replaces the first.
+- An outdated translation that's printed is that of the latest wording translated, whichever arrived
+  last. Its references still follow their paragraphs.
+- Renumbering never outdates a translation, and nor does striking out what it refers to.
+- A translation of a paragraph that has since been struck out is accepted, and never shown.
+- If two references of a paragraph read the same in a revision, a translation's are taken to be in
+  the same order.
+- `flags` lists a reference to deleted text once, by its place in the original.
+- `compare` compares references only where both modules hold the same words. It lists one that the
+  new module flags as struck even if the old one's number points to nothing.
+- Among the translations, `compare` also lists a paragraph for which each module has a different
+  current text, and a text that the old module has under a number that the draft doesn't have.
+- `--each-step` lists a difference when it arises, in that moment's numbers, and not again while it
+  lasts, unless it's such a stray text and its number shifts.
