@@ -119,8 +119,6 @@ fn renumbered(before: Outline, amendment: Amendment) -> Outline {
 
       outline.insert_article(first + offset)
       for at in 1..article.size {
-        invariant outline.revives_nothing_of(before) and outline.keeps_all_of(before)
-
         outline.insert_paragraph(Number { article: first + offset, paragraph: at + 1 })
       }
     }

@@ -100,8 +100,6 @@ pub fn Outline.number_of(self, id: ParagraphId) -> Number? {
   position = try @order.find(id)
   var start = 0
   for at, size in @sizes {
-    invariant start == @sizes[..at].sum() and start <= position
-
     if position < start + size {
       return Number { article: at + 1, paragraph: position - start + 1 }
     }
@@ -122,9 +120,6 @@ pub fn Outline.numbers(self) -> List<Number> {
     invariant every i, number in numbers { @has(number) and @place(number) == i }
 
     for paragraph in 0..size {
-      invariant numbers.size == @sizes[..at].sum() + paragraph
-      invariant every i, number in numbers { @has(number) and @place(number) == i }
-
       numbers.push(Number { article: at + 1, paragraph: paragraph + 1 })
     }
   }

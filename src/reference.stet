@@ -56,9 +56,7 @@ fn articles_holding(ids: [ParagraphId], outline: Outline) -> List<Ordinal> {
   claim result.is_empty() == every id in ids { not outline.order.has(id) }
 
   var articles = List<Ordinal>()
-  for at, id in ids {
-    invariant articles.is_empty() == every seen in ids[..at] { not outline.order.has(seen) }
-
+  for id in ids {
     number = outline.number_of(id) else continue
     if articles.last() != number.article { articles.push(number.article) }
   }

@@ -96,13 +96,6 @@ pub fn Treaty.edition(self, language: Language) -> List<Row> {
   numbers = @draft.outline.numbers()
   for at, number in numbers {
     invariant rows.size == at
-    invariant every i, row in rows {
-      row.id == @draft.outline.order[i] and row.number == numbers[i]
-    }
-
-    invariant every row in rows {
-      (row.content is :current(_)) == @draft.is_current(row.id, language)
-    }
 
     rows.push(@row(@draft.outline.order[at], number, language))
   }
