@@ -83,14 +83,16 @@ These are about the Stet code, for every draft and every step.
 - **Translations.** A translation is filed under the wording that its revision had. A rewording
   outdates all of the paragraph's translations, and a paragraph never returns to an earlier wording.
   A translation of an earlier wording makes nothing current and displaces nothing that is, and one
-  of the present wording counts at once. An edition shows just the present wordings as current.
+  of the present wording counts at once. An edition marks a paragraph as current just if its present
+  wording has a text in that language.
 - **Comparing two texts.** It's found whenever only one of them is current, and nothing is found if
-  they're the same. Where their words are the same, just the references that differ are found.
+  they're the same. Where their words are the same, every reference that differs is found.
 
 ## What's only tested
 - Reading the record, printing, and all of the Python, including that the store returns the words
   that were put in it. That they have the right count of references is checked at run time.
-- That each step acts on the place that it names, and which numbers a split or a merger leads to.
+- That a valid step is accepted and acts on the place that it names, and which numbers a split or a
+  merger leads to.
 - Which articles a reference to whole articles names, and pairing each reference in a text, original
   or translated, with its target.
 - Pairing the two modules' texts by number for the comparison, and `--each-step`.

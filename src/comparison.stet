@@ -60,6 +60,13 @@ fn disagreements(older: Content, newer: Content) -> List<Disagreement> {
   claim result.has(:only_old_current) == (older is :current(_) and newer is not :current(_))
   claim result.has(:only_new_current) == (newer is :current(_) and older is not :current(_))
 
+  // The references that differ are all passed on.
+  claim if older.passage() is some(a) and newer.passage() is some(b) and a.words == b.words {
+    every at, citation in a.citations {
+      citation == b.citations[at] or result.has(:reference(at + 1, citation, b.citations[at]))
+    }
+  }
+
   // Nothing is listed for a text on which the two agree.
   claim if older == newer { result.is_empty() }
 
