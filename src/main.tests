@@ -139,3 +139,163 @@ test "a wrong command line or file exits with 2, and lost output with 3" with sc
     expect process.wait_for_exit(1m) == 3
   })
 }
+
+// Article 1 has these paragraphs, and each of the three articles after it has one.
+fn citing(paragraphs: [Str], steps: [Str]) -> Text {
+  later = [
+    "article 2\n  Navigation is free.",
+    "article 3\n  Each Party shall report.",
+    "article 4\n  A Commission is established.",
+  ]
+
+  "draft in en\narticle 1\n  {paragraphs.join("\n  ")}\n{later.join("\n")}\n{steps.join("\n")}\n"
+}
+
+fn run_on(command: Str, record: Str) -> CommandResult {
+  write_file("record", record)
+  run_command("{command} record")
+}
+
+const no_reservation = `No reservation may be made to articles {2, 3}.`
+
+test "a reference that loses one of its articles reads as partly struck" with scenarios {
+  step = each("strike article 2", "strike paragraph 2.1")
+  with_tool(() => {
+    expect run_on("text en", citing([no_reservation], [step])) == printed(0, [
+      "Article 1",
+      `  1.1 No reservation may be made to articles {2, struck}.`,
+      "",
+      "Article 2",
+      "  2.1 Each Party shall report.",
+      "",
+      "Article 3",
+      "  3.1 A Commission is established.",
+    ])
+  })
+}
+
+test "flags tells a partly struck reference from a wholly struck one" with scenarios {
+  with_tool(() => {
+    record = citing(
+      [`See articles {2, 3, 4}, article {2}, article {4} and articles {2, 3}.`],
+      [
+        "  It meets every year.",
+        "strike article 2",
+        "strike paragraph 2.1",
+        "strike paragraph 2.2",
+      ],
+    )
+
+    expect run_on("flags", record) == printed(1, [
+      "1.1: reference 1 is partly to deleted text",
+      "1.1: reference 2 is to deleted text",
+      "1.1: reference 4 is to deleted text",
+      "1.1: not translated into ar, es, fr, ru, zh",
+      "2.1: not translated into ar, es, fr, ru, zh",
+    ])
+  })
+}
+
+test "compare lists a partly struck reference in each language that has it" with scenarios {
+  with_tool(() => {
+    record = citing(
+      [no_reservation],
+      [
+        "circulate Rev.1",
+        `translate 1.1 of Rev.1 into fr: Aucune réserve aux articles {2, 3}.`,
+        "strike article 2",
+      ],
+    )
+
+    expect run_on("compare", record) == printed(1, [
+      "References that point to different places:",
+      `  1.1 en: reference 1 is {2} in the old module, and {2, struck} in the new one`,
+      `  1.1 fr: reference 1 is {2} in the old module, and {2, struck} in the new one`,
+    ])
+  })
+}
+
+test "a translation gives the mark as its revision had it, and shows it as it is" with scenarios {
+  with_tool(() => {
+    record = citing(
+      [no_reservation, `The Commission reviews articles {2, 3}.`],
+      [
+        "strike article 4",
+        "circulate Rev.1",
+        "strike article 2",
+        "circulate Rev.2",
+        "insert article 2\n  Each Party shall monitor the water.",
+        `reword 1.2: The Commission reviews article {3}.`,
+        `translate 1.1 of Rev.2 into fr: Aucune réserve aux articles {2, struck}.`,
+        `translate 1.2 of Rev.1 into fr: La Commission examine les articles {2, 3}.`,
+      ],
+    )
+
+    expect run_on("text fr", record) == printed(0, [
+      "Article 1",
+      `  1.1 Aucune réserve aux articles {3, struck}.`,
+      `  1.2 [OUTDATED] La Commission examine les articles {3, struck}.`,
+      "",
+      "Article 2",
+      "  2.1 [NOT TRANSLATED]",
+      "",
+      "Article 3",
+      "  3.1 [NOT TRANSLATED]",
+    ])
+    expect run_on("text en", record).stdout.contains(`1.2 The Commission reviews article {3}.`)
+  })
+}
+
+test "a translation that leaves out its revision's mark is refused" with scenarios {
+  with_tool(() => {
+    record = citing(
+      [no_reservation],
+      [
+        "strike article 2",
+        "circulate Rev.2",
+        `translate 1.1 of Rev.2 into fr: Aucune réserve à l'article {2}.`,
+      ],
+    )
+
+    expect run_on("text fr", record) == CommandResult {
+      exit_code: 2,
+      stderr: "amendments: line 12: the translation has a reference to \{2} that its original lacks\n",
+    }
+  })
+}
+
+test "the mark goes by the articles that a reference names at that moment" with scenarios {
+  with_tool(() => {
+    record = """
+      draft in en
+      article 1
+        Article \{2} applies.
+        Articles \{3, 4} apply.
+        Articles \{2, 4} apply.
+      article 2
+        Navigation is free.
+        No toll is charged.
+      article 3
+        Each Party shall report.
+      article 4
+        A Commission is established.
+      split article 2 before paragraph 2
+      strike article 3
+      merge articles 3 and 4
+      strike paragraph 3.2
+      """
+
+    expect run_on("text en", record) == printed(0, [
+      "Article 1",
+      `  1.1 Article {2, struck} applies.`,
+      `  1.2 Articles {3} apply.`,
+      `  1.3 Articles {2, struck} apply.`,
+      "",
+      "Article 2",
+      "  2.1 Navigation is free.",
+      "",
+      "Article 3",
+      "  3.1 Each Party shall report.",
+    ])
+  })
+}
