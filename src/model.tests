@@ -1,6 +1,7 @@
 // Checks generated sessions against a plain model, written from the spec and README.md. The model
 // writes a record and predicts what's printed, and calls none of the program's code.
 import ./comparison
+import ./draft { Draft, TextId }
 import ./language { Language }
 import ./old_draft { OldDraft }
 import ./record { Record }
@@ -19,12 +20,19 @@ type Move =
   | circulate
   | translate(revision: u8, paragraph: u8)
 
-data Cite { pick: u8, is_article: Bool }
+// A reference to articles also names those of the `others`.
+data Cite { pick: u8, is_article: Bool, others: Picks = [] }
+type Picks = List<u8> where it.size <= 2
 
 // A paragraph's name is the line that brought it, and its wording the line that last worded it.
-data Paragraph { name: Int, wording: Int, cited: List<Int> = [], cites_article: Bool = false }
+data Paragraph { name: Int, wording: Int }
+data Reference { covered: List<Int>, is_article: Bool, is_marked: Bool = false }
 data Place { article: Int, index: Int }
-data Paper { articles: List<List<Paragraph>> = [] }
+
+data Paper {
+  articles: List<List<Paragraph>> = [],
+  references: Map<Int, Reference> = Map(),  // the one that each wording so far has
+}
 
 fn Paper.places(self) -> List<Place> {
   var places = List<Place>()
@@ -39,11 +47,33 @@ fn Paper.pick(self, pick: u8) -> Place { @places()[Int(pick) % @places().size] }
 fn Paper.at(self, place: Place) -> Paragraph { @articles[place.article][place.index] }
 fn Place.number(self) -> Text { "{@article + 1}.{@index + 1}" }
 
+fn Paper.covered(self, reference: Reference) -> List<Place> {
+  @places().filter(place => reference.covered.has(@at(place).name))
+}
+
+fn Paper.named(self, reference: Reference) -> List<Int> {
+  Set.of(@covered(reference).map(place => place.article + 1)).keys()
+}
+
 fn Paper.reference(self, paragraph: Paragraph) -> Text {
-  places = @places().filter(place => paragraph.cited.has(@at(place).name))
+  reference = @references[paragraph.wording]
+  places = @covered(reference)
   if places.is_empty() { return `{struck}` }
-  if not paragraph.cites_article { return "\{{places[0].number()}}" }
-  "\{" + Set.of(places.map(place => "{place.article + 1}")).keys().join(", ") + "}"
+  if not reference.is_article { return "\{{places[0].number()}}" }
+  mark = if reference.is_marked { ", struck" } else { "" }
+  "\{" + @named(reference).map(article => "{article}").join(", ") + mark + "}"
+}
+
+// Marks each reference that names fewer articles once these paragraphs are gone.
+fn Paper.strike(edit self, struck: [Paragraph]) {
+  before = copy self
+  for edit article in @articles { article.retain(paragraph => not struck.has(paragraph)) }
+  @articles.retain(article => not article.is_empty())
+  for wording, reference in before.references {
+    if @named(reference).size < before.named(reference).size {
+      @references[wording].is_marked = true
+    }
+  }
 }
 
 data Model {
@@ -55,16 +85,19 @@ data Model {
 
 // Gives the paragraph at this place a new wording, and returns its text.
 fn Model.word(edit self, place: Place, cite: Cite) -> Text {
-  target = @paper.pick(cite.pick)
-  cited = if cite.is_article { @paper.articles[target.article] } else { [@paper.at(target)] }
-  paragraph = Paragraph {
-    name: @paper.at(place).name,
-    wording: @lines.size,
-    cited: cited.map(each_cited => each_cited.name),
-    cites_article: cite.is_article,
+  cited = if cite.is_article {
+    ([cite.pick] + cite.others).flat_map(pick => @paper.articles[@paper.pick(pick).article])
+  } else {
+    [@paper.at(@paper.pick(cite.pick))]
   }
 
+  paragraph = Paragraph { name: @paper.at(place).name, wording: @lines.size }
   @paper.articles[place.article][place.index] = paragraph
+  @paper.references[paragraph.wording] = Reference {
+    covered: cited.map(each_cited => each_cited.name),
+    is_article: cite.is_article,
+  }
+
   "wording {paragraph.wording} {@paper.reference(paragraph)}"
 }
 
@@ -104,13 +137,12 @@ fn Model.make(edit self, move: Move) -> Text? {
       "merge articles {article + 1} and {article + 2}"
     }
     :strike_article(pick) => {
-      _ = @paper.articles.remove(Int(pick) % count)
+      @paper.strike(@paper.articles[Int(pick) % count])
       "strike article {Int(pick) % count + 1}"
     }
     :strike_paragraph(pick) => {
       place = @paper.pick(pick)
-      _ = @paper.articles[place.article].remove(place.index)
-      @paper.articles.retain(article => not article.is_empty())
+      @paper.strike([@paper.at(place)])
       "strike paragraph {place.number()}"
     }
     :circulate => {
@@ -156,7 +188,9 @@ const opening: List<Move> = [
   :insert_paragraph(0, 1, Cite { pick: 0, is_article: false }),
   :insert_article(1, Cite { pick: 1, is_article: false }),
   :insert_paragraph(1, 1, Cite { pick: 0, is_article: true }),
+  :insert_article(2, Cite { pick: 0, is_article: true, others: [2] }),
   :circulate,
+  :translate(0, 4),
 ]
 
 fn session(moves: [Move]) -> Model {
@@ -208,5 +242,28 @@ test "a paragraph is listed just when the old module differs from the model" (mo
       .map(line => "{line.trim().cut(' ').0}")
     listed = comparison.differences(older, newer).filter(found => found.language == language)
     expect Set.of(listed.map(found => "{found.number}")) == Set.of(expected)
+  }
+}
+
+// Returns the items between the braces of each text's reference, in every language and wording.
+fn readings(draft: Draft) -> Map<TextId, List<Text>> {
+  Map.of(draft.texts.keys(), text => {
+    printed = "{draft.citations(text)[0]}"
+    (text, printed[1..printed.size - 1].split(',').map(item => "{item.trim()}"))
+  })
+}
+
+// This looks only at what the program shows before and after each step, and not at the model's
+// rule.
+test "striking out never shortens a reference unflagged, and a flag stays" (moves: List<Move>) {
+  var treaty = Treaty.new(:en)
+  for step in Record.parse(session(moves).lines.join("\n")).steps {
+    before = readings(treaty.draft)
+    treaty.apply(step.event)
+    after = readings(treaty.draft)
+    for text, items in before {
+      is_shortened = step.heading.starts_with("strike") and after[text].size < items.size
+      if is_shortened or items.has("struck") { expect after[text].has("struck") }
+    }
   }
 }
