@@ -9,7 +9,7 @@ The spec is a short brief, so these were decided without the owner.
   draft, and uses that revision's numbers.
 - **What does a reference to a whole article follow?** The paragraphs that the article had when the
   reference was written. It names each article that now holds one of them, so a split or a merger
-  can widen it. It's flagged only once all of them are struck out.
+  can widen it.
 - **Does going back to an earlier wording revive its translations?** No. Every rewording is a new
   wording, even if its words are the same, and needs new translations.
 - **What does the older module get wrong?** The spec only says that it stores paragraphs by number,
@@ -18,7 +18,8 @@ The spec is a short brief, so these were decided without the owner.
 ## Rules that must always hold
 1. Every language has exactly the same article and paragraph numbers.
 2. A reference follows its paragraph through renumbering.
-3. A reference to deleted text is flagged, and never comes to mean other text.
+3. A reference to deleted text is flagged, and never comes to mean other text. Striking out never
+   takes an article off a reference without flagging it, in every language that has it.
 4. A translation of an earlier wording never counts as current, however late it arrives, and never
    displaces a translation of the present wording.
 5. An amendment loses no paragraph but those that it strikes out, and reorders none.
@@ -34,6 +35,8 @@ The spec is a short brief, so these were decided without the owner.
 - An outdated translation that's printed is that of the latest wording translated, whichever arrived
   last. Its references still follow their paragraphs.
 - Renumbering never outdates a translation, and nor does striking out what it refers to.
+- A new wording that's written with `{2, struck}` is marked from the start. `{2.1, struck}` is
+  refused, since only a reference to whole articles can be partly struck.
 - A translation of a paragraph that has since been struck out is accepted, and never shown.
 - If two references of a paragraph read the same in a revision, a translation's are taken to be in
   the same order.

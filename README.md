@@ -25,7 +25,7 @@ Building needs Python 3.11 or later and a C compiler. Ship the whole of out/.
 | `compare RECORD` | where the two disagree at the end |
 | `compare --each-step RECORD` | before that, the step at which each difference arose |
 | `text LANGUAGE RECORD` | the amended draft in `ar`, `en`, `es`, `fr`, `ru` or `zh` |
-| `flags RECORD` | references to deleted text, and outdated or missing translations |
+| `flags RECORD` | references wholly or partly to deleted text, and outdated or missing translations |
 
 Each run replays the record, and saves nothing. It exits with 1 if `compare` or `flags` lists
 anything, with 2 for a mistake in the command line or the record, and with 3 if Python gave back a
@@ -57,17 +57,29 @@ order. This one has every kind of step. Blank lines, and lines that begin with `
     strike article 2
     translate 1.2 of Rev.1 into fr: Celui-ci renvoie au paragraphe {2.1}.
 
-- A reference is `{3.2}` for a paragraph, `{3}` or `{3, 5}` for articles, or `{struck}`, which is
-  how a reference to deleted text is printed. Braces can't be used for anything else.
+- A reference is `{3.2}` for a paragraph, or `{3}` or `{3, 5}` for articles. One to deleted text is
+  printed as `{struck}`, or as `{3, struck}` if some of its articles remain, and can be written that
+  way too. Braces can't be used for anything else.
 - An amendment's own number is read in the draft as it stood before. The references in its text are
   read in the draft as it stands after.
 - `circulate` names the draft as it stands. A translation says which revision it was made from, and
   uses that revision's numbers, however late it arrives. It must have just the references that its
-  original had there, in any order.
+  original had there, marked or not as they were there, in any order. They're shown as they read now.
+
+## References to whole articles
+Such a reference covers the paragraphs that its articles had when it was written. It names each
+article that now holds one of them, so a split can widen it.
+- When striking out removes the last text that it covers in one of the articles that it names at
+  that moment, it's marked. It then reads as the articles that remain and `struck`, once, as in
+  `{2, struck}`, or as `{struck}` if nothing is left. A merger marks nothing, and nor does striking a
+  paragraph while other text that the reference covers remains in that article.
+- The mark stays through every later step, in each text that has the reference, outdated ones too.
+  Only a new wording is free of it. It outdates no translation.
 
 ## Where the older module goes wrong
 It stores paragraphs by number, and shifts the references when numbers move up or down. But:
 - A reference to deleted text keeps its number, and so points to whatever comes to stand there.
+- It doesn't understand `{3, struck}`, and never renumbers a reference that's written that way.
 - A reference to a paragraph that a split or a merger moves to another article is left behind.
 - Whatever translation arrives becomes the current one, under the number that it bears, even if that
   number now belongs to another paragraph or to none.

@@ -3,7 +3,7 @@ import ./amendment { Amendment, Translation }
 import ./language { Language }
 import ./outline { Outline, ParagraphId }
 import ./passage { Citation, Number, Passage }
-import ./reference { Target }
+import ./reference { Change, Target }
 
 // One wording of one paragraph, in one language. A paragraph's wordings are counted from 1.
 pub data TextId { paragraph: ParagraphId, wording: Size, language: Language }
@@ -67,10 +67,14 @@ pub type Draft {
       and every id, wording in old @wordings { @wordings[id] >= wording }
   }
 
-  // A reference in the original never changes its target.
+  // A reference in the original never changes its target, though it may be marked.
   claim every method {
     @original == old @original and every text, targets in old @texts {
-      if text.language == @original { @texts.get(text) == targets }
+      if text.language == @original {
+        @texts.get(text) is some(now)
+          and now.size == targets.size
+          and every at, target in targets { now[at].continues(target) }
+      }
     }
   }
 
@@ -149,6 +153,12 @@ fn NewWording.of(number: Number, passage: Passage, outline: Outline) -> NewWordi
   NewWording { paragraph, targets }
 }
 
+fn follow_all(edit texts: Map<TextId, List<Target>>, change: Change, after: Outline) {
+  for _, edit targets in texts {
+    for edit target in targets { target.follow(change, after) }
+  }
+}
+
 fn Draft.adopt(edit self, take new: NewWording) {
   @wordings[new.paragraph] += 1
   @texts[@present(new.paragraph, @original)] = new.targets
@@ -181,11 +191,14 @@ pub fn Draft.amend(edit self, amendment: Amendment) {
 
   // Everything that can be refused comes before the first change.
   outline = renumbered(@outline, amendment)
+  change = Change.of(amendment, @outline)
   var new_wordings = List<NewWording>()
   for (number, passage) in amendment.new_texts() {
     new_wordings.push(NewWording.of(number, passage, outline))
   }
 
+  // Earlier wordings follow too, since their translations may be shown or still be on the way.
+  if change is some(made) { follow_all(edit @texts, made, outline) }
   @wordings.grow_to(outline.issued, 0)
   @outline = outline
   for new in take new_wordings { @adopt(new) }

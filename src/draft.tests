@@ -97,6 +97,36 @@ test "a translation cites an article for the same paragraphs as its original" {
   expect draft.cited_by(at(1, 1), each(:en, :fr)) == `{2}`
 }
 
+test "the mark stays through later steps, outdates nothing, and isn't in earlier revisions" {
+  var draft = sample()
+  draft.amend(:insert_articles(3, [[text("third")], [text("fourth")]]))
+  draft.amend(:reword(at(1, 1), text(`{2, 3, 4} {2}`)))
+  draft.circulate("A")
+  french = draft.french("A", at(1, 1), `{2} {2, 3, 4}`)
+  draft.amend(:strike_article(4))
+  draft.circulate("B")
+  draft.amend(:strike_article(3))
+  draft.amend(:split(at(2, 2)))
+  draft.amend(:merge(2))
+  expect draft.standing(0, :fr) == :current(french)
+  expect draft.cited_by(at(1, 1), :fr) == `{1, 2} {1, 2, struck}`
+
+  expect draft.french("A", at(1, 1), `{2, 3, 4, struck} {2}`) fails :extra_reference(_)
+  expect draft.french("B", at(1, 1), `{2, 3} {2}`) fails :extra_reference(_)
+  _ = draft.french("B", at(1, 1), `{2, 3, struck} {2}`)
+  expect draft.cited_by(at(1, 1), each(:en, :fr)) == `{1, 2, struck} {1, 2}`
+}
+
+test "a new wording has the mark only if it's written with it" {
+  var draft = sample()
+  draft.amend(:reword(at(1, 1), text(`{2, struck} {2}`)))
+  draft.circulate("A")
+  _ = draft.french("A", at(1, 1), `{2} {2, struck}`)
+  draft.amend(:split(at(2, 2)))
+  expect draft.cited_by(at(1, 1), :en) == `{2, 3, struck} {2, 3}`
+  expect draft.cited_by(at(1, 1), :fr) == `{2, 3} {2, 3, struck}`
+}
+
 test "a translation that doesn't fit its revision is refused" {
   var draft = sample()
   draft.circulate("A")

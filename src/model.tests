@@ -20,13 +20,13 @@ type Move =
   | circulate
   | translate(revision: u8, paragraph: u8)
 
-// A reference to articles also names those of the `others`.
-data Cite { pick: u8, is_article: Bool, others: Picks = [] }
+// A reference to articles also names those of the `others`, and may be written with the mark.
+data Cite { pick: u8, is_article: Bool, others: Picks = [], is_marked: Bool = false }
 type Picks = List<u8> where it.size <= 2
 
 // A paragraph's name is the line that brought it, and its wording the line that last worded it.
 data Paragraph { name: Int, wording: Int }
-data Reference { covered: List<Int>, is_article: Bool, is_marked: Bool = false }
+data Reference { covered: List<Int>, is_article: Bool, is_marked: Bool }
 data Place { article: Int, index: Int }
 
 data Paper {
@@ -96,6 +96,7 @@ fn Model.word(edit self, place: Place, cite: Cite) -> Text {
   @paper.references[paragraph.wording] = Reference {
     covered: cited.map(each_cited => each_cited.name),
     is_article: cite.is_article,
+    is_marked: cite.is_marked,
   }
 
   "wording {paragraph.wording} {@paper.reference(paragraph)}"
@@ -217,6 +218,20 @@ test "the original and a translation are printed as the model predicts" (moves: 
   (_, newer) = model.replay()
   expect report.edition(:en, newer.edition(:en)) == model.edition(false)
   expect report.edition(:fr, newer.edition(:fr)) == model.edition(true)
+}
+
+test "flags lists just the references that the model has as struck" (moves: List<Move>) {
+  model = session(moves)
+  (_, newer) = model.replay()
+  expected = model.paper.places().filter_map(place => {
+    reference = model.paper.reference(model.paper.at(place))
+    if not reference.contains("struck") { return none }
+    extent = if reference == `{struck}` { "" } else { "partly " }
+    "{place.number()}: reference 1 is {extent}to deleted text"
+  })
+
+  listed = report.flags(newer.draft).lines().filter(line => line.contains("reference")).join("\n")
+  expect listed == expected.join("\n")
 }
 
 // Each wording has its own words, so two lines are the same just if their texts and flags are.

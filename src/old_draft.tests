@@ -36,6 +36,11 @@ test "a reference to deleted text keeps its number" {
   expect after("strike paragraph 1.1", "fr") == "1.2 C"
 }
 
+test "a reference that's written as partly struck is never renumbered" {
+  expect after("reword 1.1: a \{2, struck} \{2}\ninsert article 1\n e", "en")
+    .starts_with(`1.1 e; 2.1 a {2, struck} {3};`)
+}
+
 test "a reference to text that a split or a merger moves is left behind" {
   expect after("split article 2 before paragraph 2", "en")
     == `1.1 a {2.2} {4.1} {2, 4}; 2.1 b; 3.1 c; 4.1 d`

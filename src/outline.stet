@@ -50,6 +50,9 @@ pub spec fn Outline.keeps_all_of(self, earlier: Outline) -> Bool {
 
 pub fn Outline.new() -> Outline { Outline {} }
 
+// How many paragraphs have been struck out so far. Each strike raises it, and nothing lowers it.
+pub fn Outline.struck_count(self) -> Int { @issued - @order.size }
+
 // How many paragraphs come before an article.
 pub spec fn Outline.ahead_of(self, article: Int) -> Int { @sizes[..article - 1].sum() }
 

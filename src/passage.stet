@@ -1,6 +1,6 @@
 // The text of one paragraph, with the references in it. A reference is written in braces, in the
-// same way in every language: {3.2} for a paragraph, {3} or {3, 5} for whole articles, and
-// {struck} for text that has been struck out.
+// same way in every language: {3.2} for a paragraph, {3} or {3, 5} for whole articles,
+// {3, struck} for articles of which some have been struck out, and {struck} if nothing is left.
 
 pub type Ordinal = Int where it >= 1
 
@@ -12,13 +12,20 @@ pub Number is Shown {
 }
 
 // A reference as it's written or printed, in the numbers of one moment.
-pub type Citation = paragraph(Number) | articles(List<Ordinal>) | struck
+pub type Citation =
+  | paragraph(Number)
+  | articles(List<Ordinal>)
+  | partly_struck(List<Ordinal>)  // the articles that remain
+  | struck
+
+fn listed(articles: [Ordinal]) -> Text { articles.map(article => "{article}").join(", ") }
 
 pub Citation is Shown {
   fn text(self) -> Text {
     inside = match self {
       :paragraph(number) => "{number}"
-      :articles(articles) => articles.map(article => "{article}").join(", ")
+      :articles(articles) => listed(articles)
+      :partly_struck(articles) => "{listed(articles)}, struck"
       :struck => "struck"
     }
 
@@ -47,12 +54,9 @@ pub fn Number.parse(text: Str) -> Number? {
   Number { article: try parse_ordinal(article), paragraph: try parse_ordinal(try paragraph) }
 }
 
-fn Citation.parse(inside: Str) -> Citation? {
-  if inside == "struck" { return :struck }
-  if Number.parse(inside) is some(number) { return :paragraph(number) }
-
+fn parse_articles(text: Str) -> List<Ordinal>? {
   var articles = List<Ordinal>()
-  for digits in inside.split(',') {
+  for digits in text.split(',') {
     article = try parse_ordinal(digits.trim())
 
     // They have to rise, so that there's just one way to cite a set of articles.
@@ -60,7 +64,17 @@ fn Citation.parse(inside: Str) -> Citation? {
     articles.push(article)
   }
 
-  :articles(articles)
+  articles
+}
+
+fn Citation.parse(inside: Str) -> Citation? {
+  if inside == "struck" { return :struck }
+  if Number.parse(inside) is some(number) { return :paragraph(number) }
+  if inside.cut_last(',') is (remaining, some(last)) and last.trim() == "struck" {
+    return :partly_struck(try parse_articles(remaining))
+  }
+
+  :articles(try parse_articles(inside))
 }
 
 pub fn Passage.parse(text: Str) -> Passage {

@@ -5,6 +5,24 @@ test "references are found among the words" {
   }
 }
 
+test "a list of articles may end with struck, and nothing else may" {
+  expect Passage.parse(each(`{4, 6, struck}`, `{ 4,6 ,struck }`)).citations
+    == [:partly_struck([4, 6])]
+
+  inside = each(
+    "struck, 2",
+    "1, struck, 2",
+    "1, struck, struck",
+    "struck, struck",
+    ", struck",
+    "1 struck",
+    "1.1, struck",
+    "2, 1, struck",
+    "1, struck,",
+  )
+  expect Passage.parse("\{{inside}}") fails :unreadable(_)
+}
+
 test "square brackets and numbers outside braces are just words" {
   expect Passage.parse("[[5][10] years], 3.2")
     == Passage { words: ["[[5][10] years], 3.2"], citations: [] }
@@ -22,7 +40,13 @@ test "braces have to hold a reference" {
 }
 
 test "a passage reads back as it was printed" (number: Number, articles: Set<Ordinal>) {
-  cited: Citation = if articles.is_empty() { :struck } else { :articles(articles.keys().sorted()) }
+  rising = articles.keys().sorted()
+  cited: Citation = if rising.is_empty() {
+    :struck
+  } else {
+    each(:articles(rising), :partly_struck(rising))
+  }
+
   passage = Passage { words: ["a ", "", " é"], citations: [:paragraph(number), cited] }
   expect Passage.parse("{passage}") == passage
 }

@@ -1,11 +1,13 @@
 // What a reference means. Its numbers are read once, when it's written, and from then on it holds
 // identities, so renumbering has nothing to update.
+import ./amendment { Amendment }
 import ./outline { Outline, ParagraphId }
 import ./passage { Citation, Ordinal }
 
-pub type Target =
-  | paragraph(ParagraphId)
-  | articles(List<ParagraphId>)  // the paragraphs that they had when the reference was written
+// A reference to articles covers the paragraphs that they had when it was written. It's marked once
+// it has lost an article. `marked_at` is the outline's `struck_count` at that moment, so that the
+// reference still reads unmarked in an earlier revision.
+pub type Target = paragraph(ParagraphId) | articles(covered: List<ParagraphId>, marked_at: Int?)
 
 pub fn Target.of(citation: Citation, outline: Outline) -> Target {
   claim if citation is :paragraph(number) {
@@ -18,12 +20,48 @@ pub fn Target.of(citation: Citation, outline: Outline) -> Target {
 
   match citation {
     :paragraph(number) => :paragraph(outline.paragraph(number))
-    :articles(articles) => {
-      var ids = List<ParagraphId>()
-      for article in articles { ids.extend(outline.article(article)) }
-      :articles(ids)
+    :articles(articles) => :articles(paragraphs_of(articles, outline), none)
+    :partly_struck(articles) => :articles(paragraphs_of(articles, outline), outline.struck_count())
+    :struck => :articles([], none)
+  }
+}
+
+fn paragraphs_of(articles: [Ordinal], outline: Outline) -> List<ParagraphId> {
+  var ids = List<ParagraphId>()
+  for article in articles { ids.extend(outline.article(article)) }
+  ids
+}
+
+// What an amendment does to the text of an article that's already there.
+pub type Change = struck(gone: List<ParagraphId>, left: List<ParagraphId>)
+
+pub fn Change.of(amendment: Amendment, before: Outline) -> Change? {
+  match amendment {
+    :strike_article(article) => :struck(before.article(article), [])
+    :strike_paragraph(number) => {
+      gone = before.paragraph(number)
+      :struck([gone], before.article(number.article).filter(id => id != gone))
     }
-    :struck => :articles([])
+    :insert_articles(_, _) | :insert_paragraph(_, _) | :reword(_, _) | :split(_) | :merge(_) => none
+  }
+}
+
+pub fn Target.follow(edit self, change: Change, after: Outline) {
+  if edit self is :articles(covered, marked_at) {
+    match change {
+      :struck(gone, left) => {
+        loses_article = gone.any(id => covered.has(id)) and not left.any(id => covered.has(id))
+        if loses_article and marked_at is none { marked_at = after.struck_count() }
+      }
+    }
+  }
+}
+
+// Whether this is still the same reference.
+pub spec fn Target.continues(self, earlier: Target) -> Bool {
+  match earlier {
+    :paragraph(_) => self == earlier
+    :articles(ids, _) => self is :articles(covered, _) and covered == ids
   }
 }
 
@@ -31,7 +69,7 @@ pub fn Target.of(citation: Citation, outline: Outline) -> Target {
 pub spec fn Target.is_deleted(self, outline: Outline) -> Bool {
   match self {
     :paragraph(id) => not outline.order.has(id)
-    :articles(ids) => every id in ids { not outline.order.has(id) }
+    :articles(ids, _) => every id in ids { not outline.order.has(id) }
   }
 }
 
@@ -44,9 +82,11 @@ pub fn Target.citation(self, outline: Outline) -> Citation {
 
   match self {
     :paragraph(id) => :paragraph(outline.number_of(id) else return :struck)
-    :articles(ids) => {
-      articles = articles_holding(ids, outline)
-      if articles.is_empty() { :struck } else { :articles(articles) }
+    :articles(covered, marked_at) => {
+      articles = articles_holding(covered, outline)
+      if articles.is_empty() { return :struck }
+      is_marked = marked_at is some(count) and count <= outline.struck_count()
+      if is_marked { :partly_struck(articles) } else { :articles(articles) }
     }
   }
 }

@@ -22,13 +22,14 @@ test "a reference follows its paragraph, until that is struck out" {
 }
 
 test "a reference to an article names each article that its paragraphs are now in" {
-  var outline = sample()
-  target = Target.of(:articles([1]), outline)
+  var outline = sample(), target = Target.of(:articles([1]), outline)
   outline.split(at(1, 2))
   outline.insert_article(2)
   expect target.citation(outline) == :articles([1, 3])
+  change = Change.of(:strike_article(1), outline) else panic("a strike is a change")
   outline.strike_article(1)
-  expect target.citation(outline) == :articles([2])
+  target.follow(change, outline)
+  expect target.citation(outline) == :partly_struck([2])
   outline.strike_paragraph(at(2, 1))
   expect target.citation(outline) == :struck
 }
@@ -42,6 +43,6 @@ test "two articles that are merged are cited once" {
 
 test "a reference has to name something that exists, or say that it's struck out" {
   expect Target.of(:paragraph(at(1, 3)), sample()) fails :no_paragraph(_)
-  expect Target.of(:articles([2, 3]), sample()) fails :no_article(3)
+  expect Target.of(each(:articles([2, 3]), :partly_struck([2, 3])), sample()) fails :no_article(3)
   expect Target.of(:struck, sample()).citation(sample()) == :struck
 }

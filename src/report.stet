@@ -44,8 +44,10 @@ pub fn flags(draft: Draft) -> Text {
   for at, number in draft.outline.numbers() {
     id = draft.outline.order[at]
     for nth, citation in draft.citations(draft.present(id, draft.original)) {
-      if citation is :struck {
-        output.add("{number}: reference {nth + 1} is to deleted text\n")
+      match citation {
+        :struck => output.add("{number}: reference {nth + 1} is to deleted text\n")
+        :partly_struck(_) => output.add("{number}: reference {nth + 1} is partly to deleted text\n")
+        :paragraph(_) | :articles(_) => {}
       }
     }
 
