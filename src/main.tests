@@ -299,3 +299,69 @@ test "the mark goes by the articles that a reference names at that moment" with 
     ])
   })
 }
+
+test "a reference covers the paragraphs added to its article, even in a late translation"
+    with scenarios {
+  with_tool(() => {
+    record = citing(
+      [`Disputes under article {2} or article {3} go to the Commission.`],
+      [
+        "strike article 4",
+        "circulate Rev.1",
+        "insert paragraph 2.2: Navigation is open to all Parties.",
+        "strike paragraph 2.1",
+        "insert paragraph 3.2: Reports are public.",
+        "split article 3 before paragraph 2",
+        `translate 1.1 of Rev.1 into fr: Les différends relevant de l'article {2} ou de l'article {3} vont à la Commission.`,
+      ],
+    )
+
+    expect run_on("text fr", record) == printed(0, [
+      "Article 1",
+      `  1.1 Les différends relevant de l'article {2} ou de l'article {3, 4} vont à la Commission.`,
+      "",
+      "Article 2",
+      "  2.1 [NOT TRANSLATED]",
+      "",
+      "Article 3",
+      "  3.1 [NOT TRANSLATED]",
+      "",
+      "Article 4",
+      "  4.1 [NOT TRANSLATED]",
+    ])
+  })
+}
+
+test "an added paragraph goes with the one before it, or after it if it's first" with scenarios {
+  with_tool(() => {
+    record = citing(
+      [`See article {2}, article {3} and paragraph {2.1}.`],
+      [
+        "strike article 4",
+        "merge articles 2 and 3",
+        "insert paragraph 2.1: The river is open.",
+        "insert paragraph 2.3: No toll is charged.",
+        "split article 2 before paragraph 2",
+        "split article 3 before paragraph 2",
+        "split article 4 before paragraph 2",
+      ],
+    )
+
+    expect run_on("text en", record) == printed(0, [
+      "Article 1",
+      `  1.1 See article {2, 3, 4}, article {5} and paragraph {3.1}.`,
+      "",
+      "Article 2",
+      "  2.1 The river is open.",
+      "",
+      "Article 3",
+      "  3.1 Navigation is free.",
+      "",
+      "Article 4",
+      "  4.1 No toll is charged.",
+      "",
+      "Article 5",
+      "  5.1 Each Party shall report.",
+    ])
+  })
+}
