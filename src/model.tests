@@ -117,6 +117,13 @@ fn Model.make(edit self, move: Move) -> Text? {
       article = Int(pick) % count
       place = Place { article, index: Int(index) % (@paper.articles[article].size + 1) }
       @paper.articles[article].insert(place.index, fresh)
+      neighbour = @paper.articles[article][if place.index == 0 { 1 } else { place.index - 1 }]
+      for _, edit reference in @paper.references {
+        if reference.is_article and reference.covered.has(neighbour.name) {
+          reference.covered.push(fresh.name)
+        }
+      }
+
       "insert paragraph {place.number()}: {@word(place, cite)}"
     }
     :reword(pick, cite) => {
@@ -279,6 +286,28 @@ test "striking out never shortens a reference unflagged, and a flag stays" (move
     for text, items in before {
       is_shortened = step.heading.starts_with("strike") and after[text].size < items.size
       if is_shortened or items.has("struck") { expect after[text].has("struck") }
+      if items == ["struck"] { expect after[text] == items }
+    }
+  }
+}
+
+// Only a merger can leave a reference with part of an article. So without one, no paragraph's
+// history may show: what matters is just which articles stand.
+test "a reference to an article keeps all of it for as long as it stands" (moves: List<Move>) {
+  var treaty = Treaty.new(:en)
+  unmerged = moves.filter(move => move is not :merge(_))
+  for step in Record.parse(session(unmerged).lines.join("\n")).steps {
+    before = readings(treaty.draft)
+    count = treaty.draft.outline.sizes.size
+    treaty.apply(step.event)
+    after = readings(treaty.draft)
+    for text, items in before {
+      if step.event is :amend(:split(number)) and items.has("{number.article}") {
+        expect after[text].has("{number.article}") and after[text].has("{number.article + 1}")
+      }
+
+      is_to_articles = not items[0].has('.')
+      if is_to_articles and treaty.draft.outline.sizes.size == count { expect after[text] == items }
     }
   }
 }
