@@ -67,8 +67,14 @@ order. This one has every kind of step. Blank lines, and lines that begin with `
   original had there, marked or not as they were there, in any order. They're shown as they read now.
 
 ## References to whole articles
-Such a reference covers the paragraphs that its articles had when it was written. It names each
-article that now holds one of them, so a split can widen it.
+Such a reference covers the paragraphs that its articles had when it was written, and those added
+since. It names each article that now holds one of them, so a split can widen it.
+- An inserted paragraph goes with the paragraph just before it in its article, or with the one just
+  after it if it's put first. Every reference to whole articles that covers that neighbour covers the
+  new paragraph too, from then on, even in a translation that's outdated or arrives late.
+- That's so after a merger too, where it may not be what the delegates meant. A paragraph inserted
+  where the two articles meet goes with the first of them, and not with the second.
+- An inserted article joins no earlier reference.
 - When striking out removes the last text that it covers in one of the articles that it names at
   that moment, it's marked. It then reads as the articles that remain and `struck`, once, as in
   `{2, struck}`, or as `{struck}` if nothing is left. A merger marks nothing, and nor does striking a

@@ -67,13 +67,14 @@ pub type Draft {
       and every id, wording in old @wordings { @wordings[id] >= wording }
   }
 
-  // A reference in the original never changes its target, though it may be marked.
+  // A reference in the original never changes its target, though it may be marked, and may take in
+  // a new paragraph.
   claim every method {
     @original == old @original and every text, targets in old @texts {
       if text.language == @original {
         @texts.get(text) is some(now)
           and now.size == targets.size
-          and every at, target in targets { now[at].continues(target) }
+          and every at, target in targets { now[at].continues(target, old @outline) }
       }
     }
   }

@@ -94,7 +94,43 @@ test "a translation cites an article for the same paragraphs as its original" {
   draft.circulate("A")
   _ = draft.french("A", at(1, 1), `{2}`)
   draft.amend(:split(at(2, 3)))
-  expect draft.cited_by(at(1, 1), each(:en, :fr)) == `{2}`
+  expect draft.cited_by(at(1, 1), each(:en, :fr)) == `{2, 3}`
+}
+
+test "an outdated translation covers added paragraphs, whether it came before them or after" {
+  var draft = sample()
+  is_late = each(false, true)
+  draft.amend(:reword(at(1, 1), text(`{2}`)))
+  draft.circulate("A")
+  if not is_late { _ = draft.french("A", at(1, 1), `{2}`) }
+  draft.amend(:reword(at(1, 1), text("no reference")))
+  draft.amend(:insert_paragraph(at(2, 1), text("added")))
+  draft.amend(:insert_paragraph(at(2, 1), text("added to the added one")))
+  draft.amend(:split(at(2, 2)))
+  if is_late { _ = draft.french("A", at(1, 1), `{2}`) }
+  :outdated(french) = draft.standing(0, :fr) else panic("its paragraph was reworded")
+  expect draft.citations(french) == [:articles([2, 3])]
+}
+
+test "an inserted article joins no earlier reference, even once it's merged" {
+  var draft = sample()
+  draft.amend(:reword(at(1, 1), text(`{2}`)))
+  draft.amend(:split(at(2, 2)))
+  draft.amend(:insert_articles(3, [[text("new"), text("also new")]]))
+  expect draft.cited_by(at(1, 1), :en) == `{2, 4}`
+  draft.amend(:merge(3))
+  draft.amend(:strike_paragraph(at(2, 1)))
+  expect draft.cited_by(at(1, 1), :en) == `{3, struck}`
+}
+
+test "a paragraph that takes the place of a reference's struck text doesn't revive it" {
+  var draft = sample()
+  draft.amend(:reword(at(1, 1), text(`{2}`)))
+  draft.amend(:merge(2))
+  draft.amend(:strike_paragraph(at(1, 2)))
+  draft.amend(:strike_paragraph(at(1, 2)))
+  draft.amend(:insert_paragraph(at(1, 2), text("first")))
+  expect draft.cited_by(at(1, 1), :en) == `{struck}`
 }
 
 test "the mark stays through later steps, outdates nothing, and isn't in earlier revisions" {
