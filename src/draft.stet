@@ -8,6 +8,9 @@ import ./reference { Change, Target }
 // One wording of one paragraph, in one language. A paragraph's wordings are counted from 1.
 pub data TextId { paragraph: ParagraphId, wording: Size, language: Language }
 
+// A reference belongs to one wording, and is shared by the original and its translations.
+pub type ReferenceId = Size
+
 // The draft as it was when it was circulated.
 pub data Revision { outline: Outline, wordings: List<Size> }
 
@@ -40,7 +43,8 @@ pub type Draft {
   pub readonly original: Language,
   pub readonly outline: Outline,
   pub readonly wordings: List<Size> = [],  // each paragraph's present wording, by its identity
-  pub readonly texts: Map<TextId, List<Target>> = Map(),  // what each text refers to, in order
+  pub readonly texts: Map<TextId, List<ReferenceId>> = Map(),  // each text's references, in order
+  pub readonly targets: List<Target> = [],  // what each reference refers to, by its identity
   pub readonly revisions: Map<Text, Revision> = Map(),
 }
   claim @wordings.size == @outline.issued
@@ -67,16 +71,17 @@ pub type Draft {
       and every id, wording in old @wordings { @wordings[id] >= wording }
   }
 
-  // A reference in the original never changes its target, though it may be marked, and may take in
-  // a new paragraph.
+  // A text in the original keeps its references.
   claim every method {
-    @original == old @original and every text, targets in old @texts {
-      if text.language == @original {
-        @texts.get(text) is some(now)
-          and now.size == targets.size
-          and every at, target in targets { now[at].continues(target, old @outline) }
-      }
+    @original == old @original and every text, references in old @texts {
+      if text.language == @original { @texts.get(text) == references }
     }
+  }
+
+  // A reference never changes its target, though it may be marked, and may take in a new paragraph.
+  claim every method {
+    @targets.size >= old @targets.size
+      and every id, target in old @targets { @targets[id].continues(target, old @outline) }
   }
 
   // What has been struck out stays struck out.
@@ -110,7 +115,7 @@ pub fn Draft.standing(self, paragraph: ParagraphId, language: Language) -> Stand
 
 // Returns how a text's references read now.
 pub fn Draft.citations(self, text: TextId) -> List<Citation> {
-  @texts[text].map(target => target.citation(@outline))
+  @texts[text].map(id => @targets[id].citation(@outline))
 }
 
 fn renumbered(before: Outline, amendment: Amendment) -> Outline {
@@ -154,15 +159,11 @@ fn NewWording.of(number: Number, passage: Passage, outline: Outline) -> NewWordi
   NewWording { paragraph, targets }
 }
 
-fn follow_all(edit texts: Map<TextId, List<Target>>, change: Change, after: Outline) {
-  for _, edit targets in texts {
-    for edit target in targets { target.follow(change, after) }
-  }
-}
-
 fn Draft.adopt(edit self, take new: NewWording) {
   @wordings[new.paragraph] += 1
-  @texts[@present(new.paragraph, @original)] = new.targets
+  @texts[@present(new.paragraph, @original)] =
+    List.filled_by(new.targets.size, at => @targets.size + at)
+  @targets.append(new.targets)
 }
 
 pub fn Draft.amend(edit self, amendment: Amendment) {
@@ -199,7 +200,10 @@ pub fn Draft.amend(edit self, amendment: Amendment) {
   }
 
   // Earlier wordings follow too, since their translations may be shown or still be on the way.
-  if change is some(made) { follow_all(edit @texts, made, outline) }
+  if change is some(made) {
+    for edit target in @targets { target.follow(made, outline) }
+  }
+
   @wordings.grow_to(outline.issued, 0)
   @outline = outline
   for new in take new_wordings { @adopt(new) }
@@ -215,22 +219,30 @@ pub fn Draft.circulate(edit self, name: Str) {
   @revisions[name] = Revision { outline: @outline, wordings: @wordings }
 }
 
-// A translation takes its targets from the original, so that the two can never come to cite
+// A translation takes its references from the original, so that the two can never come to cite
 // different places. It may cite them in another order.
-fn translated_targets(cited: [Citation], original: [Target], outline: Outline) -> List<Target> {
+fn Draft.translated_references(
+  self,
+  cited: [Citation],
+  original: [ReferenceId],
+  outline: Outline,
+) -> List<ReferenceId> {
   claim if succeeds {
-    result.size == original.size and every target in result { original.has(target) }
+    result.size == original.size and every id in result { original.has(id) }
   }
 
-  var unused = copy original, targets = List<Target>()
+  var unused = copy original, references = List<ReferenceId>()
   for citation in cited {
-    at = unused.find_where(target => target.citation(outline) == citation)
+    at = unused.find_where(id => @targets[id].citation(outline) == citation)
       else fail Refusal.extra_reference(citation)
-    targets.push(unused.remove(at))
+    references.push(unused.remove(at))
   }
 
-  if unused.first() is some(left_out) { fail Refusal.missing_reference(left_out.citation(outline)) }
-  targets
+  if unused.first() is some(left_out) {
+    fail Refusal.missing_reference(@targets[left_out].citation(outline))
+  }
+
+  references
 }
 
 // Files a translation under the wording that it was made from, and returns where.
@@ -262,6 +274,6 @@ pub fn Draft.receive(edit self, translation: Translation) -> TextId {
   paragraph = revision.outline.paragraph(number)
   text = TextId { paragraph, wording: revision.wordings[paragraph], language }
   original = @texts[TextId { ..text, language: @original }]
-  @texts[text] = translated_targets(passage.citations, original, revision.outline)
+  @texts[text] = @translated_references(passage.citations, original, revision.outline)
   text
 }
