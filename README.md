@@ -98,6 +98,12 @@ These are about the Stet code, for every draft and every step.
   target in the original through every later step, and reads as that paragraph's present number.
   Any reference reads as `{struck}` exactly when all of its text is struck out, and struck text
   never comes back.
+- **References to whole articles.** One starts by covering just its articles' paragraphs, loses none
+  of them, and takes in just each inserted paragraph whose neighbour it covers. It names just the
+  articles that hold text which it covers. An amendment marks it exactly when it removes the last
+  such text in one of them. The mark stays, and it reads as partly struck exactly when it's marked
+  and some of its text stands. Once it reads as `{struck}`, it always does. A translation is filed
+  with the very references of the wording that it translates, so all this holds in every language.
 - **Translations.** A translation is filed under the wording that its revision had. A rewording
   outdates all of the paragraph's translations, and a paragraph never returns to an earlier wording.
   A translation of an earlier wording makes nothing current and displaces nothing that is, and one
@@ -111,8 +117,8 @@ These are about the Stet code, for every draft and every step.
   that were put in it. That they have the right count of references is checked at run time.
 - That a valid step is accepted and acts on the place that it names, and which numbers a split or a
   merger leads to.
-- Which articles a reference to whole articles names, and pairing each reference in a text, original
-  or translated, with its target.
+- That a reference's articles are listed in order and once each, how a reference read in an earlier
+  revision, and pairing each reference in a text, original or translated, with its target.
 - Pairing the two modules' texts by number for the comparison, and `--each-step`.
 
 src/model.tests checks generated sessions against a plain model, and test/large.py runs the

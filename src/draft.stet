@@ -49,6 +49,8 @@ pub type Draft {
 }
   claim @wordings.size == @outline.issued
 
+  claim every target in @targets { target.fits(@outline) }
+
   // No text is filed under a wording that's still to come.
   claim every text, _ in @texts {
     text.paragraph < @wordings.size and text.wording <= @wordings[text.paragraph]
@@ -84,6 +86,14 @@ pub type Draft {
       and every id, target in old @targets { @targets[id].continues(target, old @outline) }
   }
 
+  // A mark stays, and a reference that reads as struck does so for good.
+  claim every method {
+    every id, target in old @targets {
+      (if target.is_marked() { @targets[id].is_marked() })
+        and if target.is_deleted(old @outline) { @targets[id].is_deleted(@outline) }
+    }
+  }
+
   // What has been struck out stays struck out.
   claim every method { @outline.revives_nothing_of(old @outline) }
 
@@ -115,17 +125,31 @@ pub fn Draft.standing(self, paragraph: ParagraphId, language: Language) -> Stand
 
 // Returns how a text's references read now.
 pub fn Draft.citations(self, text: TextId) -> List<Citation> {
+  claim result.size == @texts[text].size
+    and every at, id in @texts[text] { result[at] == @targets[id].citation(@outline) }
+
   @texts[text].map(id => @targets[id].citation(@outline))
 }
 
 fn renumbered(before: Outline, amendment: Amendment) -> Outline {
   claim if succeeds { result.revives_nothing_of(before) }
+  claim if succeeds {
+    reference.accounts_for(Change.of(amendment, before), before, result)
+  }
+
+  claim if succeeds and amendment is :insert_paragraph(number, _) {
+    result.issued == before.issued + 1
+      and Change.of(amendment, before) == :added(before.issued, result.neighbour(number))
+  }
+
+  claim if succeeds { result.struck_count() >= before.struck_count() }
   claim if succeeds and not amendment.strikes() { result.keeps_all_of(before) }
 
   var outline = before
   match amendment {
     :insert_articles(first, articles) => for offset, article in articles {
       invariant outline.revives_nothing_of(before) and outline.keeps_all_of(before)
+      invariant outline.struck_count() == before.struck_count()
 
       outline.insert_article(first + offset)
       for at in 1..article.size {
@@ -146,6 +170,10 @@ fn renumbered(before: Outline, amendment: Amendment) -> Outline {
 data NewWording { paragraph: ParagraphId, targets: List<Target> }
 
 fn NewWording.of(number: Number, passage: Passage, outline: Outline) -> NewWording {
+  claim if succeeds {
+    every target in result.targets { target.fits(outline) }
+  }
+
   paragraph = outline.paragraph(number)
   var targets = List<Target>()
   for citation in passage.citations {
@@ -159,7 +187,16 @@ fn NewWording.of(number: Number, passage: Passage, outline: Outline) -> NewWordi
   NewWording { paragraph, targets }
 }
 
+fn follow_all(edit targets: List<Target>, change: Change, after: Outline) {
+  claim targets.size == old targets.size
+    and every id, target in old targets { targets[id].results_from(target, change, after) }
+
+  for edit target in targets { target.follow(change, after) }
+}
+
 fn Draft.adopt(edit self, take new: NewWording) {
+  proved require every target in new.targets { target.fits(@outline) }
+
   @wordings[new.paragraph] += 1
   @texts[@present(new.paragraph, @original)] =
     List.filled_by(new.targets.size, at => @targets.size + at)
@@ -171,6 +208,22 @@ pub fn Draft.amend(edit self, amendment: Amendment) {
 
   // Only striking out removes a paragraph.
   claim if not amendment.strikes() { @outline.keeps_all_of(old @outline) }
+
+  // A reference is marked just when striking out takes one of its articles.
+  claim if succeeds {
+    every id, target in old @targets {
+      @targets[id].is_marked()
+        == (target.is_marked() or target.loses_article(old @outline, @outline))
+    }
+  }
+
+  // It takes in just an inserted paragraph whose neighbour it covers.
+  claim if succeeds {
+    every id, target in old @targets, new in (old @outline.issued)..@outline.issued {
+      @targets[id].covers(new)
+        == (amendment is :insert_paragraph(number, _) and target.covers(@outline.neighbour(number)))
+    }
+  }
 
   // No amendment makes a translation current.
   claim every id: ParagraphId, language: Language {
@@ -188,6 +241,10 @@ pub fn Draft.amend(edit self, amendment: Amendment) {
   }
 
   if amendment is :reword(number, passage) {
+    prove every target in @targets { not target.loses_article(@outline, @outline) } by {
+      reference.loss_shows_in_change(target, none, @outline, @outline)
+    }
+
     return @adopt(NewWording.of(number, passage, @outline))
   }
 
@@ -196,17 +253,35 @@ pub fn Draft.amend(edit self, amendment: Amendment) {
   change = Change.of(amendment, @outline)
   var new_wordings = List<NewWording>()
   for (number, passage) in amendment.new_texts() {
+    invariant every new in new_wordings, target in new.targets { target.fits(outline) }
+
     new_wordings.push(NewWording.of(number, passage, outline))
   }
 
   // Earlier wordings follow too, since their translations may be shown or still be on the way.
-  if change is some(made) {
-    for edit target in @targets { target.follow(made, outline) }
+  prove if change is some(:added(id, _)) { id < outline.issued }
+  if change is some(made) { follow_all(edit @targets, made, outline) }
+  prove every target in @targets { target.fits(outline) }
+  prove every id, target in old @targets {
+    @targets[id].is_marked() == (target.is_marked() or target.loses_article(@outline, outline))
+  } by {
+    reference.loss_shows_in_change(target, change, @outline, outline)
   }
 
+  prove every id, target in old @targets, new in @outline.issued..outline.issued {
+    @targets[id].covers(new)
+      == (amendment is :insert_paragraph(number, _) and target.covers(outline.neighbour(number)))
+  }
+
+  spec followed = @targets
   @wordings.grow_to(outline.issued, 0)
   @outline = outline
-  for new in take new_wordings { @adopt(new) }
+  for new in take new_wordings {
+    invariant @targets.size >= followed.size
+      and every id, target in followed { @targets[id] == target }
+
+    @adopt(new)
+  }
 }
 
 pub fn Draft.circulate(edit self, name: Str) {
@@ -227,12 +302,12 @@ fn Draft.translated_references(
   original: [ReferenceId],
   outline: Outline,
 ) -> List<ReferenceId> {
-  claim if succeeds {
-    result.size == original.size and every id in result { original.has(id) }
-  }
+  claim if succeeds { is_permutation(result, original) }
 
   var unused = copy original, references = List<ReferenceId>()
   for citation in cited {
+    invariant is_permutation(references + unused, original)
+
     at = unused.find_where(id => @targets[id].citation(outline) == citation)
       else fail Refusal.extra_reference(citation)
     references.push(unused.remove(at))
@@ -254,6 +329,11 @@ pub fn Draft.receive(edit self, translation: Translation) -> TextId {
       and revision.outline.names(translation.number, result.paragraph)
       and revision.wordings.get(result.paragraph) == result.wording
       and result.language == translation.language
+  }
+
+  // It has just the references of that wording in the original.
+  claim if succeeds {
+    is_permutation(@texts[result], @texts[TextId { ..result, language: @original }])
   }
 
   // A translation of the present wording counts at once.

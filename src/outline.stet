@@ -66,6 +66,16 @@ pub spec fn Outline.names(self, number: Number, id: Int) -> Bool {
   @has(number) and @order.get(@place(number)) is some(found) and found == id
 }
 
+// An article's paragraphs, or none if there's no such article.
+pub spec fn Outline.members(self, article: Int) -> [ParagraphId] {
+  if 1 <= article <= @sizes.size { @order[@ahead_of(article)..@ahead_of(article + 1)] } else { [] }
+}
+
+// The paragraph just before this one in its article, or the one just after it if it's first.
+pub spec fn Outline.neighbour(self, number: Number) -> ParagraphId {
+  @members(number.article)[if number.paragraph == 1 { 1 } else { number.paragraph - 2 }]
+}
+
 // So two languages can't number a paragraph differently.
 pub proof fn one_number_each(outline: Outline, a: Number, b: Number, id: ParagraphId) {
   require outline.names(a, id), outline.names(b, id)
@@ -90,6 +100,8 @@ pub fn Outline.paragraph(self, number: Number) -> ParagraphId {
 }
 
 pub fn Outline.article(self, article: Ordinal) -> [ParagraphId] {
+  claim if succeeds { result == @members(article) }
+
   if article > @sizes.size { fail Misplaced.no_article(article) }
   start = @start(article)
   @order[start..start + @sizes[article - 1]]
@@ -98,7 +110,7 @@ pub fn Outline.article(self, article: Ordinal) -> [ParagraphId] {
 // Returns none if the paragraph has been struck out.
 pub fn Outline.number_of(self, id: ParagraphId) -> Number? {
   claim (result is none) == not @order.has(id)
-  claim if result is some(number) { @names(number, id) }
+  claim if result is some(number) { @names(number, id) and @members(number.article).has(id) }
 
   position = try @order.find(id)
   var start = 0
@@ -183,7 +195,19 @@ pub fn Outline.merge_into_previous(edit self, article: Ordinal) {
   @sizes[article - 2] += joined
 }
 
+// Every other article's paragraphs are all still there.
+pub spec fn Outline.keeps_all_but(self, article: Int, earlier: Outline) -> Bool {
+  every other in 1..=earlier.sizes.size, id in earlier.members(other) {
+    other == article or @order.has(id)
+  }
+}
+
 pub fn Outline.strike_article(edit self, article: Ordinal) {
+  claim if succeeds {
+    @keeps_all_but(article, old self)
+      and every id in (old self).members(article) { not @order.has(id) }
+  }
+
   claim if fails { self == old self }
   claim @issued == old @issued
   claim if succeeds {
@@ -198,6 +222,12 @@ pub fn Outline.strike_article(edit self, article: Ordinal) {
 
 // An article goes with its last paragraph.
 pub fn Outline.strike_paragraph(edit self, number: Number) {
+  claim if succeeds {
+    @keeps_all_but(number.article, old self) and every id in (old self).members(number.article) {
+      @order.has(id) != (old self).names(number, id)
+    }
+  }
+
   claim if fails { self == old self }
   claim @issued == old @issued
   claim if succeeds { @order == old @order.without(@place(number)) }

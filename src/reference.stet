@@ -11,6 +11,16 @@ import ./passage { Citation, Number, Ordinal }
 pub type Target = paragraph(ParagraphId) | articles(covered: List<ParagraphId>, marked_at: Int?)
 
 pub fn Target.of(citation: Citation, outline: Outline) -> Target {
+  claim if succeeds {
+    result.fits(outline) and result.is_marked() == (citation is :partly_struck(_))
+  }
+
+  claim if succeeds and citation is :articles(articles) | :partly_struck(articles) {
+    every id: ParagraphId {
+      result.covers(id) == any article in articles { outline.members(article).has(id) }
+    }
+  }
+
   claim if citation is :paragraph(number) {
     if outline.has(number) {
       succeeds and result is :paragraph(id) and outline.names(number, id)
@@ -54,7 +64,35 @@ pub fn Change.of(amendment: Amendment, before: Outline) -> Change? {
   }
 }
 
+// Whether the change is all that happened to the text that `before` had.
+pub spec fn accounts_for(change: Change?, before: Outline, after: Outline) -> Bool {
+  opaque
+  some(:struck(gone, left)) = change else return after.keeps_all_of(before)
+  any article in 1..=before.sizes.size {
+    after.keeps_all_but(article, before)
+      and (every id in before.members(article) { gone.has(id) or left.has(id) })
+      and (every id in gone { before.members(article).has(id) and not after.order.has(id) })
+      and every id in left { before.members(article).has(id) and after.order.has(id) }
+  }
+}
+
+pub proof fn loss_shows_in_change(
+  target: Target,
+  change: Change?,
+  before: Outline,
+  after: Outline,
+) {
+  require accounts_for(change, before, after)
+
+  claim target.loses_article(before, after)
+    == (change is some(:struck(gone, left))
+      and (any id in gone { target.covers(id) })
+      and not any id in left { target.covers(id) })
+}
+
 pub fn Target.follow(edit self, change: Change, after: Outline) {
+  claim @results_from(old self, change, after)
+
   if edit self is :articles(covered, marked_at) {
     match change {
       :added(id, neighbour) => if covered.has(neighbour) { covered.push(id) }
@@ -66,6 +104,23 @@ pub fn Target.follow(edit self, change: Change, after: Outline) {
   }
 }
 
+pub spec fn Target.results_from(self, earlier: Target, change: Change, after: Outline) -> Bool {
+  :articles(ids, was_marked_at) = earlier else return self == earlier
+  :articles(covered, marked_at) = self else return false
+  match change {
+    :added(id, neighbour) => marked_at == was_marked_at
+      and covered == if ids.has(neighbour) { ids + [id] } else { ids }
+    :struck(gone, left) => covered == ids
+      and if was_marked_at is none
+          and (any id in gone { ids.has(id) })
+          and not (any id in left { ids.has(id) }) {
+            marked_at == after.struck_count()
+          } else {
+            marked_at == was_marked_at
+          }
+  }
+}
+
 // Whether this is the same reference, which has taken in no paragraph that `outline` had issued.
 pub spec fn Target.continues(self, earlier: Target, outline: Outline) -> Bool {
   match earlier {
@@ -73,6 +128,30 @@ pub spec fn Target.continues(self, earlier: Target, outline: Outline) -> Bool {
     :articles(ids, _) => self is :articles(covered, _)
       and (every id in ids { covered.has(id) })
       and every id in covered { ids.has(id) or id >= outline.issued }
+  }
+}
+
+pub spec fn Target.covers(self, id: ParagraphId) -> Bool {
+  self is :articles(covered, _) and covered.has(id)
+}
+
+// Whether the reference holds only identities that this outline has issued, and no later mark.
+pub spec fn Target.fits(self, outline: Outline) -> Bool {
+  match self {
+    :paragraph(id) => id < outline.issued
+    :articles(covered, marked_at) => (every id in covered { id < outline.issued })
+      and if marked_at is some(count) { count <= outline.struck_count() }
+  }
+}
+
+pub spec fn Target.is_marked(self) -> Bool { self is :articles(_, some(_)) }
+
+// Whether the reference covered text in one of the articles, and none of that text is left.
+pub spec fn Target.loses_article(self, before: Outline, after: Outline) -> Bool {
+  opaque
+  any article in 1..=before.sizes.size {
+    (any id in before.members(article) { @covers(id) })
+      and not any id in before.members(article) { @covers(id) and after.order.has(id) }
   }
 }
 
@@ -87,6 +166,16 @@ pub spec fn Target.is_deleted(self, outline: Outline) -> Bool {
 // Returns how the reference reads in this numbering.
 pub fn Target.citation(self, outline: Outline) -> Citation {
   claim (result is :struck) == @is_deleted(outline)
+  claim if @fits(outline) {
+    (result is :partly_struck(_)) == (@is_marked() and not @is_deleted(outline))
+  }
+
+  // It names just the articles that hold text which it covers.
+  claim if result is :articles(articles) | :partly_struck(articles) {
+    self is :articles(covered, _) and are_holders(articles, covered, outline)
+  }
+
+  claim if self is :articles(_, _) { result is not :paragraph(_) }
   claim if self is :paragraph(id) and outline.order.has(id) {
     result is :paragraph(number) and outline.names(number, id)
   }
@@ -102,7 +191,19 @@ pub fn Target.citation(self, outline: Outline) -> Citation {
   }
 }
 
+spec fn are_holders(articles: [Ordinal], ids: [ParagraphId], outline: Outline) -> Bool {
+  (every id in ids {
+    if outline.order.has(id) {
+      any article in articles { outline.members(article).has(id) }
+    }
+  })
+    and every article in articles {
+      any id in ids { outline.members(article).has(id) }
+    }
+}
+
 fn articles_holding(ids: [ParagraphId], outline: Outline) -> List<Ordinal> {
+  claim are_holders(result, ids, outline)
   claim result.is_empty() == every id in ids { not outline.order.has(id) }
 
   var articles = List<Ordinal>()
