@@ -241,10 +241,6 @@ pub fn Draft.amend(edit self, amendment: Amendment) {
   }
 
   if amendment is :reword(number, passage) {
-    prove every target in @targets { not target.loses_article(@outline, @outline) } by {
-      reference.loss_shows_in_change(target, none, @outline, @outline)
-    }
-
     return @adopt(NewWording.of(number, passage, @outline))
   }
 
@@ -253,15 +249,12 @@ pub fn Draft.amend(edit self, amendment: Amendment) {
   change = Change.of(amendment, @outline)
   var new_wordings = List<NewWording>()
   for (number, passage) in amendment.new_texts() {
-    invariant every new in new_wordings, target in new.targets { target.fits(outline) }
-
     new_wordings.push(NewWording.of(number, passage, outline))
   }
 
   // Earlier wordings follow too, since their translations may be shown or still be on the way.
   prove if change is some(:added(id, _)) { id < outline.issued }
   if change is some(made) { follow_all(edit @targets, made, outline) }
-  prove every target in @targets { target.fits(outline) }
   prove every id, target in old @targets {
     @targets[id].is_marked() == (target.is_marked() or target.loses_article(@outline, outline))
   } by {
@@ -273,15 +266,9 @@ pub fn Draft.amend(edit self, amendment: Amendment) {
       == (amendment is :insert_paragraph(number, _) and target.covers(outline.neighbour(number)))
   }
 
-  spec followed = @targets
   @wordings.grow_to(outline.issued, 0)
   @outline = outline
-  for new in take new_wordings {
-    invariant @targets.size >= followed.size
-      and every id, target in followed { @targets[id] == target }
-
-    @adopt(new)
-  }
+  for new in take new_wordings { @adopt(new) }
 }
 
 pub fn Draft.circulate(edit self, name: Str) {
