@@ -48,7 +48,6 @@ pub type Draft {
   pub readonly revisions: Map<Text, Revision> = Map(),
 }
   claim @wordings.size == @outline.issued
-
   claim every target in @targets { target.fits(@outline) }
 
   // No text is filed under a wording that's still to come.
@@ -139,7 +138,8 @@ fn renumbered(before: Outline, amendment: Amendment) -> Outline {
 
   claim if succeeds and amendment is :insert_paragraph(number, _) {
     result.issued == before.issued + 1
-      and Change.of(amendment, before) == :added(before.issued, result.neighbour(number))
+      and result.neighbour(number) is some(neighbour)
+      and Change.of(amendment, before) == :added(before.issued, neighbour)
   }
 
   claim if succeeds { result.struck_count() >= before.struck_count() }
@@ -171,7 +171,8 @@ data NewWording { paragraph: ParagraphId, targets: List<Target> }
 
 fn NewWording.of(number: Number, passage: Passage, outline: Outline) -> NewWording {
   claim if succeeds {
-    every target in result.targets { target.fits(outline) }
+    outline.names(number, result.paragraph)
+      and every target in result.targets { target.fits(outline) }
   }
 
   paragraph = outline.paragraph(number)
@@ -187,15 +188,50 @@ fn NewWording.of(number: Number, passage: Passage, outline: Outline) -> NewWordi
   NewWording { paragraph, targets }
 }
 
-fn follow_all(edit targets: List<Target>, change: Change, after: Outline) {
-  claim targets.size == old targets.size
-    and every id, target in old targets { targets[id].results_from(target, change, after) }
+fn follow_all(edit targets: List<Target>, change: Change?, before: Outline, after: Outline) {
+  proved require reference.accounts_for(change, before, after)
+  proved require after.revives_nothing_of(before), after.struck_count() >= before.struck_count()
+  proved require if change is some(:added(new, neighbour)) {
+    before.issued <= new < after.issued and before.order.has(neighbour)
+  }
 
-  for edit target in targets { target.follow(change, after) }
+  proved require every target in targets { target.fits(before) }
+
+  claim targets.size == old targets.size and every target in targets { target.fits(after) }
+  claim every id, target in old targets {
+    targets[id].continues(target, before)
+      and targets[id].is_marked() == (target.is_marked() or target.loses_article(before, after))
+      and if target.is_deleted(before) { targets[id].is_deleted(after) }
+  }
+
+  claim every id, target in old targets, new in before.issued..after.issued {
+    targets[id].covers(new)
+      == (change is some(:added(added, neighbour)) and added == new and target.covers(neighbour))
+  }
+
+  prove every target in targets {
+    target.loses_article(before, after)
+      == (change is some(:struck(gone, left))
+        and (any id in gone { target.covers(id) })
+        and not any id in left { target.covers(id) })
+  } by {
+    reference.loss_shows_in_change(target, change, before, after)
+  }
+
+  made = change else return
+  for edit target in targets { target.follow(made, after) }
 }
 
 fn Draft.adopt(edit self, take new: NewWording) {
   proved require every target in new.targets { target.fits(@outline) }
+
+  claim every language: Language {
+    @is_current(new.paragraph, language) == (language == @original)
+  }
+
+  claim every _, revision in @revisions {
+    revision.wordings.get(new.paragraph) != @wordings[new.paragraph]
+  }
 
   @wordings[new.paragraph] += 1
   @texts[@present(new.paragraph, @original)] =
@@ -221,7 +257,9 @@ pub fn Draft.amend(edit self, amendment: Amendment) {
   claim if succeeds {
     every id, target in old @targets, new in (old @outline.issued)..@outline.issued {
       @targets[id].covers(new)
-        == (amendment is :insert_paragraph(number, _) and target.covers(@outline.neighbour(number)))
+        == (amendment is :insert_paragraph(number, _)
+          and @outline.neighbour(number) is some(neighbour)
+          and target.covers(neighbour))
     }
   }
 
@@ -253,19 +291,7 @@ pub fn Draft.amend(edit self, amendment: Amendment) {
   }
 
   // Earlier wordings follow too, since their translations may be shown or still be on the way.
-  prove if change is some(:added(id, _)) { id < outline.issued }
-  if change is some(made) { follow_all(edit @targets, made, outline) }
-  prove every id, target in old @targets {
-    @targets[id].is_marked() == (target.is_marked() or target.loses_article(@outline, outline))
-  } by {
-    reference.loss_shows_in_change(target, change, @outline, outline)
-  }
-
-  prove every id, target in old @targets, new in @outline.issued..outline.issued {
-    @targets[id].covers(new)
-      == (amendment is :insert_paragraph(number, _) and target.covers(outline.neighbour(number)))
-  }
-
+  follow_all(edit @targets, change, @outline, outline)
   @wordings.grow_to(outline.issued, 0)
   @outline = outline
   for new in take new_wordings { @adopt(new) }

@@ -72,8 +72,9 @@ pub spec fn Outline.members(self, article: Int) -> [ParagraphId] {
 }
 
 // The paragraph just before this one in its article, or the one just after it if it's first.
-pub spec fn Outline.neighbour(self, number: Number) -> ParagraphId {
-  @members(number.article)[if number.paragraph == 1 { 1 } else { number.paragraph - 2 }]
+pub spec fn Outline.neighbour(self, number: Number) -> ParagraphId? {
+  opaque
+  @members(number.article).get(if number.paragraph == 1 { 1 } else { number.paragraph - 2 })
 }
 
 // So two languages can't number a paragraph differently.

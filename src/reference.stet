@@ -76,6 +76,7 @@ pub spec fn accounts_for(change: Change?, before: Outline, after: Outline) -> Bo
   }
 }
 
+// So the one article that was changed settles whether a reference has lost any.
 pub proof fn loss_shows_in_change(
   target: Target,
   change: Change?,
@@ -91,8 +92,6 @@ pub proof fn loss_shows_in_change(
 }
 
 pub fn Target.follow(edit self, change: Change, after: Outline) {
-  claim @results_from(old self, change, after)
-
   if edit self is :articles(covered, marked_at) {
     match change {
       :added(id, neighbour) => if covered.has(neighbour) { covered.push(id) }
@@ -101,23 +100,6 @@ pub fn Target.follow(edit self, change: Change, after: Outline) {
         if loses_article and marked_at is none { marked_at = after.struck_count() }
       }
     }
-  }
-}
-
-pub spec fn Target.results_from(self, earlier: Target, change: Change, after: Outline) -> Bool {
-  :articles(ids, was_marked_at) = earlier else return self == earlier
-  :articles(covered, marked_at) = self else return false
-  match change {
-    :added(id, neighbour) => marked_at == was_marked_at
-      and covered == if ids.has(neighbour) { ids + [id] } else { ids }
-    :struck(gone, left) => covered == ids
-      and if was_marked_at is none
-          and (any id in gone { ids.has(id) })
-          and not (any id in left { ids.has(id) }) {
-            marked_at == after.struck_count()
-          } else {
-            marked_at == was_marked_at
-          }
   }
 }
 
