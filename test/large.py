@@ -2,6 +2,7 @@
 """Runs each command of the built program, $PROGRAM, on a treaty as long as the Law of the Sea.
 
 It has 320 articles unless a number is given, all translated, and then four amendments for each.
+A second record, with two for each, has references to whole articles.
 """
 import os
 import subprocess
@@ -16,6 +17,11 @@ TEXT = f"{WORDS}{{{ARTICLES}.3}}"
 
 def translations(language):
     return [f"translate {a}.{p} of A into {language}: {TEXT}" for a, p in NUMBERS]
+
+
+def write_record(lines):
+    with open("record", "w", encoding="utf-8") as record:
+        record.write("\n".join(lines))
 
 
 def run(expected_code, *arguments):
@@ -40,8 +46,7 @@ for article in range(1, ARTICLES):
 lines.append(f"reword 1.1: Reworded {{{ARTICLES}.3}}")
 lines += translations("fr")
 lines.append(f"split article {ARTICLES} before paragraph 3")
-with open("record", "w", encoding="utf-8") as record:
-    record.write("\n".join(lines))
+write_record(lines)
 
 french = run(0, "text", "fr")
 assert sum(line.endswith(f"{{{ARTICLES + 1}.1}}") for line in french) == len(NUMBERS)
@@ -53,3 +58,23 @@ assert listed[-2:] == [
     "Translations that only one considers current:",
     "  1.1 fr: current only in the old module",
 ]
+
+# Now every paragraph cites whole articles. Each article's last paragraph is replaced by an added one,
+# and at the end one cited article is split before its added paragraph, and another is struck out.
+TEXT = f"{WORDS}{{{ARTICLES - 1}, {ARTICLES}}}"
+lines = ["draft in en"]
+for article in range(1, ARTICLES + 1):
+    lines += [f"article {article}"] + [f"  {TEXT}"] * 3
+lines.append("circulate A")
+for language in ("ar", "es", "ru", "zh"):
+    lines += translations(language)
+for article in range(1, ARTICLES + 1):
+    lines += [f"insert paragraph {article}.4: New.", f"strike paragraph {article}.3"]
+lines += [f"strike article {ARTICLES}", f"split article {ARTICLES - 1} before paragraph 3"]
+lines += translations("fr")
+write_record(lines)
+
+marked, citing = f"{{{ARTICLES - 1}, {ARTICLES}, struck}}", 2 * (ARTICLES - 1)
+assert sum(line.endswith(marked) for line in run(0, "text", "fr")) == citing
+assert sum(line.endswith("is partly to deleted text") for line in run(1, "flags")) == citing
+assert sum(line.endswith(f"{marked} in the new one") for line in run(1, "compare")) == 6 * citing
