@@ -1,7 +1,7 @@
 // Checks generated sessions against a plain model, written from the spec and README.md. The model
 // writes a record and predicts what's printed, and calls none of the program's code.
 import ./comparison
-import ./draft { Draft, TextId }
+import ./draft { Draft, ReferenceId, TextId }
 import ./language { Language }
 import ./old_draft { OldDraft }
 import ./record { Record }
@@ -10,28 +10,30 @@ import ./treaty { Treaty }
 
 // Each pick is taken modulo the number of choices.
 type Move =
-  | insert_article(u8, Cite)
-  | insert_paragraph(u8, u8, Cite)
-  | reword(u8, Cite)
+  | insert_article(u8, Article)
+  | insert_paragraph(u8, u8, Cites)
+  | reword(u8, Cites)
   | split(u8)
   | merge(u8)
   | strike_article(u8)
   | strike_paragraph(u8)
   | circulate
-  | translate(revision: u8, paragraph: u8)
+  | translate(revision: u8, paragraph: u8, swaps: Picks)
 
 // A reference to articles also names those of the `others`, and may be written with the mark.
-data Cite { pick: u8, is_article: Bool, others: Picks = [], is_marked: Bool = false }
+type Cite = paragraph(u8) | articles(u8, others: Picks, is_marked: Bool) | struck
 type Picks = List<u8> where it.size <= 2
+type Cites = List<Cite> where it.size <= 3
+type Article = List<Cites> where 1 <= it.size <= 3
 
-// A paragraph's name is the line that brought it, and its wording the line that last worded it.
+// Names and wordings are never used twice, and a later wording has a higher number.
 data Paragraph { name: Int, wording: Int }
 data Reference { covered: List<Int>, is_article: Bool, is_marked: Bool }
 data Place { article: Int, index: Int }
 
 data Paper {
   articles: List<List<Paragraph>> = [],
-  references: Map<Int, Reference> = Map(),  // the one that each wording so far has
+  references: Map<Int, List<Reference>> = Map(),  // those that each wording so far has
 }
 
 fn Paper.places(self) -> List<Place> {
@@ -55,8 +57,7 @@ fn Paper.named(self, reference: Reference) -> List<Int> {
   Set.of(@covered(reference).map(place => place.article + 1)).keys()
 }
 
-fn Paper.reference(self, paragraph: Paragraph) -> Text {
-  reference = @references[paragraph.wording]
+fn Paper.reading(self, reference: Reference) -> Text {
   places = @covered(reference)
   if places.is_empty() { return `{struck}` }
   if not reference.is_article { return "\{{places[0].number()}}" }
@@ -64,14 +65,59 @@ fn Paper.reference(self, paragraph: Paragraph) -> Text {
   "\{" + @named(reference).map(article => "{article}").join(", ") + mark + "}"
 }
 
+fn Paper.readings(self, paragraph: Paragraph) -> List<Text> {
+  @references[paragraph.wording].map(reference => @reading(reference))
+}
+
+fn Paper.reference(self, cite: Cite) -> Reference {
+  cited: List<Paragraph> = match cite {
+    :paragraph(pick) => [@at(@pick(pick))]
+    :articles(first, others, _) =>
+      ([first] + others).flat_map(pick => @articles[@pick(pick).article])
+    :struck => []
+  }
+
+  Reference {
+    covered: cited.map(paragraph => paragraph.name),
+    is_article: cite is :articles(_, _, _),
+    is_marked: cite is :articles(_, _, true),
+  }
+}
+
+fn Paper.original(self, paragraph: Paragraph) -> Text {
+  "wording {paragraph.wording}" + @readings(paragraph).map(reading => " {reading}").join("")
+}
+
+// `order` says which of the original's references stands at each place in the translation.
+data Version { of: Paragraph, words: Text, order: List<Int> }
+
+fn Paper.translated(self, version: Version) -> Text {
+  readings = @readings(version.of)
+  version.words + version.order.map(at => " {readings[at]}").join("")
+}
+
+// Swaps neighbours, but never two that read the same, since those are taken to keep their order.
+fn reordered(readings: [Text], swaps: [u8]) -> List<Int> {
+  var order = List.filled_by(readings.size, at => Int(at))
+  if order.size < 2 { return order }
+  for pick in swaps {
+    at = Int(pick) % (order.size - 1)
+    if readings[order[at]] != readings[order[at + 1]] { order.swap(at, at + 1) }
+  }
+
+  order
+}
+
 // Marks each reference that names fewer articles once these paragraphs are gone.
 fn Paper.strike(edit self, struck: [Paragraph]) {
   before = copy self
   for edit article in @articles { article.retain(paragraph => not struck.has(paragraph)) }
   @articles.retain(article => not article.is_empty())
-  for wording, reference in before.references {
-    if @named(reference).size < before.named(reference).size {
-      @references[wording].is_marked = true
+  for wording, references in before.references {
+    for at, reference in references {
+      if @named(reference).size < before.named(reference).size {
+        @references[wording][at].is_marked = true
+      }
     }
   }
 }
@@ -79,56 +125,72 @@ fn Paper.strike(edit self, struck: [Paragraph]) {
 data Model {
   paper: Paper = Paper {},
   revisions: List<Paper> = [],
-  french: List<Paragraph> = [],  // each paragraph that was translated, as the translator saw it
+  french: List<Version> = [],  // in the order that they arrived
+  issued: Int = 0,
   lines: List<Text> = ["draft in en"],
 }
 
+fn Model.issue(edit self) -> Int {
+  @issued += 1
+  @issued
+}
+
 // Gives the paragraph at this place a new wording, and returns its text.
-fn Model.word(edit self, place: Place, cite: Cite) -> Text {
-  cited = if cite.is_article {
-    ([cite.pick] + cite.others).flat_map(pick => @paper.articles[@paper.pick(pick).article])
-  } else {
-    [@paper.at(@paper.pick(cite.pick))]
-  }
-
-  paragraph = Paragraph { name: @paper.at(place).name, wording: @lines.size }
+fn Model.word(edit self, place: Place, cites: [Cite]) -> Text {
+  paragraph = Paragraph { name: @paper.at(place).name, wording: @issue() }
   @paper.articles[place.article][place.index] = paragraph
-  @paper.references[paragraph.wording] = Reference {
-    covered: cited.map(each_cited => each_cited.name),
-    is_article: cite.is_article,
-    is_marked: cite.is_marked,
+  @paper.references[paragraph.wording] = cites.map(cite => @paper.reference(cite))
+  @paper.original(paragraph)
+}
+
+// Returns each article's indented lines. All of them are in place before any is worded.
+fn Model.insert_articles(edit self, first: Int, articles: [Article]) -> List<Text> {
+  for offset, article in articles {
+    fresh = article.map(_ => Paragraph { name: @issue(), wording: 0 })
+    @paper.articles.insert(first + offset, fresh)
   }
 
-  "wording {paragraph.wording} {@paper.reference(paragraph)}"
+  var bodies = List<Text>()
+  for offset, article in articles {
+    var body = ""
+    for index, cites in article {
+      body.add("\n {@word(Place { article: first + offset, index }, cites)}")
+    }
+
+    bodies.push(body)
+  }
+
+  bodies
 }
 
 // Makes the move and returns its step in the record, or none if it isn't possible.
 fn Model.make(edit self, move: Move) -> Text? {
   count = @paper.articles.size
   if count == 0 and move is not :insert_article(_, _) { return none }
-  fresh = Paragraph { name: @lines.size, wording: 0 }
   match move {
-    :insert_article(pick, cite) => {
+    :insert_article(pick, paragraphs) => {
       article = Int(pick) % (count + 1)
-      @paper.articles.insert(article, [fresh])
-      "insert article {article + 1}\n {@word(Place { article, index: 0 }, cite)}"
+      "insert article {article + 1}{@insert_articles(article, [paragraphs])[0]}"
     }
-    :insert_paragraph(pick, index, cite) => {
+    :insert_paragraph(pick, index, cites) => {
+      fresh = Paragraph { name: @issue(), wording: 0 }
       article = Int(pick) % count
       place = Place { article, index: Int(index) % (@paper.articles[article].size + 1) }
       @paper.articles[article].insert(place.index, fresh)
       neighbour = @paper.articles[article][if place.index == 0 { 1 } else { place.index - 1 }]
-      for _, edit reference in @paper.references {
-        if reference.is_article and reference.covered.has(neighbour.name) {
-          reference.covered.push(fresh.name)
+      for _, edit references in @paper.references {
+        for edit reference in references {
+          if reference.is_article and reference.covered.has(neighbour.name) {
+            reference.covered.push(fresh.name)
+          }
         }
       }
 
-      "insert paragraph {place.number()}: {@word(place, cite)}"
+      "insert paragraph {place.number()}: {@word(place, cites)}"
     }
-    :reword(pick, cite) => {
+    :reword(pick, cites) => {
       place = @paper.pick(pick)
-      "reword {place.number()}: {@word(place, cite)}"
+      "reword {place.number()}: {@word(place, cites)}"
     }
     :split(pick) => {
       place = @paper.pick(pick)
@@ -157,14 +219,15 @@ fn Model.make(edit self, move: Move) -> Text? {
       @revisions.push(@paper)
       "circulate R{@revisions.size - 1}"
     }
-    :translate(revision, pick) => {
+    :translate(revision, pick, swaps) => {
       if @revisions.is_empty() { return none }
       which = Int(revision) % @revisions.size
       paper = @revisions[which]
       seen = paper.at(paper.pick(pick))
-      @french.push(seen)
-      words = "version {seen.wording} {paper.reference(seen)}"
-      "translate {paper.pick(pick).number()} of R{which} into fr: {words}"
+      order = reordered(paper.readings(seen), swaps)
+      version = Version { of: seen, words: "version {@issue()}", order }
+      @french.push(version)
+      "translate {paper.pick(pick).number()} of R{which} into fr: {paper.translated(version)}"
     }
   }
 }
@@ -173,12 +236,12 @@ fn Model.edition(self, is_french: Bool) -> Text {
   var articles = List<Text>()
   for place in @paper.places() {
     paragraph = @paper.at(place)
-    translated = @french.filter(seen => seen.name == paragraph.name)
+    versions = @french.filter(version => version.of.name == paragraph.name)
     text = if not is_french {
-      "wording {paragraph.wording} {@paper.reference(paragraph)}"
-    } else if translated.max_by(seen => seen.wording) is some(seen) {
-      flag = if seen.wording == paragraph.wording { "" } else { "[OUTDATED] " }
-      "{flag}version {seen.wording} {@paper.reference(seen)}"
+      @paper.original(paragraph)
+    } else if versions.sorted_by(version => version.of.wording).last() is some(version) {
+      flag = if version.of == paragraph { "" } else { "[OUTDATED] " }
+      "{flag}{@paper.translated(version)}"
     } else {
       "[NOT TRANSLATED]"
     }
@@ -191,19 +254,21 @@ fn Model.edition(self, is_french: Bool) -> Text {
 }
 
 // Every session begins with something to amend and to translate.
-const opening: List<Move> = [
-  :insert_article(0, Cite { pick: 0, is_article: true }),
-  :insert_paragraph(0, 1, Cite { pick: 0, is_article: false }),
-  :insert_article(1, Cite { pick: 1, is_article: false }),
-  :insert_paragraph(1, 1, Cite { pick: 0, is_article: true }),
-  :insert_article(2, Cite { pick: 0, is_article: true, others: [2] }),
-  :circulate,
-  :translate(0, 4),
+const opening_articles: List<Article> = [
+  [[:articles(0, [], false), :paragraph(3)], [:paragraph(0)]],
+  [[:paragraph(1)], [:articles(0, [], false), :articles(2, [], false), :paragraph(4)]],
+  [[:articles(0, [2], false), :paragraph(2)]],
 ]
+
+const opening_moves: List<Move> = [:circulate, :translate(0, 4, [0]), :translate(0, 3, [0, 1])]
 
 fn session(moves: [Move]) -> Model {
   var model = Model {}
-  for move in opening + moves {
+  for at, body in model.insert_articles(0, opening_articles) {
+    model.lines.push("article {at + 1}{body}")
+  }
+
+  for move in opening_moves + moves {
     if model.make(move) is some(line) { model.lines.push(line) }
   }
 
@@ -230,12 +295,14 @@ test "the original and a translation are printed as the model predicts" (moves: 
 test "flags lists just the references that the model has as struck" (moves: List<Move>) {
   model = session(moves)
   (_, newer) = model.replay()
-  expected = model.paper.places().filter_map(place => {
-    reference = model.paper.reference(model.paper.at(place))
-    if not reference.contains("struck") { return none }
-    extent = if reference == `{struck}` { "" } else { "partly " }
-    "{place.number()}: reference 1 is {extent}to deleted text"
-  })
+  var expected = List<Text>()
+  for place in model.paper.places() {
+    for at, reading in model.paper.readings(model.paper.at(place)) {
+      if not reading.contains("struck") { continue }
+      extent = if reading == `{struck}` { "" } else { "partly " }
+      expected.push("{place.number()}: reference {at + 1} is {extent}to deleted text")
+    }
+  }
 
   listed = report.flags(newer.draft).lines().filter(line => line.contains("reference")).join("\n")
   expect listed == expected.join("\n")
@@ -267,12 +334,18 @@ test "a paragraph is listed just when the old module differs from the model" (mo
   }
 }
 
-// Returns the items between the braces of each text's reference, in every language and wording.
-fn readings(draft: Draft) -> Map<TextId, List<Text>> {
-  Map.of(draft.texts.keys(), text => {
-    printed = "{draft.citations(text)[0]}"
-    (text, printed[1..printed.size - 1].split(',').map(item => "{item.trim()}"))
-  })
+// Returns the items between the braces of each text's references, in every language and wording.
+// They go by identity, since a second translation may put them in another order.
+fn readings(draft: Draft) -> Map<(TextId, ReferenceId), List<Text>> {
+  var found = Map<(TextId, ReferenceId), List<Text>>()
+  for text, ids in draft.texts {
+    for at, citation in draft.citations(text) {
+      printed = "{citation}"
+      found[(text, ids[at])] = printed[1..printed.size - 1].split(',').map(item => "{item.trim()}")
+    }
+  }
+
+  found
 }
 
 // This looks only at what the program shows before and after each step, and not at the model's
@@ -283,10 +356,10 @@ test "striking out never shortens a reference unflagged, and a flag stays" (move
     before = readings(treaty.draft)
     treaty.apply(step.event)
     after = readings(treaty.draft)
-    for text, items in before {
-      is_shortened = step.heading.starts_with("strike") and after[text].size < items.size
-      if is_shortened or items.has("struck") { expect after[text].has("struck") }
-      if items == ["struck"] { expect after[text] == items }
+    for cited, items in before {
+      is_shortened = step.heading.starts_with("strike") and after[cited].size < items.size
+      if is_shortened or items.has("struck") { expect after[cited].has("struck") }
+      if items == ["struck"] { expect after[cited] == items }
     }
   }
 }
@@ -301,13 +374,15 @@ test "a reference to an article keeps all of it for as long as it stands" (moves
     count = treaty.draft.outline.sizes.size
     treaty.apply(step.event)
     after = readings(treaty.draft)
-    for text, items in before {
+    for cited, items in before {
       if step.event is :amend(:split(number)) and items.has("{number.article}") {
-        expect after[text].has("{number.article}") and after[text].has("{number.article + 1}")
+        expect after[cited].has("{number.article}") and after[cited].has("{number.article + 1}")
       }
 
       is_to_articles = not items[0].has('.')
-      if is_to_articles and treaty.draft.outline.sizes.size == count { expect after[text] == items }
+      if is_to_articles and treaty.draft.outline.sizes.size == count {
+        expect after[cited] == items
+      }
     }
   }
 }
