@@ -18,7 +18,7 @@ type Move =
   | strike_article(u8)
   | strike_paragraph(u8)
   | circulate
-  | translate(revision: u8, paragraph: u8, swaps: Picks)
+  | translate(revision: u8, paragraph: u8, language: u8, swaps: Picks)
 
 // A reference to articles also names those of the `others`, and may be written with the mark.
 type Cite = paragraph(u8) | articles(u8, others: Picks, is_marked: Bool) | struck
@@ -89,7 +89,7 @@ fn Paper.original(self, paragraph: Paragraph) -> Text {
 }
 
 // `order` says which of the original's references stands at each place in the translation.
-data Version { of: Paragraph, words: Text, order: List<Int> }
+data Version { of: Paragraph, language: Language, words: Text, order: List<Int> }
 
 fn Paper.translated(self, version: Version) -> Text {
   readings = @readings(version.of)
@@ -123,11 +123,12 @@ fn Paper.strike(edit self, struck: [Paragraph]) {
 }
 
 data Model {
+  original: Language,
   paper: Paper = Paper {},
   revisions: List<Paper> = [],
-  french: List<Version> = [],  // in the order that they arrived
+  versions: List<Version> = [],  // in the order that they arrived
   issued: Int = 0,
-  lines: List<Text> = ["draft in en"],
+  lines: List<Text>,
 }
 
 fn Model.issue(edit self) -> Int {
@@ -219,38 +220,87 @@ fn Model.make(edit self, move: Move) -> Text? {
       @revisions.push(@paper)
       "circulate R{@revisions.size - 1}"
     }
-    :translate(revision, pick, swaps) => {
+    :translate(revision, pick, into, swaps) => {
       if @revisions.is_empty() { return none }
       which = Int(revision) % @revisions.size
       paper = @revisions[which]
       seen = paper.at(paper.pick(pick))
       order = reordered(paper.readings(seen), swaps)
-      version = Version { of: seen, words: "version {@issue()}", order }
-      @french.push(version)
-      "translate {paper.pick(pick).number()} of R{which} into fr: {paper.translated(version)}"
+      language = Language.all.filter(other => other != @original)[Int(into) % 5]
+      version = Version { of: seen, language, words: "version {@issue()}", order }
+      @versions.push(version)
+      number = paper.pick(pick).number()
+      "translate {number} of R{which} into {language.name}: {paper.translated(version)}"
     }
   }
 }
 
-fn Model.edition(self, is_french: Bool) -> Text {
+// What a language has for one paragraph.
+data Entry { text: Text, is_outdated: Bool = false }
+
+fn Model.entry(self, place: Place, language: Language) -> Entry? {
+  paragraph = @paper.at(place)
+  if language == @original { return Entry { text: @paper.original(paragraph) } }
+
+  // The sort is stable, so this is the last to arrive of the latest wording translated.
+  versions = @versions
+    .filter(version => version.of.name == paragraph.name and version.language == language)
+    .sorted_by(version => version.of.wording)
+  latest = try versions.last()
+  Entry { text: @paper.translated(latest), is_outdated: latest.of != paragraph }
+}
+
+table heading(language: Language) -> Str {
+  :ar        => "المادة N"
+  :en or :fr => "Article N"
+  :es        => "Artículo N"
+  :ru        => "Статья N"
+  :zh        => "第N条"
+}
+
+fn Model.edition(self, language: Language) -> Text {
   var articles = List<Text>()
   for place in @paper.places() {
-    paragraph = @paper.at(place)
-    versions = @french.filter(version => version.of.name == paragraph.name)
-    text = if not is_french {
-      @paper.original(paragraph)
-    } else if versions.sorted_by(version => version.of.wording).last() is some(version) {
-      flag = if version.of == paragraph { "" } else { "[OUTDATED] " }
-      "{flag}{@paper.translated(version)}"
-    } else {
-      "[NOT TRANSLATED]"
+    text = match @entry(place, language) {
+      some(entry) => "{if entry.is_outdated { "[OUTDATED] " } else { "" }}{entry.text}"
+      none => "[NOT TRANSLATED]"
     }
 
-    if place.index == 0 { articles.push("Article {place.article + 1}\n") }
+    if place.index == 0 {
+      articles.push(heading(language).replace("N", "{place.article + 1}") + "\n")
+    }
+
     articles[place.article].add("  {place.number()} {text}\n")
   }
 
   articles.join("\n")
+}
+
+fn Model.flags(self) -> Text {
+  var output = ""
+  for place in @paper.places() {
+    number = place.number()
+    for at, reading in @paper.readings(@paper.at(place)) {
+      if not reading.contains("struck") { continue }
+      extent = if reading == `{struck}` { "" } else { "partly " }
+      output.add("{number}: reference {at + 1} is {extent}to deleted text\n")
+    }
+
+    var outdated = List<Text>(), missing = List<Text>()
+    for language in Language.all {
+      match @entry(place, language) {
+        some(entry) => if entry.is_outdated { outdated.push(language.name) }
+        none => missing.push(language.name)
+      }
+    }
+
+    if outdated.size > 0 { output.add("{number}: outdated in {outdated.join(", ")}\n") }
+    if missing.size > 0 {
+      output.add("{number}: not translated into {missing.join(", ")}\n")
+    }
+  }
+
+  output
 }
 
 // Every session begins with something to amend and to translate.
@@ -260,10 +310,19 @@ const opening_articles: List<Article> = [
   [[:articles(0, [2], false), :paragraph(2)]],
 ]
 
-const opening_moves: List<Move> = [:circulate, :translate(0, 4, [0]), :translate(0, 3, [0, 1])]
+const opening_moves: List<Move> = [
+  :circulate,
+  :translate(0, 4, 0, [0]),
+  :translate(0, 3, 0, [0, 1]),
+  :translate(0, 0, 0, []),
+  :translate(0, 0, 1, [0]),
+  :translate(0, 0, 2, []),
+  :translate(0, 0, 3, [0]),
+  :translate(0, 0, 4, []),
+]
 
-fn session(moves: [Move]) -> Model {
-  var model = Model {}
+fn session(original: Language, moves: [Move]) -> Model {
+  var model = Model { original, lines: ["draft in {original.name}"] }
   for at, body in model.insert_articles(0, opening_articles) {
     model.lines.push("article {at + 1}{body}")
   }
@@ -276,7 +335,7 @@ fn session(moves: [Move]) -> Model {
 }
 
 fn Model.replay(self) -> (OldDraft, Treaty) {
-  var older = OldDraft.open("en"), newer = Treaty.new(:en)
+  var older = OldDraft.open(@original.name), newer = Treaty.new(@original)
   for step in Record.parse(@lines.join("\n")).steps {
     newer.apply(step.event)
     older.apply(step.event)
@@ -285,37 +344,31 @@ fn Model.replay(self) -> (OldDraft, Treaty) {
   (older, newer)
 }
 
-test "the original and a translation are printed as the model predicts" (moves: List<Move>) {
-  model = session(moves)
+test "each language is printed as the model predicts" (original: Language, moves: List<Move>) {
+  model = session(original, moves)
   (_, newer) = model.replay()
-  expect report.edition(:en, newer.edition(:en)) == model.edition(false)
-  expect report.edition(:fr, newer.edition(:fr)) == model.edition(true)
+  for language in Language.all {
+    expect report.edition(language, newer.edition(language)) == model.edition(language)
+  }
 }
 
-test "flags lists just the references that the model has as struck" (moves: List<Move>) {
-  model = session(moves)
+test "flags lists just what the model predicts" (original: Language, moves: List<Move>) {
+  model = session(original, moves)
   (_, newer) = model.replay()
-  var expected = List<Text>()
-  for place in model.paper.places() {
-    for at, reading in model.paper.readings(model.paper.at(place)) {
-      if not reading.contains("struck") { continue }
-      extent = if reading == `{struck}` { "" } else { "partly " }
-      expected.push("{place.number()}: reference {at + 1} is {extent}to deleted text")
-    }
-  }
-
-  listed = report.flags(newer.draft).lines().filter(line => line.contains("reference")).join("\n")
-  expect listed == expected.join("\n")
+  expect report.flags(newer.draft) == model.flags()
 }
 
 // Each wording has its own words, so two lines are the same just if their texts and flags are.
-test "a paragraph is listed just when the old module differs from the model" (moves: List<Move>) {
-  model = session(moves)
+test "a paragraph is listed just when the old module differs from the model" (
+  original: Language,
+  moves: List<Move>,
+) {
+  model = session(original, moves)
   (older, newer) = model.replay()
-  for language in [Language.en, Language.fr] {
+  for language in Language.all {
     old_lines = older.texts(language.name)
       .map(text => "  {text.number} {if text.is_outdated { "[OUTDATED] " } else { "" }}{text.text}")
-    new_lines = model.edition(language == :fr)
+    new_lines = model.edition(language)
       .lines()
       .filter(line => line.starts_with(" ") and not line.ends_with("]"))
       .map(line => "{line}")
@@ -352,7 +405,7 @@ fn readings(draft: Draft) -> Map<(TextId, ReferenceId), List<Text>> {
 // rule.
 test "striking out never shortens a reference unflagged, and a flag stays" (moves: List<Move>) {
   var treaty = Treaty.new(:en)
-  for step in Record.parse(session(moves).lines.join("\n")).steps {
+  for step in Record.parse(session(:en, moves).lines.join("\n")).steps {
     before = readings(treaty.draft)
     treaty.apply(step.event)
     after = readings(treaty.draft)
@@ -369,7 +422,7 @@ test "striking out never shortens a reference unflagged, and a flag stays" (move
 test "a reference to an article keeps all of it for as long as it stands" (moves: List<Move>) {
   var treaty = Treaty.new(:en)
   unmerged = moves.filter(move => move is not :merge(_))
-  for step in Record.parse(session(unmerged).lines.join("\n")).steps {
+  for step in Record.parse(session(:en, unmerged).lines.join("\n")).steps {
     before = readings(treaty.draft)
     count = treaty.draft.outline.sizes.size
     treaty.apply(step.event)
