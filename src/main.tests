@@ -1,5 +1,6 @@
 // These tests run the real main, and the real Python, on a simulated machine.
 import server/scenarios { CommandResult, run_command, start_command, write_file }
+import ./model { Move, predict_comparison }
 
 const river: [u8] = embed "../examples/river.txt"
 
@@ -363,5 +364,21 @@ test "an added paragraph goes with the one before it, or after it if it's first"
       "Article 5",
       "  5.1 Each Party shall report.",
     ])
+  })
+}
+
+test "compare prints what the model predicts, at the end and at each step" (
+  original: Language,
+  moves: List<Move>,
+) with scenarios {
+  predicted = predict_comparison(original, moves)
+  with_tool(() => {
+    for (command, stdout) in [
+      ("compare", predicted.at_end),
+      ("compare --each-step", predicted.at_each_step + predicted.at_end),
+    ] {
+      expect run_on(command, predicted.record)
+        == CommandResult { exit_code: if stdout.is_empty() { 0 } else { 1 }, stdout }
+    }
   })
 }

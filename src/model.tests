@@ -1,5 +1,6 @@
 // Checks generated sessions against a plain model, written from the spec and README.md. The model
-// writes a record and predicts what's printed, and calls none of the program's code.
+// writes a record and predicts what's printed. It calls the program's code only to replay that
+// record.
 import ./comparison
 import ./draft { Draft, ReferenceId, TextId }
 import ./language { Language }
@@ -9,7 +10,7 @@ import ./report
 import ./treaty { Treaty }
 
 // Each pick is taken modulo the number of choices.
-type Move =
+pub type Move =
   | insert_article(u8, Article)
   | insert_paragraph(u8, u8, Cites)
   | reword(u8, Cites)
@@ -21,10 +22,10 @@ type Move =
   | translate(revision: u8, paragraph: u8, language: u8, swaps: Picks)
 
 // A reference to articles also names those of the `others`, and may be written with the mark.
-type Cite = paragraph(u8) | articles(u8, others: Picks, is_marked: Bool) | struck
-type Picks = List<u8> where it.size <= 2
-type Cites = List<Cite> where it.size <= 3
-type Article = List<Cites> where 1 <= it.size <= 3
+pub type Cite = paragraph(u8) | articles(u8, others: Picks, is_marked: Bool) | struck
+pub type Picks = List<u8> where it.size <= 2
+pub type Cites = List<Cite> where it.size <= 3
+pub type Article = List<Cites> where 1 <= it.size <= 3
 
 // Names and wordings are never used twice, and a later wording has a higher number.
 data Paragraph { name: Int, wording: Int }
@@ -321,17 +322,24 @@ const opening_moves: List<Move> = [
   :translate(0, 0, 4, []),
 ]
 
-fn session(original: Language, moves: [Move]) -> Model {
+// Returns the model after each step of the record. The opening articles are the first step.
+fn history(original: Language, moves: [Move]) -> List<Model> {
   var model = Model { original, lines: ["draft in {original.name}"] }
   for at, body in model.insert_articles(0, opening_articles) {
     model.lines.push("article {at + 1}{body}")
   }
 
+  var models: List<Model> = [model]
   for move in opening_moves + moves {
-    if model.make(move) is some(line) { model.lines.push(line) }
+    model.lines.push(model.make(move) else continue)
+    models.push(model)
   }
 
-  model
+  models
+}
+
+fn session(original: Language, moves: [Move]) -> Model {
+  history(original, moves).last() else panic("there's an opening step")
 }
 
 fn Model.replay(self) -> (OldDraft, Treaty) {
@@ -342,6 +350,106 @@ fn Model.replay(self) -> (OldDraft, Treaty) {
   }
 
   (older, newer)
+}
+
+// A line of `compare`. It's the same difference for as long as it has the same `subject`.
+data Listed { number: (Int, Int), subject: Text, is_reference: Bool = false, line: Text }
+
+// Cuts a text at its braces, so that every second piece is a reference.
+fn pieces(text: Str) -> List<Text> { text.replace("}", "\{").split('{').map(piece => copy piece) }
+
+fn Entry.words(self) -> List<Text> { pieces(@text).chunks(2).map(pair => pair[0]) }
+fn Entry.readings(self) -> List<Text> { pieces(@text)[1..].chunks(2).map(pair => "\{{pair[0]}}") }
+
+// Returns what's said of one paragraph in one language, by the reference that it's about, if any.
+fn complaints(older: Entry?, newer: Entry?) -> List<(Int?, Text)> {
+  var found = List<(Int?, Text)>()
+  is_old_current = older?.is_outdated == false
+  is_new_current = newer?.is_outdated == false
+  if is_old_current and not is_new_current { found.push((none, "current only in the old module")) }
+  if is_new_current and not is_old_current { found.push((none, "current only in the new one")) }
+
+  (some(a), some(b)) = (older, newer) else return found
+  if a.words() == b.words() {
+    for at, reading in a.readings() {
+      other = b.readings()[at]
+      if reading == other { continue }
+      found.push(
+        (at, "reference {at + 1} is {reading} in the old module, and {other} in the new one")
+      )
+    }
+  } else if is_old_current and is_new_current {
+    found.push((none, "each has a different text as current"))
+  }
+
+  found
+}
+
+fn Model.differences(self, older: OldDraft) -> List<Listed> {
+  var listed = List<Listed>()
+  for language in Language.all {
+    held = Map.of(
+      older.texts(language.name),
+      text => (
+        (Int(text.number.article), Int(text.number.paragraph)),
+        Entry { text: text.text, is_outdated: text.is_outdated },
+      ),
+    )
+
+    for place in @paper.places() {
+      number = (place.article + 1, place.index + 1)
+      for (reference, complaint) in complaints(held.get(number), @entry(place, language)) {
+        listed.push(Listed {
+          number,
+          subject: "paragraph {@paper.at(place).name} {language.name} {reference else -1}",
+          is_reference: reference is not none,
+          line: "  {place.number()} {language.name}: {complaint}\n",
+        })
+      }
+    }
+
+    for (article, paragraph), _ in held {
+      if @paper.places().has(Place { article: article - 1, index: paragraph - 1 }) { continue }
+      line = "  {article}.{paragraph} {language.name}: only the old module has this number\n"
+      listed.push(Listed { number: (article, paragraph), subject: line, line })
+    }
+  }
+
+  listed.sorted_by(difference => difference.number)
+}
+
+fn titled(title: Str, listed: [Listed]) -> Text {
+  if listed.is_empty() { "" } else { "{title}:\n" + listed.map(found => found.line).join("") }
+}
+
+// A record, what `compare` prints for it, and what `--each-step` prints before that.
+pub data Prediction { record: Text, at_end: Text, at_each_step: Text }
+
+// What the older module holds is an input here. It comes from the real Python.
+pub fn predict_comparison(original: Language, moves: [Move]) -> Prediction {
+  record = session(original, moves).lines.join("\n")
+  steps = Record.parse(record).steps
+  var older = OldDraft.open(original.name), listed = List<Listed>(), at_each_step = ""
+  for at, model in history(original, moves) {
+    older.apply(steps[at].event)
+    known = listed.map(found => found.subject)
+    listed = model.differences(older)
+
+    step = model.lines[model.lines.size - 1]
+    line = model.lines.join("\n").count("\n") + 1 - step.count("\n")
+    title = "After line {line}, {step.cut('\n').0.cut(':').0}"
+    at_each_step.add(titled(title, listed.filter(found => not known.has(found.subject))))
+  }
+
+  at_end = titled(
+    "References that point to different places",
+    listed.filter(found => found.is_reference),
+  )
+    + titled(
+      "Translations that only one considers current",
+      listed.filter(found => not found.is_reference),
+    )
+  Prediction { record, at_end, at_each_step }
 }
 
 test "each language is printed as the model predicts" (original: Language, moves: List<Move>) {
