@@ -1,9 +1,10 @@
 // All that's known about the draft apart from its words, which are in the text store.
-import ./amendment { Amendment, Translation }
+import ./amendment { Amendment, Article, Translation }
 import ./language { Language }
 import ./outline { Outline, ParagraphId }
-import ./passage { Citation, Number, Passage }
+import ./passage { Citation, Number, Ordinal, Passage }
 import ./reference { Change, Target }
+import ./renumbering
 
 // One wording of one paragraph, in one language. A paragraph's wordings are counted from 1.
 pub data TextId { paragraph: ParagraphId, wording: Size, language: Language }
@@ -130,7 +131,54 @@ pub fn Draft.citations(self, text: TextId) -> List<Citation> {
   @texts[text].map(id => @targets[id].citation(@outline))
 }
 
+fn insert_article(edit outline: Outline, article: Ordinal, size: Size) {
+  require size >= 1
+
+  claim succeeds == (article <= old outline.sizes.size + 1)
+  claim if succeeds {
+    renumbering.keeps_other_articles(old outline, outline, article, 0, 1)
+  }
+
+  claim if succeeds {
+    outline.members(article).size == size
+      and every id in outline.members(article) { id >= old outline.issued }
+  }
+
+  claim if succeeds { outline.only_adds_to(old outline) }
+
+  outline.insert_article(article)
+  for at in 1..size {
+    invariant article <= outline.sizes.size
+    invariant renumbering.keeps_other_articles(old outline, outline, article, 0, 1)
+    invariant outline.members(article).size == at
+      and every id in outline.members(article) { id >= old outline.issued }
+    invariant outline.only_adds_to(old outline)
+
+    outline.insert_paragraph(Number { article, paragraph: at + 1 })
+  }
+}
+
+fn insert_articles(edit outline: Outline, first: Ordinal, articles: [Article]) {
+  claim succeeds == (articles.is_empty() or first <= old outline.sizes.size + 1)
+  claim if succeeds {
+    renumbering.has_new_articles(old outline, outline, first, articles)
+  }
+
+  claim if succeeds { outline.only_adds_to(old outline) }
+
+  for offset, article in articles {
+    invariant offset == 0 or first <= old outline.sizes.size + 1
+    invariant renumbering.has_new_articles(old outline, outline, first, articles[..offset])
+    invariant outline.only_adds_to(old outline)
+
+    insert_article(edit outline, first + offset, article.size)
+  }
+}
+
 fn renumbered(before: Outline, amendment: Amendment) -> Outline {
+  claim if amendment is not :reword(_, _) { succeeds == renumbering.has_place(amendment, before) }
+  claim if succeeds { renumbering.is_renumbered(amendment, before, result) }
+  claim if succeeds { renumbering.keeps_order(before, result) }
   claim if succeeds { result.revives_nothing_of(before) }
   claim if succeeds {
     reference.accounts_for(Change.of(amendment, before), before, result)
@@ -147,15 +195,7 @@ fn renumbered(before: Outline, amendment: Amendment) -> Outline {
 
   var outline = before
   match amendment {
-    :insert_articles(first, articles) => for offset, article in articles {
-      invariant outline.revives_nothing_of(before) and outline.keeps_all_of(before)
-      invariant outline.struck_count() == before.struck_count()
-
-      outline.insert_article(first + offset)
-      for at in 1..article.size {
-        outline.insert_paragraph(Number { article: first + offset, paragraph: at + 1 })
-      }
-    }
+    :insert_articles(first, articles) => insert_articles(edit outline, first, articles)
     :insert_paragraph(number, _) => outline.insert_paragraph(number)
     :reword(_, _) => {}
     :split(number) => outline.split(number)
@@ -241,6 +281,10 @@ fn Draft.adopt(edit self, take new: NewWording) {
 
 pub fn Draft.amend(edit self, amendment: Amendment) {
   claim if fails { identical(self, old self) }
+
+  // It acts on just the place that it names, and reorders nothing.
+  claim if succeeds { renumbering.is_renumbered(amendment, old @outline, @outline) }
+  claim renumbering.keeps_order(old @outline, @outline)
 
   // Only striking out removes a paragraph.
   claim if not amendment.strikes() { @outline.keeps_all_of(old @outline) }

@@ -1,6 +1,7 @@
 // The numbering, which all six languages share. A paragraph is known by a permanent identity, and
 // its number is never stored, but worked out from where that identity stands.
 import ./passage { Number, Ordinal }
+import ./renumbering
 
 // Identities are issued in turn from 0, and never used again.
 pub type ParagraphId = Size
@@ -48,6 +49,14 @@ pub spec fn Outline.keeps_all_of(self, earlier: Outline) -> Bool {
   every id in earlier.order { @order.has(id) }
 }
 
+// Whether new paragraphs are the only difference in which paragraphs stand, and in what order.
+pub spec fn Outline.only_adds_to(self, earlier: Outline) -> Bool {
+  @revives_nothing_of(earlier)
+    and @keeps_all_of(earlier)
+    and @struck_count() == earlier.struck_count()
+    and renumbering.keeps_order(earlier, self)
+}
+
 pub fn Outline.new() -> Outline { Outline {} }
 
 // How many paragraphs have been struck out so far. Each strike raises it, and nothing lowers it.
@@ -64,6 +73,11 @@ pub spec fn Outline.place(self, number: Number) -> Int {
 // Whether this is the paragraph's number.
 pub spec fn Outline.names(self, number: Number, id: Int) -> Bool {
   @has(number) and @order.get(@place(number)) is some(found) and found == id
+}
+
+// Whether a paragraph can be put at this number without leaving a gap.
+pub spec fn Outline.has_room_for(self, number: Number) -> Bool {
+  number.article <= @sizes.size and number.paragraph <= @sizes[number.article - 1] + 1
 }
 
 // An article's paragraphs, or none if there's no such article.
@@ -101,6 +115,7 @@ pub fn Outline.paragraph(self, number: Number) -> ParagraphId {
 }
 
 pub fn Outline.article(self, article: Ordinal) -> [ParagraphId] {
+  claim succeeds == (article <= @sizes.size)
   claim if succeeds { result == @members(article) }
 
   if article > @sizes.size { fail Misplaced.no_article(article) }
@@ -145,18 +160,29 @@ pub fn Outline.numbers(self) -> List<Number> {
 
 // The new article has one paragraph.
 pub fn Outline.insert_article(edit self, article: Ordinal) {
+  claim succeeds == (article <= old @sizes.size + 1)
   claim if fails { self == old self }
   claim if succeeds { is_added(old self, self, Number { article, paragraph: 1 }) }
+  claim if succeeds {
+    @members(article) == [old @issued]
+      and renumbering.keeps_other_articles(old self, self, article, 0, 1)
+  }
 
   if article - 1 > @sizes.size { fail Misplaced.gap_before_article(article) }
   @order.insert(@start(article), @issued)
   @sizes.insert(article - 1, 1)
   @issued += 1
+  prove every earlier in 1..=article { @ahead_of(earlier) == (old self).ahead_of(earlier) }
+  prove every later in article..=@sizes.size {
+    @ahead_of(later + 1) == (old self).ahead_of(later) + 1
+  }
 }
 
 pub fn Outline.insert_paragraph(edit self, number: Number) {
+  claim succeeds == (old self).has_room_for(number)
   claim if fails { self == old self }
   claim if succeeds { is_added(old self, self, number) }
+  claim if succeeds { renumbering.has_new_paragraph(old self, self, number) }
 
   size = @sizes.get(number.article - 1) else fail Misplaced.no_article(number.article)
   if number.paragraph - 1 > size { fail Misplaced.gap_before_paragraph(number) }
@@ -170,10 +196,13 @@ spec fn is_added(before: Outline, after: Outline, number: Number) -> Bool {
   after.names(number, before.issued)
     and after.issued == before.issued + 1
     and after.order.without(after.place(number)) == before.order
+    and renumbering.keeps_order(before, after)
 }
 
 // This paragraph and the rest of its article become the next article.
 pub fn Outline.split(edit self, number: Number) {
+  claim succeeds == ((old self).has(number) and number.paragraph > 1)
+  claim if succeeds { renumbering.is_split(old self, self, number) }
   claim if fails { self == old self }
   claim @order == old @order and @issued == old @issued
 
@@ -188,6 +217,8 @@ pub fn Outline.split(edit self, number: Number) {
 pub fn Outline.merge_into_previous(edit self, article: Ordinal) {
   require article >= 2
 
+  claim succeeds == (article <= old @sizes.size)
+  claim if succeeds { renumbering.is_merged(old self, self, article) }
   claim if fails { self == old self }
   claim @order == old @order and @issued == old @issued
 
@@ -204,6 +235,9 @@ pub spec fn Outline.keeps_all_but(self, article: Int, earlier: Outline) -> Bool 
 }
 
 pub fn Outline.strike_article(edit self, article: Ordinal) {
+  claim succeeds == (article <= old @sizes.size)
+  claim if succeeds { renumbering.lacks_article(old self, self, article) }
+  claim renumbering.keeps_order(old self, self)
   claim if succeeds {
     @keeps_all_but(article, old self)
       and every id in (old self).members(article) { not @order.has(id) }
@@ -223,6 +257,9 @@ pub fn Outline.strike_article(edit self, article: Ordinal) {
 
 // An article goes with its last paragraph.
 pub fn Outline.strike_paragraph(edit self, number: Number) {
+  claim succeeds == (old self).has(number)
+  claim if succeeds { renumbering.lacks_paragraph(old self, self, number) }
+  claim renumbering.keeps_order(old self, self)
   claim if succeeds {
     @keeps_all_but(number.article, old self) and every id in (old self).members(number.article) {
       @order.has(id) != (old self).names(number, id)

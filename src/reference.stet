@@ -3,6 +3,7 @@
 import ./amendment { Amendment }
 import ./outline { Outline, ParagraphId }
 import ./passage { Citation, Number, Ordinal }
+import ./renumbering
 
 // A reference to articles covers the paragraphs that they had when it was written, and those that
 // have been added to them since. It's marked once it has lost an article, and `marked_at` is the
@@ -49,6 +50,18 @@ pub type Change =
   | struck(gone: List<ParagraphId>, left: List<ParagraphId>)
 
 pub fn Change.of(amendment: Amendment, before: Outline) -> Change? {
+  claim if renumbering.has_place(amendment, before) { succeeds }
+  claim if succeeds and amendment is :strike_paragraph(number) {
+    result is some(:struck(gone, left))
+      and (every id in before.members(number.article) { gone.has(id) or left.has(id) })
+      and (every id in gone {
+        before.members(number.article).has(id) and before.names(number, id)
+      })
+      and every id in left {
+        before.members(number.article).has(id) and not before.names(number, id)
+      }
+  }
+
   match amendment {
     // It goes with the paragraph just before it, or with the one just after it if it's put first.
     :insert_paragraph(number, _) => {

@@ -1,0 +1,105 @@
+// What each amendment does to the numbers, for claims to use. None of this runs.
+import ./amendment { Amendment, Article }
+import ./outline { Outline, ParagraphId }
+import ./passage { Number }
+
+// Whether the draft has the place that the amendment names.
+pub spec fn has_place(amendment: Amendment, before: Outline) -> Bool {
+  match amendment {
+    :insert_articles(first, articles) => articles.is_empty() or first <= before.sizes.size + 1
+    :insert_paragraph(number, _) => before.has_room_for(number)
+    :reword(number, _) | :strike_paragraph(number) => before.has(number)
+    :split(number) => before.has(number) and number.paragraph > 1
+    :merge(article) => article <= before.sizes.size
+    :strike_article(article) => article <= before.sizes.size
+  }
+}
+
+// Whether the amendment was made at the place that it names, and changed no other article.
+pub spec fn is_renumbered(amendment: Amendment, before: Outline, after: Outline) -> Bool {
+  match amendment {
+    :insert_articles(first, articles) => has_new_articles(before, after, first, articles)
+    :insert_paragraph(number, _) => has_new_paragraph(before, after, number)
+    :reword(_, _) => after == before
+    :split(number) => is_split(before, after, number)
+    :merge(article) => is_merged(before, after, article)
+    :strike_article(article) => lacks_article(before, after, article)
+    :strike_paragraph(number) => lacks_paragraph(before, after, number)
+  }
+}
+
+pub spec fn has_new_articles(
+  before: Outline,
+  after: Outline,
+  first: Int,
+  articles: [Article],
+) -> Bool {
+  keeps_other_articles(before, after, first, 0, articles.size)
+    and every offset, article in articles {
+      after.members(first + offset).size == article.size
+        and every id in after.members(first + offset) { id >= before.issued }
+    }
+}
+
+pub spec fn has_new_paragraph(before: Outline, after: Outline, number: Number) -> Bool {
+  opaque
+  had = before.members(number.article)
+  ahead = number.paragraph - 1
+  ahead <= had.size
+    and after.members(number.article) == had[..ahead] + [before.issued] + had[ahead..]
+    and keeps_other_articles(before, after, number.article, 1, 1)
+}
+
+pub spec fn is_split(before: Outline, after: Outline, number: Number) -> Bool {
+  opaque
+  had = before.members(number.article)
+  kept = number.paragraph - 1
+  kept <= had.size
+    and after.members(number.article) == had[..kept]
+    and after.members(number.article + 1) == had[kept..]
+    and keeps_other_articles(before, after, number.article, 1, 2)
+}
+
+pub spec fn is_merged(before: Outline, after: Outline, second: Int) -> Bool {
+  opaque
+  after.members(second - 1) == before.members(second - 1) + before.members(second)
+    and keeps_other_articles(before, after, second - 1, 2, 1)
+}
+
+pub spec fn lacks_article(before: Outline, after: Outline, article: Int) -> Bool {
+  keeps_other_articles(before, after, article, 1, 0)
+}
+
+pub spec fn lacks_paragraph(before: Outline, after: Outline, number: Number) -> Bool {
+  opaque
+  had = before.members(number.article)
+  if had.size == 1 { return lacks_article(before, after, number.article) }
+  number.paragraph <= had.size
+    and after.members(number.article) == had.without(number.paragraph - 1)
+    and keeps_other_articles(before, after, number.article, 1, 1)
+}
+
+// From article `first`, `taken` articles have given way to `put` others. Those ahead of them are as
+// they were, and those after them have only moved.
+pub spec fn keeps_other_articles(
+  before: Outline,
+  after: Outline,
+  first: Int,
+  taken: Int,
+  put: Int,
+) -> Bool {
+  opaque
+  after.sizes.size == before.sizes.size - taken + put
+    and (every article in 1..first { after.members(article) == before.members(article) })
+    and every article in (first + taken)..=before.sizes.size {
+      after.members(article - taken + put) == before.members(article)
+    }
+}
+
+// The paragraphs that stand both before and after are in the same order.
+pub spec fn keeps_order(before: Outline, after: Outline) -> Bool {
+  opaque
+  every i, a in before.order, j, b in before.order, p, c in after.order, q, d in after.order {
+    if a == c and b == d { (i < j) == (p < q) }
+  }
+}
