@@ -98,6 +98,13 @@ pub proof fn one_number_each(outline: Outline, a: Number, b: Number, id: Paragra
   claim a == b
 }
 
+pub proof fn one_article_each(outline: Outline) {
+  claim every a in 1..=outline.sizes.size, id in outline.members(a) { outline.order.has(id) }
+  claim every a in 1..=outline.sizes.size, b in 1..=outline.sizes.size, id in outline.members(a) {
+    a == b or not outline.members(b).has(id)
+  }
+}
+
 fn Outline.start(self, article: Ordinal) -> Int { @sizes[..article - 1].sum() }
 
 pub fn Outline.has(self, number: Number) -> Bool {

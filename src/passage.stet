@@ -11,11 +11,15 @@ pub Number is Shown {
   fn text(self) -> Text { "{@article}.{@paragraph}" }
 }
 
+// They rise, so that there's just one way to cite a set of articles.
+pub type Articles = List<Ordinal>
+  where it.size >= 1 and every at in 1..it.size { it[at - 1] < it[at] }
+
 // A reference as it's written or printed, in the numbers of one moment.
 pub type Citation =
   | paragraph(Number)
-  | articles(List<Ordinal>)
-  | partly_struck(List<Ordinal>)  // the articles that remain
+  | articles(Articles)
+  | partly_struck(Articles)  // the articles that remain
   | struck
 
 fn listed(articles: [Ordinal]) -> Text { articles.map(article => "{article}").join(", ") }
@@ -54,17 +58,10 @@ pub fn Number.parse(text: Str) -> Number? {
   Number { article: try parse_ordinal(article), paragraph: try parse_ordinal(try paragraph) }
 }
 
-fn parse_articles(text: Str) -> List<Ordinal>? {
+fn parse_articles(text: Str) -> Articles? {
   var articles = List<Ordinal>()
-  for digits in text.split(',') {
-    article = try parse_ordinal(digits.trim())
-
-    // They have to rise, so that there's just one way to cite a set of articles.
-    if articles.last() is some(previous) and previous >= article { return none }
-    articles.push(article)
-  }
-
-  articles
+  for digits in text.split(',') { articles.push(try parse_ordinal(digits.trim())) }
+  Articles.of(articles)
 }
 
 fn Citation.parse(inside: Str) -> Citation? {

@@ -1,8 +1,8 @@
 // What a reference means. Its numbers are read once, when it's written, and from then on it holds
 // identities, so renumbering has nothing to update. Only adding or striking out text does.
 import ./amendment { Amendment }
-import ./outline { Outline, ParagraphId }
-import ./passage { Citation, Number, Ordinal }
+import ./outline { Outline, ParagraphId, one_article_each }
+import ./passage { Articles, Citation, Number, Ordinal }
 import ./renumbering
 
 // A reference to articles covers the paragraphs that they had when it was written, and those that
@@ -11,23 +11,35 @@ import ./renumbering
 // outline has a lower count, and none of the added paragraphs.
 pub type Target = paragraph(ParagraphId) | articles(covered: List<ParagraphId>, marked_at: Int?)
 
+// Whether everything that's cited is there.
+pub spec fn exists(cited: Citation, outline: Outline) -> Bool {
+  match cited {
+    :paragraph(number) => outline.has(number)
+    :articles(articles) | :partly_struck(articles) => every article in articles {
+      article <= outline.sizes.size
+    }
+    :struck => true
+  }
+}
+
+// Whether the reference is to just the text that's cited, and is marked just if it's written so.
+pub spec fn Target.means(self, cited: Citation, outline: Outline) -> Bool {
+  opaque
+  @is_marked() == (cited is :partly_struck(_)) and match cited {
+    :paragraph(number) => self is :paragraph(id) and outline.names(number, id)
+    :articles(articles) | :partly_struck(articles) => self is :articles(_, _)
+      and every id: ParagraphId {
+        @covers(id) == any article in articles { outline.members(article).has(id) }
+      }
+    :struck => self is :articles(covered, _) and covered.is_empty()
+  }
+}
+
 pub fn Target.of(citation: Citation, outline: Outline) -> Target {
-  claim if succeeds {
-    result.fits(outline) and result.is_marked() == (citation is :partly_struck(_))
-  }
-
-  claim if succeeds and citation is :articles(articles) | :partly_struck(articles) {
-    every id: ParagraphId {
-      result.covers(id) == any article in articles { outline.members(article).has(id) }
-    }
-  }
-
-  claim if citation is :paragraph(number) {
-    if outline.has(number) {
-      succeeds and result is :paragraph(id) and outline.names(number, id)
-    } else {
-      fails
-    }
+  claim succeeds == exists(citation, outline)
+  claim if succeeds { result.fits(outline) and result.means(citation, outline) }
+  claim if succeeds { result.reads_as(citation, outline) } by {
+    reads_as_written(result, citation, outline)
   }
 
   match citation {
@@ -158,8 +170,28 @@ pub spec fn Target.is_deleted(self, outline: Outline) -> Bool {
   }
 }
 
+pub spec fn Target.reads_as(self, cited: Citation, outline: Outline) -> Bool {
+  opaque
+  match cited {
+    :paragraph(number) => self is :paragraph(id) and outline.names(number, id)
+    :articles(articles) | :partly_struck(articles) => self is :articles(covered, marked_at)
+      and are_holders(articles, covered, outline)
+      and (cited is :partly_struck(_))
+        == (marked_at is some(count) and count <= outline.struck_count())
+    :struck => @is_deleted(outline)
+  }
+}
+
 // Returns how the reference reads in this numbering.
 pub fn Target.citation(self, outline: Outline) -> Citation {
+  // There's no other way to read it.
+  claim @reads_as(result, outline)
+  claim every cited: Citation {
+    if @reads_as(cited, outline) { cited == result }
+  } by {
+    reads_one_way(self, cited, result, outline)
+  }
+
   claim (result is :struck) == @is_deleted(outline)
   claim if @fits(outline) {
     (result is :partly_struck(_)) == (@is_marked() and not @is_deleted(outline))
@@ -199,6 +231,7 @@ spec fn are_holders(articles: [Ordinal], ids: [ParagraphId], outline: Outline) -
 
 fn articles_holding(ids: [ParagraphId], outline: Outline) -> List<Ordinal> {
   claim are_holders(result, ids, outline)
+  claim every at in 1..result.size { result[at - 1] < result[at] }
   claim result.is_empty() == every id in ids { not outline.order.has(id) }
 
   var articles = List<Ordinal>()
@@ -210,4 +243,33 @@ fn articles_holding(ids: [ParagraphId], outline: Outline) -> List<Ordinal> {
   articles.sort()
   articles.dedup()
   articles
+}
+
+proof fn reads_one_way(target: Target, a: Citation, b: Citation, outline: Outline) {
+  require target.reads_as(a, outline), target.reads_as(b, outline)
+
+  claim a == b
+
+  if a is :articles(first) | :partly_struck(first)
+      and b is :articles(second) | :partly_struck(second) {
+    one_article_each(outline)
+    prove every article in first { second.has(article) }
+    prove every article in second { first.has(article) }
+    same_members_sorted(first, second, (x, y) => x < y)
+  }
+}
+
+proof fn reads_as_written(target: Target, cited: Citation, outline: Outline) {
+  require exists(cited, outline), target.fits(outline), target.means(cited, outline)
+
+  claim target.reads_as(cited, outline)
+
+  if cited is :articles(articles) | :partly_struck(articles) and target is :articles(covered, _) {
+    prove every id in covered { target.covers(id) }
+    prove every article in articles {
+      outline.members(article).size >= 1 and target.covers(outline.members(article)[0])
+    }
+
+    prove are_holders(articles, covered, outline)
+  }
 }
