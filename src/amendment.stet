@@ -17,13 +17,59 @@ pub type Amendment =
 
 pub spec fn Amendment.strikes(self) -> Bool { self is :strike_article(_) | :strike_paragraph(_) }
 
+// The text that the amendment brings for this number, if any.
+pub spec fn Amendment.text_for(self, number: Number) -> Passage? {
+  match self {
+    :insert_articles(first, articles) =>
+      (try articles.get(number.article - first)).get(number.paragraph - 1)
+    :insert_paragraph(at, passage) | :reword(at, passage) => if at == number {
+      passage
+    } else {
+      none
+    }
+    :split(_) | :merge(_) | :strike_article(_) | :strike_paragraph(_) => none
+  }
+}
+
 // Returns each text that the amendment brings, with the number that it has afterwards.
 pub fn Amendment.new_texts(self) -> List<(Number, Passage)> {
+  claim every i, (a, _) in result, j, (b, _) in result { i == j or a != b }
+  claim every (number, passage) in result { @text_for(number) == passage }
+  claim every number: Number {
+    if @text_for(number) is not none {
+      any (listed, _) in result { listed == number }
+    }
+  }
+
   match self {
     :insert_articles(first, articles) => {
       var texts = List<(Number, Passage)>()
       for offset, article in articles {
+        invariant every (number, _) in texts { number.article < first + offset }
+        invariant every i, (a, _) in texts, j, (b, _) in texts { i == j or a != b }
+        invariant every (number, passage) in texts { @text_for(number) == passage }
+        invariant every number: Number {
+          if @text_for(number) is not none and number.article < first + offset {
+            any (listed, _) in texts { listed == number }
+          }
+        }
+
         for at, passage in article {
+          invariant every (number, _) in texts {
+            number.article < first + offset
+              or (number.article == first + offset and number.paragraph <= at)
+          }
+
+          invariant every i, (a, _) in texts, j, (b, _) in texts { i == j or a != b }
+          invariant every (number, brought) in texts { @text_for(number) == brought }
+          invariant every number: Number {
+            if @text_for(number) is not none
+                and (number.article < first + offset
+                  or (number.article == first + offset and number.paragraph <= at)) {
+              any (listed, _) in texts { listed == number }
+            }
+          }
+
           texts.push((Number { article: first + offset, paragraph: at + 1 }, passage))
         }
       }

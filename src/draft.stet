@@ -1,7 +1,7 @@
 // All that's known about the draft apart from its words, which are in the text store.
 import ./amendment { Amendment, Article, Translation }
 import ./language { Language }
-import ./outline { Outline, ParagraphId }
+import ./outline { Outline, ParagraphId, one_number_each }
 import ./passage { Citation, Number, Ordinal, Passage }
 import ./reference { Change, Target }
 import ./renumbering
@@ -50,6 +50,7 @@ pub type Draft {
 }
   claim @wordings.size == @outline.issued
   claim every target in @targets { target.fits(@outline) }
+  claim every _, references in @texts, id in references { id < @targets.size }
 
   // No text is filed under a wording that's still to come.
   claim every text, _ in @texts {
@@ -123,8 +124,26 @@ pub fn Draft.standing(self, paragraph: ParagraphId, language: Language) -> Stand
   :missing
 }
 
+// Whether the text's references read like these in that numbering, one for one and in order.
+pub spec fn Draft.reads_as(self, text: TextId, cited: [Citation], outline: Outline) -> Bool {
+  @texts.get(text) is some(ids)
+    and ids.size == cited.size
+    and every at, id in ids { @targets[id].reads_as(cited[at], outline) }
+}
+
+// Whether the paragraph's present wording refers to just what the passage cites, in its order.
+pub spec fn Draft.is_worded_as(self, paragraph: ParagraphId, passage: Passage) -> Bool {
+  opaque
+  paragraph < @wordings.size
+    and @texts.get(TextId { paragraph, wording: @wordings[paragraph], language: @original })
+      is some(ids)
+    and ids.size == passage.citations.size
+    and every at, id in ids { @targets[id].means(passage.citations[at], @outline) }
+}
+
 // Returns how a text's references read now.
 pub fn Draft.citations(self, text: TextId) -> List<Citation> {
+  claim @reads_as(text, result, @outline)
   claim result.size == @texts[text].size
     and every at, id in @texts[text] { result[at] == @targets[id].citation(@outline) }
 
@@ -209,7 +228,16 @@ fn renumbered(before: Outline, amendment: Amendment) -> Outline {
 
 data NewWording { paragraph: ParagraphId, targets: List<Target> }
 
+spec fn NewWording.means(self, passage: Passage, outline: Outline) -> Bool {
+  @targets.size == passage.citations.size
+    and every at, target in @targets { target.means(passage.citations[at], outline) }
+}
+
 fn NewWording.of(number: Number, passage: Passage, outline: Outline) -> NewWording {
+  claim succeeds
+    == (outline.has(number)
+      and every cited in passage.citations { reference.exists(cited, outline) })
+  claim if succeeds { result.means(passage, outline) }
   claim if succeeds {
     outline.names(number, result.paragraph)
       and every target in result.targets { target.fits(outline) }
@@ -217,7 +245,14 @@ fn NewWording.of(number: Number, passage: Passage, outline: Outline) -> NewWordi
 
   paragraph = outline.paragraph(number)
   var targets = List<Target>()
-  for citation in passage.citations {
+  for at, citation in passage.citations {
+    invariant targets.size == at
+    invariant every nth, target in targets {
+      target.means(passage.citations[nth], outline) and target.fits(outline)
+    }
+
+    invariant every cited in passage.citations[..at] { reference.exists(cited, outline) }
+
     target = Target.of(citation, outline) catch _ {
       fail Refusal.unknown_reference(number, citation)
     }
@@ -226,6 +261,22 @@ fn NewWording.of(number: Number, passage: Passage, outline: Outline) -> NewWordi
   }
 
   NewWording { paragraph, targets }
+}
+
+fn NewWording.all_of(texts: [(Number, Passage)], outline: Outline) -> List<NewWording> {
+  claim if succeeds {
+    result.size == texts.size and every at, (number, passage) in texts {
+      outline.names(number, result[at].paragraph) and result[at].means(passage, outline)
+    }
+  }
+
+  claim if succeeds {
+    every new in result, target in new.targets { target.fits(outline) }
+  }
+
+  var wordings = List<NewWording>()
+  for (number, passage) in texts { wordings.push(NewWording.of(number, passage, outline)) }
+  wordings
 }
 
 fn follow_all(edit targets: List<Target>, change: Change?, before: Outline, after: Outline) {
@@ -265,6 +316,19 @@ fn follow_all(edit targets: List<Target>, change: Change?, before: Outline, afte
 fn Draft.adopt(edit self, take new: NewWording) {
   proved require every target in new.targets { target.fits(@outline) }
 
+  claim @outline == old @outline and @targets == old @targets + new.targets
+  claim new.paragraph < @wordings.size
+    and @wordings == (old @wordings).with_item_at(new.paragraph, old @wordings[new.paragraph] + 1)
+  claim every text: TextId {
+    if text == @present(new.paragraph, @original) {
+      @texts.get(text) is some(ids)
+        and ids.size == new.targets.size
+        and every at, id in ids { id == old @targets.size + at }
+    } else {
+      @texts.get(text) == (old @texts).get(text)
+    }
+  }
+
   claim every language: Language {
     @is_current(new.paragraph, language) == (language == @original)
   }
@@ -279,6 +343,43 @@ fn Draft.adopt(edit self, take new: NewWording) {
   @targets.append(new.targets)
 }
 
+// Whether this is its paragraph's present wording.
+spec fn Draft.has_adopted(self, new: NewWording) -> Bool {
+  new.paragraph < @wordings.size
+    and @texts.get(TextId {
+      paragraph: new.paragraph,
+      wording: @wordings[new.paragraph],
+      language: @original,
+    }) is some(ids)
+    and ids.size == new.targets.size
+    and every at, id in ids { @targets[id] == new.targets[at] }
+}
+
+fn Draft.adopt_all(edit self, take wordings: List<NewWording>) {
+  proved require every new in wordings, target in new.targets { target.fits(@outline) }
+  proved require every i, a in wordings, j, b in wordings { i == j or a.paragraph != b.paragraph }
+
+  claim every new in old wordings { @has_adopted(new) }
+  claim @outline == old @outline and (old @targets).is_prefix_of(@targets)
+  claim every text, references in old @texts { @texts.get(text) == references }
+  claim every text, _ in @texts { text.language == @original or (old @texts).has(text) }
+  claim every id, wording in old @wordings {
+    @wordings[id] == wording or any new in old wordings { new.paragraph == id }
+  }
+
+  for at, new in take wordings {
+    invariant every done in (old wordings)[..at] { @has_adopted(done) }
+    invariant @outline == old @outline and (old @targets).is_prefix_of(@targets)
+    invariant every text, references in old @texts { @texts.get(text) == references }
+    invariant every text, _ in @texts { text.language == @original or (old @texts).has(text) }
+    invariant every id, wording in old @wordings {
+      @wordings[id] == wording or any done in (old wordings)[..at] { done.paragraph == id }
+    }
+
+    @adopt(new)
+  }
+}
+
 pub fn Draft.amend(edit self, amendment: Amendment) {
   claim if fails { identical(self, old self) }
 
@@ -288,6 +389,15 @@ pub fn Draft.amend(edit self, amendment: Amendment) {
 
   // Only striking out removes a paragraph.
   claim if not amendment.strikes() { @outline.keeps_all_of(old @outline) }
+
+  // Each new wording has the references that were written, one for one and in order.
+  claim if succeeds {
+    every number: Number, id: ParagraphId {
+      if amendment.text_for(number) is some(passage) and @outline.names(number, id) {
+        @is_worded_as(id, passage)
+      }
+    }
+  }
 
   // A reference is marked just when striking out takes one of its articles.
   claim if succeeds {
@@ -329,16 +439,19 @@ pub fn Draft.amend(edit self, amendment: Amendment) {
   // Everything that can be refused comes before the first change.
   outline = renumbered(@outline, amendment)
   change = Change.of(amendment, @outline)
-  var new_wordings = List<NewWording>()
-  for (number, passage) in amendment.new_texts() {
-    new_wordings.push(NewWording.of(number, passage, outline))
+  texts = amendment.new_texts()
+  new_wordings = NewWording.all_of(texts, outline)
+  prove every i, a in new_wordings, j, b in new_wordings {
+    if a.paragraph == b.paragraph { i == j }
+  } by {
+    one_number_each(outline, texts[i].0, texts[j].0, a.paragraph)
   }
 
   // Earlier wordings follow too, since their translations may be shown or still be on the way.
   follow_all(edit @targets, change, @outline, outline)
   @wordings.grow_to(outline.issued, 0)
   @outline = outline
-  for new in take new_wordings { @adopt(new) }
+  @adopt_all(new_wordings)
 }
 
 pub fn Draft.circulate(edit self, name: Str) {
