@@ -264,6 +264,10 @@ fn NewWording.of(number: Number, passage: Passage, outline: Outline) -> NewWordi
 }
 
 fn NewWording.all_of(texts: [(Number, Passage)], outline: Outline) -> List<NewWording> {
+  claim succeeds == every (number, passage) in texts {
+    outline.has(number) and every cited in passage.citations { reference.exists(cited, outline) }
+  }
+
   claim if succeeds {
     result.size == texts.size and every at, (number, passage) in texts {
       outline.names(number, result[at].paragraph) and result[at].means(passage, outline)
@@ -381,6 +385,7 @@ fn Draft.adopt_all(edit self, take wordings: List<NewWording>) {
 }
 
 pub fn Draft.amend(edit self, amendment: Amendment) {
+  claim succeeds == renumbering.is_valid(amendment, old @outline)
   claim if fails { identical(self, old self) }
 
   // It acts on just the place that it names, and reorders nothing.
@@ -433,6 +438,15 @@ pub fn Draft.amend(edit self, amendment: Amendment) {
   }
 
   if amendment is :reword(number, passage) {
+    prove if @outline.has(number) {
+      every cited: Citation {
+        reference.exists(cited, @outline) == renumbering.can_cite(amendment, @outline, cited)
+      }
+    } by {
+      renumbering.has_room_for_texts(amendment, @outline, @outline, number)
+    }
+
+    prove amendment.text_for(number) == passage
     return @adopt(NewWording.of(number, passage, @outline))
   }
 
@@ -440,6 +454,14 @@ pub fn Draft.amend(edit self, amendment: Amendment) {
   outline = renumbered(@outline, amendment)
   change = Change.of(amendment, @outline)
   texts = amendment.new_texts()
+  prove every (number, passage) in texts {
+    outline.has(number) and every cited in passage.citations {
+      reference.exists(cited, outline) == renumbering.can_cite(amendment, @outline, cited)
+    }
+  } by {
+    renumbering.has_room_for_texts(amendment, @outline, outline, number)
+  }
+
   new_wordings = NewWording.all_of(texts, outline)
   prove every i, a in new_wordings, j, b in new_wordings {
     if a.paragraph == b.paragraph { i == j }

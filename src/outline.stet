@@ -75,6 +75,8 @@ pub spec fn Outline.names(self, number: Number, id: Int) -> Bool {
   @has(number) and @order.get(@place(number)) is some(found) and found == id
 }
 
+pub spec fn Outline.size_of(self, article: Int) -> Int { @sizes.get(article - 1) else 0 }
+
 // Whether a paragraph can be put at this number without leaving a gap.
 pub spec fn Outline.has_room_for(self, number: Number) -> Bool {
   number.article <= @sizes.size and number.paragraph <= @sizes[number.article - 1] + 1

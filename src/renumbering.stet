@@ -1,7 +1,8 @@
 // What each amendment does to the numbers, for claims to use. None of this runs.
 import ./amendment { Amendment, Article }
 import ./outline { Outline, ParagraphId }
-import ./passage { Number }
+import ./passage { Citation, Number, Ordinal }
+import ./reference
 
 // Whether the draft has the place that the amendment names.
 pub spec fn has_place(amendment: Amendment, before: Outline) -> Bool {
@@ -12,6 +13,40 @@ pub spec fn has_place(amendment: Amendment, before: Outline) -> Bool {
     :split(number) => before.has(number) and number.paragraph > 1
     :merge(article) => article <= before.sizes.size
     :strike_article(article) => article <= before.sizes.size
+  }
+}
+
+// How many paragraphs an article has once the amendment's texts are in, or 0 if there's none such.
+spec fn size_with_texts(amendment: Amendment, before: Outline, article: Int) -> Int {
+  match amendment {
+    :insert_articles(first, articles) => match articles.get(article - first) {
+      some(inserted) => inserted.size
+      none => before.size_of(if article < first { article } else { article - articles.size })
+    }
+    :insert_paragraph(number, _) => before.size_of(article)
+      + if article == number.article { 1 } else { 0 }
+    :reword(_, _) | :split(_) | :merge(_) | :strike_article(_) | :strike_paragraph(_) =>
+      before.size_of(article)
+  }
+}
+
+// Whether all that a text of the amendment cites will be there afterwards.
+pub spec fn can_cite(amendment: Amendment, before: Outline, cited: Citation) -> Bool {
+  opaque
+  match cited {
+    :paragraph(number) => number.paragraph <= size_with_texts(amendment, before, number.article)
+    :articles(articles) | :partly_struck(articles) => every article in articles {
+      size_with_texts(amendment, before, article) > 0
+    }
+    :struck => true
+  }
+}
+
+pub spec fn is_valid(amendment: Amendment, before: Outline) -> Bool {
+  has_place(amendment, before) and every number: Number {
+    if amendment.text_for(number) is some(passage) {
+      every cited in passage.citations { can_cite(amendment, before, cited) }
+    }
   }
 }
 
@@ -101,5 +136,30 @@ pub spec fn keeps_order(before: Outline, after: Outline) -> Bool {
   opaque
   every i, a in before.order, j, b in before.order, p, c in after.order, q, d in after.order {
     if a == c and b == d { (i < j) == (p < q) }
+  }
+}
+
+// So an amendment that was made has the numbers of its texts, and they can cite just what exists.
+pub proof fn has_room_for_texts(
+  amendment: Amendment,
+  before: Outline,
+  after: Outline,
+  number: Number,
+) {
+  require has_place(amendment, before), is_renumbered(amendment, before, after)
+  require amendment.text_for(number) is not none
+
+  claim after.has(number)
+  claim every cited: Citation {
+    reference.exists(cited, after) == can_cite(amendment, before, cited)
+  }
+
+  prove every article: Ordinal {
+    before.size_of(article) == before.members(article).size
+      and after.size_of(article) == after.members(article).size
+  }
+
+  prove every article: Ordinal {
+    after.size_of(article) == size_with_texts(amendment, before, article)
   }
 }
