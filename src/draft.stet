@@ -114,6 +114,17 @@ pub fn Draft.standing(self, paragraph: ParagraphId, language: Language) -> Stand
   claim (result is :current(_)) == @is_current(paragraph, language)
   claim if result is :current(text) { text == @present(paragraph, language) }
 
+  // Failing that, it's the latest wording that was translated, whichever arrived last.
+  claim if result is :outdated(text) {
+    @texts.has(text) and text.paragraph == paragraph and text.language == language
+  }
+
+  claim every text, _ in @texts {
+    if text.paragraph == paragraph and text.language == language and text.wording >= 1 {
+      result is :current(shown) | :outdated(shown) and shown.wording >= text.wording
+    }
+  }
+
   present = @present(paragraph, language)
   if @texts.has(present) { return :current(present) }
   for wording in reverse 1..present.wording {
@@ -422,6 +433,17 @@ pub fn Draft.amend(edit self, amendment: Amendment) {
     }
   }
 
+  // It changes no text that's there, and every paragraph that it doesn't reword keeps its wording.
+  // So their translations are as current as they were.
+  claim every text, references in old @texts { @texts.get(text) == references }
+  claim every text, _ in @texts { text.language == @original or (old @texts).has(text) }
+  claim every id, wording in old @wordings {
+    (amendment is :reword(number, _) and @outline.names(number, id))
+      or (@wordings[id] == wording and every language: Language {
+        @is_current(id, language) == (old self).is_current(id, language)
+      })
+  }
+
   // No amendment makes a translation current.
   claim every id: ParagraphId, language: Language {
     if language != @original and @is_current(id, language) { (old self).is_current(id, language) }
@@ -469,6 +491,10 @@ pub fn Draft.amend(edit self, amendment: Amendment) {
     one_number_each(outline, texts[i].0, texts[j].0, a.paragraph)
   }
 
+  prove every new in new_wordings { new.paragraph >= @outline.issued } by {
+    renumbering.words_only_new_paragraphs(amendment, @outline, outline)
+  }
+
   // Earlier wordings follow too, since their translations may be shown or still be on the way.
   follow_all(edit @targets, change, @outline, outline)
   @wordings.grow_to(outline.issued, 0)
@@ -477,7 +503,8 @@ pub fn Draft.amend(edit self, amendment: Amendment) {
 }
 
 pub fn Draft.circulate(edit self, name: Str) {
-  claim identical(@texts, old @texts) and @wordings == old @wordings and @outline == old @outline
+  claim succeeds == not (old @revisions).has(name)
+  claim identical(self, Draft { ..old self, revisions: @revisions })
   claim if succeeds {
     @revisions.get(name) == Revision { outline: @outline, wordings: @wordings }
   }
@@ -515,7 +542,7 @@ fn Draft.translated_references(
 // Files a translation under the wording that it was made from, and returns where.
 pub fn Draft.receive(edit self, translation: Translation) -> TextId {
   claim if fails { identical(self, old self) }
-  claim @wordings == old @wordings and @outline == old @outline
+  claim identical(self, Draft { ..old self, texts: @texts })
   claim if succeeds {
     @revisions.get(translation.revision) is some(revision)
       and revision.outline.names(translation.number, result.paragraph)
@@ -526,6 +553,13 @@ pub fn Draft.receive(edit self, translation: Translation) -> TextId {
   // It has just the references of that wording in the original.
   claim if succeeds {
     is_permutation(@texts[result], @texts[TextId { ..result, language: @original }])
+  }
+
+  // It changes no other text, whichever wording it translates.
+  claim if succeeds {
+    result.language != @original and every other: TextId {
+      other == result or @texts.get(other) == (old @texts).get(other)
+    }
   }
 
   // A translation of the present wording counts at once.

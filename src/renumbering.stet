@@ -163,3 +163,17 @@ pub proof fn has_room_for_texts(
     after.size_of(article) == size_with_texts(amendment, before, article)
   }
 }
+
+pub proof fn words_only_new_paragraphs(amendment: Amendment, before: Outline, after: Outline) {
+  require amendment is not :reword(_, _), is_renumbered(amendment, before, after)
+
+  claim every number: Number, id: ParagraphId {
+    if amendment.text_for(number) is not none and after.names(number, id) { id >= before.issued }
+  }
+
+  prove every number: Number, id: ParagraphId {
+    if after.names(number, id) {
+      after.members(number.article).get(number.paragraph - 1) == id
+    }
+  }
+}
