@@ -70,6 +70,10 @@ pub spec fn Outline.place(self, number: Number) -> Int {
   @ahead_of(number.article) + number.paragraph - 1
 }
 
+pub spec fn Outline.paragraph_at(self, number: Number) -> ParagraphId? {
+  if @has(number) { @order.get(@place(number)) } else { none }
+}
+
 // Whether this is the paragraph's number.
 pub spec fn Outline.names(self, number: Number, id: Int) -> Bool {
   @has(number) and @order.get(@place(number)) is some(found) and found == id
