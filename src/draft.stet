@@ -63,9 +63,18 @@ pub type Draft {
       and every id, wording in revision.wordings { wording <= @wordings[id] }
   }
 
+  claim every _, revision in @revisions { revision.outline.is_no_later_than(@outline) }
+
   // A revision never changes once it has been circulated.
   claim every method {
     every name, revision in old @revisions { @revisions.get(name) == revision }
+  }
+
+  // Nor does the way that a reference read in it, however late its translations come.
+  claim every method {
+    every _, revision in old @revisions, id, target in old @targets {
+      id < @targets.size and @targets[id].reads_like(target, revision.outline)
+    }
   }
 
   // A paragraph never goes back to an earlier wording.
@@ -221,6 +230,7 @@ fn renumbered(before: Outline, amendment: Amendment) -> Outline {
   }
 
   claim if succeeds { result.struck_count() >= before.struck_count() }
+  claim if succeeds and amendment.strikes() { result.struck_count() > before.struck_count() }
   claim if succeeds and not amendment.strikes() { result.keeps_all_of(before) }
 
   var outline = before
@@ -297,6 +307,7 @@ fn NewWording.all_of(texts: [(Number, Passage)], outline: Outline) -> List<NewWo
 fn follow_all(edit targets: List<Target>, change: Change?, before: Outline, after: Outline) {
   proved require reference.accounts_for(change, before, after)
   proved require after.revives_nothing_of(before), after.struck_count() >= before.struck_count()
+  proved require if change is some(:struck(_, _)) { after.struck_count() > before.struck_count() }
   proved require if change is some(:added(new, neighbour)) {
     before.issued <= new < after.issued and before.order.has(neighbour)
   }
@@ -304,6 +315,7 @@ fn follow_all(edit targets: List<Target>, change: Change?, before: Outline, afte
   proved require every target in targets { target.fits(before) }
 
   claim targets.size == old targets.size and every target in targets { target.fits(after) }
+  claim every id, target in old targets { targets[id].keeps_mark_of(target, before) }
   claim every id, target in old targets {
     targets[id].continues(target, before)
       and targets[id].is_marked() == (target.is_marked() or target.loses_article(before, after))
@@ -497,6 +509,12 @@ pub fn Draft.amend(edit self, amendment: Amendment) {
 
   // Earlier wordings follow too, since their translations may be shown or still be on the way.
   follow_all(edit @targets, change, @outline, outline)
+  prove every _, revision in @revisions, id, target in old @targets {
+    @targets[id].reads_like(target, revision.outline)
+  } by {
+    reference.past_readings_stay(target, @targets[id], revision.outline, @outline)
+  }
+
   @wordings.grow_to(outline.issued, 0)
   @outline = outline
   @adopt_all(new_wordings)

@@ -57,6 +57,10 @@ pub spec fn Outline.only_adds_to(self, earlier: Outline) -> Bool {
     and renumbering.keeps_order(earlier, self)
 }
 
+pub spec fn Outline.is_no_later_than(self, other: Outline) -> Bool {
+  @issued <= other.issued and @struck_count() <= other.struck_count()
+}
+
 pub fn Outline.new() -> Outline { Outline {} }
 
 // How many paragraphs have been struck out so far. Each strike raises it, and nothing lowers it.

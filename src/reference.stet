@@ -153,6 +153,12 @@ pub spec fn Target.fits(self, outline: Outline) -> Bool {
 
 pub spec fn Target.is_marked(self) -> Bool { self is :articles(_, some(_)) }
 
+// Whether the mark is as it was, or else was made after this outline.
+pub spec fn Target.keeps_mark_of(self, earlier: Target, outline: Outline) -> Bool {
+  (:articles(_, now), :articles(_, then)) = (self, earlier) else return true
+  now == then or (then is none and now is some(count) and count > outline.struck_count())
+}
+
 // Whether the reference covered text in one of the articles, and none of that text is left.
 pub spec fn Target.loses_article(self, before: Outline, after: Outline) -> Bool {
   opaque
@@ -180,6 +186,12 @@ pub spec fn Target.reads_as(self, cited: Citation, outline: Outline) -> Bool {
         == (marked_at is some(count) and count <= outline.struck_count())
     :struck => @is_deleted(outline)
   }
+}
+
+pub spec fn Target.reads_like(self, other: Target, outline: Outline) -> Bool {
+  opaque
+  self == other
+    or every cited: Citation { @reads_as(cited, outline) == other.reads_as(cited, outline) }
 }
 
 // Returns how the reference reads in this numbering.
@@ -272,4 +284,19 @@ proof fn reads_as_written(target: Target, cited: Citation, outline: Outline) {
 
     prove are_holders(articles, covered, outline)
   }
+}
+
+// What happens to a reference after `before` doesn't show in a revision that's no later.
+pub proof fn past_readings_stay(
+  earlier: Target,
+  later: Target,
+  revision: Outline,
+  before: Outline,
+) {
+  require later.continues(earlier, before), later.keeps_mark_of(earlier, before)
+  require revision.is_no_later_than(before)
+
+  claim later.reads_like(earlier, revision)
+
+  one_article_each(revision)
 }
