@@ -54,7 +54,7 @@ pub type Draft {
 
   // No text is filed under a wording that's still to come.
   claim every text, _ in @texts {
-    text.paragraph < @wordings.size and text.wording <= @wordings[text.paragraph]
+    text.paragraph < @wordings.size and 1 <= text.wording <= @wordings[text.paragraph]
   }
 
   // Nor does a revision hold such a wording.
@@ -119,19 +119,33 @@ pub spec fn Draft.is_current(self, paragraph: ParagraphId, language: Language) -
     and @texts.has(TextId { paragraph, wording: @wordings[paragraph], language })
 }
 
+// Whether this is the text of the paragraph's latest wording that the language has.
+pub spec fn Draft.is_latest(
+  self,
+  text: TextId,
+  paragraph: ParagraphId,
+  language: Language,
+) -> Bool {
+  @texts.has(text)
+    and text.paragraph == paragraph
+    and text.language == language
+    and every other, _ in @texts {
+      if other.paragraph == paragraph and other.language == language {
+        other.wording <= text.wording
+      }
+    }
+}
+
+pub spec fn Draft.has_no_text(self, paragraph: ParagraphId, language: Language) -> Bool {
+  every text, _ in @texts { text.paragraph != paragraph or text.language != language }
+}
+
 pub fn Draft.standing(self, paragraph: ParagraphId, language: Language) -> Standing {
   claim (result is :current(_)) == @is_current(paragraph, language)
   claim if result is :current(text) { text == @present(paragraph, language) }
-
-  // Failing that, it's the latest wording that was translated, whichever arrived last.
-  claim if result is :outdated(text) {
-    @texts.has(text) and text.paragraph == paragraph and text.language == language
-  }
-
-  claim every text, _ in @texts {
-    if text.paragraph == paragraph and text.language == language and text.wording >= 1 {
-      result is :current(shown) | :outdated(shown) and shown.wording >= text.wording
-    }
+  claim match result {
+    :current(text) | :outdated(text) => @is_latest(text, paragraph, language)
+    :missing => @has_no_text(paragraph, language)
   }
 
   present = @present(paragraph, language)
@@ -158,7 +172,10 @@ pub spec fn Draft.is_worded_as(self, paragraph: ParagraphId, passage: Passage) -
     and @texts.get(TextId { paragraph, wording: @wordings[paragraph], language: @original })
       is some(ids)
     and ids.size == passage.citations.size
-    and every at, id in ids { @targets[id].means(passage.citations[at], @outline) }
+    and every at, id in ids {
+      @targets[id].means(passage.citations[at], @outline)
+        and @targets[id].reads_as(passage.citations[at], @outline)
+    }
 }
 
 // Returns how a text's references read now.
@@ -250,8 +267,9 @@ fn renumbered(before: Outline, amendment: Amendment) -> Outline {
 data NewWording { paragraph: ParagraphId, targets: List<Target> }
 
 spec fn NewWording.means(self, passage: Passage, outline: Outline) -> Bool {
-  @targets.size == passage.citations.size
-    and every at, target in @targets { target.means(passage.citations[at], outline) }
+  @targets.size == passage.citations.size and every at, target in @targets {
+    target.means(passage.citations[at], outline) and target.reads_as(passage.citations[at], outline)
+  }
 }
 
 fn NewWording.of(number: Number, passage: Passage, outline: Outline) -> NewWording {
@@ -269,7 +287,9 @@ fn NewWording.of(number: Number, passage: Passage, outline: Outline) -> NewWordi
   for at, citation in passage.citations {
     invariant targets.size == at
     invariant every nth, target in targets {
-      target.means(passage.citations[nth], outline) and target.fits(outline)
+      target.means(passage.citations[nth], outline)
+        and target.reads_as(passage.citations[nth], outline)
+        and target.fits(outline)
     }
 
     invariant every cited in passage.citations[..at] { reference.exists(cited, outline) }
@@ -420,9 +440,9 @@ pub fn Draft.amend(edit self, amendment: Amendment) {
 
   // Each new wording has the references that were written, one for one and in order.
   claim if succeeds {
-    every number: Number, id: ParagraphId {
-      if amendment.text_for(number) is some(passage) and @outline.names(number, id) {
-        @is_worded_as(id, passage)
+    every number: Number {
+      if amendment.text_for(number) is some(passage) {
+        @outline.paragraph_at(number) is some(id) and @is_worded_as(id, passage)
       }
     }
   }

@@ -5,6 +5,7 @@ import ./language { Language }
 import ./outline { ParagraphId }
 import ./passage { Number, Passage }
 import ./record { Event }
+import ./renumbering
 import ./text_store { TextStore }
 
 pub type Treaty { pub readonly draft: Draft, store: TextStore }
@@ -30,12 +31,19 @@ pub fn Treaty.new(original: Language) -> Treaty {
 
 fn store_key(text: TextId) -> Text { "paragraph {text.paragraph}, wording {text.wording}" }
 
+// So one text can't overwrite another in the store.
+pub proof fn one_key_each(a: TextId, b: TextId) {
+  claim if store_key(a) == store_key(b) { a.paragraph == b.paragraph and a.wording == b.wording }
+}
+
 fn Treaty.save(edit self, text: TextId, passage: Passage) {
   @store.put(text.language.name, store_key(text), "{passage}")
 }
 
 // The stored text has the numbers that it was written with, so they're replaced by today's.
 fn Treaty.load(self, text: TextId) -> Passage {
+  claim if succeeds { @draft.reads_as(text, result.citations, @draft.outline) }
+
   lost = LostText { language: text.language, key: store_key(text) }
   stored = @store.get(text.language.name, lost.key) else fail lost
   written = Passage.parse(stored) catch _ { fail lost }
@@ -45,6 +53,18 @@ fn Treaty.load(self, text: TextId) -> Passage {
 }
 
 pub fn Treaty.apply(edit self, event: Event) {
+  claim succeeds == match event {
+    :amend(amendment) => renumbering.is_valid(amendment, old @draft.outline)
+    :circulate(name) => not (old @draft.revisions).has(name)
+    :receive(translation) => (old @draft).can_receive(translation)
+  }
+
+  // The draft takes just this step, once.
+  claim Draft.amend.calls.size + Draft.circulate.calls.size + Draft.receive.calls.size == 1
+  claim before Draft.amend(_, amendment) { event == :amend(amendment) }
+  claim before Draft.circulate(_, name) { event is :circulate(given) and given == name }
+  claim before Draft.receive(_, translation) { event == :receive(translation) }
+
   match event {
     :amend(amendment) => {
       @draft.amend(amendment)
@@ -60,7 +80,20 @@ pub fn Treaty.apply(edit self, event: Event) {
   }
 }
 
+// Whether the row has the references of the latest text in that language, as they read now.
+spec fn Row.cites_as(self, draft: Draft, language: Language) -> Bool {
+  opaque
+  match @content {
+    :current(passage) | :outdated(passage) => any text, _ in draft.texts {
+      draft.is_latest(text, @id, language)
+        and draft.reads_as(text, passage.citations, draft.outline)
+    }
+    :missing => draft.has_no_text(@id, language)
+  }
+}
+
 fn Treaty.row(self, id: ParagraphId, number: Number, language: Language) -> Row {
+  claim if succeeds { result.cites_as(@draft, language) }
   claim if succeeds {
     result.id == id
       and result.number == number
@@ -90,6 +123,10 @@ pub fn Treaty.edition(self, language: Language) -> List<Row> {
     every row in result {
       (row.content is :current(_)) == @draft.is_current(row.id, language)
     }
+  }
+
+  claim if succeeds {
+    every row in result { row.cites_as(@draft, language) }
   }
 
   var rows = List<Row>()
