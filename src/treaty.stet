@@ -118,6 +118,10 @@ pub fn Treaty.edition(self, language: Language) -> List<Row> {
     }
   }
 
+  claim if succeeds {
+    every i, a in result, j, b in result { i == j or a.number != b.number }
+  }
+
   // Just the texts of present wordings are shown as current.
   claim if succeeds {
     every row in result {
