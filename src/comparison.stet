@@ -264,8 +264,25 @@ fn Difference.subject(self) -> Subject {
   }
 }
 
+// Whether both are about one paragraph's flag or its nth reference, or about one stray number.
+spec fn Difference.continues(self, earlier: Difference) -> Bool {
+  @language == earlier.language
+    and @paragraph == earlier.paragraph
+    and match (@disagreement, earlier.disagreement) {
+      (:stray, :stray) => @number == earlier.number
+      (:reference(a, _, _), :reference(b, _, _)) => a == b
+      (:stray | :reference(_, _, _), _) | (_, :stray | :reference(_, _, _)) => false
+      else => true
+    }
+}
+
 // Returns the differences about something on which the two agreed before.
 pub fn arisen(before: [Difference], after: [Difference]) -> List<Difference> {
+  claim every difference: Difference {
+    result.has(difference)
+      == (after.has(difference) and not any earlier in before { difference.continues(earlier) })
+  }
+
   known = Set.of(before.map(difference => difference.subject()))
   after.filter(difference => not known.has(difference.subject()))
 }

@@ -49,6 +49,22 @@ test "a translation under the wrong number is listed at both places" {
     == [("1.2 fr", :only_new_current), ("2.2 fr", :stray)]
 }
 
+test "a difference doesn't arise again when it changes its kind, or its paragraph's number" {
+  flag = Difference {
+    number: at(1, 1),
+    language: :fr,
+    paragraph: 0,
+    disagreement: :only_new_current,
+  }
+
+  later = Difference { ..flag, number: at(2, 1), disagreement: :other_words }
+  expect arisen([flag], [later]) == []
+
+  stray = Difference { ..flag, paragraph: none, disagreement: :stray }
+  shifted = Difference { ..stray, number: at(2, 1) }
+  expect arisen([flag, stray], [stray, shifted]) == [shifted]
+}
+
 test "references are compared in an outdated text, but not between different texts" {
   expect disagreements(:current(text(`a {1} {2}`)), :outdated(text(`a {1} {3}`)))
     == [:only_old_current, :reference(2, :articles([2]), :articles([3]))]
