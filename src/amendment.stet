@@ -17,6 +17,10 @@ pub type Amendment =
 
 pub spec fn Amendment.strikes(self) -> Bool { self is :strike_article(_) | :strike_paragraph(_) }
 
+pub spec fn Amendment.strikes_out(self, number: Number) -> Bool {
+  self == :strike_paragraph(number) or self == :strike_article(number.article)
+}
+
 // The text that the amendment brings for this number, if any.
 pub spec fn Amendment.text_for(self, number: Number) -> Passage? {
   match self {

@@ -235,6 +235,12 @@ fn renumbered(before: Outline, amendment: Amendment) -> Outline {
   claim if amendment is not :reword(_, _) { succeeds == renumbering.has_place(amendment, before) }
   claim if succeeds { renumbering.is_renumbered(amendment, before, result) }
   claim if succeeds { renumbering.keeps_order(before, result) }
+  claim if succeeds {
+    every number: Number, id: ParagraphId {
+      if before.names(number, id) { result.order.has(id) != amendment.strikes_out(number) }
+    }
+  }
+
   claim if succeeds { result.revives_nothing_of(before) }
   claim if succeeds {
     reference.accounts_for(Change.of(amendment, before), before, result)
@@ -435,7 +441,15 @@ pub fn Draft.amend(edit self, amendment: Amendment) {
   claim if succeeds { renumbering.is_renumbered(amendment, old @outline, @outline) }
   claim renumbering.keeps_order(old @outline, @outline)
 
-  // Only striking out removes a paragraph.
+  // Only striking out removes a paragraph, and just one that it names.
+  claim if succeeds {
+    every number: Number, id: ParagraphId {
+      if (old @outline).names(number, id) {
+        @outline.order.has(id) != amendment.strikes_out(number)
+      }
+    }
+  }
+
   claim if not amendment.strikes() { @outline.keeps_all_of(old @outline) }
 
   // Each new wording has the references that were written, one for one and in order.

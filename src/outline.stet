@@ -108,6 +108,13 @@ pub proof fn one_number_each(outline: Outline, a: Number, b: Number, id: Paragra
   claim a == b
 }
 
+// Paragraph 3.2 is the second of article 3's members, so a claim about those is one about numbers.
+pub proof fn numbers_count_members(outline: Outline, number: Number, id: ParagraphId) {
+  claim outline.names(number, id)
+    == (outline.members(number.article).get(number.paragraph - 1) == id)
+  claim outline.names(number, id) == (outline.paragraph_at(number) == id)
+}
+
 pub proof fn one_article_each(outline: Outline) {
   claim every a in 1..=outline.sizes.size, id in outline.members(a) { outline.order.has(id) }
   claim every a in 1..=outline.sizes.size, b in 1..=outline.sizes.size, id in outline.members(a) {
@@ -118,6 +125,8 @@ pub proof fn one_article_each(outline: Outline) {
 fn Outline.start(self, article: Ordinal) -> Int { @sizes[..article - 1].sum() }
 
 pub fn Outline.has(self, number: Number) -> Bool {
+  claim result == (number.paragraph <= @members(number.article).size)
+
   number.article <= @sizes.size and number.paragraph <= @sizes[number.article - 1]
 }
 
@@ -189,10 +198,7 @@ pub fn Outline.insert_article(edit self, article: Ordinal) {
   @order.insert(@start(article), @issued)
   @sizes.insert(article - 1, 1)
   @issued += 1
-  prove every earlier in 1..=article { @ahead_of(earlier) == (old self).ahead_of(earlier) }
-  prove every later in article..=@sizes.size {
-    @ahead_of(later + 1) == (old self).ahead_of(later) + 1
-  }
+  proof renumbering.keeps_both_ends(old self, self, article, 0, 1)
 }
 
 pub fn Outline.insert_paragraph(edit self, number: Number) {
@@ -206,6 +212,7 @@ pub fn Outline.insert_paragraph(edit self, number: Number) {
   @order.insert(@position(number), @issued)
   @sizes[number.article - 1] += 1
   @issued += 1
+  proof renumbering.keeps_both_ends(old self, self, number.article, 1, 1)
 }
 
 // A new paragraph has this number, and the others are all still there, in the same order.
@@ -270,6 +277,7 @@ pub fn Outline.strike_article(edit self, article: Ordinal) {
   start = @start(article)
   size = @sizes.remove(article - 1)
   @order.remove_range(start, start + size)
+  proof renumbering.keeps_both_ends(old self, self, article, 1, 0)
 }
 
 // An article goes with its last paragraph.
@@ -291,7 +299,9 @@ pub fn Outline.strike_paragraph(edit self, number: Number) {
   _ = @order.remove(@position(number))
   if @sizes[number.article - 1] == 1 {
     _ = @sizes.remove(number.article - 1)
+    proof renumbering.keeps_both_ends(old self, self, number.article, 1, 0)
   } else {
     @sizes[number.article - 1] -= 1
+    proof renumbering.keeps_both_ends(old self, self, number.article, 1, 1)
   }
 }

@@ -131,6 +131,25 @@ pub spec fn keeps_other_articles(
     }
 }
 
+// It's enough that both of the outline's lists begin and end as they did.
+pub proof fn keeps_both_ends(before: Outline, after: Outline, first: Int, taken: Int, put: Int) {
+  require first >= 1, taken >= 0, put >= 0, first - 1 + taken <= before.sizes.size
+  require after.sizes.size == before.sizes.size - taken + put
+  require after.sizes[..first - 1] == before.sizes[..first - 1]
+  require after.sizes[first - 1 + put..] == before.sizes[first - 1 + taken..]
+  require after.order[..after.ahead_of(first)] == before.order[..before.ahead_of(first)]
+  require after.order[after.ahead_of(first + put)..]
+    == before.order[before.ahead_of(first + taken)..]
+
+  claim keeps_other_articles(before, after, first, taken, put)
+
+  prove every article in 1..=first { after.ahead_of(article) == before.ahead_of(article) }
+  prove every article in (first + taken)..=(before.sizes.size + 1) {
+    after.ahead_of(article - taken + put) - after.ahead_of(first + put)
+      == before.ahead_of(article) - before.ahead_of(first + taken)
+  }
+}
+
 // The paragraphs that stand both before and after are in the same order.
 pub spec fn keeps_order(before: Outline, after: Outline) -> Bool {
   opaque
