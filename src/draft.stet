@@ -1,10 +1,12 @@
 // All that's known about the draft apart from its words, which are in the text store.
-import ./amendment { Amendment, Article, Translation }
+import ./amendment { Amendment, Translation }
 import ./language { Language }
 import ./outline { Outline, ParagraphId, one_number_each }
-import ./passage { Citation, Number, Ordinal, Passage }
+import ./passage { Citation, Number, Passage }
 import ./reference { Change, Target }
 import ./renumbering
+
+part revisions
 
 // One wording of one paragraph, in one language. A paragraph's wordings are counted from 1.
 pub data TextId { paragraph: ParagraphId, wording: Size, language: Language }
@@ -185,89 +187,6 @@ pub fn Draft.citations(self, text: TextId) -> List<Citation> {
     and every at, id in @texts[text] { result[at] == @targets[id].citation(@outline) }
 
   @texts[text].map(id => @targets[id].citation(@outline))
-}
-
-fn insert_article(edit outline: Outline, article: Ordinal, size: Size) {
-  require size >= 1
-
-  claim succeeds == (article <= old outline.sizes.size + 1)
-  claim if succeeds {
-    renumbering.keeps_other_articles(old outline, outline, article, 0, 1)
-  }
-
-  claim if succeeds {
-    outline.members(article).size == size
-      and every id in outline.members(article) { id >= old outline.issued }
-  }
-
-  claim if succeeds { outline.only_adds_to(old outline) }
-
-  outline.insert_article(article)
-  for at in 1..size {
-    invariant article <= outline.sizes.size
-    invariant renumbering.keeps_other_articles(old outline, outline, article, 0, 1)
-    invariant outline.members(article).size == at
-      and every id in outline.members(article) { id >= old outline.issued }
-    invariant outline.only_adds_to(old outline)
-
-    outline.insert_paragraph(Number { article, paragraph: at + 1 })
-  }
-}
-
-fn insert_articles(edit outline: Outline, first: Ordinal, articles: [Article]) {
-  claim succeeds == (articles.is_empty() or first <= old outline.sizes.size + 1)
-  claim if succeeds {
-    renumbering.has_new_articles(old outline, outline, first, articles)
-  }
-
-  claim if succeeds { outline.only_adds_to(old outline) }
-
-  for offset, article in articles {
-    invariant offset == 0 or first <= old outline.sizes.size + 1
-    invariant renumbering.has_new_articles(old outline, outline, first, articles[..offset])
-    invariant outline.only_adds_to(old outline)
-
-    insert_article(edit outline, first + offset, article.size)
-  }
-}
-
-fn renumbered(before: Outline, amendment: Amendment) -> Outline {
-  claim if amendment is not :reword(_, _) { succeeds == renumbering.has_place(amendment, before) }
-  claim if succeeds { renumbering.is_renumbered(amendment, before, result) }
-  claim if succeeds { renumbering.keeps_order(before, result) }
-  claim if succeeds {
-    every number: Number, id: ParagraphId {
-      if before.names(number, id) { result.order.has(id) != amendment.strikes_out(number) }
-    }
-  }
-
-  claim if succeeds { result.revives_nothing_of(before) }
-  claim if succeeds {
-    reference.accounts_for(Change.of(amendment, before), before, result)
-  }
-
-  claim if succeeds and amendment is :insert_paragraph(number, _) {
-    result.issued == before.issued + 1
-      and result.neighbour(number) is some(neighbour)
-      and Change.of(amendment, before) == :added(before.issued, neighbour)
-  }
-
-  claim if succeeds { result.struck_count() >= before.struck_count() }
-  claim if succeeds and amendment.strikes() { result.struck_count() > before.struck_count() }
-  claim if succeeds and not amendment.strikes() { result.keeps_all_of(before) }
-
-  var outline = before
-  match amendment {
-    :insert_articles(first, articles) => insert_articles(edit outline, first, articles)
-    :insert_paragraph(number, _) => outline.insert_paragraph(number)
-    :reword(_, _) => {}
-    :split(number) => outline.split(number)
-    :merge(article) => outline.merge_into_previous(article)
-    :strike_article(article) => outline.strike_article(article)
-    :strike_paragraph(number) => outline.strike_paragraph(number)
-  }
-
-  outline
 }
 
 data NewWording { paragraph: ParagraphId, targets: List<Target> }
@@ -519,7 +438,7 @@ pub fn Draft.amend(edit self, amendment: Amendment) {
   }
 
   // Everything that can be refused comes before the first change.
-  outline = renumbered(@outline, amendment)
+  outline = renumbering.renumbered(@outline, amendment)
   change = Change.of(amendment, @outline)
   texts = amendment.new_texts()
   prove every (number, passage) in texts {
@@ -552,176 +471,4 @@ pub fn Draft.amend(edit self, amendment: Amendment) {
   @wordings.grow_to(outline.issued, 0)
   @outline = outline
   @adopt_all(new_wordings)
-}
-
-pub fn Draft.circulate(edit self, name: Str) {
-  claim succeeds == not (old @revisions).has(name)
-  claim identical(self, Draft { ..old self, revisions: @revisions })
-  claim if succeeds {
-    @revisions.get(name) == Revision { outline: @outline, wordings: @wordings }
-  }
-
-  if @revisions.has(name) { fail Refusal.revision_exists(name) }
-  @revisions[name] = Revision { outline: @outline, wordings: @wordings }
-}
-
-// Those of the references that read like this in that numbering, in order.
-pub spec fn Draft.reading_as(
-  self,
-  ids: [ReferenceId],
-  cited: Citation,
-  outline: Outline,
-) -> [ReferenceId] {
-  ids.filter(id => @targets.get(id) is some(target) and target.reads_as(cited, outline))
-}
-
-// Whether these are the citations of those references, in any order.
-pub spec fn Draft.are_cited(
-  self,
-  ids: [ReferenceId],
-  citations: [Citation],
-  outline: Outline,
-) -> Bool {
-  every cited: Citation {
-    citations.count_of(cited) == @reading_as(ids, cited, outline).size
-  }
-}
-
-pub spec fn Draft.can_receive(self, translation: Translation) -> Bool {
-  translation.language != @original
-    and @revisions.get(translation.revision) is some(revision)
-    and revision.outline.paragraph_at(translation.number) is some(paragraph)
-    and revision.wordings.get(paragraph) is some(wording)
-    and @texts.get(TextId { paragraph, wording, language: @original }) is some(ids)
-    and @are_cited(ids, translation.passage.citations, revision.outline)
-}
-
-proof fn first_match_moves_ahead(
-  draft: Draft,
-  used: [ReferenceId],
-  unused: [ReferenceId],
-  at: Int,
-  cited: Citation,
-  outline: Outline,
-) {
-  require 0 <= at < unused.size
-  require draft.reading_as([unused[at]], cited, outline).is_empty()
-    or draft.reading_as(unused[..at], cited, outline).is_empty()
-
-  claim draft.reading_as(used + [unused[at]], cited, outline)
-      + draft.reading_as(unused.without(at), cited, outline)
-    == draft.reading_as(used, cited, outline) + draft.reading_as(unused, cited, outline)
-
-  prove unused == unused[..at] + [unused[at]] + unused[at + 1..]
-  prove unused.without(at) == unused[..at] + unused[at + 1..]
-}
-
-// A translation takes its references from the original, so that the two can never come to cite
-// different places. It may cite them in another order.
-fn Draft.translated_references(
-  self,
-  cited: [Citation],
-  original: [ReferenceId],
-  outline: Outline,
-) -> List<ReferenceId> {
-  claim if succeeds { is_permutation(result, original) }
-  claim succeeds == @are_cited(original, cited, outline)
-  claim if succeeds {
-    result.size == cited.size and every at, id in result {
-      id < @targets.size and @targets[id].reads_as(cited[at], outline)
-    }
-  }
-
-  claim if succeeds {
-    every any_cited: Citation {
-      @reading_as(result, any_cited, outline) == @reading_as(original, any_cited, outline)
-    }
-  }
-
-  var unused = copy original, references = List<ReferenceId>()
-  for done, citation in cited {
-    invariant is_permutation(references + unused, original)
-    invariant references.size == done and every nth, id in references {
-      id < @targets.size and @targets[id].reads_as(cited[nth], outline)
-    }
-
-    invariant @are_cited(references, cited[..done], outline)
-    invariant every any_cited: Citation {
-      @reading_as(references, any_cited, outline) + @reading_as(unused, any_cited, outline)
-        == @reading_as(original, any_cited, outline)
-    }
-
-    at = unused.find_where(id => @targets[id].citation(outline) == citation)
-      else fail Refusal.extra_reference(citation)
-    prove every any_cited: Citation {
-      @reading_as(references + [unused[at]], any_cited, outline)
-          + @reading_as(unused.without(at), any_cited, outline)
-        == @reading_as(references, any_cited, outline) + @reading_as(unused, any_cited, outline)
-    } by {
-      first_match_moves_ahead(self, references, unused, at, any_cited, outline)
-    }
-
-    references.push(unused.remove(at))
-  }
-
-  if unused.first() is some(left_out) {
-    fail Refusal.missing_reference(@targets[left_out].citation(outline))
-  }
-
-  references
-}
-
-// Files a translation under the wording that it was made from, and returns where.
-pub fn Draft.receive(edit self, translation: Translation) -> TextId {
-  claim succeeds == (old self).can_receive(translation)
-  claim if fails { identical(self, old self) }
-  claim identical(self, Draft { ..old self, texts: @texts })
-  claim if succeeds {
-    @revisions.get(translation.revision) is some(revision)
-      and revision.outline.names(translation.number, result.paragraph)
-      and revision.wordings.get(result.paragraph) == result.wording
-      and result.language == translation.language
-  }
-
-  // It has just the references of that wording in the original.
-  claim if succeeds {
-    is_permutation(@texts[result], @texts[TextId { ..result, language: @original }])
-  }
-
-  // Each stands where the translator cited it, and two that read the same keep their order.
-  claim if succeeds {
-    outline = @revisions[translation.revision].outline
-    @reads_as(result, translation.passage.citations, outline) and every cited: Citation {
-      @reading_as(@texts[result], cited, outline)
-        == @reading_as(@texts[TextId { ..result, language: @original }], cited, outline)
-    }
-  }
-
-  // It changes no other text, whichever wording it translates.
-  claim if succeeds {
-    result.language != @original and every other: TextId {
-      other == result or @texts.get(other) == (old @texts).get(other)
-    }
-  }
-
-  // A translation of the present wording counts at once.
-  claim if succeeds and result.wording == @wordings[result.paragraph] {
-    @is_current(result.paragraph, result.language)
-  }
-
-  // One of an earlier wording makes nothing current, and displaces nothing that is.
-  claim if succeeds and result.wording != @wordings[result.paragraph] {
-    every id in 0..@wordings.size, language: Language {
-      @texts.get(@present(id, language)) == (old @texts).get(@present(id, language))
-    }
-  }
-
-  Translation { revision: name, number, language, passage } = translation
-  if language == @original { fail Refusal.into_original }
-  revision = @revisions.get(name) else fail Refusal.no_revision(name)
-  paragraph = revision.outline.paragraph(number)
-  text = TextId { paragraph, wording: revision.wordings[paragraph], language }
-  original = @texts[TextId { ..text, language: @original }]
-  @texts[text] = @translated_references(passage.citations, original, revision.outline)
-  text
 }

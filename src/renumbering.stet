@@ -1,8 +1,87 @@
-// What each amendment does to the numbers, for claims to use. None of this runs.
+// What each amendment does to the numbers. The code comes first, and then the terms of its claims.
 import ./amendment { Amendment, Article }
 import ./outline { Outline, ParagraphId }
 import ./passage { Citation, Number, Ordinal }
-import ./reference
+import ./reference { Change }
+
+pub fn renumbered(before: Outline, amendment: Amendment) -> Outline {
+  claim if amendment is not :reword(_, _) { succeeds == has_place(amendment, before) }
+  claim if succeeds { is_renumbered(amendment, before, result) }
+  claim if succeeds { keeps_order(before, result) }
+  claim if succeeds {
+    every number: Number, id: ParagraphId {
+      if before.names(number, id) { result.order.has(id) != amendment.strikes_out(number) }
+    }
+  }
+
+  claim if succeeds { result.revives_nothing_of(before) }
+  claim if succeeds {
+    reference.accounts_for(Change.of(amendment, before), before, result)
+  }
+
+  claim if succeeds and amendment is :insert_paragraph(number, _) {
+    result.issued == before.issued + 1
+      and result.neighbour(number) is some(neighbour)
+      and Change.of(amendment, before) == :added(before.issued, neighbour)
+  }
+
+  claim if succeeds { result.struck_count() >= before.struck_count() }
+  claim if succeeds and amendment.strikes() { result.struck_count() > before.struck_count() }
+  claim if succeeds and not amendment.strikes() { result.keeps_all_of(before) }
+
+  var outline = before
+  match amendment {
+    :insert_articles(first, articles) => insert_articles(edit outline, first, articles)
+    :insert_paragraph(number, _) => outline.insert_paragraph(number)
+    :reword(_, _) => {}
+    :split(number) => outline.split(number)
+    :merge(article) => outline.merge_into_previous(article)
+    :strike_article(article) => outline.strike_article(article)
+    :strike_paragraph(number) => outline.strike_paragraph(number)
+  }
+
+  outline
+}
+
+fn insert_article(edit outline: Outline, article: Ordinal, size: Size) {
+  require size >= 1
+
+  claim succeeds == (article <= old outline.sizes.size + 1)
+  claim if succeeds { keeps_other_articles(old outline, outline, article, 0, 1) }
+
+  claim if succeeds {
+    outline.members(article).size == size
+      and every id in outline.members(article) { id >= old outline.issued }
+  }
+
+  claim if succeeds { outline.only_adds_to(old outline) }
+
+  outline.insert_article(article)
+  for at in 1..size {
+    invariant article <= outline.sizes.size
+    invariant keeps_other_articles(old outline, outline, article, 0, 1)
+    invariant outline.members(article).size == at
+      and every id in outline.members(article) { id >= old outline.issued }
+    invariant outline.only_adds_to(old outline)
+
+    outline.insert_paragraph(Number { article, paragraph: at + 1 })
+  }
+}
+
+fn insert_articles(edit outline: Outline, first: Ordinal, articles: [Article]) {
+  claim succeeds == (articles.is_empty() or first <= old outline.sizes.size + 1)
+  claim if succeeds { has_new_articles(old outline, outline, first, articles) }
+
+  claim if succeeds { outline.only_adds_to(old outline) }
+
+  for offset, article in articles {
+    invariant offset == 0 or first <= old outline.sizes.size + 1
+    invariant has_new_articles(old outline, outline, first, articles[..offset])
+    invariant outline.only_adds_to(old outline)
+
+    insert_article(edit outline, first + offset, article.size)
+  }
+}
 
 // Whether the draft has the place that the amendment names.
 pub spec fn has_place(amendment: Amendment, before: Outline) -> Bool {
@@ -63,12 +142,7 @@ pub spec fn is_renumbered(amendment: Amendment, before: Outline, after: Outline)
   }
 }
 
-pub spec fn has_new_articles(
-  before: Outline,
-  after: Outline,
-  first: Int,
-  articles: [Article],
-) -> Bool {
+spec fn has_new_articles(before: Outline, after: Outline, first: Int, articles: [Article]) -> Bool {
   keeps_other_articles(before, after, first, 0, articles.size)
     and every offset, article in articles {
       after.members(first + offset).size == article.size
