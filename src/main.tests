@@ -1,6 +1,9 @@
 // These tests run the real main, and the real Python, on a simulated machine.
 import server/scenarios { CommandResult, run_command, start_command, write_file }
+import ./helpers { at }
 import ./model { Move, predict_comparison }
+import ./old_draft { OldDrafts, OldText }
+import ./text_store { TextStores }
 
 const river: [u8] = embed "../examples/river.txt"
 
@@ -111,12 +114,14 @@ test "--each-step finds a difference that a later step removes" with scenarios {
   })
 }
 
-table Refused | step: Str                           | message: Str {
-  unreadable  | "strike it"                         | `there's no step like "strike it"`
-  no_article  | "strike article 6"                  | "there's no article 6"
-  gap         | "insert paragraph 1.4: a"           | "paragraph 1.4 would leave a gap in the numbers"
-  reference   | `reword 1.1: {6}`                   | `paragraph 1.1 cites {6}, which doesn't exist`
-  revision    | "translate 1.1 of Rev.2 into fr: a" | "Rev.2 hasn't been circulated"
+table Refused | step: Str                            | message: Str {
+  unreadable  | "strike it"                          | `there's no step like "strike it"`
+  no_article  | "strike article 6"                   | "there's no article 6"
+  gap         | "insert paragraph 1.4: a"            | "paragraph 1.4 would leave a gap in the numbers"
+  reference   | `reword 1.1: {6}`                    | `paragraph 1.1 cites {6}, which doesn't exist`
+  revision    | "translate 1.1 of Rev.2 into fr: a"  | "Rev.2 hasn't been circulated"
+  split       | "split article 1 before paragraph 1" | "paragraph 1.1 already begins an article"
+  original    | "translate 1.1 of Rev.1 into en: a"  | "the original language is changed by an amendment, not by a translation"
 }
 
 test "a step that can't be applied stops the run, and nothing is printed" with scenarios {
@@ -138,6 +143,20 @@ test "a wrong command line or file exits with 2, and lost output with 3" with sc
     process = start_command("text en river")
     process.close_output()
     expect process.wait_for_exit(1m) == 3
+  })
+}
+
+test "a text that Python loses or damages stops the run with 3" with scenarios {
+  with_tool(() => {
+    TextStores.get.answer_next(none)
+    expect run_command("text en river") == CommandResult {
+      exit_code: 3,
+      stderr: "amendments: the text store lost paragraph 0, wording 2, in en\n",
+    }
+
+    OldDrafts.texts.answer_next([OldText { number: at(1, 2), text: `a {`, is_outdated: false }])
+    expect run_command("compare river")
+      == CommandResult { exit_code: 3, stderr: "amendments: the old module damaged 1.2, in ar\n" }
   })
 }
 
@@ -367,10 +386,14 @@ test "an added paragraph goes with the one before it, or after it if it's first"
   })
 }
 
+// Each step compares all six languages, so long sessions are left to src/model.tests.
+type Moves = List<Move> where it.size <= 40
+
 test "compare prints what the model predicts, at the end and at each step" (
   original: Language,
-  moves: List<Move>,
+  moves: Moves,
 ) with scenarios {
+  set_time_limit(120s)
   predicted = predict_comparison(original, moves)
   with_tool(() => {
     for (command, stdout) in [
@@ -379,6 +402,54 @@ test "compare prints what the model predicts, at the end and at each step" (
     ] {
       expect run_on(command, predicted.record)
         == CommandResult { exit_code: if stdout.is_empty() { 0 } else { 1 }, stdout }
+    }
+  })
+}
+
+// Each pick is taken modulo the number of choices.
+type Slip = drop_line(u8) | repeat_line(u8, at: u8) | change_digit(pick: u8, to: u8)
+
+fn slipped(record: Str, slips: [Slip]) -> Text {
+  var lines = record.lines().map(line => copy line)
+  for slip in slips {
+    match slip {
+      :drop_line(pick) => lines[Int(pick) % lines.size] = ""
+      :repeat_line(pick, at) =>
+        lines.insert(Int(at) % lines.size + 1, copy lines[Int(pick) % lines.size])
+      :change_digit(pick, to) => {
+        text = lines.join("\n")
+        digits = List.filled_by(text.size, at => at).filter(at => text[at].is_digit())
+        at = digits[Int(pick) % digits.size]
+        number = ["1", "2", "3", "4", "5", "6", "0", "9223372036854775807"][Int(to) % 8]
+        lines = "{text[..at]}{number}{text[at + 1..]}".split('\n').map(line => copy line)
+      }
+    }
+  }
+
+  lines.join("\n")
+}
+
+type Slips = List<Slip> where it.size <= 3
+
+// The claims don't rule out a panic, and Stet damages no input of a test that calls Python.
+test "a record with slips is refused by every command alike, or by none" (slips: Slips)
+    with scenarios {
+  record = slipped(river.utf8() else panic("the example is text"), slips)
+  with_tool(() => {
+    edition = run_on("text fr", record)
+    if edition.exit_code != 0 {
+      expect edition.exit_code == 2 and edition.stdout == ""
+      expect edition.stderr.starts_with("amendments: line ")
+    }
+
+    for command in ["flags", "compare --each-step"] {
+      outcome = run_on(command, record)
+      if edition.exit_code != 0 {
+        expect outcome == edition
+      } else {
+        expect outcome.stderr == ""
+          and outcome.exit_code == if outcome.stdout == "" { 0 } else { 1 }
+      }
     }
   })
 }

@@ -36,3 +36,11 @@ test "a text that the store loses or damages is reported" {
   TextStores.get.answer_next(each(none, "Voir.", `Voir {`))
   expect treaty.edition(:fr) fails LostText { language: :fr, .. }
 }
+
+test "any words come back from the store as they were written" (before: Text, after: Text) {
+  words = [before, after].map(run => run.replace("\{", "").replace("}", ""))
+  passage = Passage { words, citations: [:paragraph(at(3, 1))] }
+  var treaty = sample()
+  treaty.apply(:amend(:reword(at(1, 1), passage)))
+  expect treaty.edition(:en)[0].content == :current(passage)
+}
