@@ -71,8 +71,6 @@ fn reference_disagreements(older: Passage, newer: Passage) -> List<Disagreement>
         == (cite_differently(older, newer, way) and way is :reference(nth, _, _) and nth <= at)
     }
 
-    invariant has_no_repeats(found)
-
     if citation != newer.citations[at] {
       found.push(:reference(at + 1, citation, newer.citations[at]))
     }

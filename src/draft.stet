@@ -209,16 +209,7 @@ fn NewWording.of(number: Number, passage: Passage, outline: Outline) -> NewWordi
 
   paragraph = outline.paragraph(number)
   var targets = List<Target>()
-  for at, citation in passage.citations {
-    invariant targets.size == at
-    invariant every nth, target in targets {
-      target.means(passage.citations[nth], outline)
-        and target.reads_as(passage.citations[nth], outline)
-        and target.fits(outline)
-    }
-
-    invariant every cited in passage.citations[..at] { reference.exists(cited, outline) }
-
+  for citation in passage.citations {
     target = Target.of(citation, outline) catch _ {
       fail Refusal.unknown_reference(number, citation)
     }
@@ -341,12 +332,6 @@ fn Draft.adopt_all(edit self, take wordings: List<NewWording>) {
 
   for at, new in take wordings {
     invariant every done in (old wordings)[..at] { @has_adopted(done) }
-    invariant @outline == old @outline and (old @targets).is_prefix_of(@targets)
-    invariant every text, references in old @texts { @texts.get(text) == references }
-    invariant every text, _ in @texts { text.language == @original or (old @texts).has(text) }
-    invariant every id, wording in old @wordings {
-      @wordings[id] == wording or any done in (old wordings)[..at] { done.paragraph == id }
-    }
 
     @adopt(new)
   }
@@ -425,15 +410,6 @@ pub fn Draft.amend(edit self, amendment: Amendment) {
   }
 
   if amendment is :reword(number, passage) {
-    prove if @outline.has(number) {
-      every cited: Citation {
-        reference.exists(cited, @outline) == renumbering.can_cite(amendment, @outline, cited)
-      }
-    } by {
-      renumbering.has_room_for_texts(amendment, @outline, @outline, number)
-    }
-
-    prove amendment.text_for(number) == passage
     return @adopt(NewWording.of(number, passage, @outline))
   }
 

@@ -174,7 +174,6 @@ pub fn Outline.numbers(self) -> List<Number> {
   var numbers = List<Number>()
   for at, size in @sizes {
     invariant numbers.size == @sizes[..at].sum()
-    invariant every i, number in numbers { @has(number) and @place(number) == i }
 
     for paragraph in 0..size {
       numbers.push(Number { article: at + 1, paragraph: paragraph + 1 })

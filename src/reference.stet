@@ -277,12 +277,9 @@ proof fn reads_as_written(target: Target, cited: Citation, outline: Outline) {
   claim target.reads_as(cited, outline)
 
   if cited is :articles(articles) | :partly_struck(articles) and target is :articles(covered, _) {
-    prove every id in covered { target.covers(id) }
     prove every article in articles {
       outline.members(article).size >= 1 and target.covers(outline.members(article)[0])
     }
-
-    prove are_holders(articles, covered, outline)
   }
 }
 
@@ -297,6 +294,4 @@ pub proof fn past_readings_stay(
   require revision.is_no_later_than(before)
 
   claim later.reads_like(earlier, revision)
-
-  one_article_each(revision)
 }

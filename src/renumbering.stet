@@ -58,8 +58,6 @@ fn insert_article(edit outline: Outline, article: Ordinal, size: Size) {
 
   outline.insert_article(article)
   for at in 1..size {
-    invariant article <= outline.sizes.size
-    invariant keeps_other_articles(old outline, outline, article, 0, 1)
     invariant outline.members(article).size == at
       and every id in outline.members(article) { id >= old outline.issued }
     invariant outline.only_adds_to(old outline)
@@ -75,7 +73,6 @@ fn insert_articles(edit outline: Outline, first: Ordinal, articles: [Article]) {
   claim if succeeds { outline.only_adds_to(old outline) }
 
   for offset, article in articles {
-    invariant offset == 0 or first <= old outline.sizes.size + 1
     invariant has_new_articles(old outline, outline, first, articles[..offset])
     invariant outline.only_adds_to(old outline)
 
@@ -217,7 +214,6 @@ pub proof fn keeps_both_ends(before: Outline, after: Outline, first: Int, taken:
 
   claim keeps_other_articles(before, after, first, taken, put)
 
-  prove every article in 1..=first { after.ahead_of(article) == before.ahead_of(article) }
   prove every article in (first + taken)..=(before.sizes.size + 1) {
     after.ahead_of(article - taken + put) - after.ahead_of(first + put)
       == before.ahead_of(article) - before.ahead_of(first + taken)
@@ -262,11 +258,5 @@ pub proof fn words_only_new_paragraphs(amendment: Amendment, before: Outline, af
 
   claim every number: Number, id: ParagraphId {
     if amendment.text_for(number) is not none and after.names(number, id) { id >= before.issued }
-  }
-
-  prove every number: Number, id: ParagraphId {
-    if after.names(number, id) {
-      after.members(number.article).get(number.paragraph - 1) == id
-    }
   }
 }

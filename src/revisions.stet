@@ -58,9 +58,6 @@ proof fn first_match_moves_ahead(
   claim draft.reading_as(used + [unused[at]], cited, outline)
       + draft.reading_as(unused.without(at), cited, outline)
     == draft.reading_as(used, cited, outline) + draft.reading_as(unused, cited, outline)
-
-  prove unused == unused[..at] + [unused[at]] + unused[at + 1..]
-  prove unused.without(at) == unused[..at] + unused[at + 1..]
 }
 
 // A translation takes its references from the original, so that the two can never come to cite
