@@ -97,6 +97,16 @@ test "a translation cites an article for the same paragraphs as its original" {
   expect draft.cited_by(at(1, 1), each(:en, :fr)) == `{2, 3}`
 }
 
+test "two references that read the same in a revision keep their order in its translation" {
+  var draft = sample()
+  draft.amend(:reword(at(1, 1), text(`{1} {2}`)))
+  draft.amend(:merge(2))
+  draft.circulate("A")
+  _ = draft.french("A", at(1, 1), `{1} {1}`)
+  draft.amend(:split(at(1, 2)))
+  expect draft.cited_by(at(1, 1), each(:en, :fr)) == `{1} {2}`
+}
+
 test "an outdated translation covers added paragraphs, whether it came before them or after" {
   var draft = sample()
   is_late = each(false, true)
