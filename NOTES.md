@@ -40,4 +40,6 @@ None.
 - Among the translations, `compare` also lists a paragraph for which each module has a different
   current text, and a text that the old module has under a number that the draft doesn't have.
 - `--each-step` lists a difference when it arises, in that moment's numbers, and not again while it
-  lasts, unless it's such a stray text and its number shifts.
+  lasts, unless it's such a stray text and its number shifts. It lasts for as long as the two
+  disagree about that paragraph's current text, or about its nth reference, even if they come to
+  disagree in another way.

@@ -91,35 +91,52 @@ It stores paragraphs by number, and shifts the references when numbers move up o
   number now belongs to another paragraph or to none.
 
 ## What's proved
-These are about the Stet code, for every draft and every step.
+These are about the Stet code, for every draft and every step. They begin with a step that has been
+read from the record, and end with the rows and differences that are about to be printed.
+- **Steps.** An amendment is refused exactly when the draft lacks the place that it names, or would
+  lack something that it cites. A revision is refused exactly when its name is taken. A translation
+  is refused exactly when it's into the original language, or its revision, its paragraph or its
+  references don't match what was circulated. A refused amendment or translation changes nothing.
 - **Numbers.** Each language's edition has every paragraph that stands, in order, and a paragraph
-  has just one number, whatever the language. Only striking out removes a paragraph.
-- **References.** A reference to a paragraph is bound to the one that has that number, keeps its
-  target in the original through every later step, and reads as that paragraph's present number.
-  Any reference reads as `{struck}` exactly when all of its text is struck out, and struck text
-  never comes back.
+  has just one number, whatever the language. An insertion, a split, a merger or a strike is made at
+  the place that it names, and every other article keeps its paragraphs and at most shifts. No
+  amendment reorders paragraphs, and one is removed exactly when it or its article is struck out.
+- **References.** A new wording has the references that were written, one for one and in order, and
+  at first they read as written. A reference to a paragraph is bound to the one that has that number,
+  keeps its target through every later step, and reads as that paragraph's present number. Any
+  reference reads as `{struck}` exactly when all of its text is struck out, and struck text never
+  comes back. An edition has each text's references in that text's order, as they read now.
 - **References to whole articles.** One starts by covering just its articles' paragraphs, loses none
   of them, and takes in just each inserted paragraph whose neighbour it covers. It names just the
-  articles that hold text which it covers. An amendment marks it exactly when it removes the last
-  such text in one of them. The mark stays, and it reads as partly struck exactly when it's marked
-  and some of its text stands. Once it reads as `{struck}`, it always does. A translation is filed
-  with the very references of the wording that it translates, so all this holds in every language.
-- **Translations.** A translation is filed under the wording that its revision had. A rewording
-  outdates all of the paragraph's translations, and a paragraph never returns to an earlier wording.
-  A translation of an earlier wording makes nothing current and displaces nothing that is, and one
-  of the present wording counts at once. An edition marks a paragraph as current just if its present
-  wording has a text in that language.
-- **Comparing two texts.** It's found whenever only one of them is current, and nothing is found if
-  they're the same. Where their words are the same, every reference that differs is found.
+  articles that hold text which it covers, in order and once each. An amendment marks it exactly
+  when it removes the last such text in one of them. The mark stays, and it reads as partly struck
+  exactly when it's marked and some of its text stands. Once it reads as `{struck}`, it always does.
+- **References in translations.** A translation is filed with the very references of the wording
+  that it translates, so all of the above holds in every language. At each place it has one that
+  read, in its revision, as the translator wrote it, and two that read the same keep their order.
+  No later step changes how a reference read in a revision.
+- **Translations.** A translation is filed under the wording that its revision had, and changes no
+  other text. A rewording outdates all of that paragraph's translations, and no amendment outdates
+  any others. A paragraph never returns to an earlier wording. A translation of an earlier wording
+  makes nothing current and displaces nothing that is, and one of the present wording counts at
+  once. An edition marks a paragraph as current just if its present wording has a text in that
+  language, and otherwise takes the latest wording that has one, if any does. No two texts of a
+  language have the same key in the store.
+- **The comparison.** In all six languages, it pairs the older module's texts with the edition by
+  number, and finds each of these once, and nothing else: a text that only one has as current, two
+  current texts with different words, a reference that differs where the words are the same, and a
+  number that only the older module has. Given the differences before and after a step,
+  `--each-step` picks just those about something on which the two had agreed.
 
 ## What's only tested
-- Reading the record, printing, and all of the Python, including that the store returns the words
-  that were put in it. That they have the right count of references is checked at run time.
-- That a valid step is accepted and acts on the place that it names, and which numbers a split or a
-  merger leads to.
-- That a reference's articles are listed in order and once each, how a reference read in an earlier
-  revision, and pairing each reference in a text, original or translated, with its target.
-- Pairing the two modules' texts by number for the comparison, and `--each-step`.
+- Reading the record and the older module's texts, and printing, which includes all of `flags` and
+  the order of the differences.
+- That each command replays every step in order, that `compare` gives both modules the same steps,
+  and that `--each-step` compares after each one.
+- Putting a text's words in the store and getting them back, and all of the Python. That the words
+  come back with the right count of references is checked at run time.
+- That the program doesn't crash. The proofs are about calls that end with an answer or a refusal.
 
-src/model.tests checks generated sessions against a plain model, and test/large.py runs the
-full-size treaty.
+src/model.tests has a plain model, which writes generated sessions in all six languages and predicts
+all that `text`, `flags`, `compare` and `--each-step` print. src/main.tests also tries records with
+slips in them, and test/large.py runs the full-size treaty.
