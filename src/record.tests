@@ -62,3 +62,13 @@ test "a mistake is reported with its line" {
   mistake = each(Mistake.all)
   expect complaint("draft in en\n{mistake.lines}").starts_with(mistake.start)
 }
+
+test "a line with only a right-to-left mark is blank, and takes no number" {
+  record = Record.parse("draft in ar\narticle 1\n a\n \u{200f}\n b")
+  expect record.steps[0].event == :amend(:insert_articles(1, [[text("a"), text("b")]]))
+}
+
+test "a translation with only a right-to-left mark has no text" {
+  expect complaint("draft in en\ntranslate 1.1 of A into ar: \u{200f}")
+    .starts_with("2: expected a colon")
+}
