@@ -72,3 +72,45 @@ test "a translation with only a right-to-left mark has no text" {
   expect complaint("draft in en\ntranslate 1.1 of A into ar: \u{200f}")
     .starts_with("2: expected a colon")
 }
+
+// Spaces, joiners, direction marks, embeddings and isolates, the soft hyphen, selectors and
+// fillers.
+const unseen = " \t\u{a0}\u{2003}\u{202f}\u{3000}\u{200b}\u{200c}\u{200d}\u{2060}\u{feff}"
+  + "\u{61c}\u{200e}\u{200f}\u{202a}\u{202b}\u{202c}\u{202d}\u{202e}\u{2066}\u{2067}\u{2068}\u{2069}"
+  + "\u{ad}\u{34f}\u{2063}\u{fe0f}\u{3164}\u{e0100}"
+
+fn unseen_run(picks: [u8]) -> Text {
+  chars = unseen.char_list()
+  picks.map(pick => "{chars[Int(pick) % chars.size]}").join("")
+}
+
+fn events(lines: [Str]) -> List<Event> {
+  Record.parse(lines.join("\n")).steps.map(step => step.event)
+}
+
+const session: List<Str> = [
+  "draft in ar",
+  "article 1",
+  " a",
+  " b",
+  "circulate A",
+  "insert article 1",
+  " c",
+  "translate 1.1 of A into fr: d",
+]
+
+test "a line that shows nothing changes nothing, wherever it is" (picks: List<u8>) {
+  line = each("", " ") + unseen_run(picks)
+  place = each(0..=session.size)
+  expect events(session[..place] + [line[..]] + session[place..]) == events(session)
+}
+
+test "a step's text has to show something, and then it's kept whole" (picks: List<u8>) {
+  run = unseen_run(picks)
+  step = each("reword 1.1", "insert paragraph 1.1", "translate 1.1 of A into ar")
+  expect complaint("draft in en\n{step}: {run}").starts_with("2: expected a colon")
+
+  words = "\u{200f}{run}نص{run}\u{200f}"
+  expect event("reword 1.1: {words}") == :amend(:reword(at(1, 1), text(words)))
+  expect event("insert article 1\n {words}") == :amend(:insert_articles(1, [[text(words)]]))
+}
