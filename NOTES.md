@@ -23,6 +23,8 @@ None.
 - A step that can't be applied stops the run, with its line, and nothing else is printed. A wrong
   reference in the opening articles is reported at the `draft in` line, with its paragraph's number.
 - Striking out an article's only paragraph strikes out the article.
+- A line or a text is blank if it has only spaces and invisible characters, such as a right-to-left
+  mark. Among visible words, such characters are kept.
 - A control character other than a tab is refused, except in a comment.
 - A revision's name is one word with no colon, and can be circulated only once.
 - A second translation of the same wording replaces the first.

@@ -1,5 +1,6 @@
 // Reads the secretariat's record: the opening draft, and then all that happened to it, in order.
 // README.md gives the format.
+import unicode
 import ./amendment { Amendment, Article, LaterArticle, Translation }
 import ./language { Language }
 import ./passage { Number, Passage, parse_ordinal }
@@ -17,11 +18,16 @@ data Entry { line: Int, heading: Text, after_colon: Text?, below: List<Line> = [
 
 fn is_control(char: Char) -> Bool { char is '\0'..='\x08' | '\n'..='\x1f' | '\x7f'..='\u{9f}' }
 
+// `is_blank` won't do, since it takes a direction mark for text.
+fn shows_nothing(text: Str) -> Bool {
+  text.chars.all(char => char.is_space() or unicode.is_default_ignorable(char))
+}
+
 fn entries(text: Str) -> List<Entry> {
   var found = List<Entry>()
   for index, whole in text.trim_prefix("\u{feff}").lines() {
     line = index + 1
-    if whole.is_blank() or whole.starts_with("#") { continue }
+    if shows_nothing(whole) or whole.starts_with("#") { continue }
     if whole.chars.any(is_control) { fail BadLine { line, message: "it has a control character" } }
 
     if whole[0] is ' ' | '\t' {
@@ -69,7 +75,7 @@ fn Entry.refuse_text(self) {
 }
 
 fn Entry.paragraph(self) -> Passage {
-  if @after_colon is some(text) and not text.is_blank() and @below.is_empty() {
+  if @after_colon is some(text) and not shows_nothing(text) and @below.is_empty() {
     return Line { number: @line, text: text.trim() }.passage()
   }
 
