@@ -114,3 +114,8 @@ test "a step's text has to show something, and then it's kept whole" (picks: Lis
   expect event("reword 1.1: {words}") == :amend(:reword(at(1, 1), text(words)))
   expect event("insert article 1\n {words}") == :amend(:insert_articles(1, [[text(words)]]))
 }
+
+test "a step isn't lost in the comment or the paragraph before it" {
+  before = each("# Second session\r", "# Second session\u{2028}", "reword 1.1: a\u{2028}")
+  expect complaint("draft in en\n{before}strike article 1\n").starts_with("2: ")
+}
