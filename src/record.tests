@@ -119,3 +119,16 @@ test "a step isn't lost in the comment or the paragraph before it" {
   before = each("# Second session\r", "# Second session\u{2028}", "reword 1.1: a\u{2028}")
   expect complaint("draft in en\n{before}strike article 1\n").starts_with("2: ")
 }
+
+// These are all the characters at which Unicode requires a new line.
+test "what shows as two lines is read as two, or is refused at the first" {
+  ending = each("\n", "\r\n", "\r", "\x0b", "\x0c", "\u{85}", "\u{2028}", "\u{2029}")
+  lines = session + ["# A comment", "reword 1.1: e", "strike article 1"]
+  cut = each(1..lines.size)
+  record = lines[..cut].join("\n") + ending + lines[cut..].join("\n")
+  if ending.ends_with("\n") {
+    expect events([record]) == events(lines)
+  } else {
+    expect complaint(record).starts_with("{cut}: ")
+  }
+}
