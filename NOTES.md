@@ -25,7 +25,9 @@ None.
 - Striking out an article's only paragraph strikes out the article.
 - A line or a text is blank if it has only spaces and invisible characters, such as a right-to-left
   mark. Among visible words, such characters are kept.
-- A control character other than a tab is refused, except in a comment.
+- A control character other than a tab is refused, except in a comment or a blank line.
+- Lines end with LF or CR LF. Any other line break, such as a lone CR or U+2028, is refused even in a
+  comment, unless its line is blank.
 - A revision's name is one word with no colon, and can be circulated only once.
 - A second translation of the same wording replaces the first.
 - An outdated translation that's printed is that of the latest wording translated, whichever arrived

@@ -18,6 +18,9 @@ data Entry { line: Int, heading: Text, after_colon: Text?, below: List<Line> = [
 
 fn is_control(char: Char) -> Bool { char is '\0'..='\x08' | '\n'..='\x1f' | '\x7f'..='\u{9f}' }
 
+// An editor may begin a new line at any of these, so what follows one could be meant as a step.
+fn is_line_break(char: Char) -> Bool { char is '\n'..='\r' | '\u{85}' | '\u{2028}' | '\u{2029}' }
+
 // `is_blank` won't do, since it takes a direction mark for text.
 fn shows_nothing(text: Str) -> Bool {
   text.chars.all(char => char.is_space() or unicode.is_default_ignorable(char))
@@ -27,8 +30,18 @@ fn entries(text: Str) -> List<Entry> {
   var found = List<Entry>()
   for index, whole in text.trim_prefix("\u{feff}").lines() {
     line = index + 1
-    if shows_nothing(whole) or whole.starts_with("#") { continue }
-    if whole.chars.any(is_control) { fail BadLine { line, message: "it has a control character" } }
+    if shows_nothing(whole) { continue }
+
+    is_comment = whole.starts_with("#")
+    if not is_comment and whole.chars.any(is_control) {
+      fail BadLine { line, message: "it has a control character" }
+    }
+
+    if whole.chars.any(is_line_break) {
+      fail BadLine { line, message: "it has a line break other than LF or CR LF" }
+    }
+
+    if is_comment { continue }
 
     if whole[0] is ' ' | '\t' {
       if found.is_empty() {
