@@ -96,7 +96,7 @@ read from the record, and end with the rows and differences that are about to be
 - **Steps.** An amendment is refused exactly when the draft lacks the place that it names, or would
   lack something that it cites. A revision is refused exactly when its name is taken. A translation
   is refused exactly when it's into the original language, or its revision, its paragraph or its
-  references don't match what was circulated. A refused amendment or translation changes nothing.
+  references don't match what was circulated. A refused step changes nothing.
 - **Numbers.** Each language's edition has every paragraph that stands, in order, and a paragraph
   has just one number, whatever the language. An insertion, a split, a merger or a strike is made at
   the place that it names, and every other article keeps its paragraphs and at most shifts. No
@@ -120,8 +120,10 @@ read from the record, and end with the rows and differences that are about to be
   any others. A paragraph never returns to an earlier wording. A translation of an earlier wording
   makes nothing current and displaces nothing that is, and one of the present wording counts at
   once. An edition marks a paragraph as current just if its present wording has a text in that
-  language, and otherwise takes the latest wording that has one, if any does. No two texts of a
-  language have the same key in the store.
+  language, and otherwise takes the latest wording that has one, if any does.
+- **Words.** A step stores words only under the key of the text that it brings, so a late
+  translation's can't overwrite a newer one's. No two texts of a language have the same key. An
+  edition shows the words that the store gives for the key of the text that it chose.
 - **The comparison.** In all six languages, it pairs the older module's texts with the edition by
   number, and finds each of these once, and nothing else: a text that only one has as current, two
   current texts with different words, a reference that differs where the words are the same, and a
@@ -133,8 +135,9 @@ read from the record, and end with the rows and differences that are about to be
   the order of the differences.
 - That each command replays every step in order, that `compare` gives both modules the same steps,
   and that `--each-step` compares after each one.
-- Putting a text's words in the store and getting them back, and all of the Python. That the words
-  come back with the right count of references is checked at run time.
+- That an amendment stores all of its texts, that the store gives back what was put in it, and all
+  of the Python. That the words come back with the right count of references is checked at run time.
+- That an edition or a comparison is made at all. The claims on them allow a run to stop with 3.
 - That the program doesn't crash. The proofs are about calls that end with an answer or a refusal.
 
 src/model.tests has a plain model, which writes generated sessions in all six languages and predicts

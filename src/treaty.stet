@@ -26,6 +26,8 @@ pub data Row { id: ParagraphId, number: Number, content: Content }
 pub data LostText { language: Language, key: Text }
 
 pub fn Treaty.new(original: Language) -> Treaty {
+  claim result.draft.original == original
+
   Treaty { draft: Draft.new(original), store: TextStore.open() }
 }
 
@@ -37,12 +39,29 @@ pub proof fn one_key_each(a: TextId, b: TextId) {
 }
 
 fn Treaty.save(edit self, text: TextId, passage: Passage) {
+  claim identical(@draft, old @draft)
+  claim TextStore.put.calls.size == 1
+  claim before TextStore.put(_, language, key, words) {
+    language == text.language.name and key == store_key(text) and words == "{passage}"
+  }
+
   @store.put(text.language.name, store_key(text), "{passage}")
 }
 
 // The stored text has the numbers that it was written with, so they're replaced by today's.
 fn Treaty.load(self, text: TextId) -> Passage {
   claim if succeeds { @draft.reads_as(text, result.citations, @draft.outline) }
+
+  // The words are those that the store gave for this very text.
+  claim before TextStore.get(_, language, key) {
+    language == text.language.name and key == store_key(text)
+  }
+
+  claim if succeeds {
+    last TextStore.get returned some(stored)
+      and Passage.parse(stored) returns written
+      and result.words == written.words
+  }
 
   lost = LostText { language: text.language, key: store_key(text) }
   stored = @store.get(text.language.name, lost.key) else fail lost
@@ -64,6 +83,34 @@ pub fn Treaty.apply(edit self, event: Event) {
   claim before Draft.amend(_, amendment) { event == :amend(amendment) }
   claim before Draft.circulate(_, name) { event is :circulate(given) and given == name }
   claim before Draft.receive(_, translation) { event == :receive(translation) }
+
+  // It's the treaty's own draft that takes it, and nothing else changes that draft.
+  claim before Draft.amend(draft, _) { identical(draft, old @draft) }
+  claim before Draft.circulate(draft, _) { identical(draft, old @draft) }
+  claim before Draft.receive(draft, _) { identical(draft, old @draft) }
+  claim every Draft.amend(draft, _) returned _ { identical(draft, @draft) }
+  claim every Draft.circulate(draft, _) returned _ { identical(draft, @draft) }
+  claim every Draft.receive(draft, _) returned _ { identical(draft, @draft) }
+  claim if fails { identical(@draft, old @draft) and Treaty.save never called }
+
+  // Words are stored only as the text that the draft took them for.
+  claim never uses TextStore.put except [Treaty.save]
+  claim before Treaty.save(treaty, text, passage) {
+    match event {
+      :amend(amendment) => text.language == treaty.draft.original
+        and treaty.draft.wordings.get(text.paragraph) == text.wording
+        and any number: Number {
+          amendment.text_for(number) == passage
+            and treaty.draft.outline.names(number, text.paragraph)
+        }
+      :circulate(_) => false
+      :receive(translation) =>
+        passage == translation.passage and last Draft.receive returned filed and filed == text
+    }
+  }
+
+  // Otherwise a second translation of a wording would be shown with the first one's words.
+  claim if succeeds and event is :receive(_) { Treaty.save called }
 
   match event {
     :amend(amendment) => {
@@ -100,6 +147,12 @@ fn Treaty.row(self, id: ParagraphId, number: Number, language: Language) -> Row 
       and (result.content is :current(_)) == @draft.is_current(id, language)
   }
 
+  // Its words are those of that same text.
+  claim before Treaty.load(_, text) { @draft.is_latest(text, id, language) }
+  claim if succeeds and result.content is :current(passage) | :outdated(passage) {
+    last Treaty.load returned loaded and loaded == passage
+  }
+
   content: Content = match @draft.standing(id, language) {
     :current(text) => :current(@load(text))
     :outdated(text) => :outdated(@load(text))
@@ -131,6 +184,13 @@ pub fn Treaty.edition(self, language: Language) -> List<Row> {
 
   claim if succeeds {
     every row in result { row.cites_as(@draft, language) }
+  }
+
+  // So the claims on a row's words hold here too.
+  claim if succeeds {
+    every row in result {
+      any Treaty.row(_, _, _, asked) returned made { asked == language and made == row }
+    }
   }
 
   var rows = List<Row>()
