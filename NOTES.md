@@ -1,7 +1,28 @@
 # Notes
 
 ## Open questions
-None.
+The spec doesn't settle these. Each says what the program does today.
+
+1. **What if a translator swaps two references that read the same?** Take "Article {2} prevails over
+   article {3}". Merge the two articles and circulate, and both read `{2}`. A translator rightly
+   writes "L'article {2} cède devant l'article {2}". The record can't say which is which, so they're
+   taken in the original's order. Split the article again, and the French reads "L'article {2} cède
+   devant l'article {3}": the opposite of the English, shown as current, with nothing in `flags`.
+   Instead, `flags` could ask for a check once two such references come apart, or the record could
+   let a translator say which is which. Only a merger can lead to this.
+2. **Should `--each-step` list a difference again when it changes?** It doesn't. If a text is
+   "current only in the new one", and a late translation then lands on its number in the old module,
+   it ends as "each has a different text as current", but only the earlier step is named. Listing
+   each change of kind would name both, and make the output longer.
+3. **Should `flags` list an outdated translation's references to deleted text?** It lists only the
+   original's. If a rewording drops a reference whose target is then struck out, `text` shows
+   `{struck}` in the outdated translation, but `flags` says only that it's outdated.
+4. **Should an indented line that begins with `#` be a comment?** It's a paragraph, so a note that's
+   indented by mistake takes a number, and shifts those after it. Refusing such a line would catch
+   that, but then no paragraph of a new article could begin with `#`.
+5. **Is `--each-step` needed on a full-size treaty?** At 320 articles it takes five to ten minutes.
+   It could compare just one language after a translation, and nothing after `circulate`, but would
+   still compare everything after each amendment.
 
 ## Rules that must always hold
 1. Every language has exactly the same article and paragraph numbers.

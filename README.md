@@ -23,9 +23,9 @@ Building needs Python 3.11 or later and a C compiler. Ship the whole of out/.
 | Command | Prints |
 |-|-|
 | `compare RECORD` | where the two disagree at the end |
-| `compare --each-step RECORD` | before that, the step at which each difference arose |
+| `compare --each-step RECORD` | before that, the step at which the two began to disagree about each text or reference |
 | `text LANGUAGE RECORD` | the amended draft in `ar`, `en`, `es`, `fr`, `ru` or `zh` |
-| `flags RECORD` | references wholly or partly to deleted text, and outdated or missing translations |
+| `flags RECORD` | the original's references wholly or partly to deleted text, and outdated or missing translations |
 
 Each run replays the record, and saves nothing. It exits with 1 if `compare` or `flags` lists
 anything, with 2 for a mistake in the command line or the record, and with 3 if Python gave back a
@@ -37,7 +37,8 @@ everything after every step, so it takes 30 seconds for 100 articles, and over f
 
 ## The record
 A record is a UTF-8 file: the original language, the opening articles, and then what happened, in
-order. This one has every kind of step. Blank lines, and lines that begin with `#`, are skipped.
+order. This one has every kind of step. Blank lines are skipped, and so are those that begin with
+`#` and aren't indented.
 
     draft in en
     article 1
@@ -65,6 +66,7 @@ order. This one has every kind of step. Blank lines, and lines that begin with `
 - `circulate` names the draft as it stands. A translation says which revision it was made from, and
   uses that revision's numbers, however late it arrives. It must have just the references that its
   original had there, marked or not as they were there, in any order. They're shown as they read now.
+  Two that read the same there are taken to be in the original's order, so don't swap those.
 
 ## References to whole articles
 Such a reference covers the paragraphs that its articles had when it was written, and those added
@@ -86,7 +88,8 @@ since. It names each article that now holds one of them, so a split can widen it
 It stores paragraphs by number, and shifts the references when numbers move up or down. But:
 - A reference to deleted text keeps its number, and so points to whatever comes to stand there.
 - It doesn't understand `{3, struck}`, and never renumbers a reference that's written that way.
-- A reference to a paragraph that a split or a merger moves to another article is left behind.
+- A reference to a paragraph that a split or a merger moves to another article is left behind. So is
+  one to the second of two merged articles, and one to a split article keeps only the first part.
 - Whatever translation arrives becomes the current one, under the number that it bears, even if that
   number now belongs to another paragraph or to none.
 
