@@ -89,21 +89,21 @@ fn Paper.original(self, paragraph: Paragraph) -> Text {
   "wording {paragraph.wording}" + @readings(paragraph).map(reading => " {reading}").join("")
 }
 
-// `order` says which of the original's references stands at each place in the translation.
-data Version { of: Paragraph, language: Language, words: Text, order: List<Int> }
+// `meant` says which of the original's references the translator put at each place.
+data Version { of: Paragraph, language: Language, revision: Int, words: Text, meant: List<Int> }
 
-fn Paper.translated(self, version: Version) -> Text {
+fn Paper.translated(self, version: Version, order: [Int]) -> Text {
   readings = @readings(version.of)
-  version.words + version.order.map(at => " {readings[at]}").join("")
+  version.words + order.map(at => " {readings[at]}").join("")
 }
 
-// Swaps neighbours, but never two that read the same, since those are taken to keep their order.
-fn reordered(readings: [Text], swaps: [u8]) -> List<Int> {
-  var order = List.filled_by(readings.size, at => Int(at))
+// A translator swaps neighbours, whether or not they read the same.
+fn reordered(count: Size, swaps: [u8]) -> List<Int> {
+  var order = List.filled_by(count, at => Int(at))
   if order.size < 2 { return order }
   for pick in swaps {
     at = Int(pick) % (order.size - 1)
-    if readings[order[at]] != readings[order[at + 1]] { order.swap(at, at + 1) }
+    order.swap(at, at + 1)
   }
 
   order
@@ -226,29 +226,53 @@ fn Model.make(edit self, move: Move) -> Text? {
       which = Int(revision) % @revisions.size
       paper = @revisions[which]
       seen = paper.at(paper.pick(pick))
-      order = reordered(paper.readings(seen), swaps)
+      meant = reordered(paper.readings(seen).size, swaps)
       language = Language.all.filter(other => other != @original)[Int(into) % 5]
-      version = Version { of: seen, language, words: "version {@issue()}", order }
+      version = Version { of: seen, language, revision: which, words: "version {@issue()}", meant }
       @versions.push(version)
       number = paper.pick(pick).number()
-      "translate {number} of R{which} into {language.name}: {paper.translated(version)}"
+      "translate {number} of R{which} into {language.name}: {paper.translated(version, meant)}"
     }
   }
 }
 
+// The sort is stable, so this is the last to arrive of the latest wording translated.
+fn Model.latest(self, place: Place, language: Language) -> Version? {
+  @versions
+    .filter(version => version.of.name == @paper.at(place).name and version.language == language)
+    .sorted_by(version => version.of.wording)
+    .last()
+}
+
+// The record can't say which was meant of those that read the same, so they're taken in order.
+fn Model.taken(self, version: Version) -> List<Int> {
+  then = @revisions[version.revision].readings(version.of)
+  List.filled_by(version.meant.size, place => {
+    alike = version.meant.filter(at => then[at] == then[version.meant[place]]).sorted()
+    alike[version.meant[..place].count(at => alike.has(at))]
+  })
+}
+
+// Whether two references that read the same in the translation's revision don't now.
+fn Model.has_come_apart(self, version: Version) -> Bool {
+  then = @revisions[version.revision].readings(version.of)
+  now = @paper.readings(version.of)
+  version.meant.any(a => version.meant.any(b => then[a] == then[b] and now[a] != now[b]))
+}
+
 // What a language has for one paragraph.
-data Entry { text: Text, is_outdated: Bool = false }
+data Entry { text: Text, is_outdated: Bool = false, is_in_doubt: Bool = false }
 
 fn Model.entry(self, place: Place, language: Language) -> Entry? {
   paragraph = @paper.at(place)
   if language == @original { return Entry { text: @paper.original(paragraph) } }
 
-  // The sort is stable, so this is the last to arrive of the latest wording translated.
-  versions = @versions
-    .filter(version => version.of.name == paragraph.name and version.language == language)
-    .sorted_by(version => version.of.wording)
-  latest = try versions.last()
-  Entry { text: @paper.translated(latest), is_outdated: latest.of != paragraph }
+  latest = try @latest(place, language)
+  Entry {
+    text: @paper.translated(latest, @taken(latest)),
+    is_outdated: latest.of != paragraph,
+    is_in_doubt: latest.of == paragraph and @has_come_apart(latest),
+  }
 }
 
 table heading(language: Language) -> Str {
@@ -263,7 +287,9 @@ fn Model.edition(self, language: Language) -> Text {
   var articles = List<Text>()
   for place in @paper.places() {
     text = match @entry(place, language) {
-      some(entry) => "{if entry.is_outdated { "[OUTDATED] " } else { "" }}{entry.text}"
+      some(entry) if entry.is_outdated => "[OUTDATED] {entry.text}"
+      some(entry) if entry.is_in_doubt => "[CHECK REFERENCES] {entry.text}"
+      some(entry) => entry.text
       none => "[NOT TRANSLATED]"
     }
 
@@ -287,12 +313,17 @@ fn Model.flags(self) -> Text {
       output.add("{number}: reference {at + 1} is {extent}to deleted text\n")
     }
 
-    var outdated = List<Text>(), missing = List<Text>()
+    var in_doubt = List<Text>(), outdated = List<Text>(), missing = List<Text>()
     for language in Language.all {
       match @entry(place, language) {
-        some(entry) => if entry.is_outdated { outdated.push(language.name) }
+        some(entry) if entry.is_outdated => outdated.push(language.name)
+        some(entry) => if entry.is_in_doubt { in_doubt.push(language.name) }
         none => missing.push(language.name)
       }
+    }
+
+    if in_doubt.size > 0 {
+      output.add("{number}: check the order of references in {in_doubt.join(", ")}\n")
     }
 
     if outdated.size > 0 { output.add("{number}: outdated in {outdated.join(", ")}\n") }
@@ -320,6 +351,18 @@ const opening_moves: List<Move> = [
   :translate(0, 0, 2, []),
   :translate(0, 0, 3, [0]),
   :translate(0, 0, 4, []),
+]
+
+// Random moves seldom translate two references that read the same. These make 1.4 have two, and
+// translate it into each language, in various orders.
+const merger: List<Move> = [
+  :merge(0),
+  :circulate,
+  :translate(1, 3, 0, []),
+  :translate(1, 3, 1, [0]),
+  :translate(1, 3, 2, [1]),
+  :translate(1, 3, 3, [0, 1]),
+  :translate(1, 3, 4, [1, 0]),
 ]
 
 // Returns the model after each step of the record. The opening articles are the first step.
@@ -453,7 +496,7 @@ pub fn predict_comparison(original: Language, moves: [Move]) -> Prediction {
 }
 
 test "each language is printed as the model predicts" (original: Language, moves: List<Move>) {
-  model = session(original, moves)
+  model = session(original, each([], merger) + moves)
   (_, newer) = model.replay()
   for language in Language.all {
     expect report.edition(language, newer.edition(language)) == model.edition(language)
@@ -461,9 +504,34 @@ test "each language is printed as the model predicts" (original: Language, moves
 }
 
 test "flags lists just what the model predicts" (original: Language, moves: List<Move>) {
-  model = session(original, moves)
+  model = session(original, each([], merger) + moves)
   (_, newer) = model.replay()
   expect report.flags(newer.draft) == model.flags()
+}
+
+// This goes by what each translator meant, and not by the model's rule for the warning.
+test "a current translation reads as it was meant, or both text and flags warn of it" (
+  original: Language,
+  moves: List<Move>,
+) {
+  model = session(original, merger + moves)
+  (_, newer) = model.replay()
+  flags = report.flags(newer.draft).lines()
+  for language in Language.all {
+    lines = report.edition(language, newer.edition(language)).lines()
+    for place in model.paper.places() {
+      version = model.latest(place, language) else continue
+      if version.of != model.paper.at(place) { continue }
+      number = place.number()
+      if lines.has("  {number} {model.paper.translated(version, version.meant)}") { continue }
+
+      expect lines.any(line => line.starts_with("  {number} [CHECK REFERENCES] "))
+      expect flags.any(line => {
+        line.strip_prefix("{number}: check the order of references in ") is some(codes)
+          and codes.contains(language.name)
+      })
+    }
+  }
 }
 
 // Each wording has its own words, so two lines are the same just if their texts and flags are.
@@ -471,7 +539,7 @@ test "a paragraph is listed just when the old module differs from the model" (
   original: Language,
   moves: List<Move>,
 ) {
-  model = session(original, moves)
+  model = session(original, each([], merger) + moves)
   (older, newer) = model.replay()
   for language in Language.all {
     old_lines = older.texts(language.name)
@@ -479,7 +547,7 @@ test "a paragraph is listed just when the old module differs from the model" (
     new_lines = model.edition(language)
       .lines()
       .filter(line => line.starts_with(" ") and not line.ends_with("]"))
-      .map(line => "{line}")
+      .map(line => line.replace("[CHECK REFERENCES] ", ""))
     unshared = old_lines.filter(line => not new_lines.has(line))
       + new_lines.filter(line => not old_lines.has(line))
 
