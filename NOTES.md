@@ -3,24 +3,17 @@
 ## Open questions
 The spec doesn't settle these. Each says what the program does today.
 
-1. **What if a translator swaps two references that read the same?** Take "Article {2} prevails over
-   article {3}". Merge the two articles and circulate, and both read `{2}`. A translator rightly
-   writes "L'article {2} cède devant l'article {2}". The record can't say which is which, so they're
-   taken in the original's order. Split the article again, and the French reads "L'article {2} cède
-   devant l'article {3}": the opposite of the English, shown as current, with nothing in `flags`.
-   Instead, `flags` could ask for a check once two such references come apart, or the record could
-   let a translator say which is which. Only a merger can lead to this.
-2. **Should `--each-step` list a difference again when it changes?** It doesn't. If a text is
+1. **Should `--each-step` list a difference again when it changes?** It doesn't. If a text is
    "current only in the new one", and a late translation then lands on its number in the old module,
    it ends as "each has a different text as current", but only the earlier step is named. Listing
    each change of kind would name both, and make the output longer.
-3. **Should `flags` list an outdated translation's references to deleted text?** It lists only the
+2. **Should `flags` list an outdated translation's references to deleted text?** It lists only the
    original's. If a rewording drops a reference whose target is then struck out, `text` shows
    `{struck}` in the outdated translation, but `flags` says only that it's outdated.
-4. **Should an indented line that begins with `#` be a comment?** It's a paragraph, so a note that's
+3. **Should an indented line that begins with `#` be a comment?** It's a paragraph, so a note that's
    indented by mistake takes a number, and shifts those after it. Refusing such a line would catch
    that, but then no paragraph of a new article could begin with `#`.
-5. **Is `--each-step` needed on a full-size treaty?** At 320 articles it takes five to ten minutes.
+4. **Is `--each-step` needed on a full-size treaty?** At 320 articles it takes five to ten minutes.
    It could compare just one language after a translation, and nothing after `circulate`, but would
    still compare everything after each amendment.
 
@@ -35,6 +28,9 @@ The spec doesn't settle these. Each says what the program does today.
    displaces a translation of the present wording.
 6. An amendment loses no paragraph but those that it strikes out, and reorders none.
 7. The comparison lists each reference and translation on which the two disagree, and nothing else.
+8. A current translation's references read as the translator meant them, or else both `text` and
+   `flags` warn of it.
+9. A text that isn't in doubt never gets that warning.
 
 ## Other rules
 - One of the six languages is the original, in which every amendment is worded, and the other five
@@ -50,15 +46,19 @@ The spec doesn't settle these. Each says what the program does today.
 - Lines end with LF or CR LF. Any other line break, such as a lone CR or U+2028, is refused even in a
   comment, unless its line is blank.
 - A revision's name is one word with no colon, and can be circulated only once.
-- A second translation of the same wording replaces the first.
+- A second translation of the same wording replaces the first, and is judged by its own revision,
+  even if that's an earlier one and puts it in doubt.
 - An outdated translation that's printed is that of the latest wording translated, whichever arrived
   last. Its references still follow their paragraphs.
 - Renumbering never outdates a translation, and nor does striking out what it refers to.
 - A new wording that's written with `{2, struck}` is marked from the start. `{2.1, struck}` is
   refused, since only a reference to whole articles can be partly struck.
 - A translation of a paragraph that has since been struck out is accepted, and never shown.
-- If two references of a paragraph read the same in a revision, a translation's are taken to be in
-  the same order.
+- Doubt depends only on how the references read in the translation's revision and how they read now,
+  and not on when it arrived or what happened in between. So the warning goes if the two come to read
+  the same again, and it's given if just one of them comes to read as struck or partly struck.
+- For each paragraph, `flags` lists its references to deleted text, and then its translations that
+  are in doubt, outdated and missing, in that order.
 - `flags` lists a reference to deleted text once, by its place in the original.
 - `compare` compares references only where both modules hold the same words. It lists one that the
   new module flags as struck even if the old one's number points to nothing.

@@ -25,7 +25,7 @@ Building needs Python 3.11 or later and a C compiler. Ship the whole of out/.
 | `compare RECORD` | where the two disagree at the end |
 | `compare --each-step RECORD` | before that, the step at which the two began to disagree about each text or reference |
 | `text LANGUAGE RECORD` | the amended draft in `ar`, `en`, `es`, `fr`, `ru` or `zh` |
-| `flags RECORD` | the original's references wholly or partly to deleted text, and outdated or missing translations |
+| `flags RECORD` | the original's references wholly or partly to deleted text, and translations that are in doubt, outdated or missing |
 
 Each run replays the record, and saves nothing. It exits with 1 if `compare` or `flags` lists
 anything, with 2 for a mistake in the command line or the record, and with 3 if Python gave back a
@@ -66,7 +66,22 @@ order. This one has every kind of step. Blank lines are skipped, and so are thos
 - `circulate` names the draft as it stands. A translation says which revision it was made from, and
   uses that revision's numbers, however late it arrives. It must have just the references that its
   original had there, marked or not as they were there, in any order. They're shown as they read now.
-  Two that read the same there are taken to be in the original's order, so don't swap those.
+  Two that read the same there are taken to be in the original's order, and may come to be
+  in doubt.
+
+## Translations in doubt
+After a merger, "Article {2} prevails over article {3}" reads `{2}` twice. A translator may name the
+two in the other order, and the record can't say so. If the article is split again, the translation
+then says the opposite of the original.
+
+So a translation is *in doubt* when it's current, and two of its references that read the same in
+the revision that it was made from don't read the same now. `text` prints `[CHECK REFERENCES]` before
+its words, and `flags` prints a line such as `1.1: check the order of references in es, fr`.
+- **The program can't tell whether the references really were swapped.** It warns of a right
+  translation just as of a wrong one, so someone has to read it.
+- To clear the warning, enter the translation again from a revision in which the two read differently.
+- It still counts as current, and `compare` takes no notice of the doubt. The original is never in
+  doubt, and an outdated translation is marked only as outdated.
 
 ## References to whole articles
 Such a reference covers the paragraphs that its articles had when it was written, and those added
@@ -124,6 +139,9 @@ read from the record, and end with the rows and differences that are about to be
   makes nothing current and displaces nothing that is, and one of the present wording counts at
   once. An edition marks a paragraph as current just if its present wording has a text in that
   language, and otherwise takes the latest wording that has one, if any does.
+- **Doubt.** A translation is filed with the revision that it was made from, and only another
+  translation of that wording into that language changes that. An edition's row is in doubt exactly
+  when it's a current translation, two of whose references read the same there and don't now.
 - **Words.** A step stores words only under the key of the text that it brings, so a late
   translation's can't overwrite a newer one's. No two texts of a language have the same key. An
   edition shows the words that the store gives for the key of the text that it chose.
@@ -134,8 +152,8 @@ read from the record, and end with the rows and differences that are about to be
   `--each-step` picks just those about something on which the two had agreed.
 
 ## What's only tested
-- Reading the record and the older module's texts, and printing, which includes all of `flags` and
-  the order of the differences.
+- Reading the record and the older module's texts, and printing, which includes all of `flags`,
+  the words `[CHECK REFERENCES]` and the order of the differences.
 - That each command replays every step in order, that `compare` gives both modules the same steps,
   and that `--each-step` compares after each one.
 - That an amendment stores all of its texts, that the store gives back what was put in it, and all
@@ -144,5 +162,6 @@ read from the record, and end with the rows and differences that are about to be
 - That the program doesn't crash. The proofs are about calls that end with an answer or a refusal.
 
 src/model.tests has a plain model, which writes generated sessions in all six languages and predicts
-all that `text`, `flags`, `compare` and `--each-step` print. src/main.tests also tries records with
-slips in them, and test/large.py runs the full-size treaty.
+all that `text`, `flags`, `compare` and `--each-step` print. Its translators swap references
+freely, and each current translation has to read as it was meant or have both warnings.
+src/main.tests also tries records with slips in them, and test/large.py runs the full-size treaty.

@@ -14,6 +14,9 @@ pub data TextId { paragraph: ParagraphId, wording: Size, language: Language }
 // A reference belongs to one wording, and is shared by the original and its translations.
 pub type ReferenceId = Size
 
+// A text's references, in order, and the revision that it was made from if it's a translation.
+pub data Filed { references: List<ReferenceId>, made_from: Text? }
+
 // The draft as it was when it was circulated.
 pub data Revision { outline: Outline, wordings: List<Size> }
 
@@ -46,13 +49,13 @@ pub type Draft {
   pub readonly original: Language,
   pub readonly outline: Outline,
   pub readonly wordings: List<Size> = [],  // each paragraph's present wording, by its identity
-  pub readonly texts: Map<TextId, List<ReferenceId>> = Map(),  // each text's references, in order
+  pub readonly texts: Map<TextId, Filed> = Map(),
   pub readonly targets: List<Target> = [],  // what each reference refers to, by its identity
   pub readonly revisions: Map<Text, Revision> = Map(),
 }
   claim @wordings.size == @outline.issued
   claim every target in @targets { target.fits(@outline) }
-  claim every _, references in @texts, id in references { id < @targets.size }
+  claim every _, filed in @texts, id in filed.references { id < @targets.size }
 
   // No text is filed under a wording that's still to come.
   claim every text, _ in @texts {
@@ -66,6 +69,14 @@ pub type Draft {
   }
 
   claim every _, revision in @revisions { revision.outline.is_no_later_than(@outline) }
+
+  // Each translation was made from a revision that has been circulated, and no original was.
+  claim every text, filed in @texts {
+    match filed.made_from {
+      some(name) => text.language != @original and @revisions.has(name)
+      none => text.language == @original
+    }
+  }
 
   // A revision never changes once it has been circulated.
   claim every method {
@@ -87,8 +98,8 @@ pub type Draft {
 
   // A text in the original keeps its references.
   claim every method {
-    @original == old @original and every text, references in old @texts {
-      if text.language == @original { @texts.get(text) == references }
+    @original == old @original and every text, filed in old @texts {
+      if text.language == @original { @texts.get(text) == filed }
     }
   }
 
@@ -162,9 +173,9 @@ pub fn Draft.standing(self, paragraph: ParagraphId, language: Language) -> Stand
 
 // Whether the text's references read like these in that numbering, one for one and in order.
 pub spec fn Draft.reads_as(self, text: TextId, cited: [Citation], outline: Outline) -> Bool {
-  @texts.get(text) is some(ids)
-    and ids.size == cited.size
-    and every at, id in ids { @targets[id].reads_as(cited[at], outline) }
+  @texts.get(text) is some(filed)
+    and filed.references.size == cited.size
+    and every at, id in filed.references { @targets[id].reads_as(cited[at], outline) }
 }
 
 // Whether the paragraph's present wording refers to just what the passage cites, in its order.
@@ -172,9 +183,9 @@ pub spec fn Draft.is_worded_as(self, paragraph: ParagraphId, passage: Passage) -
   opaque
   paragraph < @wordings.size
     and @texts.get(TextId { paragraph, wording: @wordings[paragraph], language: @original })
-      is some(ids)
-    and ids.size == passage.citations.size
-    and every at, id in ids {
+      is some(filed)
+    and filed.references.size == passage.citations.size
+    and every at, id in filed.references {
       @targets[id].means(passage.citations[at], @outline)
         and @targets[id].reads_as(passage.citations[at], @outline)
     }
@@ -183,10 +194,10 @@ pub spec fn Draft.is_worded_as(self, paragraph: ParagraphId, passage: Passage) -
 // Returns how a text's references read now.
 pub fn Draft.citations(self, text: TextId) -> List<Citation> {
   claim @reads_as(text, result, @outline)
-  claim result.size == @texts[text].size
-    and every at, id in @texts[text] { result[at] == @targets[id].citation(@outline) }
+  claim result.size == @texts[text].references.size
+    and every at, id in @texts[text].references { result[at] == @targets[id].citation(@outline) }
 
-  @texts[text].map(id => @targets[id].citation(@outline))
+  @texts[text].references.map(id => @targets[id].citation(@outline))
 }
 
 data NewWording { paragraph: ParagraphId, targets: List<Target> }
@@ -284,9 +295,9 @@ fn Draft.adopt(edit self, take new: NewWording) {
     and @wordings == (old @wordings).with_item_at(new.paragraph, old @wordings[new.paragraph] + 1)
   claim every text: TextId {
     if text == @present(new.paragraph, @original) {
-      @texts.get(text) is some(ids)
-        and ids.size == new.targets.size
-        and every at, id in ids { id == old @targets.size + at }
+      @texts.get(text) is some(filed)
+        and filed.references.size == new.targets.size
+        and every at, id in filed.references { id == old @targets.size + at }
     } else {
       @texts.get(text) == (old @texts).get(text)
     }
@@ -301,8 +312,11 @@ fn Draft.adopt(edit self, take new: NewWording) {
   }
 
   @wordings[new.paragraph] += 1
-  @texts[@present(new.paragraph, @original)] =
-    List.filled_by(new.targets.size, at => @targets.size + at)
+  @texts[@present(new.paragraph, @original)] = Filed {
+    references: List.filled_by(new.targets.size, at => @targets.size + at),
+    made_from: none,
+  }
+
   @targets.append(new.targets)
 }
 
@@ -313,9 +327,9 @@ spec fn Draft.has_adopted(self, new: NewWording) -> Bool {
       paragraph: new.paragraph,
       wording: @wordings[new.paragraph],
       language: @original,
-    }) is some(ids)
-    and ids.size == new.targets.size
-    and every at, id in ids { @targets[id] == new.targets[at] }
+    }) is some(filed)
+    and filed.references.size == new.targets.size
+    and every at, id in filed.references { @targets[id] == new.targets[at] }
 }
 
 fn Draft.adopt_all(edit self, take wordings: List<NewWording>) {
@@ -324,7 +338,7 @@ fn Draft.adopt_all(edit self, take wordings: List<NewWording>) {
 
   claim every new in old wordings { @has_adopted(new) }
   claim @outline == old @outline and (old @targets).is_prefix_of(@targets)
-  claim every text, references in old @texts { @texts.get(text) == references }
+  claim every text, filed in old @texts { @texts.get(text) == filed }
   claim every text, _ in @texts { text.language == @original or (old @texts).has(text) }
   claim every id, wording in old @wordings {
     @wordings[id] == wording or any new in old wordings { new.paragraph == id }
@@ -385,7 +399,7 @@ pub fn Draft.amend(edit self, amendment: Amendment) {
 
   // It changes no text that's there, and every paragraph that it doesn't reword keeps its wording.
   // So their translations are as current as they were.
-  claim every text, references in old @texts { @texts.get(text) == references }
+  claim every text, filed in old @texts { @texts.get(text) == filed }
   claim every text, _ in @texts { text.language == @original or (old @texts).has(text) }
   claim every id, wording in old @wordings {
     (amendment is :reword(number, _) and @outline.names(number, id))

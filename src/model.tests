@@ -567,10 +567,11 @@ test "a paragraph is listed just when the old module differs from the model" (
 // They go by identity, since a second translation may put them in another order.
 fn readings(draft: Draft) -> Map<(TextId, ReferenceId), List<Text>> {
   var found = Map<(TextId, ReferenceId), List<Text>>()
-  for text, ids in draft.texts {
+  for text, filed in draft.texts {
     for at, citation in draft.citations(text) {
       printed = "{citation}"
-      found[(text, ids[at])] = printed[1..printed.size - 1].split(',').map(item => "{item.trim()}")
+      found[(text, filed.references[at])] =
+        printed[1..printed.size - 1].split(',').map(item => "{item.trim()}")
     }
   }
 

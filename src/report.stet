@@ -26,6 +26,7 @@ pub fn edition(language: Language, rows: [Row]) -> Text {
     }
 
     output.add(match row.content {
+      :current(passage) if row.is_in_doubt => "  {row.number} [CHECK REFERENCES] {passage}\n"
       :current(passage) => "  {row.number} {passage}\n"
       :outdated(passage) => "  {row.number} [OUTDATED] {passage}\n"
       :missing => "  {row.number} [NOT TRANSLATED]\n"
@@ -51,8 +52,13 @@ pub fn flags(draft: Draft) -> Text {
       }
     }
 
+    in_doubt = Language.all.filter(language => draft.is_in_doubt(id, language))
     outdated = Language.all.filter(language => draft.standing(id, language) is :outdated(_))
     missing = Language.all.filter(language => draft.standing(id, language) is :missing)
+    if not in_doubt.is_empty() {
+      output.add("{number}: check the order of references in {codes(in_doubt)}\n")
+    }
+
     if not outdated.is_empty() { output.add("{number}: outdated in {codes(outdated)}\n") }
     if not missing.is_empty() {
       output.add("{number}: not translated into {codes(missing)}\n")

@@ -1,4 +1,4 @@
-// Circulating the draft, and filing the translations that are made from it.
+// Circulating the draft, filing the translations that are made from it, and finding those in doubt.
 part of draft
 
 pub fn Draft.circulate(edit self, name: Str) {
@@ -39,8 +39,8 @@ pub spec fn Draft.can_receive(self, translation: Translation) -> Bool {
     and @revisions.get(translation.revision) is some(revision)
     and revision.outline.paragraph_at(translation.number) is some(paragraph)
     and revision.wordings.get(paragraph) is some(wording)
-    and @texts.get(TextId { paragraph, wording, language: @original }) is some(ids)
-    and @are_cited(ids, translation.passage.citations, revision.outline)
+    and @texts.get(TextId { paragraph, wording, language: @original }) is some(filed)
+    and @are_cited(filed.references, translation.passage.citations, revision.outline)
 }
 
 proof fn first_match_moves_ahead(
@@ -125,19 +125,23 @@ pub fn Draft.receive(edit self, translation: Translation) -> TextId {
       and revision.outline.names(translation.number, result.paragraph)
       and revision.wordings.get(result.paragraph) == result.wording
       and result.language == translation.language
+      and @texts[result].made_from == translation.revision
   }
 
   // It has just the references of that wording in the original.
   claim if succeeds {
-    is_permutation(@texts[result], @texts[TextId { ..result, language: @original }])
+    is_permutation(
+      @texts[result].references,
+      @texts[TextId { ..result, language: @original }].references,
+    )
   }
 
   // Each stands where the translator cited it, and two that read the same keep their order.
   claim if succeeds {
     outline = @revisions[translation.revision].outline
     @reads_as(result, translation.passage.citations, outline) and every cited: Citation {
-      @reading_as(@texts[result], cited, outline)
-        == @reading_as(@texts[TextId { ..result, language: @original }], cited, outline)
+      @reading_as(@texts[result].references, cited, outline)
+        == @reading_as(@texts[TextId { ..result, language: @original }].references, cited, outline)
     }
   }
 
@@ -165,7 +169,50 @@ pub fn Draft.receive(edit self, translation: Translation) -> TextId {
   revision = @revisions.get(name) else fail Refusal.no_revision(name)
   paragraph = revision.outline.paragraph(number)
   text = TextId { paragraph, wording: revision.wordings[paragraph], language }
-  original = @texts[TextId { ..text, language: @original }]
-  @texts[text] = @translated_references(passage.citations, original, revision.outline)
+  original = @texts[TextId { ..text, language: @original }].references
+  references = @translated_references(passage.citations, original, revision.outline)
+  @texts[text] = Filed { references, made_from: name }
   text
+}
+
+spec fn Draft.read_alike(self, a: ReferenceId, b: ReferenceId, outline: Outline) -> Bool {
+  @targets[a].citation(outline) == @targets[b].citation(outline)
+}
+
+// Whether the language has a current translation, two of whose references read the same in the
+// revision that it was made from, and don't now. The translator may have meant them either way
+// round.
+pub fn Draft.is_in_doubt(self, paragraph: ParagraphId, language: Language) -> Bool {
+  claim result
+    == (@texts.get(@present(paragraph, language)) is some(filed)
+      and filed.made_from is some(name)
+      and any a in filed.references, b in filed.references {
+        @read_alike(a, b, @revisions[name].outline) and not @read_alike(a, b, @outline)
+      })
+
+  claim if result { language != @original and @is_current(paragraph, language) }
+
+  filed = @texts.get(@present(paragraph, language)) else return false
+  revision = @revisions[filed.made_from else return false]
+  if filed.references.size < 2 { return false }
+
+  // Each is compared with the first that read as it did.
+  var firsts = Map<Citation, ReferenceId>()
+  for at, id in filed.references {
+    invariant every then, first in firsts {
+      filed.references.has(first) and @targets[first].citation(revision.outline) == then
+    }
+
+    invariant every done in filed.references[..at] {
+      firsts.get(@targets[done].citation(revision.outline)) is some(first)
+        and @read_alike(first, done, @outline)
+    }
+
+    first = firsts.get_or_insert(@targets[id].citation(revision.outline), id)
+    if first != id and @targets[first].citation(@outline) != @targets[id].citation(@outline) {
+      return true
+    }
+  }
+
+  false
 }

@@ -19,8 +19,8 @@ pub fn Content.passage(self) -> read Passage? {
   }
 }
 
-// One paragraph of the draft in one language.
-pub data Row { id: ParagraphId, number: Number, content: Content }
+// One paragraph of the draft in one language. A translation that's in doubt is still current.
+pub data Row { id: ParagraphId, number: Number, content: Content, is_in_doubt: Bool }
 
 // The text store didn't give back what was put in it.
 pub data LostText { language: Language, key: Text }
@@ -145,6 +145,7 @@ fn Treaty.row(self, id: ParagraphId, number: Number, language: Language) -> Row 
     result.id == id
       and result.number == number
       and (result.content is :current(_)) == @draft.is_current(id, language)
+      and result.is_in_doubt == @draft.is_in_doubt(id, language)
   }
 
   // Its words are those of that same text.
@@ -159,7 +160,7 @@ fn Treaty.row(self, id: ParagraphId, number: Number, language: Language) -> Row 
     :missing => :missing
   }
 
-  Row { id, number, content }
+  Row { id, number, content, is_in_doubt: @draft.is_in_doubt(id, language) }
 }
 
 // Returns the whole draft in one language.
@@ -180,6 +181,10 @@ pub fn Treaty.edition(self, language: Language) -> List<Row> {
     every row in result {
       (row.content is :current(_)) == @draft.is_current(row.id, language)
     }
+  }
+
+  claim if succeeds {
+    every row in result { row.is_in_doubt == @draft.is_in_doubt(row.id, language) }
   }
 
   claim if succeeds {

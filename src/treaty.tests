@@ -24,9 +24,9 @@ fn sample() -> Treaty {
 
 test "the words come from the Python store, and the numbers and flags from the draft" {
   expect sample().edition(:fr) == [
-    Row { id: 2, number: at(1, 1), content: :missing },
-    Row { id: 0, number: at(2, 1), content: :current(text(`Voir {3.1}.`)) },
-    Row { id: 1, number: at(3, 1), content: :outdated(text("Anciens mots.")) },
+    Row { id: 2, number: at(1, 1), content: :missing, is_in_doubt: false },
+    Row { id: 0, number: at(2, 1), content: :current(text(`Voir {3.1}.`)), is_in_doubt: false },
+    Row { id: 1, number: at(3, 1), content: :outdated(text("Anciens mots.")), is_in_doubt: false },
   ]
   expect sample().edition(:en)[2].content == :current(text("New words."))
 }

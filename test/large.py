@@ -2,7 +2,8 @@
 """Runs each command of the built program, $PROGRAM, on a treaty as long as the Law of the Sea.
 
 It has 320 articles unless a number is given, all translated, and then four amendments for each.
-A second record, with two for each, has references to whole articles.
+A second record, with two for each, has references to whole articles. In a third, every translation
+is in doubt.
 """
 import os
 import subprocess
@@ -78,3 +79,19 @@ marked, citing = f"{{{ARTICLES - 1}, {ARTICLES}, struck}}", 2 * (ARTICLES - 1)
 assert sum(line.endswith(marked) for line in run(0, "text", "fr")) == citing
 assert sum(line.endswith("is partly to deleted text") for line in run(1, "flags")) == citing
 assert sum(line.endswith(f"{marked} in the new one") for line in run(1, "compare")) == 6 * citing
+
+# Now every paragraph cites the last two articles, and is translated while those are merged.
+TEXT = f"{WORDS}{{{ARTICLES - 1}}} {{{ARTICLES}}}"
+lines = ["draft in en"]
+for article in range(1, ARTICLES + 1):
+    lines += [f"article {article}"] + [f"  {TEXT}"] * 3
+lines += [f"merge articles {ARTICLES - 1} and {ARTICLES}", "circulate A"]
+alike = f"{WORDS}{{{ARTICLES - 1}}} {{{ARTICLES - 1}}}"
+merged = NUMBERS[:-3] + [(ARTICLES - 1, paragraph) for paragraph in (4, 5, 6)]
+for language in ("ar", "es", "fr", "ru", "zh"):
+    lines += [f"translate {a}.{p} of A into {language}: {alike}" for a, p in merged]
+lines.append(f"split article {ARTICLES - 1} before paragraph 4")
+write_record(lines)
+
+assert sum(line.endswith(f" [CHECK REFERENCES] {TEXT}") for line in run(0, "text", "fr")) == len(NUMBERS)
+assert run(1, "flags") == [f"{a}.{p}: check the order of references in ar, es, fr, ru, zh" for a, p in NUMBERS]
