@@ -539,6 +539,44 @@ test "compare takes a translation in doubt as current" with scenarios {
   })
 }
 
+test "an indented note is refused, and doesn't take a paragraph's number" with scenarios {
+  command = each("text en", "flags", "compare")
+  with_tool(() => {
+    record = """
+      draft in en
+      article 1
+        # ask the chair
+        Water is shared.
+        Costs are shared.
+      article 2
+        See paragraph \{1.2}.
+      """
+
+    expect run_on(command, record) == CommandResult {
+      exit_code: 2,
+      stderr: "amendments: line 3: a comment must not be indented\n",
+    }
+  })
+}
+
+test "a # later in a line, or after a step's colon, is text" with scenarios {
+  with_tool(() => {
+    record = """
+      draft in en
+      article 1
+      # ask the chair
+        Water is shared at gauge #4.
+      insert paragraph 1.2: #5 is the spare gauge.
+      """
+
+    expect run_on("text en", record) == printed(0, [
+      "Article 1",
+      "  1.1 Water is shared at gauge #4.",
+      "  1.2 #5 is the spare gauge.",
+    ])
+  })
+}
+
 // Each step compares all six languages, so long sessions are left to src/model.tests.
 type Moves = List<Move> where it.size <= 40
 
