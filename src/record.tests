@@ -132,3 +132,32 @@ test "what shows as two lines is read as two, or is refused at the first" {
     expect complaint(record).starts_with("{cut}: ")
   }
 }
+
+test "a note is skipped if its # begins the line, and else refused, wherever it is" (
+  picks: List<u8>,
+) {
+  ahead = each("", " ", "\t") + unseen_run(picks)
+  note = ahead + each("#", "# ask the chair", `#reword 1.1: {`)
+  place = each(0..=session.size)
+  record = (session[..place] + [note[..]] + session[place..]).join("\n")
+  if ahead.is_empty() {
+    expect events([record]) == events(session)
+  } else if ahead.chars.any(char => char.is_space()) {
+    expect complaint(record) == "{place + 1}: a comment must not be indented"
+  } else {
+    expect complaint(record) != "accepted"
+  }
+}
+
+test "no text is taken for a note, or cut short at a #" (picks: List<u8>) {
+  run = unseen_run(picks)
+  words = each("a", "1.", "(", "نص") + "{run}#{run}4"
+  expect event("insert article 1\n {words}") == :amend(:insert_articles(1, [[text(words)]]))
+
+  leading = "#{words}"
+  expect event("reword 1.1: {leading}") == :amend(:reword(at(1, 1), text(leading)))
+  expect event("insert paragraph 1.1:{leading}")
+    == :amend(:insert_paragraph(at(1, 1), text(leading)))
+  expect event("translate 1.1 of A into ar: {leading}") is :receive(translation)
+    and translation.passage == text(leading)
+}
