@@ -10,10 +10,7 @@ The spec doesn't settle these. Each says what the program does today.
 2. **Should `flags` list an outdated translation's references to deleted text?** It lists only the
    original's. If a rewording drops a reference whose target is then struck out, `text` shows
    `{struck}` in the outdated translation, but `flags` says only that it's outdated.
-3. **Should an indented line that begins with `#` be a comment?** It's a paragraph, so a note that's
-   indented by mistake takes a number, and shifts those after it. Refusing such a line would catch
-   that, but then no paragraph of a new article could begin with `#`.
-4. **Is `--each-step` needed on a full-size treaty?** At 320 articles it takes five to ten minutes.
+3. **Is `--each-step` needed on a full-size treaty?** At 320 articles it takes five to ten minutes.
    It could compare just one language after a translation, and nothing after `circulate`, but would
    still compare everything after each amendment.
 
@@ -31,6 +28,7 @@ The spec doesn't settle these. Each says what the program does today.
 8. A current translation's references read as the translator meant them, or else both `text` and
    `flags` warn of it.
 9. A text that isn't in doubt never gets that warning.
+10. A comment never becomes part of the treaty, and no paragraph is silently dropped as one.
 
 ## Other rules
 - One of the six languages is the original, in which every amendment is worded, and the other five
@@ -42,6 +40,9 @@ The spec doesn't settle these. Each says what the program does today.
 - Striking out an article's only paragraph strikes out the article.
 - A line or a text is blank if it has only spaces and invisible characters, such as a right-to-left
   mark. Among visible words, such characters are kept.
+- A `#` counts as indented behind any kind of space, such as a no-break one, with or without invisible
+  characters. Behind invisible characters alone, its line is refused too, as it's no comment or step.
+- A paragraph that begins with `#` can be written only after a step's colon.
 - A control character other than a tab is refused, except in a comment or a blank line.
 - Lines end with LF or CR LF. Any other line break, such as a lone CR or U+2028, is refused even in a
   comment, unless its line is blank.

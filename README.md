@@ -37,8 +37,9 @@ everything after every step, so it takes 30 seconds for 100 articles, and over f
 
 ## The record
 A record is a UTF-8 file: the original language, the opening articles, and then what happened, in
-order. This one has every kind of step. Blank lines are skipped, and so are those that begin with
-`#` and aren't indented.
+order. This one has every kind of step. Blank lines are skipped, and so are comments, which begin
+with `#`. A comment must not be indented: an indented line whose first visible character is `#` is
+refused. A `#` later in a line is text, even if it's the first thing after a step's colon.
 
     draft in en
     article 1

@@ -26,11 +26,20 @@ fn shows_nothing(text: Str) -> Bool {
   text.chars.all(char => char.is_space() or unicode.is_default_ignorable(char))
 }
 
+// It could be meant as a comment or as a paragraph, and a wrong guess would shift the numbers.
+fn is_indented_comment(line: Str) -> Bool {
+  (ahead, some(_)) = line.cut('#') else return false
+  shows_nothing(ahead) and ahead.chars.any(char => char.is_space())
+}
+
 fn entries(text: Str) -> List<Entry> {
   var found = List<Entry>()
   for index, whole in text.trim_prefix("\u{feff}").lines() {
     line = index + 1
     if shows_nothing(whole) { continue }
+    if is_indented_comment(whole) {
+      fail BadLine { line, message: "a comment must not be indented" }
+    }
 
     is_comment = whole.starts_with("#")
     if not is_comment and whole.chars.any(is_control) {

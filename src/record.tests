@@ -8,8 +8,8 @@ fn complaint(record: Str) -> Text {
 }
 
 test "the opening articles are the first step" {
-  lines = "\u{feff}# A comment\ndraft in fr\n\narticle 1\n  a: b\n\n\t# c\r\narticle  2\n d \n"
-  opening: Amendment = :insert_articles(1, [[text("a: b"), text("# c")], [text("d")]])
+  lines = "\u{feff}# A comment\ndraft in fr\n\narticle 1\n  a: b\n\n\tc #\r\narticle  2\n d \n"
+  opening: Amendment = :insert_articles(1, [[text("a: b"), text("c #")], [text("d")]])
   expect Record.parse(lines) == Record {
     original: :fr,
     steps: [Step { line: 2, heading: "draft in fr", event: :amend(opening) }],
@@ -140,7 +140,8 @@ test "a note is skipped if its # begins the line, and else refused, wherever it 
   note = ahead + each("#", "# ask the chair", `#reword 1.1: {`)
   place = each(0..=session.size)
   record = (session[..place] + [note[..]] + session[place..]).join("\n")
-  if ahead.is_empty() {
+  is_byte_order_mark = place == 0 and ahead == "\u{feff}"
+  if ahead.is_empty() or is_byte_order_mark {
     expect events([record]) == events(session)
   } else if ahead.chars.any(char => char.is_space()) {
     expect complaint(record) == "{place + 1}: a comment must not be indented"
