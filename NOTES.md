@@ -1,18 +1,7 @@
 # Notes
 
 ## Open questions
-The spec doesn't settle these. Each says what the program does today.
-
-1. **Should `--each-step` list a difference again when it changes?** It doesn't. If a text is
-   "current only in the new one", and a late translation then lands on its number in the old module,
-   it ends as "each has a different text as current", but only the earlier step is named. Listing
-   each change of kind would name both, and make the output longer.
-2. **Should `flags` list an outdated translation's references to deleted text?** It lists only the
-   original's. If a rewording drops a reference whose target is then struck out, `text` shows
-   `{struck}` in the outdated translation, but `flags` says only that it's outdated.
-3. **Is `--each-step` needed on a full-size treaty?** At 320 articles it takes five to ten minutes.
-   It could compare just one language after a translation, and nothing after `circulate`, but would
-   still compare everything after each amendment.
+None.
 
 ## Rules that must always hold
 1. Every language has exactly the same article and paragraph numbers.
@@ -60,7 +49,8 @@ The spec doesn't settle these. Each says what the program does today.
   the same again, and it's given if just one of them comes to read as struck or partly struck.
 - For each paragraph, `flags` lists its references to deleted text, and then its translations that
   are in doubt, outdated and missing, in that order.
-- `flags` lists a reference to deleted text once, by its place in the original.
+- `flags` lists a reference to deleted text once, by its place in the original. It leaves out one
+  that only an outdated translation has, since that translation is already listed, and must be redone.
 - `compare` compares references only where both modules hold the same words. It lists one that the
   new module flags as struck even if the old one's number points to nothing.
 - Among the translations, `compare` also lists a paragraph for which each module has a different
@@ -68,4 +58,5 @@ The spec doesn't settle these. Each says what the program does today.
 - `--each-step` lists a difference when it arises, in that moment's numbers, and not again while it
   lasts, unless it's such a stray text and its number shifts. It lasts for as long as the two
   disagree about that paragraph's current text, or about its nth reference, even if they come to
-  disagree in another way.
+  disagree in another way. So one that only changes its kind isn't listed again.
+- `--each-step` may take five to ten minutes on a full-size treaty, which is acceptable.

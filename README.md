@@ -28,8 +28,8 @@ Building needs Python 3.11 or later and a C compiler. Ship the whole of out/.
 | `flags RECORD` | the original's references wholly or partly to deleted text, and translations that are in doubt, outdated or missing |
 
 Each run replays the record, and saves nothing. It exits with 1 if `compare` or `flags` lists
-anything, with 2 for a mistake in the command line or the record, and with 3 if Python gave back a
-damaged text or the output was lost.
+anything, with 2 for a mistake in the command line or the record, with 3 if Python gave back a
+damaged text or the output was lost, and with 101 if the run crashed, as when its Python is killed.
 
 With 320 articles in six languages and 1,300 amendments, `text` and `flags` take under a second,
 and `compare` about 20 seconds, nearly all of it in the older module. `--each-step` compares
