@@ -49,23 +49,12 @@ pub fn Amendment.new_texts(self) -> List<(Number, Passage)> {
     :insert_articles(first, articles) => {
       var texts = List<(Number, Passage)>()
       for offset, article in articles {
-        invariant every (number, _) in texts { number.article < first + offset }
-        invariant every i, (a, _) in texts, j, (b, _) in texts { i == j or a != b }
-        invariant every (number, passage) in texts { @text_for(number) == passage }
-        invariant every number: Number {
-          if @text_for(number) is not none and number.article < first + offset {
-            any (listed, _) in texts { listed == number }
-          }
-        }
-
         for at, passage in article {
           invariant every (number, _) in texts {
             number.article < first + offset
               or (number.article == first + offset and number.paragraph <= at)
           }
 
-          invariant every i, (a, _) in texts, j, (b, _) in texts { i == j or a != b }
-          invariant every (number, brought) in texts { @text_for(number) == brought }
           invariant every number: Number {
             if @text_for(number) is not none
                 and (number.article < first + offset

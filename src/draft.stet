@@ -440,12 +440,15 @@ pub fn Draft.amend(edit self, amendment: Amendment) {
   }
 
   new_wordings = NewWording.all_of(texts, outline)
+
+  // Each text has its own number, and so its own paragraph.
   prove every i, a in new_wordings, j, b in new_wordings {
     if a.paragraph == b.paragraph { i == j }
   } by {
     one_number_each(outline, texts[i].0, texts[j].0, a.paragraph)
   }
 
+  // Only new paragraphs are worded here, so no translation is outdated.
   prove every new in new_wordings { new.paragraph >= @outline.issued } by {
     renumbering.words_only_new_paragraphs(amendment, @outline, outline)
   }
