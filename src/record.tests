@@ -140,7 +140,7 @@ test "a note is skipped if its # begins the line, and else refused, wherever it 
   note = ahead + each("#", "# ask the chair", `#reword 1.1: {`)
   place = each(0..=session.size)
   record = (session[..place] + [note[..]] + session[place..]).join("\n")
-  is_byte_order_mark = place == 0 and ahead == "\u{feff}"
+  is_byte_order_mark = place == 0 and ahead is "\u{feff}" | "\u{feff}\u{feff}"
   if ahead.is_empty() or is_byte_order_mark {
     expect events([record]) == events(session)
   } else if ahead.chars.any(char => char.is_space()) {
@@ -148,6 +148,12 @@ test "a note is skipped if its # begins the line, and else refused, wherever it 
   } else {
     expect complaint(record) != "accepted"
   }
+}
+
+test "a comment may follow the file's byte-order mark, even a doubled one" {
+  marks = "\u{feff}".repeat(each(1, 2))
+  expect complaint("{marks}# note\ndraft in en") == "accepted"
+  expect complaint("{marks} # note\ndraft in en") == "1: a comment must not be indented"
 }
 
 test "no text is taken for a note, or cut short at a #" (picks: List<u8>) {
