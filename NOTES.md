@@ -18,6 +18,10 @@ None.
    `flags` warn of it.
 9. A text that isn't in doubt never gets that warning.
 10. A comment never becomes part of the treaty, and no paragraph is silently dropped as one.
+11. An amendment to a revision acts at the place that it named there, or is refused. It never rewords
+    or strikes a wording that the revision didn't have.
+12. Its references mean the text that they meant in that revision, or are flagged as deleted.
+13. If the draft hasn't been amended since the revision, `of` makes no difference to the result.
 
 ## Other rules
 - One of the six languages is the original, in which every amendment is worded, and the other five
@@ -26,6 +30,15 @@ None.
   even if its words are the same, and needs new translations.
 - A step that can't be applied stops the run, with its line, and nothing else is printed. A wrong
   reference in the opening articles is reported at the `draft in` line, with its paragraph's number.
+- A mistake in an amendment to a revision is reported in that revision's numbers, in the words that
+  it would have had without `of`, even if the amendment is overtaken as well.
+- An overtaken amendment's message gives one thing that has changed, in the revision's numbers.
+- Whether an amendment is overtaken depends on how the draft stands now. So a split that has been
+  undone by a merger, or a paragraph that was inserted and struck again, overtakes nothing.
+- In finding an amendment's place, an article's paragraphs are just those that the revision had. One
+  that was inserted since doesn't stand in for them, though a reference to the article covers it.
+- An inserted paragraph's own references cover it just if they cite its article in the revision. All
+  other references take it in by its neighbour in today's draft.
 - Striking out an article's only paragraph strikes out the article.
 - A line or a text is blank if it has only spaces and invisible characters, such as a right-to-left
   mark. Among visible words, such characters are kept.
