@@ -130,7 +130,9 @@ pub fn Outline.has(self, number: Number) -> Bool {
   number.article <= @sizes.size and number.paragraph <= @sizes[number.article - 1]
 }
 
-fn Outline.position(self, number: Number) -> Int { @start(number.article) + number.paragraph - 1 }
+pub fn Outline.position(self, number: Number) -> Int {
+  @start(number.article) + number.paragraph - 1
+}
 
 pub fn Outline.paragraph(self, number: Number) -> ParagraphId {
   claim succeeds == @has(number)

@@ -230,7 +230,7 @@ pub fn Target.citation(self, outline: Outline) -> Citation {
   }
 }
 
-spec fn are_holders(articles: [Ordinal], ids: [ParagraphId], outline: Outline) -> Bool {
+pub spec fn are_holders(articles: [Ordinal], ids: [ParagraphId], outline: Outline) -> Bool {
   (every id in ids {
     if outline.order.has(id) {
       any article in articles { outline.members(article).has(id) }
@@ -241,7 +241,7 @@ spec fn are_holders(articles: [Ordinal], ids: [ParagraphId], outline: Outline) -
     }
 }
 
-fn articles_holding(ids: [ParagraphId], outline: Outline) -> List<Ordinal> {
+pub fn articles_holding(ids: [ParagraphId], outline: Outline) -> List<Ordinal> {
   claim are_holders(result, ids, outline)
   claim every at in 1..result.size { result[at - 1] < result[at] }
   claim result.is_empty() == every id in ids { not outline.order.has(id) }
