@@ -251,6 +251,33 @@ fn NewWording.all_of(texts: [(Number, Passage)], outline: Outline) -> List<NewWo
   wordings
 }
 
+// Returns the wordings that the amendment brings, read in the outline that it leads to.
+fn NewWording.for_amendment(
+  amendment: Amendment,
+  before: Outline,
+  after: Outline,
+) -> List<NewWording> {
+  texts = amendment.new_texts()
+  prove every (number, passage) in texts {
+    after.has(number) and every cited in passage.citations {
+      reference.exists(cited, after) == renumbering.can_cite(amendment, before, cited)
+    }
+  } by {
+    renumbering.has_room_for_texts(amendment, before, after, number)
+  }
+
+  wordings = NewWording.all_of(texts, after)
+
+  // Each text has its own number, and so its own paragraph.
+  prove every i, a in wordings, j, b in wordings {
+    if a.paragraph == b.paragraph { i == j }
+  } by {
+    one_number_each(after, texts[i].0, texts[j].0, a.paragraph)
+  }
+
+  wordings
+}
+
 fn follow_all(edit targets: List<Target>, change: Change?, before: Outline, after: Outline) {
   proved require reference.accounts_for(change, before, after)
   proved require after.revives_nothing_of(before), after.struck_count() >= before.struck_count()
@@ -423,35 +450,19 @@ pub fn Draft.amend(edit self, amendment: Amendment) {
     }
   }
 
-  if amendment is :reword(number, passage) {
-    return @adopt(NewWording.of(number, passage, @outline))
-  }
-
   // Everything that can be refused comes before the first change.
   outline = renumbering.renumbered(@outline, amendment)
+  @enact(amendment, outline, NewWording.for_amendment(amendment, @outline, outline))
+}
+
+// Makes an amendment that has been accepted, given the outline and the wordings that it leads to.
+fn Draft.enact(
+  edit self,
+  amendment: Amendment,
+  take outline: Outline,
+  take new_wordings: List<NewWording>,
+) {
   change = Change.of(amendment, @outline)
-  texts = amendment.new_texts()
-  prove every (number, passage) in texts {
-    outline.has(number) and every cited in passage.citations {
-      reference.exists(cited, outline) == renumbering.can_cite(amendment, @outline, cited)
-    }
-  } by {
-    renumbering.has_room_for_texts(amendment, @outline, outline, number)
-  }
-
-  new_wordings = NewWording.all_of(texts, outline)
-
-  // Each text has its own number, and so its own paragraph.
-  prove every i, a in new_wordings, j, b in new_wordings {
-    if a.paragraph == b.paragraph { i == j }
-  } by {
-    one_number_each(outline, texts[i].0, texts[j].0, a.paragraph)
-  }
-
-  // Only new paragraphs are worded here, so no translation is outdated.
-  prove every new in new_wordings { new.paragraph >= @outline.issued } by {
-    renumbering.words_only_new_paragraphs(amendment, @outline, outline)
-  }
 
   // Earlier wordings follow too, since their translations may be shown or still be on the way.
   follow_all(edit @targets, change, @outline, outline)
