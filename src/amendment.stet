@@ -74,6 +74,10 @@ pub fn Amendment.new_texts(self) -> List<(Number, Passage)> {
   }
 }
 
+// An amendment in the numbers of a circulated revision. It's read as if it were the only one made
+// to that revision.
+pub data Tabled { revision: Text, amendment: Amendment }
+
 // A translator works from a circulated revision, so the number and the references are that
 // revision's, whatever has happened to the draft since.
 pub data Translation { revision: Text, number: Number, language: Language, passage: Passage }

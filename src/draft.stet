@@ -1,12 +1,13 @@
 // All that's known about the draft apart from its words, which are in the text store.
-import ./amendment { Amendment, Translation }
+import ./amendment { Amendment, Article, Tabled, Translation }
+import ./conversion
 import ./language { Language }
 import ./outline { Outline, ParagraphId, one_number_each }
-import ./passage { Citation, Number, Passage }
+import ./passage { Citation, Number, Ordinal, Passage }
 import ./reference { Change, Target }
 import ./renumbering
 
-part revisions
+part revisions, tabled
 
 // One wording of one paragraph, in one language. A paragraph's wordings are counted from 1.
 pub data TextId { paragraph: ParagraphId, wording: Size, language: Language }
@@ -17,8 +18,8 @@ pub type ReferenceId = Size
 // A text's references, in order, and the revision that it was made from if it's a translation.
 pub data Filed { references: List<ReferenceId>, made_from: Text? }
 
-// The draft as it was when it was circulated.
-pub data Revision { outline: Outline, wordings: List<Size> }
+// The draft as it was when it was circulated, and how many changes had been made by then.
+pub data Revision { outline: Outline, wordings: List<Size>, change_count: Size }
 
 // What a language has for a paragraph. An outdated text is that of the latest wording translated.
 pub type Standing = current(TextId) | outdated(TextId) | missing
@@ -52,6 +53,7 @@ pub type Draft {
   pub readonly texts: Map<TextId, Filed> = Map(),
   pub readonly targets: List<Target> = [],  // what each reference refers to, by its identity
   pub readonly revisions: Map<Text, Revision> = Map(),
+  pub readonly changes: List<Change> = [],  // all that references have had to follow, in order
 }
   claim @wordings.size == @outline.issued
   claim every target in @targets { target.fits(@outline) }
@@ -472,6 +474,7 @@ fn Draft.enact(
     reference.past_readings_stay(target, @targets[id], revision.outline, @outline)
   }
 
+  if change is some(made) { @changes.push(made) }
   @wordings.grow_to(outline.issued, 0)
   @outline = outline
   @adopt_all(new_wordings)

@@ -186,3 +186,77 @@ test "a translation that doesn't fit its revision is refused" {
   english = Translation { revision: "A", number: at(2, 1), language: :en, passage: text("first") }
   expect draft.receive(english) fails :into_original
 }
+
+// The sample with a third article, circulated as A.
+fn circulated() -> Draft {
+  var draft = sample()
+  draft.amend(:insert_articles(3, [[text("third")]]))
+  draft.circulate("A")
+  draft
+}
+
+fn Draft.amend_a(edit self, amendment: Amendment) -> Amendment {
+  @amend_revision(Tabled { revision: "A", amendment })
+}
+
+test "an amendment to a revision has its references follow every step since" {
+  var draft = circulated()
+  draft.amend(:insert_paragraph(at(2, 3), text("added")))
+  draft.amend(:split(at(2, 3)))
+  draft.amend(:strike_paragraph(at(2, 1)))
+  draft.amend(:strike_article(4))
+  expect draft.amend_a(:reword(at(1, 1), text(`{2} {2.1} {2.2} {2, 3} {3} {1, struck}`)))
+    == :reword(at(1, 1), text(`{2, 3} {struck} {2.1} {2, 3, struck} {struck} {1, struck}`))
+}
+
+test "a reference to one of two articles that have since been merged covers just that one" {
+  var draft = circulated()
+  draft.amend(:merge(3))
+  expect draft.amend_a(:reword(at(1, 1), text(`{2} {3}`))) == :reword(at(1, 1), text(`{2} {2}`))
+  draft.amend(:split(at(2, 3)))
+  expect draft.cited_by(at(1, 1), :en) == `{2} {3}`
+}
+
+test "a reference takes no notice of what happened before its revision" {
+  var draft = sample()
+  draft.amend(:insert_paragraph(at(2, 3), text("added")))
+  draft.amend(:split(at(2, 3)))
+  draft.circulate("A")
+  expect draft.amend_a(:reword(at(1, 1), text(`{2}`))) == :reword(at(1, 1), text(`{2}`))
+}
+
+test "an insertion's references to itself aren't confused with what was inserted since" {
+  var draft = circulated()
+  draft.amend(:insert_articles(1, [[text("new"), text("also new")]]))
+  draft.amend(:strike_article(1))
+  draft.amend(:insert_articles(1, [[text("newer")]]))
+  expect draft.amend_a(:insert_articles(2, [[text(`{2.2} {3.1}`), text(`{2}`)]]))
+    == :insert_articles(3, [[text(`{3.2} {4.1}`), text(`{3}`)]])
+}
+
+test "an inserted paragraph is in its own references as it would have been in the revision" {
+  var draft = circulated()
+  draft.amend(:reword(at(1, 1), text(`{2} {3}`)))
+  draft.amend(:insert_paragraph(at(2, 3), text("moves to article 3")))
+  draft.amend(:split(at(2, 3)))
+  draft.amend(:merge(4))
+  _ = draft.amend_a(:insert_paragraph(at(3, 1), text(`{2} {3}`)))
+  draft.amend(:split(at(3, 3)))
+  draft.amend(:split(at(3, 2)))
+  expect draft.cited_by(at(4, 1), :en) == `{2, 3} {4, 5}`
+  expect draft.cited_by(at(1, 1), :en) == `{2, 3, 4} {5}`
+}
+
+test "a mistake in an amendment to a revision comes before a clash, and neither changes anything" {
+  var draft = circulated()
+  draft.amend(:reword(at(3, 1), text("changed")))
+  draft.amend(:insert_articles(4, [[text("fourth")]]))
+  before = copy draft
+  expect draft.amend_a(:reword(at(3, 1), text(`{4}`))) fails :unknown_reference(_, _)
+  expect draft.amend_a(:strike_article(4)) fails :no_article(4)
+  expect draft.amend_a(:reword(at(3, 1), text(`{3}`))) fails :reworded(_)
+  expect draft.amend_revision(Tabled { revision: "B", amendment: :merge(2) }) fails :no_revision(
+    "B"
+  )
+  expect draft == before
+}

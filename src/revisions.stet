@@ -5,11 +5,16 @@ pub fn Draft.circulate(edit self, name: Str) {
   claim succeeds == not (old @revisions).has(name)
   claim identical(self, Draft { ..old self, revisions: @revisions })
   claim if succeeds {
-    @revisions.get(name) == Revision { outline: @outline, wordings: @wordings }
+    @revisions.get(name)
+      == Revision { outline: @outline, wordings: @wordings, change_count: @changes.size }
   }
 
   if @revisions.has(name) { fail Refusal.revision_exists(name) }
-  @revisions[name] = Revision { outline: @outline, wordings: @wordings }
+  @revisions[name] = Revision {
+    outline: @outline,
+    wordings: @wordings,
+    change_count: @changes.size,
+  }
 }
 
 // Those of the references that read like this in that numbering, in order.
