@@ -14,10 +14,7 @@ const opening = """
 
 fn after(steps: Str) -> List<(Text, Disagreement)> {
   var older = OldDraft.open("en"), newer = Treaty.new(:en)
-  for step in Record.parse("{opening}\n{steps}").steps {
-    newer.apply(step.event)
-    older.apply(step.event)
-  }
+  for step in Record.parse("{opening}\n{steps}").steps { older.apply(newer.apply(step.event)) }
 
   differences(older, newer).map(found => ("{found.number} {found.language}", found.disagreement))
 }

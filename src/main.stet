@@ -3,11 +3,12 @@ import cli
 import io
 import system
 import ./comparison { DamagedText, Difference }
+import ./conversion { Overtaken }
 import ./draft { Refusal }
 import ./language { Language }
 import ./old_draft { OldDraft }
 import ./outline { Misplaced }
-import ./record { BadLine, Record, Step }
+import ./record { BadLine, Event, Record, Step }
 import ./report
 import ./treaty { LostText, Treaty }
 
@@ -26,11 +27,12 @@ CompareOptions is cli.Cli { each_step as "--each-step" }
 
 fn read_record(file: cli.File) -> Record { Record.parse(io.read_text(file.path())) }
 
-fn apply(edit amended: Treaty, step: Step) {
+fn apply(edit amended: Treaty, step: Step) -> Event {
   amended.apply(step.event) catch e {
     message = match e {
       Misplaced(reason) => "{reason}"
       Refusal(reason) => "{reason}"
+      Overtaken(reason) => "{reason}"
     }
 
     fail BadLine { line: step.line, message }
@@ -40,7 +42,7 @@ fn apply(edit amended: Treaty, step: Step) {
 fn replay(file: cli.File) -> Treaty {
   record = read_record(file)
   var amended = Treaty.new(record.original)
-  for step in record.steps { apply(edit amended, step) }
+  for step in record.steps { _ = apply(edit amended, step) }
   amended
 }
 
@@ -52,8 +54,7 @@ fn compare(file: cli.File, options: CompareOptions) -> Outcome {
   var older = OldDraft.open(record.original.name), newer = Treaty.new(record.original)
   var history = "", before = List<Difference>()
   for step in record.steps {
-    apply(edit newer, step)
-    older.apply(step.event)
+    older.apply(apply(edit newer, step))
     if options.each_step {
       after = comparison.differences(older, newer)
       history.add(report.arisen(step, comparison.arisen(before, after)))

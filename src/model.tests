@@ -387,10 +387,7 @@ fn session(original: Language, moves: [Move]) -> Model {
 
 fn Model.replay(self) -> (OldDraft, Treaty) {
   var older = OldDraft.open(@original.name), newer = Treaty.new(@original)
-  for step in Record.parse(@lines.join("\n")).steps {
-    newer.apply(step.event)
-    older.apply(step.event)
-  }
+  for step in Record.parse(@lines.join("\n")).steps { older.apply(newer.apply(step.event)) }
 
   (older, newer)
 }
@@ -584,7 +581,7 @@ test "striking out never shortens a reference unflagged, and a flag stays" (move
   var treaty = Treaty.new(:en)
   for step in Record.parse(session(:en, moves).lines.join("\n")).steps {
     before = readings(treaty.draft)
-    treaty.apply(step.event)
+    _ = treaty.apply(step.event)
     after = readings(treaty.draft)
     for cited, items in before {
       is_shortened = step.heading.starts_with("strike") and after[cited].size < items.size
@@ -602,7 +599,7 @@ test "a reference to an article keeps all of it for as long as it stands" (moves
   for step in Record.parse(session(:en, unmerged).lines.join("\n")).steps {
     before = readings(treaty.draft)
     count = treaty.draft.outline.sizes.size
-    treaty.apply(step.event)
+    _ = treaty.apply(step.event)
     after = readings(treaty.draft)
     for cited, items in before {
       if step.event is :amend(:split(number)) and items.has("{number.article}") {

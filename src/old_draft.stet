@@ -19,7 +19,7 @@ pub port OldDrafts {
   OldDraft.texts(self, language: Str) readonly -> List<OldText>
 }
 
-// The older module checks nothing, so give it only events that the Treaty has accepted.
+// The older module checks nothing, so give it only events that the Treaty has returned.
 pub fn OldDraft.apply(edit self, event: Event) {
   match event {
     :amend(:insert_articles(first, articles)) =>
@@ -30,6 +30,7 @@ pub fn OldDraft.apply(edit self, event: Event) {
     :amend(:merge(article)) => @merge(article)
     :amend(:strike_article(article)) => @strike_article(article)
     :amend(:strike_paragraph(number)) => @strike_paragraph(number)
+    :amend_revision(_) => panic("the Treaty has converted it to today's numbers")
 
     // It knows nothing of revisions, so a translation goes under the number that it bears.
     :circulate(_) => {}

@@ -1,11 +1,11 @@
 // Reads the secretariat's record: the opening draft, and then all that happened to it, in order.
 // README.md gives the format.
 import unicode
-import ./amendment { Amendment, Article, LaterArticle, Translation }
+import ./amendment { Amendment, Article, LaterArticle, Tabled, Translation }
 import ./language { Language }
 import ./passage { Number, Passage, parse_ordinal }
 
-pub type Event = amend(Amendment) | circulate(Text) | receive(Translation)
+pub type Event = amend(Amendment) | amend_revision(Tabled) | circulate(Text) | receive(Translation)
 pub data Step { line: Int, heading: Text, event: Event }
 pub data Record { original: Language, steps: List<Step> }
 
@@ -114,6 +114,26 @@ fn Entry.article(self) -> Article {
   paragraphs
 }
 
+fn Entry.amendment(self, words: [Str]) -> Amendment {
+  match words {
+    ["insert", "article", article] => :insert_articles(@ordinal(article), [@article()])
+    ["insert", "paragraph", number] => :insert_paragraph(@number(number), @paragraph())
+    ["reword", number] => :reword(@number(number), @paragraph())
+    ["split", "article", article, "before", "paragraph", paragraph] =>
+      :split(Number { article: @ordinal(article), paragraph: @ordinal(paragraph) })
+    ["merge", "articles", first, "and", second] => {
+      if @ordinal(first) != @ordinal(second) - 1 {
+        fail @bad("an article can only be merged with the one after it")
+      }
+
+      :merge(LaterArticle(@ordinal(second)))
+    }
+    ["strike", "article", article] => :strike_article(@ordinal(article))
+    ["strike", "paragraph", number] => :strike_paragraph(@number(number))
+    else => fail @bad("there's no step like \"{@heading}\"")
+  }
+}
+
 fn Entry.event(self) -> Event {
   words = @heading.words().list()
   if words.first() is some("circulate" | "split" | "merge" | "strike") { @refuse_text() }
@@ -126,21 +146,9 @@ fn Entry.event(self) -> Event {
       language: @language(language),
       passage: @paragraph(),
     })
-    ["insert", "article", article] => :amend(:insert_articles(@ordinal(article), [@article()]))
-    ["insert", "paragraph", number] => :amend(:insert_paragraph(@number(number), @paragraph()))
-    ["reword", number] => :amend(:reword(@number(number), @paragraph()))
-    ["split", "article", article, "before", "paragraph", paragraph] =>
-      :amend(:split(Number { article: @ordinal(article), paragraph: @ordinal(paragraph) }))
-    ["merge", "articles", first, "and", second] => {
-      if @ordinal(first) != @ordinal(second) - 1 {
-        fail @bad("an article can only be merged with the one after it")
-      }
-
-      :amend(:merge(LaterArticle(@ordinal(second))))
-    }
-    ["strike", "article", article] => :amend(:strike_article(@ordinal(article)))
-    ["strike", "paragraph", number] => :amend(:strike_paragraph(@number(number)))
-    else => fail @bad("there's no step like \"{@heading}\"")
+    [.., "of", revision] =>
+      :amend_revision(Tabled { revision, amendment: @amendment(words[..words.size - 2]) })
+    else => :amend(@amendment(words))
   }
 }
 

@@ -33,6 +33,35 @@ test "each kind of step is read" {
   })
 }
 
+test "each kind of amendment can name a revision, whatever that's called" {
+  (heading, rest) = each(
+    ("insert article 2", "\n a\n b"),
+    ("insert paragraph 2.3", ": a of B"),
+    ("reword 2.3", ":a"),
+    ("split article 2 before paragraph 3", ""),
+    ("merge articles 2 and 3", ""),
+    ("strike article 2", ""),
+    ("strike paragraph 2.3", ""),
+  )
+
+  revision = each("Rev.1", "of", "3")
+  :amend(amendment) = event("{heading}{rest}") else panic("it names no revision")
+  expect event("{heading} of {revision}{rest}") == :amend_revision(Tabled { revision, amendment })
+}
+
+test "only an amendment ends with a revision, and with just one" {
+  heading = each(
+    "circulate B of A",
+    "translate 1.1 of A",
+    "translate 1.1 of A into fr of A",
+    "strike article 1 of",
+    "strike article 1 of A of A",
+    "of A",
+  )
+
+  expect complaint("draft in en\n{heading}") == "2: there's no step like \"{heading}\""
+}
+
 test "a record has to open properly" {
   expect complaint("") == "1: the record is empty"
   expect complaint(" draft in en") == "1: the first line can't be indented"

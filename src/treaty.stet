@@ -1,5 +1,6 @@
 // The new way of keeping the draft. The words stay in the older module's text store, under keys
 // that never change, and the numbers, references and flags all come from the Draft.
+import ./amendment { Amendment }
 import ./draft { Draft, TextId }
 import ./language { Language }
 import ./outline { ParagraphId }
@@ -71,9 +72,17 @@ fn Treaty.load(self, text: TextId) -> Passage {
   Passage { words: written.words, citations }
 }
 
-pub fn Treaty.apply(edit self, event: Event) {
+fn Treaty.save_texts(edit self, made: Amendment) {
+  for (number, passage) in made.new_texts() {
+    @save(@draft.present(@draft.outline.paragraph(number), @draft.original), passage)
+  }
+}
+
+// Takes the step, and returns it. An amendment to a revision is returned in today's numbers.
+pub fn Treaty.apply(edit self, event: Event) -> Event {
   claim succeeds == match event {
     :amend(amendment) => renumbering.is_valid(amendment, old @draft.outline)
+    :amend_revision(_) => succeeds
     :circulate(name) => not (old @draft.revisions).has(name)
     :receive(translation) => (old @draft).can_receive(translation)
   }
@@ -103,6 +112,7 @@ pub fn Treaty.apply(edit self, event: Event) {
           amendment.text_for(number) == passage
             and treaty.draft.outline.names(number, text.paragraph)
         }
+      :amend_revision(_) => true
       :circulate(_) => false
       :receive(translation) =>
         passage == translation.passage and last Draft.receive returned filed and filed == text
@@ -115,9 +125,12 @@ pub fn Treaty.apply(edit self, event: Event) {
   match event {
     :amend(amendment) => {
       @draft.amend(amendment)
-      for (number, passage) in amendment.new_texts() {
-        @save(@draft.present(@draft.outline.paragraph(number), @draft.original), passage)
-      }
+      @save_texts(amendment)
+    }
+    :amend_revision(tabled) => {
+      made = @draft.amend_revision(tabled)
+      @save_texts(made)
+      return :amend(made)
     }
     :circulate(name) => @draft.circulate(name)
     :receive(translation) => {
@@ -125,6 +138,8 @@ pub fn Treaty.apply(edit self, event: Event) {
       @save(text, translation.passage)
     }
   }
+
+  event
 }
 
 // Whether the row has the references of the latest text in that language, as they read now.

@@ -18,7 +18,7 @@ fn sample() -> Treaty {
     """)
 
   var treaty = Treaty.new(record.original)
-  for step in record.steps { treaty.apply(step.event) }
+  for step in record.steps { _ = treaty.apply(step.event) }
   treaty
 }
 
@@ -41,6 +41,6 @@ test "any words come back from the store as they were written" (before: Text, af
   words = [before, after].map(run => run.replace("\{", "").replace("}", ""))
   passage = Passage { words, citations: [:paragraph(at(3, 1))] }
   var treaty = sample()
-  treaty.apply(:amend(:reword(at(1, 1), passage)))
+  _ = treaty.apply(:amend(:reword(at(1, 1), passage)))
   expect treaty.edition(:en)[0].content == :current(passage)
 }
