@@ -1,11 +1,13 @@
 // Checks generated sessions against a plain model, written from the spec and README.md. The model
 // writes a record and predicts what's printed. It calls the program's code only to replay that
 // record.
+import ./amendment { Tabled }
 import ./comparison
+import ./conversion { Overtaken }
 import ./draft { Draft, ReferenceId, TextId }
 import ./language { Language }
 import ./old_draft { OldDraft }
-import ./record { Record }
+import ./record { Event, Record }
 import ./report
 import ./treaty { Treaty }
 
@@ -19,6 +21,7 @@ pub type Move =
   | strike_article(u8)
   | strike_paragraph(u8)
   | circulate
+  | table_against(revision: u8)  // amendments are in its numbers, until the next is circulated
   | translate(revision: u8, paragraph: u8, language: u8, swaps: Picks)
 
 // A reference to articles also names those of the `others`, and may be written with the mark.
@@ -123,6 +126,89 @@ fn Paper.strike(edit self, struck: [Paragraph]) {
   }
 }
 
+// Takes a reference through one step, going only by the draft before it and after it.
+fn Reference.follow(edit self, before: Paper, after: Paper) {
+  if after.places().size < before.places().size {
+    if after.named(self).size < before.named(self).size { @is_marked = true }
+  } else if @is_article and after.articles.size == before.articles.size {
+    for at, article in after.articles {
+      had = before.articles[at]
+      if article.size == had.size { continue }
+      index = article.find_where(paragraph => not had.has(paragraph)) else panic("one is new")
+      if @covered.has(had[max(index - 1, 0)].name) { @covered.push(article[index].name) }
+    }
+  }
+}
+
+// Where those of the paragraphs that still stand are, reworded or not.
+fn Paper.standing(self, paragraphs: [Paragraph]) -> List<Place> {
+  @places().filter(place => paragraphs.any(paragraph => paragraph.name == @at(place).name))
+}
+
+fn Paper.pick_for(self, place: Place) -> u8 { u8(@places().find(place) else panic("it stands")) }
+
+fn Paper.same_wording(self, paragraph: Paragraph) -> u8? {
+  u8(try @places().find_where(place => @at(place) == paragraph))
+}
+
+fn Paper.holder(self, paragraphs: [Paragraph]) -> Int? {
+  [only] = Set.of(@standing(paragraphs).map(place => place.article)).keys() else return none
+  only
+}
+
+fn Place.is_before(self, other: Place) -> Bool { (@article, @index) < (other.article, other.index) }
+
+// Tries each of the choices, and returns the last that has all of the revision's paragraphs on the
+// same side of it as the gap had.
+fn Paper.latest_fit(self, then: Paper, gap: Place, choices: [Place]) -> Place? {
+  earlier = then.places().filter(place => place.is_before(gap)).map(place => then.at(place))
+  later = then.places().filter(place => not place.is_before(gap)).map(place => then.at(place))
+  (ahead, behind) = (@standing(earlier), @standing(later))
+  if ahead.last() is some(a) and behind.first() is some(b) and a.article == b.article {
+    if then.holder([@at(a), @at(b)]) is none { return none }
+  }
+
+  choices.last_where(choice => {
+    ahead.all(place => place.is_before(choice)) and not behind.any(place => place.is_before(choice))
+  })
+}
+
+// Returns the move that does today what this one did to the revision, or none if it's overtaken.
+fn Paper.converted(self, move: Move, then: Paper) -> Move? {
+  count = then.articles.size
+  match move {
+    :insert_article(pick, paragraphs) => {
+      gap = Place { article: Int(pick) % (count + 1), index: 0 }
+      starts = List.filled_by(@articles.size + 1, article => Place { article, index: 0 })
+      :insert_article(u8((try @latest_fit(then, gap, starts)).article), paragraphs)
+    }
+    :insert_paragraph(pick, at, cites) => {
+      own = then.articles[Int(pick) % count]
+      gap = Place { article: Int(pick) % count, index: Int(at) % (own.size + 1) }
+      article = (try (@standing(own[..gap.index]).last() else @standing(own).first())).article
+      inside = List.filled_by(@articles[article].size + 1, index => Place { article, index })
+      :insert_paragraph(u8(article), u8((try @latest_fit(then, gap, inside)).index), cites)
+    }
+    :reword(pick, cites) => :reword(try @same_wording(then.at(then.pick(pick))), cites)
+    :strike_paragraph(pick) => :strike_paragraph(try @same_wording(then.at(then.pick(pick))))
+    :strike_article(pick) =>
+      :strike_article(u8(try @articles.find(then.articles[Int(pick) % count])))
+    :split(pick) => {
+      place = try @standing([then.at(then.pick(pick))]).first()
+      if place.index == 0 { none } else { :split(@pick_for(place)) }
+    }
+    :merge(pick) => {
+      first = Int(pick) % (count - 1)
+      article = try @holder(then.articles[first])
+      if @holder(then.articles[first + 1]) == article + 1 { :merge(u8(article)) } else { none }
+    }
+    :circulate | :table_against(_) | :translate(_, _, _, _) => panic("it's no amendment")
+  }
+}
+
+// A step that's overtaken once this many have been taken.
+data Clash { after: Int, step: Text }
+
 data Model {
   original: Language,
   paper: Paper = Paper {},
@@ -130,6 +216,12 @@ data Model {
   versions: List<Version> = [],  // in the order that they arrived
   issued: Int = 0,
   lines: List<Text>,
+  converted: List<Text> = [],  // the same lines, as they would be entered without `of`
+  against: Int? = none,  // the revision whose numbers are in use
+  layouts: List<Paper> = [],  // the articles as each step left them
+  circulated_at: List<Int> = [],  // where in `layouts` each revision is
+  carried: Map<Int, List<Reference>> = Map(),  // for the wordings of an amendment to a revision
+  clashes: List<Clash> = [],
 }
 
 fn Model.issue(edit self) -> Int {
@@ -141,7 +233,8 @@ fn Model.issue(edit self) -> Int {
 fn Model.word(edit self, place: Place, cites: [Cite]) -> Text {
   paragraph = Paragraph { name: @paper.at(place).name, wording: @issue() }
   @paper.articles[place.article][place.index] = paragraph
-  @paper.references[paragraph.wording] = cites.map(cite => @paper.reference(cite))
+  @paper.references[paragraph.wording] =
+    @carried.get(paragraph.wording) else cites.map(cite => @paper.reference(cite))
   @paper.original(paragraph)
 }
 
@@ -219,7 +312,13 @@ fn Model.make(edit self, move: Move) -> Text? {
     }
     :circulate => {
       @revisions.push(@paper)
+      @circulated_at.push(@layouts.size)
+      @against = none
       "circulate R{@revisions.size - 1}"
+    }
+    :table_against(revision) => {
+      @against = Int(revision) % @revisions.size
+      none
     }
     :translate(revision, pick, into, swaps) => {
       if @revisions.is_empty() { return none }
@@ -234,6 +333,42 @@ fn Model.make(edit self, move: Move) -> Text? {
       "translate {number} of R{which} into {language.name}: {paper.translated(version, meant)}"
     }
   }
+}
+
+fn with_revision(step: Str, name: Str) -> Text {
+  heading = step.cut('\n').0.cut(':').0
+  "{heading} of {name}{step[heading.size..]}"
+}
+
+// Makes an amendment to a revision, and returns its step both as it's entered and as it's
+// converted.
+fn Model.make_against(edit self, which: Int, move: Move) -> (Text, Text)? {
+  // The copy issues the same names and wordings as the converted move will.
+  var alone = Model { original: @original, paper: @revisions[which], issued: @issued, lines: [] }
+  step = with_revision(try alone.make(move), "R{which}")
+  converted = @paper.converted(move, @revisions[which]) else {
+    @clashes.push(Clash { after: @layouts.size, step })
+    return none
+  }
+
+  @carried = Map()
+  for wording, edit references in alone.paper.references {
+    if wording <= @issued { continue }
+    for at in @circulated_at[which] + 1..@layouts.size {
+      for edit reference in references { reference.follow(@layouts[at - 1], @layouts[at]) }
+    }
+
+    @carried[wording] = references
+  }
+
+  (step, @make(converted) else panic("a converted move is possible"))
+}
+
+fn Model.enter(edit self, move: Move) -> (Text, Text)? {
+  is_amendment = move is not :circulate | :table_against(_) | :translate(_, _, _, _)
+  if is_amendment and @against is some(which) { return @make_against(which, move) }
+  step = try @make(move)
+  (step, step)
 }
 
 // The sort is stable, so this is the last to arrive of the latest wording translated.
@@ -372,9 +507,18 @@ fn history(original: Language, moves: [Move]) -> List<Model> {
     model.lines.push("article {at + 1}{body}")
   }
 
+  model.converted = model.lines
+  model.layouts.push(Paper { articles: model.paper.articles })
   var models: List<Model> = [model]
   for move in opening_moves + moves {
-    model.lines.push(model.make(move) else continue)
+    (step, converted) = model.enter(move) else {
+      models[models.size - 1].clashes = model.clashes
+      continue
+    }
+
+    model.lines.push(step)
+    model.converted.push(converted)
+    model.layouts.push(Paper { articles: model.paper.articles })
     models.push(model)
   }
 
@@ -467,8 +611,9 @@ pub data Prediction { record: Text, at_end: Text, at_each_step: Text }
 
 // What the older module holds is an input here. It comes from the real Python.
 pub fn predict_comparison(original: Language, moves: [Move]) -> Prediction {
-  record = session(original, moves).lines.join("\n")
-  steps = Record.parse(record).steps
+  whole = session(original, moves)
+  record = whole.lines.join("\n")
+  steps = Record.parse(whole.converted.join("\n")).steps
   var older = OldDraft.open(original.name), listed = List<Listed>(), at_each_step = ""
   for at, model in history(original, moves) {
     older.apply(steps[at].event)
@@ -599,10 +744,10 @@ test "a reference to an article keeps all of it for as long as it stands" (moves
   for step in Record.parse(session(:en, unmerged).lines.join("\n")).steps {
     before = readings(treaty.draft)
     count = treaty.draft.outline.sizes.size
-    _ = treaty.apply(step.event)
+    made = treaty.apply(step.event)
     after = readings(treaty.draft)
     for cited, items in before {
-      if step.event is :amend(:split(number)) and items.has("{number.article}") {
+      if made is :amend(:split(number)) and items.has("{number.article}") {
         expect after[cited].has("{number.article}") and after[cited].has("{number.article + 1}")
       }
 
@@ -612,4 +757,59 @@ test "a reference to an article keeps all of it for as long as it stands" (moves
       }
     }
   }
+}
+
+fn events(lines: [Text]) -> List<Event> {
+  Record.parse(lines.join("\n")).steps.map(step => step.event)
+}
+
+// Random moves soon leave little of a revision. These give it longer articles, and more of them.
+const longer: List<Move> = [
+  :insert_article(1, [[], [], []]),
+  :insert_article(4, [[], []]),
+  :insert_article(5, [[]]),
+  :circulate,
+]
+
+test "an amendment to a revision is converted or overtaken just as the model predicts" (
+  since: List<Move>,
+  tabled: List<Move>,
+) {
+  model = session(:en, longer + since.first_items(each(0, 4, 12)) + [:table_against(1)] + tabled)
+  converted = events(model.converted)
+  var treaty = Treaty.new(:en)
+  for at, event in events(model.lines) {
+    expect treaty.apply(event) == converted[at]
+    for clash in model.clashes.filter(clash => clash.after == at + 1) {
+      expect treaty.apply(events(["draft in en", clash.step])[1]) fails Overtaken(_)
+    }
+  }
+
+  // Once every paragraph is an article, each reference shows just what it covers.
+  var paper = model.paper
+  for place in reverse model.paper.places() {
+    if place.index == 0 { continue }
+    split = "split article {place.article + 1} before paragraph {place.index + 1}"
+    _ = treaty.apply(events(["draft in en", split])[1])
+  }
+
+  paper.articles = paper.places().map(place => [paper.at(place)])
+  expect report.edition(:en, treaty.edition(:en)) == Model { ..model, paper }.edition(:en)
+}
+
+test "of makes no difference straight after the circulation" (moves: List<Move>) {
+  var plain = Treaty.new(:en), tabled = Treaty.new(:en)
+  for at, event in events(session(:en, moves).converted) {
+    _ = plain.apply(event)
+    if event is :amend(amendment) {
+      _ = tabled.apply(:circulate("Just now {at}"))
+      expect tabled.apply(:amend_revision(Tabled { revision: "Just now {at}", amendment })) == event
+    } else {
+      _ = tabled.apply(event)
+    }
+
+    expect readings(tabled.draft) == readings(plain.draft)
+  }
+
+  expect report.flags(tabled.draft) == report.flags(plain.draft)
 }
