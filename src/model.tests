@@ -764,10 +764,12 @@ fn events(lines: [Text]) -> List<Event> {
 }
 
 // Random moves soon leave little of a revision. These give it longer articles, and more of them.
+// One is split off from the paragraph that it was added to, so references mustn't take it in again.
 const longer: List<Move> = [
   :insert_article(1, [[], [], []]),
   :insert_article(4, [[], []]),
-  :insert_article(5, [[]]),
+  :insert_paragraph(0, 2, []),
+  :split(2),
   :circulate,
 ]
 
