@@ -3,7 +3,7 @@
 
 It has 320 articles unless a number is given, all translated, and then four amendments for each.
 A second record, with two for each, has references to whole articles. In a third, every translation
-is in doubt.
+is in doubt. In a fourth, every amendment is to the first revision.
 """
 import os
 import subprocess
@@ -95,3 +95,28 @@ write_record(lines)
 
 assert sum(line.endswith(f" [CHECK REFERENCES] {TEXT}") for line in run(0, "text", "fr")) == len(NUMBERS)
 assert run(1, "flags") == [f"{a}.{p}: check the order of references in ar, es, fr, ru, zh" for a, p in NUMBERS]
+
+# Now all four amendments for each article are in the revision's numbers, and cite whole articles.
+# Each article gives way to a new one, its first two paragraphs and an added one, and its last.
+TEXT = f"{WORDS}{{{ARTICLES}.3}} {{1, {ARTICLES}}}"
+lines = ["draft in en"]
+for article in range(1, ARTICLES + 1):
+    lines += [f"article {article}"] + [f"  {TEXT}"] * 3
+lines.append("circulate A")
+for language in ("ar", "es", "fr", "ru", "zh"):
+    lines += translations(language)
+for article in range(1, ARTICLES + 1):
+    lines += [f"insert article {article} of A", f"  {WORDS}{{{ARTICLES + 1}.3}} {{{article}}}"]
+    lines.append(f"split article {article} before paragraph 3 of A")
+    lines.append(f"insert paragraph {article}.3 of A: {WORDS}{{{article}.4}} {{{article}}}")
+    lines.append(f"reword {article}.1 of A: {TEXT}")
+write_record(lines)
+
+last = 3 * ARTICLES
+today = f"{WORDS}{{{last}.1}} {{2, 3, {last - 1}, {last}}}"
+expected = []
+for new in range(1, last, 3):
+    expected += [f"  {new}.1 {WORDS}{{{last}.1}} {{{new}}}", f"  {new + 1}.1 {today}", f"  {new + 1}.2 {today}"]
+    expected += [f"  {new + 1}.3 {WORDS}{{{new + 2}.1}} {{{new + 1}, {new + 2}}}", f"  {new + 2}.1 {today}"]
+assert [line for line in run(0, "text", "en") if line.startswith(" ")] == expected
+assert sum(line.endswith("outdated in ar, es, fr, ru, zh") for line in run(1, "flags")) == ARTICLES
