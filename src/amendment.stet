@@ -21,6 +21,17 @@ pub spec fn Amendment.strikes_out(self, number: Number) -> Bool {
   self == :strike_paragraph(number) or self == :strike_article(number.article)
 }
 
+pub spec fn paragraph_count(articles: [Article]) -> Int { articles.sum(article => article.size) }
+
+// How many paragraphs the amendment adds.
+pub spec fn Amendment.added_count(self) -> Int {
+  match self {
+    :insert_articles(_, articles) => paragraph_count(articles)
+    :insert_paragraph(_, _) => 1
+    :reword(_, _) | :split(_) | :merge(_) | :strike_article(_) | :strike_paragraph(_) => 0
+  }
+}
+
 // The text that the amendment brings for this number, if any.
 pub spec fn Amendment.text_for(self, number: Number) -> Passage? {
   match self {
@@ -32,6 +43,40 @@ pub spec fn Amendment.text_for(self, number: Number) -> Passage? {
       none
     }
     :split(_) | :merge(_) | :strike_article(_) | :strike_paragraph(_) => none
+  }
+}
+
+// Whether the two are of one kind and bring the same texts, wherever they put them.
+pub spec fn Amendment.has_texts_of(self, other: Amendment) -> Bool {
+  match (self, other) {
+    (:insert_articles(_, a), :insert_articles(_, b)) => a == b
+    (:insert_paragraph(_, a), :insert_paragraph(_, b)) | (:reword(_, a), :reword(_, b)) => a == b
+    (:split(_), :split(_)) | (:merge(_), :merge(_)) => true
+    (:strike_article(_), :strike_article(_)) | (:strike_paragraph(_), :strike_paragraph(_)) => true
+    else => false
+  }
+}
+
+// Whether the two are the same but for what their texts say.
+pub spec fn Amendment.acts_like(self, other: Amendment) -> Bool {
+  match (self, other) {
+    (:insert_articles(a, these), :insert_articles(b, those)) => a == b
+      and these.size == those.size
+      and every at, article in these { article.size == those[at].size }
+    (:insert_paragraph(a, _), :insert_paragraph(b, _)) | (:reword(a, _), :reword(b, _)) => a == b
+    else => self == other
+  }
+}
+
+// Where this amendment puts the text that another like it, made elsewhere, has at this number.
+pub spec fn Amendment.counterpart(self, number: Number, other: Amendment) -> Number? {
+  match (self, other) {
+    (:insert_articles(a, _), :insert_articles(b, _)) => Number {
+      ..number,
+      article: try Ordinal.of(number.article - b + a),
+    }
+    (:insert_paragraph(at, _) | :reword(at, _), _) => at
+    else => none
   }
 }
 
@@ -77,6 +122,7 @@ pub fn Amendment.new_texts(self) -> List<(Number, Passage)> {
 // An amendment in the numbers of a circulated revision. It's read as if it were the only one made
 // to that revision.
 pub data Tabled { revision: Text, amendment: Amendment }
+  where amendment is not :insert_articles(_, [])  // only a record's opening can be empty
 
 // A translator works from a circulated revision, so the number and the references are that
 // revision's, whatever has happened to the draft since.

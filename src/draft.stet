@@ -1,6 +1,6 @@
 // All that's known about the draft apart from its words, which are in the text store.
-import ./amendment { Amendment, Article, Tabled, Translation }
-import ./conversion
+import ./amendment { Amendment, Article, Tabled, Translation, paragraph_count }
+import ./conversion { Overtaken }
 import ./language { Language }
 import ./outline { Outline, ParagraphId, one_number_each }
 import ./passage { Citation, Number, Ordinal, Passage }
@@ -71,6 +71,22 @@ pub type Draft {
   }
 
   claim every _, revision in @revisions { revision.outline.is_no_later_than(@outline) }
+
+  // Those of its paragraphs that still stand are in the order that it had them in.
+  claim every _, revision in @revisions {
+    @outline.revives_nothing_of(revision.outline)
+      and renumbering.keeps_order(revision.outline, @outline)
+  }
+
+  // The changes since a revision add only paragraphs that it didn't have.
+  claim every change in @changes {
+    if change is :added(id, _) { id < @outline.issued }
+  }
+  claim every _, revision in @revisions {
+    revision.change_count <= @changes.size and every at, change in @changes {
+      if at >= revision.change_count and change is :added(id, _) { id >= revision.outline.issued }
+    }
+  }
 
   // Each translation was made from a revision that has been circulated, and no original was.
   claim every text, filed in @texts {
@@ -253,16 +269,49 @@ fn NewWording.all_of(texts: [(Number, Passage)], outline: Outline) -> List<NewWo
   wordings
 }
 
+// Whether each wording is of a paragraph of its own, which is the one that's reworded or a new one.
+spec fn are_wordings_for(
+  wordings: [NewWording],
+  amendment: Amendment,
+  before: Outline,
+  after: Outline,
+) -> Bool {
+  (every new in wordings, target in new.targets { target.fits(after) })
+    and (every i, a in wordings, j, b in wordings { i == j or a.paragraph != b.paragraph })
+    and if amendment is :reword(number, _) {
+      wordings.size >= 1 and every new in wordings { after.names(number, new.paragraph) }
+    } else {
+      every new in wordings { new.paragraph >= before.issued }
+    }
+}
+
 // Returns the wordings that the amendment brings, read in the outline that it leads to.
 fn NewWording.for_amendment(
   amendment: Amendment,
   before: Outline,
   after: Outline,
 ) -> List<NewWording> {
+  proved require renumbering.is_renumbered(amendment, before, after)
+  proved require amendment is :reword(_, _) or renumbering.has_place(amendment, before)
+
+  claim succeeds == renumbering.is_valid(amendment, before)
+  claim if succeeds { are_wordings_for(result, amendment, before, after) }
+  claim if succeeds {
+    every number: Number {
+      if amendment.text_for(number) is some(passage) {
+        any new in result {
+          after.names(number, new.paragraph) and new.means(passage, after)
+        }
+      }
+    }
+  }
+
   texts = amendment.new_texts()
   prove every (number, passage) in texts {
-    after.has(number) and every cited in passage.citations {
-      reference.exists(cited, after) == renumbering.can_cite(amendment, before, cited)
+    if renumbering.has_place(amendment, before) {
+      after.has(number) and every cited in passage.citations {
+        reference.exists(cited, after) == renumbering.can_cite(amendment, before, cited)
+      }
     }
   } by {
     renumbering.has_room_for_texts(amendment, before, after, number)
@@ -275,6 +324,13 @@ fn NewWording.for_amendment(
     if a.paragraph == b.paragraph { i == j }
   } by {
     one_number_each(after, texts[i].0, texts[j].0, a.paragraph)
+  }
+
+  // Otherwise only new paragraphs are worded, so no translation is outdated.
+  prove if amendment is not :reword(_, _) {
+    every new in wordings { new.paragraph >= before.issued }
+  } by {
+    renumbering.words_only_new_paragraphs(amendment, before, after)
   }
 
   wordings
@@ -373,81 +429,98 @@ fn Draft.adopt_all(edit self, take wordings: List<NewWording>) {
     @wordings[id] == wording or any new in old wordings { new.paragraph == id }
   }
 
+  claim every text, _ in @texts {
+    (old @texts).has(text) or text.wording > (old @wordings)[text.paragraph]
+  }
+
+  claim every new in old wordings { @wordings[new.paragraph] > (old @wordings)[new.paragraph] }
+
   for at, new in take wordings {
     invariant every done in (old wordings)[..at] { @has_adopted(done) }
+    invariant every done in (old wordings)[..at] {
+      @wordings[done.paragraph] > (old @wordings)[done.paragraph]
+    }
 
     @adopt(new)
   }
 }
 
+// Whether the amendment acted on just the place that it names, and reordered nothing.
+spec fn Draft.is_renumbered_by(self, amendment: Amendment, before: Draft) -> Bool {
+  renumbering.is_renumbered(amendment, before.outline, @outline)
+    and renumbering.keeps_order(before.outline, @outline)
+    // Only striking out removes a paragraph, and just one that it names.
+    and (every number: Number, id: ParagraphId {
+      if before.outline.names(number, id) {
+        @outline.order.has(id) != amendment.strikes_out(number)
+      }
+    })
+    and if not amendment.strikes() { @outline.keeps_all_of(before.outline) }
+}
+
+// Whether the references that were there have followed the amendment.
+spec fn Draft.has_followed(self, amendment: Amendment, before: Draft) -> Bool {
+  // One is marked just when striking out takes one of its articles.
+  before.targets.size <= @targets.size
+    and (every id, target in before.targets {
+      @targets[id].is_marked()
+        == (target.is_marked() or target.loses_article(before.outline, @outline))
+    })
+    // It takes in just an inserted paragraph whose neighbour it covers.
+    and every id, target in before.targets, new in before.outline.issued..@outline.issued {
+      @targets[id].covers(new)
+        == (amendment is :insert_paragraph(number, _)
+          and @outline.neighbour(number) is some(neighbour)
+          and target.covers(neighbour))
+    }
+}
+
+// Whether the amendment outdated just the translations that it should.
+spec fn Draft.is_outdated_by(self, amendment: Amendment, before: Draft) -> Bool {
+  // It changes no text that's there, and every paragraph that it doesn't reword keeps its wording.
+  // So their translations are as current as they were.
+  before.wordings.size <= @wordings.size
+    and (every text, filed in before.texts { @texts.get(text) == filed })
+    and (every text, _ in @texts { text.language == @original or before.texts.has(text) })
+    and (every id, wording in before.wordings {
+      (amendment is :reword(number, _) and @outline.names(number, id))
+        or (@wordings[id] == wording and every language: Language {
+          @is_current(id, language) == before.is_current(id, language)
+        })
+    })
+    // No amendment makes a translation current.
+    and (every id: ParagraphId, language: Language {
+      if language != @original and @is_current(id, language) { before.is_current(id, language) }
+    })
+    // A rewording outdates all of the paragraph's translations, and every revision so far.
+    and if amendment is :reword(number, _) {
+      every id: ParagraphId {
+        if @outline.names(number, id) {
+          (every language: Language { @is_current(id, language) == (language == @original) })
+            and every _, revision in @revisions { revision.wordings.get(id) != @wordings[id] }
+        }
+      }
+    }
+}
+
+// All that an amendment does to what was there, however it was entered.
+spec fn Draft.is_amended_by(self, amendment: Amendment, before: Draft) -> Bool {
+  opaque
+  @is_renumbered_by(amendment, before)
+    and @has_followed(amendment, before)
+    and @is_outdated_by(amendment, before)
+}
+
 pub fn Draft.amend(edit self, amendment: Amendment) {
   claim succeeds == renumbering.is_valid(amendment, old @outline)
   claim if fails { identical(self, old self) }
-
-  // It acts on just the place that it names, and reorders nothing.
-  claim if succeeds { renumbering.is_renumbered(amendment, old @outline, @outline) }
-  claim renumbering.keeps_order(old @outline, @outline)
-
-  // Only striking out removes a paragraph, and just one that it names.
-  claim if succeeds {
-    every number: Number, id: ParagraphId {
-      if (old @outline).names(number, id) {
-        @outline.order.has(id) != amendment.strikes_out(number)
-      }
-    }
-  }
-
-  claim if not amendment.strikes() { @outline.keeps_all_of(old @outline) }
+  claim if succeeds { @is_amended_by(amendment, old self) }
 
   // Each new wording has the references that were written, one for one and in order.
   claim if succeeds {
     every number: Number {
       if amendment.text_for(number) is some(passage) {
         @outline.paragraph_at(number) is some(id) and @is_worded_as(id, passage)
-      }
-    }
-  }
-
-  // A reference is marked just when striking out takes one of its articles.
-  claim if succeeds {
-    every id, target in old @targets {
-      @targets[id].is_marked()
-        == (target.is_marked() or target.loses_article(old @outline, @outline))
-    }
-  }
-
-  // It takes in just an inserted paragraph whose neighbour it covers.
-  claim if succeeds {
-    every id, target in old @targets, new in (old @outline.issued)..@outline.issued {
-      @targets[id].covers(new)
-        == (amendment is :insert_paragraph(number, _)
-          and @outline.neighbour(number) is some(neighbour)
-          and target.covers(neighbour))
-    }
-  }
-
-  // It changes no text that's there, and every paragraph that it doesn't reword keeps its wording.
-  // So their translations are as current as they were.
-  claim every text, filed in old @texts { @texts.get(text) == filed }
-  claim every text, _ in @texts { text.language == @original or (old @texts).has(text) }
-  claim every id, wording in old @wordings {
-    (amendment is :reword(number, _) and @outline.names(number, id))
-      or (@wordings[id] == wording and every language: Language {
-        @is_current(id, language) == (old self).is_current(id, language)
-      })
-  }
-
-  // No amendment makes a translation current.
-  claim every id: ParagraphId, language: Language {
-    if language != @original and @is_current(id, language) { (old self).is_current(id, language) }
-  }
-
-  // A rewording outdates all of the paragraph's translations, and every revision so far.
-  claim if succeeds and amendment is :reword(number, _) {
-    every id: ParagraphId {
-      if @outline.names(number, id) {
-        (every language: Language { @is_current(id, language) == (language == @original) })
-          and every _, revision in @revisions { revision.wordings.get(id) != @wordings[id] }
       }
     }
   }
@@ -464,6 +537,22 @@ fn Draft.enact(
   take outline: Outline,
   take new_wordings: List<NewWording>,
 ) {
+  proved require renumbering.has_place(amendment, @outline)
+  proved require renumbering.leads_to(amendment, @outline, outline)
+  proved require renumbering.is_its_change(
+    Change.of(amendment, @outline),
+    amendment,
+    @outline,
+    outline,
+  )
+  proved require are_wordings_for(new_wordings, amendment, @outline, outline)
+
+  claim succeeds and @outline == old outline
+  claim @is_renumbered_by(amendment, old self)
+  claim @has_followed(amendment, old self)
+  claim @is_outdated_by(amendment, old self)
+  claim every new in old new_wordings { @has_adopted(new) }
+
   change = Change.of(amendment, @outline)
 
   // Earlier wordings follow too, since their translations may be shown or still be on the way.
@@ -478,4 +567,18 @@ fn Draft.enact(
   @wordings.grow_to(outline.issued, 0)
   @outline = outline
   @adopt_all(new_wordings)
+  prove every id, wording in old @wordings {
+    (amendment is :reword(number, _) and @outline.names(number, id)) or @wordings[id] == wording
+  }
+
+  prove every text, _ in @texts { text.language == @original or (old @texts).has(text) }
+  prove every id, wording in old @wordings, language: Language {
+    if @wordings[id] == wording {
+      @is_current(id, language) == (old self).is_current(id, language)
+    }
+  }
+
+  prove if amendment is :reword(number, _) {
+    @outline.names(number, (old new_wordings)[0].paragraph) and @has_adopted((old new_wordings)[0])
+  }
 }

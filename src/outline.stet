@@ -122,7 +122,7 @@ pub proof fn one_article_each(outline: Outline) {
   }
 }
 
-fn Outline.start(self, article: Ordinal) -> Int { @sizes[..article - 1].sum() }
+pub fn Outline.start(self, article: Ordinal) -> Int { @sizes[..article - 1].sum() }
 
 pub fn Outline.has(self, number: Number) -> Bool {
   claim result == (number.paragraph <= @members(number.article).size)

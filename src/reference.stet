@@ -138,6 +138,19 @@ pub spec fn Target.continues(self, earlier: Target, outline: Outline) -> Bool {
   }
 }
 
+// Whether, of the paragraphs that the revision knew, it refers to just those that `written` did,
+// and has any mark that was written.
+pub spec fn Target.keeps_text_of(self, written: Target, revision: Outline) -> Bool {
+  match written {
+    :paragraph(was) => self is :paragraph(id) and (id == was or min(id, was) >= revision.issued)
+    :articles(_, _) => self is :articles(_, _)
+      and (every id: ParagraphId {
+        if id < revision.issued { @covers(id) == written.covers(id) }
+      })
+      and if written.is_marked() { @is_marked() }
+  }
+}
+
 pub spec fn Target.covers(self, id: ParagraphId) -> Bool {
   self is :articles(covered, _) and covered.has(id)
 }

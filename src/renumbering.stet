@@ -1,33 +1,15 @@
 // What each amendment does to the numbers. The code comes first, and then the terms of its claims.
-import ./amendment { Amendment, Article }
-import ./outline { Outline, ParagraphId }
+import ./amendment { Amendment, Article, paragraph_count }
+import ./outline { Outline, ParagraphId, numbers_count_members }
 import ./passage { Citation, Number, Ordinal }
 import ./reference { Change }
 
 pub fn renumbered(before: Outline, amendment: Amendment) -> Outline {
-  claim if amendment is not :reword(_, _) { succeeds == has_place(amendment, before) }
-  claim if succeeds { is_renumbered(amendment, before, result) }
-  claim if succeeds { keeps_order(before, result) }
+  claim succeeds == (amendment is :reword(_, _) or has_place(amendment, before))
+  claim if succeeds { leads_to(amendment, before, result) }
   claim if succeeds {
-    every number: Number, id: ParagraphId {
-      if before.names(number, id) { result.order.has(id) != amendment.strikes_out(number) }
-    }
+    is_its_change(Change.of(amendment, before), amendment, before, result)
   }
-
-  claim if succeeds { result.revives_nothing_of(before) }
-  claim if succeeds {
-    reference.accounts_for(Change.of(amendment, before), before, result)
-  }
-
-  claim if succeeds and amendment is :insert_paragraph(number, _) {
-    result.issued == before.issued + 1
-      and result.neighbour(number) is some(neighbour)
-      and Change.of(amendment, before) == :added(before.issued, neighbour)
-  }
-
-  claim if succeeds { result.struck_count() >= before.struck_count() }
-  claim if succeeds and amendment.strikes() { result.struck_count() > before.struck_count() }
-  claim if succeeds and not amendment.strikes() { result.keeps_all_of(before) }
 
   var outline = before
   match amendment {
@@ -51,7 +33,8 @@ fn insert_article(edit outline: Outline, article: Ordinal, size: Size) {
 
   claim if succeeds {
     outline.members(article).size == size
-      and every id in outline.members(article) { id >= old outline.issued }
+      and outline.issued == old outline.issued + size
+      and every nth, id in outline.members(article) { id == old outline.issued + nth }
   }
 
   claim if succeeds { outline.only_adds_to(old outline) }
@@ -59,7 +42,8 @@ fn insert_article(edit outline: Outline, article: Ordinal, size: Size) {
   outline.insert_article(article)
   for at in 1..size {
     invariant outline.members(article).size == at
-      and every id in outline.members(article) { id >= old outline.issued }
+      and outline.issued == old outline.issued + at
+      and every nth, id in outline.members(article) { id == old outline.issued + nth }
     invariant outline.only_adds_to(old outline)
 
     outline.insert_paragraph(Number { article, paragraph: at + 1 })
@@ -126,6 +110,40 @@ pub spec fn is_valid(amendment: Amendment, before: Outline) -> Bool {
   }
 }
 
+// Whether the amendment takes the draft from one outline to the other.
+pub spec fn leads_to(amendment: Amendment, before: Outline, after: Outline) -> Bool {
+  is_renumbered(amendment, before, after)
+    and keeps_order(before, after)
+    and (every number: Number, id: ParagraphId {
+      if before.names(number, id) { after.order.has(id) != amendment.strikes_out(number) }
+    })
+    and after.revives_nothing_of(before)
+    and after.issued == before.issued + amendment.added_count()
+    and after.struck_count() >= before.struck_count()
+    and if amendment.strikes() {
+      after.struck_count() > before.struck_count()
+    } else {
+      after.keeps_all_of(before)
+    }
+}
+
+// Whether the change is all that references have to follow.
+pub spec fn is_its_change(
+  change: Change?,
+  amendment: Amendment,
+  before: Outline,
+  after: Outline,
+) -> Bool {
+  reference.accounts_for(change, before, after) and match amendment {
+    :insert_paragraph(number, _) => change is some(:added(id, neighbour))
+      and id == before.issued
+      and after.neighbour(number) == neighbour
+      and before.order.has(neighbour)
+    :strike_article(_) | :strike_paragraph(_) => change is some(:struck(_, _))
+    :insert_articles(_, _) | :reword(_, _) | :split(_) | :merge(_) => change is none
+  }
+}
+
 // Whether the amendment was made at the place that it names, and changed no other article.
 pub spec fn is_renumbered(amendment: Amendment, before: Outline, after: Outline) -> Bool {
   match amendment {
@@ -141,9 +159,12 @@ pub spec fn is_renumbered(amendment: Amendment, before: Outline, after: Outline)
 
 spec fn has_new_articles(before: Outline, after: Outline, first: Int, articles: [Article]) -> Bool {
   keeps_other_articles(before, after, first, 0, articles.size)
+    and after.issued == before.issued + paragraph_count(articles)
     and every offset, article in articles {
       after.members(first + offset).size == article.size
-        and every id in after.members(first + offset) { id >= before.issued }
+        and every nth, id in after.members(first + offset) {
+          id == before.issued + paragraph_count(articles[..offset]) + nth
+        }
     }
 }
 
@@ -258,5 +279,31 @@ pub proof fn words_only_new_paragraphs(amendment: Amendment, before: Outline, af
 
   claim every number: Number, id: ParagraphId {
     if amendment.text_for(number) is not none and after.names(number, id) { id >= before.issued }
+  }
+}
+
+// Wherever an insertion is made, its paragraphs take the next identities in the same order.
+pub proof fn issues_alike(
+  tabled: Amendment,
+  then: Outline,
+  alone: Outline,
+  placed: Amendment,
+  now: Outline,
+  after: Outline,
+  number: Number,
+  id: ParagraphId,
+) {
+  require tabled is not :reword(_, _), placed.has_texts_of(tabled)
+  require is_renumbered(tabled, then, alone), is_renumbered(placed, now, after)
+  require tabled.text_for(number) is not none, alone.names(number, id)
+
+  claim id >= then.issued
+    and placed.counterpart(number, tabled) is some(today)
+    and after.names(today, id - then.issued + now.issued)
+
+  numbers_count_members(alone, number, id)
+  if placed.counterpart(number, tabled) is some(today)
+      and after.members(today.article).get(today.paragraph - 1) is some(new) {
+    numbers_count_members(after, today, new)
   }
 }

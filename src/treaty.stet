@@ -78,41 +78,62 @@ fn Treaty.save_texts(edit self, made: Amendment) {
   }
 }
 
+// Whether the passage is the amendment's for the paragraph of which this is the present wording.
+spec fn is_brought_by(amendment: Amendment, text: TextId, passage: Passage, draft: Draft) -> Bool {
+  text.language == draft.original
+    and draft.wordings.get(text.paragraph) == text.wording
+    and any number: Number {
+      amendment.text_for(number) == passage and draft.outline.names(number, text.paragraph)
+    }
+}
+
 // Takes the step, and returns it. An amendment to a revision is returned in today's numbers.
 pub fn Treaty.apply(edit self, event: Event) -> Event {
   claim succeeds == match event {
     :amend(amendment) => renumbering.is_valid(amendment, old @draft.outline)
-    :amend_revision(_) => succeeds
+    :amend_revision(tabled) =>
+      (old @draft).is_well_tabled(tabled) and not (old @draft).has_overtaken(tabled)
     :circulate(name) => not (old @draft.revisions).has(name)
     :receive(translation) => (old @draft).can_receive(translation)
   }
 
   // The draft takes just this step, once.
-  claim Draft.amend.calls.size + Draft.circulate.calls.size + Draft.receive.calls.size == 1
+  claim Draft.amend.calls.size
+      + Draft.amend_revision.calls.size
+      + Draft.circulate.calls.size
+      + Draft.receive.calls.size
+    == 1
   claim before Draft.amend(_, amendment) { event == :amend(amendment) }
+  claim before Draft.amend_revision(_, tabled) { event == :amend_revision(tabled) }
   claim before Draft.circulate(_, name) { event is :circulate(given) and given == name }
   claim before Draft.receive(_, translation) { event == :receive(translation) }
 
   // It's the treaty's own draft that takes it, and nothing else changes that draft.
   claim before Draft.amend(draft, _) { identical(draft, old @draft) }
+  claim before Draft.amend_revision(draft, _) { identical(draft, old @draft) }
   claim before Draft.circulate(draft, _) { identical(draft, old @draft) }
   claim before Draft.receive(draft, _) { identical(draft, old @draft) }
   claim every Draft.amend(draft, _) returned _ { identical(draft, @draft) }
+  claim every Draft.amend_revision(draft, _) returned _ { identical(draft, @draft) }
   claim every Draft.circulate(draft, _) returned _ { identical(draft, @draft) }
   claim every Draft.receive(draft, _) returned _ { identical(draft, @draft) }
   claim if fails { identical(@draft, old @draft) and Treaty.save never called }
+
+  claim if succeeds {
+    if event is :amend_revision(_) {
+      last Draft.amend_revision returned made and result == :amend(made)
+    } else {
+      result == event
+    }
+  }
 
   // Words are stored only as the text that the draft took them for.
   claim never uses TextStore.put except [Treaty.save]
   claim before Treaty.save(treaty, text, passage) {
     match event {
-      :amend(amendment) => text.language == treaty.draft.original
-        and treaty.draft.wordings.get(text.paragraph) == text.wording
-        and any number: Number {
-          amendment.text_for(number) == passage
-            and treaty.draft.outline.names(number, text.paragraph)
-        }
-      :amend_revision(_) => true
+      :amend(amendment) => is_brought_by(amendment, text, passage, treaty.draft)
+      :amend_revision(_) =>
+        last Draft.amend_revision returned made and is_brought_by(made, text, passage, treaty.draft)
       :circulate(_) => false
       :receive(translation) =>
         passage == translation.passage and last Draft.receive returned filed and filed == text
