@@ -248,17 +248,15 @@ fn new_paragraph(number: Number, then: Outline, now: Outline) -> Number {
 
   (start, gap, end) =
     (then.start(number.article), then.position(number), then.start(number.article + 1))
-  prove start <= gap <= end and then.members(number.article) == then.order[start..end]
-  prove none_stands(then.members(number.article), now) == none_stands_in(start, end, then, now)
   companion = last_standing(start, gap, then, now)
     else first_standing(gap, end, then, now)
     else fail Overtaken.emptied(number.article)
   refuse_closed(gap, then, now)
   host = number_in(now, then.order[companion])
-  prove is_companion(companion, number, then, now)
   next = upper_limit(gap, then, now)
   if next is some(today) and today.article == host.article { return today }
 
+  // Otherwise the rest of the host's article was added since, so the new paragraph goes last in it.
   prove companion < gap by {
     if next is some(today) and companion >= gap {
       one_number_each(now, today, host, then.order[companion])
@@ -446,21 +444,15 @@ proof fn open_gap_parts_articles(article: Ordinal, next: Number, then: Outline, 
       and then.order[gap..].find_where(id => now.order.has(id)) is some(offset) {
     j = gap + offset
     (a, b) = (then.order[i], then.order[j])
-    prove now.names(next, b) and now.members(next.article).has(b)
     prove none_stands_in(i + 1, j, then, now)
     prove every other in 1..=then.sizes.size {
       not (then.members(other).has(a) and then.members(other).has(b))
     } by {
-      members_by_position(then, other, i)
-      members_by_position(then, other, j)
       prove then.ahead_of(other + 1) <= gap or gap <= then.ahead_of(other)
     }
 
     prove not share_article(a, b, now)
-    if now.order.find(a) is some(p) {
-      members_by_position(now, next.article, p)
-      prove p < now.ahead_of(next.article)
-    }
+    if now.order.find(a) is some(p) { members_by_position(now, next.article, p) }
   }
 }
 
@@ -506,13 +498,8 @@ pub proof fn same_place_if_unamended(today: Amendment, tabled: Amendment, revisi
       prove a.article == b.article
       prove a == b
     }
-    (:merge(a), :merge(b)) => {
+    (:strike_article(_), :strike_article(b)) => {
       prove then.members(b).size >= 1 and then.order.has(then.members(b)[0])
-      prove if then.members(a).has(then.members(b)[0]) { a == b }
-    }
-    (:strike_article(a), :strike_article(b)) => {
-      prove then.members(b).size >= 1 and then.order.has(then.members(b)[0])
-      prove if then.members(a).has(then.members(b)[0]) { a == b }
     }
     else => {}
   }
@@ -524,10 +511,6 @@ pub proof fn same_place_if_unamended(today: Amendment, tabled: Amendment, revisi
       prove holds_rest(second - 1, then.members(second - 1), then)
         and holds_rest(second, then.members(second), then)
     }
-    :strike_article(article) => {
-      prove then.members(article).size >= 1
-      prove is_intact(article, article, revision, then, revision.wordings)
-    }
     :insert_paragraph(number, _) => prove then.members(number.article).size >= 1
     else => {}
   }
@@ -538,6 +521,4 @@ proof fn same_gap(position: Int, gap: Int, outline: Outline) {
   require is_in_gap(position, gap, outline, outline)
 
   claim position == gap
-
-  prove if position != gap { outline.order.has(outline.order[min(position, gap)]) }
 }

@@ -330,6 +330,7 @@ fn NewWording.for_amendment(
   prove if amendment is not :reword(_, _) {
     every new in wordings { new.paragraph >= before.issued }
   } by {
+    // The prover doesn't need this, but it says why.
     renumbering.words_only_new_paragraphs(amendment, before, after)
   }
 
@@ -437,9 +438,6 @@ fn Draft.adopt_all(edit self, take wordings: List<NewWording>) {
 
   for at, new in take wordings {
     invariant every done in (old wordings)[..at] { @has_adopted(done) }
-    invariant every done in (old wordings)[..at] {
-      @wordings[done.paragraph] > (old @wordings)[done.paragraph]
-    }
 
     @adopt(new)
   }
@@ -567,16 +565,6 @@ fn Draft.enact(
   @wordings.grow_to(outline.issued, 0)
   @outline = outline
   @adopt_all(new_wordings)
-  prove every id, wording in old @wordings {
-    (amendment is :reword(number, _) and @outline.names(number, id)) or @wordings[id] == wording
-  }
-
-  prove every text, _ in @texts { text.language == @original or (old @texts).has(text) }
-  prove every id, wording in old @wordings, language: Language {
-    if @wordings[id] == wording {
-      @is_current(id, language) == (old self).is_current(id, language)
-    }
-  }
 
   prove if amendment is :reword(number, _) {
     @outline.names(number, (old new_wordings)[0].paragraph) and @has_adopted((old new_wordings)[0])

@@ -1,6 +1,6 @@
 // What each amendment does to the numbers. The code comes first, and then the terms of its claims.
 import ./amendment { Amendment, Article, paragraph_count }
-import ./outline { Outline, ParagraphId, numbers_count_members }
+import ./outline { Outline, ParagraphId }
 import ./passage { Citation, Number, Ordinal }
 import ./reference { Change }
 
@@ -58,7 +58,6 @@ fn insert_articles(edit outline: Outline, first: Ordinal, articles: [Article]) {
 
   for offset, article in articles {
     invariant has_new_articles(old outline, outline, first, articles[..offset])
-    invariant outline.only_adds_to(old outline)
 
     insert_article(edit outline, first + offset, article.size)
   }
@@ -300,10 +299,4 @@ pub proof fn issues_alike(
   claim id >= then.issued
     and placed.counterpart(number, tabled) is some(today)
     and after.names(today, id - then.issued + now.issued)
-
-  numbers_count_members(alone, number, id)
-  if placed.counterpart(number, tabled) is some(today)
-      and after.members(today.article).get(today.paragraph - 1) is some(new) {
-    numbers_count_members(after, today, new)
-  }
 }
