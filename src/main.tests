@@ -837,10 +837,33 @@ fn slipped(record: Str, slips: [Slip]) -> Text {
 
 type Slips = List<Slip> where it.size <= 3
 
+const all_tabled = """
+  draft in en
+  article 1
+    a \{2}
+    b
+  article 2
+    c
+  article 3
+    d
+  article 4
+    e
+  circulate A
+  insert article 1 of A
+    f \{1} \{3.1}
+  split article 1 before paragraph 2 of A
+  insert paragraph 1.2 of A: g \{1.3}
+  merge articles 2 and 3 of A
+  strike article 4 of A
+  strike paragraph 3.1 of A
+  reword 2.1 of A: h \{2, 4}
+  """
+
 // The claims don't rule out a panic, and Stet damages no input of a test that calls Python.
 test "a record with slips is refused by every command alike, or by none" (slips: Slips)
     with scenarios {
-  record = slipped(river.utf8() else panic("the example is text"), slips)
+  set_time_limit(120s)
+  record = slipped(each(river.utf8() else panic("the example is text"), all_tabled), slips)
   with_tool(() => {
     edition = run_on("text fr", record)
     if edition.exit_code != 0 {
