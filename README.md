@@ -28,12 +28,14 @@ Building needs Python 3.11 or later and a C compiler. Ship the whole of out/.
 | `flags RECORD` | the original's references wholly or partly to deleted text, and translations that are in doubt, outdated or missing |
 
 Each run replays the record, and saves nothing. It exits with 1 if `compare` or `flags` lists
-anything, with 2 for a mistake in the command line or the record, with 3 if Python gave back a
-damaged text or the output was lost, and with 101 if the run crashed, as when its Python is killed.
+anything, with 2 for a mistake in the command line or the record or for an overtaken amendment, with
+3 if Python gave back a damaged text or the output was lost, and with 101 if the run crashed, as when
+its Python is killed.
 
 With 320 articles in six languages and 1,300 amendments, `text` and `flags` take under a second,
-and `compare` about 20 seconds, nearly all of it in the older module. `--each-step` compares
-everything after every step, so it takes 30 seconds for 100 articles, and over five minutes for 320.
+even if every amendment is in a revision's numbers. `compare` takes about 20 seconds, nearly all of
+it in the older module. `--each-step` compares everything after every step, so it takes 30 seconds
+for 100 articles, and over five minutes for 320.
 
 ## The record
 A record is a UTF-8 file: the original language, the opening articles, and then what happened, in
@@ -63,12 +65,71 @@ refused. A `#` later in a line is text, even if it's the first thing after a ste
   printed as `{struck}`, or as `{3, struck}` if some of its articles remain, and can be written that
   way too. Braces can't be used for anything else.
 - An amendment's own number is read in the draft as it stood before. The references in its text are
-  read in the draft as it stands after.
+  read in the draft as it stands after. With `of`, both are read in a revision, as explained below.
 - `circulate` names the draft as it stands. A translation says which revision it was made from, and
   uses that revision's numbers, however late it arrives. It must have just the references that its
   original had there, marked or not as they were there, in any order. They're shown as they read now.
   Two that read the same there are taken to be in the original's order, and may come to be
   in doubt.
+
+## Amendments to a revision
+Any amendment's heading can end with `of` and the name of a circulated revision. It's then entered in
+the numbers that the delegates used, whatever has happened to the draft since.
+
+    draft in en
+    article 1
+      Scope.
+    article 2
+      Duty.
+      Exception.
+    article 3
+      Disputes.
+    circulate Rev.1
+    insert article 1 of Rev.1
+      Definitions, for article {3}.
+    split article 2 before paragraph 2 of Rev.1
+    reword 3.1 of Rev.1: Disputes under paragraph {2.2} or article {2}.
+    strike article 1 of Rev.1
+
+For this record, `text en` prints:
+
+    Article 1
+      1.1 Definitions, for article {2, 3}.
+
+    Article 2
+      2.1 Duty.
+
+    Article 3
+      3.1 Exception.
+
+    Article 4
+      4.1 Disputes under paragraph {3.1} or article {2, 3}.
+
+Its own numbers are the revision's. Its references are read in the revision as this amendment alone
+would leave it, so `{3}` in the new article is Rev.1's article 2. They then follow every step taken
+since: they're renumbered, take in inserted paragraphs, and are marked and flagged where text was
+struck. That never stops the amendment.
+
+| Amendment | Where it acts | It's overtaken |
+|-|-|-|
+| reword or strike a paragraph | on that paragraph, wherever it now stands | if it has been struck or reworded, even in the same words |
+| strike an article | on the article that now has exactly its paragraphs | if there's none, or one of them has been reworded |
+| split | before the same paragraph, reworded or not | if that is struck, or now begins an article |
+| merge | on the articles that hold what's left of the two articles' paragraphs | unless each has some left, all in one article, and those two are neighbours |
+| insert an article | as late as it can between the nearest of the revision's paragraphs that still stand on each side, or the draft's start or end | if those two were in different articles, and are now in one |
+| insert a paragraph | likewise, but in the article that holds the nearest standing paragraph of its own article before it, or failing that after it | likewise, or if none of its own article's paragraphs stands |
+
+So several insertions at one place keep the order in which they're entered. An overtaken amendment
+stops the run with exit 2. Adding `strike paragraph 3.1 of Rev.1` to the record above gives:
+
+    amendments: line 15: the amendment is overtaken: the revision's paragraph 3.1 has been reworded
+
+Settle the clash, and enter the result without `of`. An unknown revision, or an amendment that would
+have been refused straight after the circulation, is an ordinary mistake, and isn't called overtaken.
+
+Once applied, it's an amendment like any other, and it changes no revision. `compare` gives it to the
+older module in today's numbers, with its references as they read just after it, and `--each-step`
+prints its heading as written.
 
 ## Translations in doubt
 After a merger, "Article {2} prevails over article {3}" reads `{2}` twice. A translator may name the
@@ -112,24 +173,32 @@ It stores paragraphs by number, and shifts the references when numbers move up o
 ## What's proved
 These are about the Stet code, for every draft and every step. They begin with a step that has been
 read from the record, and end with the rows and differences that are about to be printed.
-- **Steps.** An amendment is refused exactly when the draft lacks the place that it names, or would
-  lack something that it cites. A revision is refused exactly when its name is taken. A translation
-  is refused exactly when it's into the original language, or its revision, its paragraph or its
-  references don't match what was circulated. A refused step changes nothing.
+- **Steps.** An amendment without `of` is refused exactly when the draft lacks the place that it
+  names, or would lack something that it cites. A revision is refused exactly when its name is taken.
+  A translation is refused exactly when it's into the original language, or its revision, its
+  paragraph or its references don't match what was circulated. A refused step changes nothing.
+- **Amendments to a revision.** One is refused as a mistake exactly when its revision is unknown or
+  would have refused it, and otherwise as overtaken exactly as the table says. If not, it acts where
+  the table says, which is just where it's written if the draft is as it was circulated. It never
+  rewords or strikes a wording that the revision didn't have. It does to the numbers, the other
+  references and the translations all that's said below of an amendment in today's numbers. Of the
+  revision's paragraphs, each of its references is to just those that it cited there.
 - **Numbers.** Each language's edition has every paragraph that stands, in order, and a paragraph
   has just one number, whatever the language. An insertion, a split, a merger or a strike is made at
   the place that it names, and every other article keeps its paragraphs and at most shifts. No
   amendment reorders paragraphs, and one is removed exactly when it or its article is struck out.
-- **References.** A new wording has the references that were written, one for one and in order, and
-  at first they read as written. A reference to a paragraph is bound to the one that has that number,
-  keeps its target through every later step, and reads as that paragraph's present number. Any
-  reference reads as `{struck}` exactly when all of its text is struck out, and struck text never
-  comes back. An edition has each text's references in that text's order, as they read now.
-- **References to whole articles.** One starts by covering just its articles' paragraphs, loses none
-  of them, and takes in just each inserted paragraph whose neighbour it covers. It names just the
-  articles that hold text which it covers, in order and once each. An amendment marks it exactly
-  when it removes the last such text in one of them. The mark stays, and it reads as partly struck
-  exactly when it's marked and some of its text stands. Once it reads as `{struck}`, it always does.
+- **References.** A new wording has the references that were written, one for one and in order.
+  Without `of`, they at first read as written, and one to a paragraph is bound to the one that has
+  that number. A reference to a paragraph keeps its target through every later step, and reads as
+  that paragraph's present number. Any reference reads as `{struck}` exactly when all of its text is
+  struck out, and struck text never comes back. An edition has each text's references in that text's
+  order, as they read now.
+- **References to whole articles.** Without `of`, one starts by covering just its articles'
+  paragraphs. Once it's in the draft, any such reference loses none of its paragraphs, and takes in
+  just each inserted paragraph whose neighbour it covers. It names just the articles that hold text
+  which it covers, in order and once each. A later amendment marks it exactly when it removes the
+  last such text in one of them. The mark stays, and it reads as partly struck exactly when it's
+  marked and some of its text stands. Once it reads as `{struck}`, it always does.
 - **References in translations.** A translation is filed with the very references of the wording
   that it translates, so all of the above holds in every language. At each place it has one that
   read, in its revision, as the translator wrote it, and two that read the same keep their order.
@@ -157,6 +226,10 @@ read from the record, and end with the rows and differences that are about to be
   the words `[CHECK REFERENCES]` and the order of the differences.
 - That each command replays every step in order, that `compare` gives both modules the same steps,
   and that `--each-step` compares after each one.
+- For an amendment to a revision: which of its own new paragraphs its references cover, what they
+  take in and how they're marked by the steps since the revision, and so that `of` makes no
+  difference to them straight after the circulation. Also that its words are kept when it's converted,
+  the references that the older module is given, and which change an overtaken one's message names.
 - That an amendment stores all of its texts, that the store gives back what was put in it, and all
   of the Python. That the words come back with the right count of references is checked at run time.
 - That an edition or a comparison is made at all. The claims on them allow a run to stop with 3.
@@ -164,5 +237,6 @@ read from the record, and end with the rows and differences that are about to be
 
 src/model.tests has a plain model, which writes generated sessions in all six languages and predicts
 all that `text`, `flags`, `compare` and `--each-step` print. Its translators swap references
-freely, and each current translation has to read as it was meant or have both warnings.
+freely, and each current translation has to read as it was meant or have both warnings. Its
+delegates table amendments against any revision, and it predicts how each is converted or overtaken.
 src/main.tests also tries records with slips in them, and test/large.py runs the full-size treaty.
