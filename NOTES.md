@@ -22,17 +22,26 @@ None.
     or strikes a wording that the revision didn't have.
 12. Its references mean the text that they meant in that revision, or are flagged as deleted.
 13. If the draft hasn't been amended since the revision, `of` makes no difference to the result.
+14. A restored paragraph says what it said in the revision that it's restored from. It has the same
+    words, and its references mean the text that they meant there, or are flagged as deleted.
+15. A restoration changes no other paragraph, no paragraph's number and no revision.
 
 ## Other rules
 - One of the six languages is the original, in which every amendment is worded, and the other five
   are translations.
-- Going back to earlier words doesn't revive their translations. Every rewording is a new wording,
-  even if its words are the same, and needs new translations.
+- Going back to earlier words doesn't revive their translations. Every rewording or restoration is a
+  new wording, even if its words are the same, and needs new translations.
+- A restored text's references aren't read afresh from the revision's numbers. So one that covered
+  only part of a merged article there still covers just that part.
 - A step that can't be applied stops the run, with its line, and nothing else is printed. A wrong
   reference in the opening articles is reported at the `draft in` line, with its paragraph's number.
 - A mistake in an amendment to a revision is reported in that revision's numbers, in the words that
   it would have had without `of`, even if the amendment is overtaken as well.
-- An overtaken amendment's message gives one thing that has changed, in the revision's numbers.
+- So `restore 3.1 from Rev.4 of Rev.3` is refused with "Rev.4 hasn't been circulated" if Rev.4 came
+  after Rev.3, even if nothing was amended between them.
+- An overtaken amendment's message gives one thing that has changed, in the revision's numbers. It
+  calls a restored paragraph reworded.
+- A restoration overtakes an amendment even if it went back to the text of that amendment's revision.
 - Whether an amendment is overtaken depends on how the draft stands now. So a split that has been
   undone by a merger, or a paragraph that was inserted and struck again, overtakes nothing.
 - In finding an amendment's place, an article's paragraphs are just those that the revision had. One
