@@ -124,6 +124,10 @@ pub fn Amendment.new_texts(self) -> List<(Number, Passage)> {
 pub data Tabled { revision: Text, amendment: Amendment }
   where amendment is not :insert_articles(_, [])  // only a record's opening can be empty
 
+// Gives a paragraph the text that it had in the `source` revision. Once that text has been found,
+// it's a rewording.
+pub data Restoration { number: Number, source: Text }
+
 // A translator works from a circulated revision, so the number and the references are that
 // revision's, whatever has happened to the draft since.
 pub data Translation { revision: Text, number: Number, language: Language, passage: Passage }

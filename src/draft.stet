@@ -1,5 +1,5 @@
 // All that's known about the draft apart from its words, which are in the text store.
-import ./amendment { Amendment, Article, Tabled, Translation, paragraph_count }
+import ./amendment { Amendment, Article, Restoration, Tabled, Translation, paragraph_count }
 import ./conversion { Overtaken }
 import ./language { Language }
 import ./outline { Outline, ParagraphId, one_number_each }
@@ -7,7 +7,7 @@ import ./passage { Citation, Number, Ordinal, Passage }
 import ./reference { Change, Target }
 import ./renumbering
 
-part revisions, tabled
+part restoration, revisions, tabled
 
 // One wording of one paragraph, in one language. A paragraph's wordings are counted from 1.
 pub data TextId { paragraph: ParagraphId, wording: Size, language: Language }
@@ -31,6 +31,8 @@ pub type Refusal =
   | unknown_reference(Number, Citation)
   | extra_reference(Citation)
   | missing_reference(Citation)
+  | not_in_revision(Number, Text)
+  | unchanged_since(Number, Text)
 
 pub Refusal is Shown {
   fn text(self) -> Text {
@@ -42,6 +44,9 @@ pub Refusal is Shown {
       :extra_reference(cited) =>
         "the translation has a reference to {cited} that its original lacks"
       :missing_reference(cited) => "the translation lacks its original's reference to {cited}"
+      :not_in_revision(number, name) => "paragraph {number} wasn't in {name}"
+      :unchanged_since(number, name) =>
+        "paragraph {number} hasn't been reworded or restored since {name}"
     }
   }
 }

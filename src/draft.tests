@@ -260,3 +260,48 @@ test "a mistake in an amendment to a revision comes before a clash, and neither 
   )
   expect draft == before
 }
+
+fn Draft.restore_from(edit self, source: Str, number: Number) {
+  expect @restore(@text_to_restore(Restoration { number, source })) == number
+}
+
+test "a restored text's references have followed every step since its revision" {
+  var draft = circulated()
+  draft.amend(:reword(at(1, 1), text(`{2} {2.1} {2.2} {2, 3} {3}`)))
+  draft.circulate("B")
+  draft.amend(:reword(at(1, 1), text("no reference")))
+  draft.amend(:insert_paragraph(at(2, 3), text("added")))
+  draft.amend(:split(at(2, 3)))
+  draft.amend(:strike_paragraph(at(2, 1)))
+  draft.amend(:strike_article(4))
+  draft.restore_from("B", at(1, 1))
+  expect draft.cited_by(at(1, 1), :en) == `{2, 3} {struck} {2.1} {2, 3, struck} {struck}`
+}
+
+test "a restored reference to part of a merged article still covers just that part" {
+  var draft = circulated()
+  draft.amend(:reword(at(1, 1), text(`{2} {3}`)))
+  draft.amend(:merge(3))
+  draft.circulate("B")
+  draft.amend(:reword(at(1, 1), text("no reference")))
+  draft.restore_from("B", at(1, 1))
+  expect draft.cited_by(at(1, 1), :en) == `{2} {2}`
+  draft.amend(:split(at(2, 3)))
+  expect draft.cited_by(at(1, 1), :en) == `{2} {3}`
+}
+
+test "a restoration revives no translation, however late it arrives, and needs a new one" {
+  var draft = circulated()
+  _ = draft.french("A", at(1, 1), `{2.1} {2.2}`)
+  draft.amend(:reword(at(1, 1), text("changed")))
+  draft.circulate("B")
+  changed = draft.french("B", at(1, 1), "changé")
+  draft.restore_from("A", at(1, 1))
+  expect draft.standing(0, :fr) == :outdated(changed)
+  _ = draft.french("A", at(1, 1), `{2.1} {2.2}`)
+  expect draft.standing(0, :fr) == :outdated(changed)
+
+  draft.circulate("C")
+  fresh = draft.french("C", at(1, 1), `{2.2} {2.1}`)
+  expect draft.standing(0, :fr) == :current(fresh)
+}

@@ -33,6 +33,7 @@ fn apply(edit amended: Treaty, step: Step) -> Event {
       Misplaced(reason) => "{reason}"
       Refusal(reason) => "{reason}"
       Overtaken(reason) => "{reason}"
+      LostText(lost) => fail lost  // The record isn't at fault.
     }
 
     fail BadLine { line: step.line, message }

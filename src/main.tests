@@ -792,6 +792,151 @@ test "a mistake in an amendment to a revision is never called overtaken" with sc
   })
 }
 
+const six_months = "Each Party shall give notice within six months."
+
+// Paragraph 2.1 has this text. The steps begin at line 10.
+fn convention(notice: Str, steps: [Str]) -> Text {
+  """
+    draft in en
+    article 1
+      This Convention applies to the river.
+    article 2
+      {notice}
+      The notice shall be in writing.
+    article 3
+      Disputes go to arbitration.
+    circulate Rev.1
+    {steps.join("\n")}
+    """
+}
+
+test "a paragraph is restored to a revision's text, and no other changes" with scenarios {
+  with_tool(() => {
+    notice = `Each Party shall give notice within six months of any works under article {1}.`
+    record = convention(notice, [
+      "reword 2.1: Each Party shall give notice within three months.",
+      "reword 2.1: Each Party may give notice.",
+      "reword 2.2: The notice shall be public.",
+      "restore 2.1 from Rev.1",
+    ])
+
+    expect run_on("text en", record) == printed(0, [
+      "Article 1",
+      "  1.1 This Convention applies to the river.",
+      "",
+      "Article 2",
+      "  2.1 {notice}",
+      "  2.2 The notice shall be public.",
+      "",
+      "Article 3",
+      "  3.1 Disputes go to arbitration.",
+    ])
+  })
+}
+
+test "a restored paragraph gets its own text, whatever its number was" with scenarios {
+  with_tool(() => {
+    record = convention(six_months, [
+      "reword 2.2: The notice shall be public.",
+      `reword 3.1: Disputes about paragraph {2.2} go to arbitration.`,
+      "insert article 1\n  Definitions.",
+      "split article 3 before paragraph 2",
+      "restore 4.1 from Rev.1",
+    ])
+
+    expect run_on("text en", record) == printed(0, [
+      "Article 1",
+      "  1.1 Definitions.",
+      "",
+      "Article 2",
+      "  2.1 This Convention applies to the river.",
+      "",
+      "Article 3",
+      "  3.1 {six_months}",
+      "",
+      "Article 4",
+      "  4.1 The notice shall be in writing.",
+      "",
+      "Article 5",
+      `  5.1 Disputes about paragraph {4.1} go to arbitration.`,
+    ])
+  })
+}
+
+test "a paragraph can be restored more than once, and from any revision" with scenarios {
+  with_tool(() => {
+    record = convention(six_months, [
+      "reword 3.1: Disputes go to the Court.",
+      "circulate Rev.2",
+      "restore 3.1 from Rev.1",
+      "circulate Rev.3",
+      "restore 3.1 from Rev.2",
+      "reword 1.1: This Convention applies to the basin.",
+      "restore 1.1 from Rev.3",
+    ])
+
+    expect run_on("text en", record) == printed(0, [
+      "Article 1",
+      "  1.1 This Convention applies to the river.",
+      "",
+      "Article 2",
+      "  2.1 {six_months}",
+      "  2.2 The notice shall be in writing.",
+      "",
+      "Article 3",
+      "  3.1 Disputes go to the Court.",
+    ])
+  })
+}
+
+test "compare gives the old module a restoration as a rewording" with scenarios {
+  with_tool(() => {
+    record = convention(six_months, [
+      "reword 2.2: The notice shall be public.",
+      `reword 3.1: Disputes about paragraph {2.2} go to arbitration.`,
+      "split article 2 before paragraph 2",
+      "restore 3.1 from Rev.1",
+    ])
+
+    expect run_on("compare", record) == printed(1, [
+      "References that point to different places:",
+      `  4.1 en: reference 1 is {2.2} in the old module, and {3.1} in the new one`,
+    ])
+  })
+}
+
+test "a mistake in a restoration stops the run, with its line" with scenarios {
+  (steps, complaint) = each(
+    ("restore 2.3 from Rev.1", "10: there's no paragraph 2.3"),
+    ("restore 2.2 from Rev.2", "10: Rev.2 hasn't been circulated"),
+    (
+      "insert paragraph 2.2: The notice shall give reasons.\n"
+        + "reword 2.2: The notice may give reasons.\nrestore 2.2 from Rev.1",
+      "12: paragraph 2.2 wasn't in Rev.1",
+    ),
+    (
+      "reword 2.1: Each Party may give notice.\nrestore 2.2 from Rev.1",
+      "11: paragraph 2.2 hasn't been reworded or restored since Rev.1",
+    ),
+  )
+
+  with_tool(() => {
+    expect run_on("text en", convention(six_months, [steps]))
+      == CommandResult { exit_code: 2, stderr: "amendments: line {complaint}\n" }
+  })
+}
+
+test "a text that Python has lost can't be restored, and stops the run with 3" with scenarios {
+  with_tool(() => {
+    TextStores.get.answer_next(none)
+    expect run_on("flags", convention(six_months, ["reword 1.1: a", "restore 1.1 from Rev.1"]))
+      == CommandResult {
+        exit_code: 3,
+        stderr: "amendments: the text store lost paragraph 0, wording 1, in en\n",
+      }
+  })
+}
+
 // Each step compares all six languages, so long sessions are left to src/model.tests.
 type Moves = List<Move> where it.size <= 40
 

@@ -30,7 +30,7 @@ pub fn OldDraft.apply(edit self, event: Event) {
     :amend(:merge(article)) => @merge(article)
     :amend(:strike_article(article)) => @strike_article(article)
     :amend(:strike_paragraph(number)) => @strike_paragraph(number)
-    :amend_revision(_) => panic("the Treaty has converted it to today's numbers")
+    :amend_revision(_) | :restore(_) => panic("the Treaty has converted it to a plain amendment")
 
     // It knows nothing of revisions, so a translation goes under the number that it bears.
     :circulate(_) => {}

@@ -1,11 +1,17 @@
 // Reads the secretariat's record: the opening draft, and then all that happened to it, in order.
 // README.md gives the format.
 import unicode
-import ./amendment { Amendment, Article, LaterArticle, Tabled, Translation }
+import ./amendment { Amendment, Article, LaterArticle, Restoration, Tabled, Translation }
 import ./language { Language }
 import ./passage { Number, Passage, parse_ordinal }
 
-pub type Event = amend(Amendment) | amend_revision(Tabled) | circulate(Text) | receive(Translation)
+pub type Event =
+  | amend(Amendment)
+  | amend_revision(Tabled)
+  | restore(Restoration)
+  | circulate(Text)
+  | receive(Translation)
+
 pub data Step { line: Int, heading: Text, event: Event }
 pub data Record { original: Language, steps: List<Step> }
 
@@ -136,7 +142,9 @@ fn Entry.amendment(self, words: [Str]) -> Amendment {
 
 fn Entry.event(self) -> Event {
   words = @heading.words().list()
-  if words.first() is some("circulate" | "split" | "merge" | "strike") { @refuse_text() }
+  if words.first() is some("circulate" | "split" | "merge" | "strike" | "restore") {
+    @refuse_text()
+  }
 
   match words {
     ["circulate", name] => :circulate(name)
@@ -146,6 +154,7 @@ fn Entry.event(self) -> Event {
       language: @language(language),
       passage: @paragraph(),
     })
+    ["restore", number, "from", source] => :restore(Restoration { number: @number(number), source })
     [.., "of", revision] =>
       :amend_revision(Tabled { revision, amendment: @amendment(words[..words.size - 2]) })
     else => :amend(@amendment(words))

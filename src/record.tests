@@ -24,6 +24,7 @@ test "each kind of step is read" {
   expect event("merge articles 2 and 3") == :amend(:merge(3))
   expect event("strike article 2") == :amend(:strike_article(2))
   expect event("strike paragraph 2.3") == :amend(:strike_paragraph(at(2, 3)))
+  expect event("restore 2.3 from A/1") == :restore(Restoration { number: at(2, 3), source: "A/1" })
   expect event("circulate A/1") == :circulate("A/1")
   expect event("translate 2.3 of A/1 into ar: نص") == :receive(Translation {
     revision: "A/1",
@@ -80,6 +81,9 @@ table Mistake   | lines: Str                 | start: Str {
   two_lines     | "reword 1.1: a\n b"        | "2: expected a colon"
   no_paragraphs | "insert article 1"         | "2: expected no colon"
   stray_text    | "strike article 1\n a"     | "2: this step takes no text"
+  restore_colon | "restore 1.1 from A:"      | "2: this step takes no text"
+  restore_below | "restore 1.1 from A\n a"   | "2: this step takes no text"
+  restore_whole | "restore 1 from A"         | "2: expected a paragraph's number"
   far_apart     | "merge articles 1 and 3"   | "2: an article can only be merged"
   backwards     | "merge articles 2 and 1"   | "2: an article can only be merged"
   brace         | "article 1\n a\n b }"      | "4: a brace isn't one of a pair"

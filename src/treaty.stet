@@ -87,12 +87,14 @@ spec fn is_brought_by(amendment: Amendment, text: TextId, passage: Passage, draf
     }
 }
 
-// Takes the step, and returns it. An amendment to a revision is returned in today's numbers.
+// Takes the step, and returns it. An amendment to a revision is returned in today's numbers, and a
+// restoration as a rewording.
 pub fn Treaty.apply(edit self, event: Event) -> Event {
   claim succeeds == match event {
     :amend(amendment) => renumbering.is_valid(amendment, old @draft.outline)
     :amend_revision(tabled) =>
       (old @draft).is_well_tabled(tabled) and not (old @draft).has_overtaken(tabled)
+    :restore(_) => succeeds
     :circulate(name) => not (old @draft.revisions).has(name)
     :receive(translation) => (old @draft).can_receive(translation)
   }
@@ -134,6 +136,7 @@ pub fn Treaty.apply(edit self, event: Event) -> Event {
       :amend(amendment) => is_brought_by(amendment, text, passage, treaty.draft)
       :amend_revision(_) =>
         last Draft.amend_revision returned made and is_brought_by(made, text, passage, treaty.draft)
+      :restore(_) => true
       :circulate(_) => false
       :receive(translation) =>
         passage == translation.passage and last Draft.receive returned filed and filed == text
@@ -150,6 +153,13 @@ pub fn Treaty.apply(edit self, event: Event) -> Event {
     }
     :amend_revision(tabled) => {
       made = @draft.amend_revision(tabled)
+      @save_texts(made)
+      return :amend(made)
+    }
+    :restore(restoration) => {
+      earlier = @draft.text_to_restore(restoration)
+      passage = @load(earlier)  // This comes first, so that a lost text changes nothing.
+      made: Amendment = :reword(@draft.restore(earlier), passage)
       @save_texts(made)
       return :amend(made)
     }
