@@ -125,8 +125,8 @@ pub data Tabled { revision: Text, amendment: Amendment }
   where amendment is not :insert_articles(_, [])  // only a record's opening can be empty
 
 // Gives a paragraph the text that it had in the `source` revision. Once that text has been found,
-// it's a rewording.
-pub data Restoration { number: Number, source: Text }
+// it's a rewording. Its number is today's, unless it was tabled against a revision.
+pub data Restoration { number: Number, source: Text, against: Text? = none }
 
 // A translator works from a circulated revision, so the number and the references are that
 // revision's, whatever has happened to the draft since.

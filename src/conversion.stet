@@ -78,7 +78,8 @@ fn followed(number: Number, then: Outline, now: Outline) -> Number {
   now.number_of(then.paragraph(number)) else fail Overtaken.struck(number)
 }
 
-fn untouched(number: Number, revision: Revision, now: Outline, wordings: [Size]) -> Number {
+// Today's number for a paragraph, which is overtaken unless it still has the revision's wording.
+pub fn untouched(number: Number, revision: Revision, now: Outline, wordings: [Size]) -> Number {
   proved require revision.outline.has(number)
 
   claim succeeds

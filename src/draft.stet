@@ -18,8 +18,8 @@ pub type ReferenceId = Size
 // A text's references, in order, and the revision that it was made from if it's a translation.
 pub data Filed { references: List<ReferenceId>, made_from: Text? }
 
-// The draft as it was when it was circulated, and how many changes had been made by then.
-pub data Revision { outline: Outline, wordings: List<Size>, change_count: Size }
+// The draft as it was when it was circulated, and how many changes and revisions came before it.
+pub data Revision { outline: Outline, wordings: List<Size>, change_count: Size, position: Size }
 
 // What a language has for a paragraph. An outdated text is that of the latest wording translated.
 pub type Standing = current(TextId) | outdated(TextId) | missing

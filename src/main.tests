@@ -926,6 +926,75 @@ test "a mistake in a restoration stops the run, with its line" with scenarios {
   })
 }
 
+const court = "reword 3.1: Disputes go to the Court."
+
+test "a restoration can be entered in a revision's numbers" with scenarios {
+  with_tool(() => {
+    record = convention(six_months, [
+      court,
+      "strike article 1",
+      "circulate Rev.2",
+      "merge articles 1 and 2 of Rev.2",
+      "restore 2.1 from Rev.1 of Rev.2",
+    ])
+
+    expect run_on("text en", record) == printed(0, [
+      "Article 1",
+      "  1.1 {six_months}",
+      "  1.2 The notice shall be in writing.",
+      "  1.3 Disputes go to arbitration.",
+    ])
+  })
+}
+
+test "a restoration is overtaken, and overtakes, as a rewording is and does" with scenarios {
+  restore = "restore 3.1 from Rev.1 of Rev.2"
+  (first, second, change) = each(
+    ("reword 3.1 of Rev.2: Disputes go to conciliation.", restore, "reworded"),
+    ("strike article 3", restore, "struck out"),
+    (restore, restore, "reworded"),
+    (restore, "reword 3.1 of Rev.2: a", "reworded"),
+    (restore, "strike article 3 of Rev.2", "reworded"),
+    ("restore 3.1 from Rev.1", "strike paragraph 3.1 of Rev.1", "reworded"),
+  )
+
+  with_tool(() => {
+    message = "the amendment is overtaken: the revision's paragraph 3.1 has been {change}"
+    expect run_on("flags", convention(six_months, [court, "circulate Rev.2", first, second]))
+      == CommandResult { exit_code: 2, stderr: "amendments: line 13: {message}\n" }
+  })
+}
+
+test "a restoration's mistakes are judged as its revision was circulated" with scenarios {
+  (step, message) = each(
+    ("3.1 from Rev.1 of Rev.5", "Rev.5 hasn't been circulated"),
+    ("4.1 from Rev.1 of Rev.2", "there's no paragraph 4.1"),
+    ("3.1 from Rev.3 of Rev.2", "Rev.3 hasn't been circulated"),
+    ("3.1 from Rev.4 of Rev.2", "Rev.4 hasn't been circulated"),
+    ("3.2 from Rev.1 of Rev.2", "paragraph 3.2 wasn't in Rev.1"),
+    ("1.1 from Rev.1 of Rev.2", "paragraph 1.1 hasn't been reworded or restored since Rev.1"),
+    ("3.1 from Rev.2 of Rev.2", "paragraph 3.1 hasn't been reworded or restored since Rev.2"),
+  )
+
+  with_tool(() => {
+    record = convention(six_months, [
+      court,
+      "insert paragraph 3.2: a",
+      "circulate Rev.2",
+      "circulate Rev.3",
+      "reword 1.1: b",
+      "reword 3.1: c",
+      "split article 3 before paragraph 2",
+      "reword 4.1: d",
+      "circulate Rev.4",
+      "restore {step}",
+    ])
+
+    expect run_on("text en", record)
+      == CommandResult { exit_code: 2, stderr: "amendments: line 19: {message}\n" }
+  })
+}
+
 test "a text that Python has lost can't be restored, and stops the run with 3" with scenarios {
   with_tool(() => {
     TextStores.get.answer_next(none)

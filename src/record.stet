@@ -155,6 +155,8 @@ fn Entry.event(self) -> Event {
       passage: @paragraph(),
     })
     ["restore", number, "from", source] => :restore(Restoration { number: @number(number), source })
+    ["restore", number, "from", source, "of", against] =>
+      :restore(Restoration { number: @number(number), source, against })
     [.., "of", revision] =>
       :amend_revision(Tabled { revision, amendment: @amendment(words[..words.size - 2]) })
     else => :amend(@amendment(words))

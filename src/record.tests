@@ -50,6 +50,14 @@ test "each kind of amendment can name a revision, whatever that's called" {
   expect event("{heading} of {revision}{rest}") == :amend_revision(Tabled { revision, amendment })
 }
 
+test "a restoration can name a second revision, whatever the two are called" {
+  (source, against) = (each("Rev.1", "of", "from"), each("Rev.3", "of", "from"))
+  plain = Restoration { number: at(2, 3), source }
+  expect event("restore 2.3 from {source}") == :restore(plain)
+  expect event("restore 2.3 from {source} of {against}")
+    == :restore(Restoration { ..plain, against })
+}
+
 test "only an amendment ends with a revision, and with just one" {
   heading = each(
     "circulate B of A",
@@ -57,6 +65,8 @@ test "only an amendment ends with a revision, and with just one" {
     "translate 1.1 of A into fr of A",
     "strike article 1 of",
     "strike article 1 of A of A",
+    "restore 1.1 of A",
+    "restore 1.1 from A of B of B",
     "of A",
   )
 
@@ -72,23 +82,24 @@ test "a record has to open properly" {
   expect complaint("draft in en\narticle 2\n a") == "2: expected article 1"
 }
 
-table Mistake   | lines: Str                 | start: Str {
-  unknown       | "delete 1"                 | `2: there's no step like "delete 1"`
-  late_opening  | "circulate A\narticle 1"   | `3: there's no step like "article 1"`
-  zero          | "strike article 0"         | "2: expected a number from 1 up, but found 0"
-  whole_article | "reword 1: a"              | "2: expected a paragraph's number"
-  blank         | "reword 1.1: "             | "2: expected a colon"
-  two_lines     | "reword 1.1: a\n b"        | "2: expected a colon"
-  no_paragraphs | "insert article 1"         | "2: expected no colon"
-  stray_text    | "strike article 1\n a"     | "2: this step takes no text"
-  restore_colon | "restore 1.1 from A:"      | "2: this step takes no text"
-  restore_below | "restore 1.1 from A\n a"   | "2: this step takes no text"
-  restore_whole | "restore 1 from A"         | "2: expected a paragraph's number"
-  far_apart     | "merge articles 1 and 3"   | "2: an article can only be merged"
-  backwards     | "merge articles 2 and 1"   | "2: an article can only be merged"
-  brace         | "article 1\n a\n b }"      | "4: a brace isn't one of a pair"
-  reference     | `reword 1.1: {one}`        | `2: {one} isn't a reference like {3.2}`
-  control       | "reword 1.1: a\rArticle 9" | "2: it has a control character"
+table Mistake   | lines: Str                   | start: Str {
+  unknown       | "delete 1"                   | `2: there's no step like "delete 1"`
+  late_opening  | "circulate A\narticle 1"     | `3: there's no step like "article 1"`
+  zero          | "strike article 0"           | "2: expected a number from 1 up, but found 0"
+  whole_article | "reword 1: a"                | "2: expected a paragraph's number"
+  blank         | "reword 1.1: "               | "2: expected a colon"
+  two_lines     | "reword 1.1: a\n b"          | "2: expected a colon"
+  no_paragraphs | "insert article 1"           | "2: expected no colon"
+  stray_text    | "strike article 1\n a"       | "2: this step takes no text"
+  restore_colon | "restore 1.1 from A:"        | "2: this step takes no text"
+  restore_below | "restore 1.1 from A\n a"     | "2: this step takes no text"
+  restore_of    | "restore 1.1 from A of B: a" | "2: this step takes no text"
+  restore_whole | "restore 1 from A"           | "2: expected a paragraph's number"
+  far_apart     | "merge articles 1 and 3"     | "2: an article can only be merged"
+  backwards     | "merge articles 2 and 1"     | "2: an article can only be merged"
+  brace         | "article 1\n a\n b }"        | "4: a brace isn't one of a pair"
+  reference     | `reword 1.1: {one}`          | `2: {one} isn't a reference like {3.2}`
+  control       | "reword 1.1: a\rArticle 9"   | "2: it has a control character"
 }
 
 test "a mistake is reported with its line" {

@@ -1,20 +1,30 @@
 // Circulating the draft, filing the translations that are made from it, and finding those in doubt.
 part of draft
 
+// The revision that the draft would be if it were circulated now.
+fn Draft.as_revision(self) -> Revision {
+  Revision {
+    outline: @outline,
+    wordings: @wordings,
+    change_count: @changes.size,
+    position: @revisions.size,
+  }
+}
+
 pub fn Draft.circulate(edit self, name: Str) {
   claim succeeds == not (old @revisions).has(name)
   claim identical(self, Draft { ..old self, revisions: @revisions })
   claim if succeeds {
-    @revisions.get(name)
-      == Revision { outline: @outline, wordings: @wordings, change_count: @changes.size }
+    @revisions.get(name) == Revision {
+      outline: @outline,
+      wordings: @wordings,
+      change_count: @changes.size,
+      position: old @revisions.size,
+    }
   }
 
   if @revisions.has(name) { fail Refusal.revision_exists(name) }
-  @revisions[name] = Revision {
-    outline: @outline,
-    wordings: @wordings,
-    change_count: @changes.size,
-  }
+  @revisions[name] = @as_revision()
 }
 
 // Those of the references that read like this in that numbering, in order.
