@@ -1,10 +1,10 @@
 // Checks generated sessions against a plain model, written from the spec and README.md. The model
 // writes a record and predicts what's printed. It calls the program's code only to replay that
 // record.
-import ./amendment { Tabled }
+import ./amendment { Restoration, Tabled }
 import ./comparison
 import ./conversion { Overtaken }
-import ./draft { Draft, ReferenceId, TextId }
+import ./draft { Draft, ReferenceId, Refusal, TextId }
 import ./language { Language }
 import ./old_draft { OldDraft }
 import ./record { Event, Record }
@@ -16,6 +16,7 @@ pub type Move =
   | insert_article(u8, Article)
   | insert_paragraph(u8, u8, Cites)
   | reword(u8, Cites)
+  | restore(revision: u8, paragraph: u8)  // or the next one that can be restored
   | split(u8)
   | merge(u8)
   | strike_article(u8)
@@ -30,8 +31,9 @@ pub type Picks = List<u8> where it.size <= 2
 pub type Cites = List<Cite> where it.size <= 3
 pub type Article = List<Cites> where 1 <= it.size <= 3
 
-// Names and wordings are never used twice, and a later wording has a higher number.
-data Paragraph { name: Int, wording: Int }
+// Names and wordings are never used twice, and a later wording has a higher number. A restored
+// paragraph has an earlier wording's words.
+data Paragraph { name: Int, wording: Int, words: Int = 0 }
 data Reference { covered: List<Int>, is_article: Bool, is_marked: Bool }
 data Place { article: Int, index: Int }
 
@@ -89,7 +91,7 @@ fn Paper.reference(self, cite: Cite) -> Reference {
 }
 
 fn Paper.original(self, paragraph: Paragraph) -> Text {
-  "wording {paragraph.wording}" + @readings(paragraph).map(reading => " {reading}").join("")
+  "wording {paragraph.words}" + @readings(paragraph).map(reading => " {reading}").join("")
 }
 
 // `meant` says which of the original's references the translator put at each place.
@@ -202,12 +204,13 @@ fn Paper.converted(self, move: Move, then: Paper) -> Move? {
       article = try @holder(then.articles[first])
       if @holder(then.articles[first + 1]) == article + 1 { :merge(u8(article)) } else { none }
     }
+    :restore(_, _) => panic("Model.restore converts it")
     :circulate | :table_against(_) | :translate(_, _, _, _) => panic("it's no amendment")
   }
 }
 
-// A step that's overtaken once this many have been taken.
-data Clash { after: Int, step: Text }
+// A step that's overtaken once this many have been taken, or else is a mistake.
+data Clash { after: Int, step: Text, is_mistake: Bool = false }
 
 data Model {
   original: Language,
@@ -231,7 +234,8 @@ fn Model.issue(edit self) -> Int {
 
 // Gives the paragraph at this place a new wording, and returns its text.
 fn Model.word(edit self, place: Place, cites: [Cite]) -> Text {
-  paragraph = Paragraph { name: @paper.at(place).name, wording: @issue() }
+  wording = @issue()
+  paragraph = Paragraph { name: @paper.at(place).name, wording, words: wording }
   @paper.articles[place.article][place.index] = paragraph
   @paper.references[paragraph.wording] =
     @carried.get(paragraph.wording) else cites.map(cite => @paper.reference(cite))
@@ -287,6 +291,7 @@ fn Model.make(edit self, move: Move) -> Text? {
       place = @paper.pick(pick)
       "reword {place.number()}: {@word(place, cites)}"
     }
+    :restore(_, _) => panic("Model.restore makes it")
     :split(pick) => {
       place = @paper.pick(pick)
       if place.index == 0 { return none }
@@ -340,6 +345,13 @@ fn with_revision(step: Str, name: Str) -> Text {
   "{heading} of {name}{step[heading.size..]}"
 }
 
+// Takes references that were read in a revision through each step since.
+fn Model.catch_up(self, edit references: List<Reference>, which: Int) {
+  for at in @circulated_at[which] + 1..@layouts.size {
+    for edit reference in references { reference.follow(@layouts[at - 1], @layouts[at]) }
+  }
+}
+
 // Makes an amendment to a revision, and returns its step both as it's entered and as it's
 // converted.
 fn Model.make_against(edit self, which: Int, move: Move) -> (Text, Text)? {
@@ -354,17 +366,46 @@ fn Model.make_against(edit self, which: Int, move: Move) -> (Text, Text)? {
   @carried = Map()
   for wording, edit references in alone.paper.references {
     if wording <= @issued { continue }
-    for at in @circulated_at[which] + 1..@layouts.size {
-      for edit reference in references { reference.follow(@layouts[at - 1], @layouts[at]) }
-    }
-
+    @catch_up(edit references, which)
     @carried[wording] = references
   }
 
   (step, @make(converted) else panic("a converted move is possible"))
 }
 
+// Returns the step both as it's entered and as a rewording, or none if it's refused.
+fn Model.restore(edit self, source: Int, named: Place, then: Paper) -> (Text, Text)? {
+  plain = "restore {named.number()} from R{source}"
+  step = if @against is some(which) { with_revision(plain, "R{which}") } else { plain }
+  paragraph = then.at(named)
+  had = @revisions[source].standing([paragraph]).first().map(place => @revisions[source].at(place))
+  is_mistake = (@against is some(which) and source > which) or had is none or had == paragraph
+  today = @paper.places().first_where(place => @paper.at(place) == paragraph)
+  (some(earlier), some(place), false) = (had, today, is_mistake) else {
+    @clashes.push(Clash { after: @layouts.size, step, is_mistake })
+    return none
+  }
+
+  restored = Paragraph { ..earlier, wording: @issue() }
+  var references = @revisions[source].references[earlier.wording]
+  @catch_up(edit references, source)
+  @paper.references[restored.wording] = references
+  @paper.articles[place.article][place.index] = restored
+  (step, "reword {place.number()}: {@paper.original(restored)}")
+}
+
 fn Model.enter(edit self, move: Move) -> (Text, Text)? {
+  if move is :restore(revision, pick) {
+    then = copy if @against is some(which) { @revisions[which] } else { @paper }
+    places = then.places()
+    for offset in 0..places.size {
+      named = places[(Int(pick) + offset) % places.size]
+      if @restore(Int(revision) % @revisions.size, named, then) is some(steps) { return steps }
+    }
+
+    return none
+  }
+
   is_amendment = move is not :circulate | :table_against(_) | :translate(_, _, _, _)
   if is_amendment and @against is some(which) { return @make_against(which, move) }
   step = try @make(move)
@@ -773,17 +814,18 @@ const longer: List<Move> = [
   :circulate,
 ]
 
-test "an amendment to a revision is converted or overtaken just as the model predicts" (
-  since: List<Move>,
-  tabled: List<Move>,
-) {
-  model = session(:en, longer + since.first_items(each(0, 4, 12)) + [:table_against(1)] + tabled)
+fn check_conversions(model: Model) {
   converted = events(model.converted)
   var treaty = Treaty.new(:en)
   for at, event in events(model.lines) {
     expect treaty.apply(event) == converted[at]
     for clash in model.clashes.filter(clash => clash.after == at + 1) {
-      expect treaty.apply(events(["draft in en", clash.step])[1]) fails Overtaken(_)
+      refused = events(["draft in en", clash.step])[1]
+      if clash.is_mistake {
+        expect treaty.apply(refused) fails Refusal(_)
+      } else {
+        expect treaty.apply(refused) fails Overtaken(_)
+      }
     }
   }
 
@@ -797,6 +839,15 @@ test "an amendment to a revision is converted or overtaken just as the model pre
 
   paper.articles = paper.places().map(place => [paper.at(place)])
   expect report.edition(:en, treaty.edition(:en)) == Model { ..model, paper }.edition(:en)
+}
+
+test "an amendment to a revision is converted or overtaken just as the model predicts" (
+  since: List<Move>,
+  tabled: List<Move>,
+) {
+  check_conversions(
+    session(:en, longer + since.first_items(each(0, 4, 12)) + [:table_against(1)] + tabled)
+  )
 }
 
 test "of makes no difference straight after the circulation" (moves: List<Move>) {
@@ -814,4 +865,64 @@ test "of makes no difference straight after the circulation" (moves: List<Move>)
   }
 
   expect report.flags(tabled.draft) == report.flags(plain.draft)
+}
+
+// Random moves seldom restore anything. These reword each of the opening paragraphs between R1 and
+// R2. In R1, some of their references cover just part of an article.
+const reworded: List<Move> = [
+  :merge(0),
+  :circulate,
+  :reword(0, []),
+  :reword(1, [:articles(0, [], false)]),
+  :reword(2, []),
+  :reword(3, [:paragraph(4)]),
+  :reword(4, [:articles(4, [], true)]),
+  :circulate,
+]
+
+test "a restoration is made or refused just as the model predicts" (
+  since: List<Move>,
+  picks: Picks,
+  later: List<Move>,
+) {
+  numbering: List<Move> = each([], [:table_against(2)])
+  restorations: List<Move> = picks.flat_map(pick => [:restore(1, pick), :restore(pick, 3)])
+  moves = since.first_items(each(4, 12)) + numbering + restorations + later.first_items(12)
+  check_conversions(session(:en, reworded + moves))
+}
+
+// This goes only by what the program shows, and not by the model's rule.
+test "once all is restored, the draft reads as if nothing had been reworded" (moves: List<Move>) {
+  var treaty = Treaty.new(:en), unreworded = Treaty.new(:en)
+  for event in events(session(:en, reworded + moves.first_items(each(4, 20))).converted) {
+    _ = treaty.apply(event)
+    is_undone = event is :amend(:reword(number, _))
+      and treaty.draft.revisions.get("R1") is some(source)
+      and source.outline.order.has(treaty.draft.outline.paragraph(number))
+    if event is :amend(_) and not is_undone { _ = unreworded.apply(event) }
+  }
+
+  before = copy treaty.draft
+  for row in treaty.edition(:en) {
+    if not before.revisions["R1"].outline.order.has(row.id) { continue }
+    _ = treaty.apply(:restore(Restoration { number: row.number, source: "R1" }))
+  }
+
+  expect treaty.edition(:en) == unreworded.edition(:en)
+  expect treaty.draft.outline == before.outline and treaty.draft.revisions == before.revisions
+}
+
+test "of makes no difference to a restoration straight after the circulation" (moves: List<Move>) {
+  var plain = Treaty.new(:en), tabled = Treaty.new(:en)
+  for at, event in events(session(:en, reworded + [:restore(1, 3)] + moves).lines) {
+    var same = copy event
+    if edit same is :restore(restoration) and restoration.against is none {
+      _ = tabled.apply(:circulate("Just now {at}"))
+      restoration.against = "Just now {at}"
+    }
+
+    expect tabled.apply(same) == plain.apply(event)
+  }
+
+  expect readings(tabled.draft) == readings(plain.draft)
 }
