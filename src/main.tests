@@ -1051,7 +1051,7 @@ fn slipped(record: Str, slips: [Slip]) -> Text {
 
 type Slips = List<Slip> where it.size <= 3
 
-const all_tabled = """
+const to_revisions = """
   draft in en
   article 1
     a \{2}
@@ -1071,13 +1071,17 @@ const all_tabled = """
   strike article 4 of A
   strike paragraph 3.1 of A
   reword 2.1 of A: h \{2, 4}
+  reword 1.1 of A: i
+  circulate B
+  restore 2.1 from A of B
+  restore 4.1 from A
   """
 
 // The claims don't rule out a panic, and Stet damages no input of a test that calls Python.
 test "a record with slips is refused by every command alike, or by none" (slips: Slips)
     with scenarios {
   set_time_limit(120s)
-  record = slipped(each(river.utf8() else panic("the example is text"), all_tabled), slips)
+  record = slipped(each(river.utf8() else panic("the example is text"), to_revisions), slips)
   with_tool(() => {
     edition = run_on("text fr", record)
     if edition.exit_code != 0 {

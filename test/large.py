@@ -3,7 +3,8 @@
 
 It has 320 articles unless a number is given, all translated, and then four amendments for each.
 A second record, with two for each, has references to whole articles. In a third, every translation
-is in doubt. In a fourth, every amendment is to the first revision.
+is in doubt. In a fourth, every amendment is to the first revision. In a fifth, every paragraph is
+reworded and then restored.
 """
 import os
 import subprocess
@@ -120,3 +121,26 @@ for new in range(1, last, 3):
     expected += [f"  {new + 1}.3 {WORDS}{{{new + 2}.1}} {{{new + 1}, {new + 2}}}", f"  {new + 2}.1 {today}"]
 assert [line for line in run(0, "text", "en") if line.startswith(" ")] == expected
 assert sum(line.endswith("outdated in ar, es, fr, ru, zh") for line in run(1, "flags")) == ARTICLES
+
+# Now every paragraph is reworded, the last article is split, and then each is restored, by turns in
+# today's numbers and in a revision's.
+lines = ["draft in en"]
+for article in range(1, ARTICLES + 1):
+    lines += [f"article {article}"] + [f"  {article}.{p} {TEXT}" for p in (1, 2, 3)]
+lines.append("circulate A")
+for language in ("ar", "es", "fr", "ru", "zh"):
+    lines += translations(language)
+lines += [f"reword {a}.{p}: Other words." for a, p in NUMBERS]
+lines += ["circulate B", f"split article {ARTICLES} before paragraph 3"]
+lines += [f"restore {a}.{p} from A" + (" of B" if p != 2 else "") for a, p in NUMBERS]
+write_record(lines)
+
+today = f"{WORDS}{{{ARTICLES + 1}.1}} {{1, {ARTICLES}, {ARTICLES + 1}}}"
+moves = list(zip(NUMBERS[:-1] + [(ARTICLES + 1, 1)], NUMBERS))
+expected = [f"  {a}.{p} {was[0]}.{was[1]} {today}" for (a, p), was in moves]
+assert [line for line in run(0, "text", "en") if line.startswith(" ")] == expected
+assert run(1, "flags") == [f"{a}.{p}: outdated in ar, es, fr, ru, zh" for (a, p), _ in moves]
+
+# The older module is given today's references in the original, and its translations keep stale ones.
+listed = run(1, "compare")[1:]
+assert len(listed) == 5 * 2 * len(NUMBERS) and not any(" en: " in line for line in listed)
