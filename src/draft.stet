@@ -76,6 +76,7 @@ pub type Draft {
   }
 
   claim every _, revision in @revisions { revision.outline.is_no_later_than(@outline) }
+  claim every _, revision in @revisions { revision.position < @revisions.size }
 
   // Those of its paragraphs that still stand are in the order that it had them in.
   claim every _, revision in @revisions {

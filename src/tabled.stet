@@ -185,6 +185,16 @@ pub fn Draft.amend_revision(edit self, tabled: Tabled) -> Amendment {
   placed = conversion.placed(amendment, revision, @outline, @wordings)
 
   outline = renumbering.renumbered(@outline, placed)
+  prove every id in @outline.order {
+    outline.order.has(id) or revision.wordings.get(id) == @wordings.get(id)
+  }
+
+  prove if placed is :reword(number, _) {
+    every id: ParagraphId {
+      if outline.names(number, id) { revision.wordings.get(id) == @wordings.get(id) }
+    }
+  }
+
   prove placed.added_count() == amendment.added_count()
   prove written.is_empty() or @is_as_far(outline, alone, revision)
   var wordings = List<NewWording>()

@@ -90,33 +90,46 @@ spec fn is_brought_by(amendment: Amendment, text: TextId, passage: Passage, draf
 // Takes the step, and returns it. An amendment to a revision is returned in today's numbers, and a
 // restoration as a rewording.
 pub fn Treaty.apply(edit self, event: Event) -> Event {
-  claim succeeds == match event {
+  claim (succeeds or fails LostText(_)) == match event {
     :amend(amendment) => renumbering.is_valid(amendment, old @draft.outline)
     :amend_revision(tabled) =>
       (old @draft).is_well_tabled(tabled) and not (old @draft).has_overtaken(tabled)
-    :restore(_) => succeeds
+    :restore(restoration) => (old @draft).can_restore(restoration)
     :circulate(name) => not (old @draft.revisions).has(name)
     :receive(translation) => (old @draft).can_receive(translation)
   }
 
+  // Only a restoration needs anything from the store.
+  claim if fails LostText(_) { event is :restore(_) }
+
   // The draft takes just this step, once.
   claim Draft.amend.calls.size
       + Draft.amend_revision.calls.size
+      + Draft.text_to_restore.calls.size
       + Draft.circulate.calls.size
       + Draft.receive.calls.size
     == 1
   claim before Draft.amend(_, amendment) { event == :amend(amendment) }
   claim before Draft.amend_revision(_, tabled) { event == :amend_revision(tabled) }
+  claim before Draft.text_to_restore(_, restoration) { event == :restore(restoration) }
+  claim Draft.restore.calls.size == if succeeds and event is :restore(_) { 1 } else { 0 }
+  claim before Draft.restore(_, text) {
+    last Draft.text_to_restore returned found and found == text
+  }
+
   claim before Draft.circulate(_, name) { event is :circulate(given) and given == name }
   claim before Draft.receive(_, translation) { event == :receive(translation) }
 
   // It's the treaty's own draft that takes it, and nothing else changes that draft.
   claim before Draft.amend(draft, _) { identical(draft, old @draft) }
   claim before Draft.amend_revision(draft, _) { identical(draft, old @draft) }
+  claim before Draft.text_to_restore(draft, _) { identical(draft, old @draft) }
+  claim before Draft.restore(draft, _) { identical(draft, old @draft) }
   claim before Draft.circulate(draft, _) { identical(draft, old @draft) }
   claim before Draft.receive(draft, _) { identical(draft, old @draft) }
   claim every Draft.amend(draft, _) returned _ { identical(draft, @draft) }
   claim every Draft.amend_revision(draft, _) returned _ { identical(draft, @draft) }
+  claim every Draft.restore(draft, _) returned _ { identical(draft, @draft) }
   claim every Draft.circulate(draft, _) returned _ { identical(draft, @draft) }
   claim every Draft.receive(draft, _) returned _ { identical(draft, @draft) }
   claim if fails { identical(@draft, old @draft) and Treaty.save never called }
@@ -124,10 +137,17 @@ pub fn Treaty.apply(edit self, event: Event) -> Event {
   claim if succeeds {
     if event is :amend_revision(_) {
       last Draft.amend_revision returned made and result == :amend(made)
+    } else if event is :restore(_) {
+      last Draft.restore returned number
+        and last Treaty.load returned passage
+        and result == :amend(:reword(number, passage))
     } else {
       result == event
     }
   }
+
+  // A restoration's words are those that the store gives for the text that it goes back to.
+  claim before Treaty.load(_, text) { last Draft.text_to_restore returned found and found == text }
 
   // Words are stored only as the text that the draft took them for.
   claim never uses TextStore.put except [Treaty.save]
@@ -136,7 +156,9 @@ pub fn Treaty.apply(edit self, event: Event) -> Event {
       :amend(amendment) => is_brought_by(amendment, text, passage, treaty.draft)
       :amend_revision(_) =>
         last Draft.amend_revision returned made and is_brought_by(made, text, passage, treaty.draft)
-      :restore(_) => true
+      :restore(_) => last Draft.restore returned number
+        and last Treaty.load returned loaded
+        and is_brought_by(:reword(number, loaded), text, passage, treaty.draft)
       :circulate(_) => false
       :receive(translation) =>
         passage == translation.passage and last Draft.receive returned filed and filed == text
@@ -145,6 +167,9 @@ pub fn Treaty.apply(edit self, event: Event) -> Event {
 
   // Otherwise a second translation of a wording would be shown with the first one's words.
   claim if succeeds and event is :receive(_) { Treaty.save called }
+
+  // And a restored paragraph would have no words at all.
+  claim if succeeds and event is :restore(_) { Treaty.save called }
 
   match event {
     :amend(amendment) => {
