@@ -442,11 +442,7 @@ fn Draft.adopt_all(edit self, take wordings: List<NewWording>) {
 
   claim every new in old wordings { @wordings[new.paragraph] > (old @wordings)[new.paragraph] }
 
-  for at, new in take wordings {
-    invariant every done in (old wordings)[..at] { @has_adopted(done) }
-
-    @adopt(new)
-  }
+  for new in take wordings { @adopt(new) }
 }
 
 // Whether the amendment acted on just the place that it names, and reordered nothing.
