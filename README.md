@@ -55,6 +55,7 @@ refused. A `#` later in a line is text, even if it's the first thing after a ste
       A new first article.
     insert paragraph 1.2: A new second paragraph.
     reword 2.1: New words.
+    restore 2.1 from Rev.1
     split article 2 before paragraph 2
     merge articles 3 and 4
     strike paragraph 1.1
@@ -112,8 +113,8 @@ struck. That never stops the amendment.
 
 | Amendment | Where it acts | It's overtaken |
 |-|-|-|
-| reword or strike a paragraph | on that paragraph, wherever it now stands | if it has been struck or reworded, even in the same words |
-| strike an article | on the article that now has exactly its paragraphs | if there's none, or one of them has been reworded |
+| reword, restore or strike a paragraph | on that paragraph, wherever it now stands | if it has been struck, reworded or restored, even in the same words |
+| strike an article | on the article that now has exactly its paragraphs | if there's none, or one of them has been reworded or restored |
 | split | before the same paragraph, reworded or not | if that is struck, or now begins an article |
 | merge | on the articles that hold what's left of the two articles' paragraphs | unless each has some left, all in one article, and those two are neighbours |
 | insert an article | as late as it can between the nearest of the revision's paragraphs that still stand on each side, or the draft's start or end | if those two were in different articles, and are now in one |
@@ -130,6 +131,36 @@ have been refused straight after the circulation, is an ordinary mistake, and is
 Once applied, it's an amendment like any other, and it changes no revision. `compare` gives it to the
 older module in today's numbers, with its references as they read just after it, and `--each-step`
 prints its heading as written.
+
+## Restoring a paragraph
+`restore 3.1 from Rev.1` gives the paragraph that's now 3.1 the text that it had in Rev.1, whatever
+its number was there. The paragraph stays where it stands, and the step takes no text.
+
+    draft in en
+    article 1
+      Duty.
+    article 2
+      Disputes under article {1} go to arbitration.
+    circulate Rev.1
+    reword 2.1: Disputes go to the Court.
+    insert article 1
+      Definitions.
+    restore 3.1 from Rev.1
+
+For this record, `text en` ends with:
+
+    Article 3
+      3.1 Disputes under article {2} go to arbitration.
+
+- Its references mean what they meant in that revision, and have followed every step since. So
+  they're renumbered, take in inserted paragraphs, and are marked and flagged where text was struck.
+- It's a new wording, as a rewording is. All of the paragraph's translations are outdated, even those
+  of the text that it goes back to, and have to be entered again from a later revision.
+- Any circulated revision may be named, and a paragraph may be restored more than once. It's a mistake
+  if the paragraph wasn't in that revision, or hasn't been reworded or restored since.
+- In `restore 3.1 from Rev.1 of Rev.3`, the number is Rev.3's, and mistakes are judged as they would
+  have been straight after Rev.3 was circulated. So Rev.1 has to be the earlier of the two.
+- `compare` gives it to the older module as a rewording, with its references as they read now.
 
 ## Translations in doubt
 After a merger, "Article {2} prevails over article {3}" reads `{2}` twice. A translator may name the
@@ -159,7 +190,7 @@ since. It names each article that now holds one of them, so a split can widen it
   `{2, struck}`, or as `{struck}` if nothing is left. A merger marks nothing, and nor does striking a
   paragraph while other text that the reference covers remains in that article.
 - The mark stays through every later step, in each text that has the reference, outdated ones too.
-  Only a new wording is free of it. It outdates no translation.
+  Only a newly written text is free of it, and a restored one isn't. It outdates no translation.
 
 ## Where the older module goes wrong
 It stores paragraphs by number, and shifts the references when numbers move up or down. But:
@@ -172,7 +203,9 @@ It stores paragraphs by number, and shifts the references when numbers move up o
 
 ## What's proved
 These are about the Stet code, for every draft and every step. They begin with a step that has been
-read from the record, and end with the rows and differences that are about to be printed.
+read from the record, and end with the rows and differences that are about to be printed. What's
+said of an amendment's refusal or of its written references doesn't apply to a restoration, which has
+its own item.
 - **Steps.** An amendment without `of` is refused exactly when the draft lacks the place that it
   names, or would lack something that it cites. A revision is refused exactly when its name is taken.
   A translation is refused exactly when it's into the original language, or its revision, its
@@ -183,6 +216,12 @@ read from the record, and end with the rows and differences that are about to be
   rewords or strikes a wording that the revision didn't have. It does to the numbers, the other
   references and the translations all that's said below of an amendment in today's numbers. Of the
   revision's paragraphs, each of its references is to just those that it cited there.
+- **Restorations.** One is refused exactly when it has one of the mistakes above, names a paragraph or
+  a revision that isn't there, or is overtaken as a rewording would be. A mistake is never called
+  overtaken. Otherwise, unless the store has lost the text, the paragraph that it names gets a new
+  wording. That has the words that the store gives for the paragraph's text in that revision, and
+  that text's references, one for one and in order, with all that they cover and their marks. No
+  number, revision or other paragraph changes, and it outdates translations just as a rewording does.
 - **Numbers.** Each language's edition has every paragraph that stands, in order, and a paragraph
   has just one number, whatever the language. An insertion, a split, a merger or a strike is made at
   the place that it names, and every other article keeps its paragraphs and at most shifts. No
@@ -230,6 +269,8 @@ read from the record, and end with the rows and differences that are about to be
   take in and how they're marked by the steps since the revision, and so that `of` makes no
   difference to them straight after the circulation. Also that its words are kept when it's converted,
   the references that the older module is given, and which change an overtaken one's message names.
+- For a restoration: that its words survive being read from the store and put back, and the
+  references that the older module is given.
 - That an amendment stores all of its texts, that the store gives back what was put in it, and all
   of the Python. That the words come back with the right count of references is checked at run time.
 - That an edition or a comparison is made at all. The claims on them allow a run to stop with 3.
@@ -239,4 +280,5 @@ src/model.tests has a plain model, which writes generated sessions in all six la
 all that `text`, `flags`, `compare` and `--each-step` print. Its translators swap references
 freely, and each current translation has to read as it was meant or have both warnings. Its
 delegates table amendments against any revision, and it predicts how each is converted or overtaken.
+They restore paragraphs too, and restoring them all has to read as if none had been reworded.
 src/main.tests also tries records with slips in them, and test/large.py runs the full-size treaty.
