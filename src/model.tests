@@ -219,10 +219,12 @@ data Model {
   versions: List<Version> = [],  // in the order that they arrived
   issued: Int = 0,
   lines: List<Text>,
-  converted: List<Text> = [],  // the same lines, as they would be entered without `of`
-  against: Int? = none,  // the revision whose numbers are in use
-  layouts: List<Paper> = [],  // the articles as each step left them
-  circulated_at: List<Int> = [],  // where in `layouts` each revision is
+  // The same lines without `of` or `restore`, as the older module gets them. A Treaty can't replay
+  // these, since a reference to part of a merged article reads as one to all of it.
+  converted: List<Text> = [],
+  against: Int? = none,                        // the revision whose numbers are in use
+  layouts: List<Paper> = [],                   // the articles as each step left them
+  circulated_at: List<Int> = [],               // where in `layouts` each revision is
   carried: Map<Int, List<Reference>> = Map(),  // for the wordings of an amendment to a revision
   clashes: List<Clash> = [],
 }
@@ -852,13 +854,14 @@ test "an amendment to a revision is converted or overtaken just as the model pre
 
 test "of makes no difference straight after the circulation" (moves: List<Move>) {
   var plain = Treaty.new(:en), tabled = Treaty.new(:en)
-  for at, event in events(session(:en, moves).converted) {
-    _ = plain.apply(event)
+  in_todays_numbers = moves.filter(move => move is not :table_against(_))
+  for at, event in events(session(:en, each(moves, in_todays_numbers)).lines) {
+    made = plain.apply(event)
     if event is :amend(amendment) {
       _ = tabled.apply(:circulate("Just now {at}"))
       expect tabled.apply(:amend_revision(Tabled { revision: "Just now {at}", amendment })) == event
     } else {
-      _ = tabled.apply(event)
+      expect tabled.apply(event) == made
     }
 
     expect readings(tabled.draft) == readings(plain.draft)
@@ -891,15 +894,35 @@ test "a restoration is made or refused just as the model predicts" (
   check_conversions(session(:en, reworded + moves))
 }
 
+test "a restored reference to part of an article can be translated once that's split off" {
+  check_conversions(session(:en, [
+    :merge(13),
+    :strike_article(0),
+    :insert_article(0, [[]]),
+    :insert_article(0, [[], [], []]),
+    :insert_article(0, [[]]),
+    :circulate,
+    :strike_article(0),
+    :circulate,
+    :reword(26, []),
+    :restore(0, 0),
+    :circulate,
+    :insert_article(0, [[]]),
+    :split(7),
+    :circulate,
+    :translate(4, 6, 0, []),
+  ]))
+}
+
 // This goes only by what the program shows, and not by the model's rule.
 test "once all is restored, the draft reads as if nothing had been reworded" (moves: List<Move>) {
   var treaty = Treaty.new(:en), unreworded = Treaty.new(:en)
-  for event in events(session(:en, reworded + moves.first_items(each(4, 20))).converted) {
-    _ = treaty.apply(event)
-    is_undone = event is :amend(:reword(number, _))
+  for event in events(session(:en, reworded + moves.first_items(each(4, 20))).lines) {
+    made = treaty.apply(event)
+    is_undone = made is :amend(:reword(number, _))
       and treaty.draft.revisions.get("R1") is some(source)
       and source.outline.order.has(treaty.draft.outline.paragraph(number))
-    if event is :amend(_) and not is_undone { _ = unreworded.apply(event) }
+    if event is not :receive(_) and not is_undone { _ = unreworded.apply(event) }
   }
 
   before = copy treaty.draft
