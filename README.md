@@ -202,78 +202,79 @@ It stores paragraphs by number, and shifts the references when numbers move up o
   number now belongs to another paragraph or to none.
 
 ## What's proved
-These are about the Stet code, for every draft and every step. They begin with a step that has been
-read from the record, and end with the rows and differences that are about to be printed. What's
-said of an amendment's refusal or of its written references doesn't apply to a restoration, which has
-its own item.
-- **Steps.** An amendment without `of` is refused exactly when the draft lacks the place that it
-  names, or would lack something that it cites. A revision is refused exactly when its name is taken.
-  A translation is refused exactly when it's into the original language, or its revision, its
-  paragraph or its references don't match what was circulated. A refused step changes nothing.
-- **Amendments to a revision.** One is refused as a mistake exactly when its revision is unknown or
-  would have refused it, and otherwise as overtaken exactly as the table says. If not, it acts where
-  the table says, which is just where it's written if the draft is as it was circulated. It never
-  rewords or strikes a wording that the revision didn't have. It does to the numbers, the other
-  references and the translations all that's said below of an amendment in today's numbers. Of the
-  revision's paragraphs, each of its references is to just those that it cited there.
-- **Restorations.** One is refused exactly when it has one of the mistakes above, names a paragraph or
-  a revision that isn't there, or is overtaken as a rewording would be. A mistake is never called
-  overtaken. Otherwise, unless the store has lost the text, the paragraph that it names gets a new
-  wording. That has the words that the store gives for the paragraph's text in that revision, and
-  that text's references, one for one and in order, with all that they cover and their marks. No
-  number, revision or other paragraph changes, and it outdates translations just as a rewording does.
-- **Numbers.** Each language's edition has every paragraph that stands, in order, and a paragraph
-  has just one number, whatever the language. An insertion, a split, a merger or a strike is made at
-  the place that it names, and every other article keeps its paragraphs and at most shifts. No
-  amendment reorders paragraphs, and one is removed exactly when it or its article is struck out.
-- **References.** A new wording has the references that were written, one for one and in order.
-  Without `of`, they at first read as written, and one to a paragraph is bound to the one that has
-  that number. A reference to a paragraph keeps its target through every later step, and reads as
-  that paragraph's present number. Any reference reads as `{struck}` exactly when all of its text is
-  struck out, and struck text never comes back. An edition has each text's references in that text's
-  order, as they read now.
-- **References to whole articles.** Without `of`, one starts by covering just its articles'
-  paragraphs. Once it's in the draft, any such reference loses none of its paragraphs, and takes in
-  just each inserted paragraph whose neighbour it covers. It names just the articles that hold text
-  which it covers, in order and once each. A later amendment marks it exactly when it removes the
-  last such text in one of them. The mark stays, and it reads as partly struck exactly when it's
-  marked and some of its text stands. Once it reads as `{struck}`, it always does.
-- **References in translations.** A translation is filed with the very references of the wording
-  that it translates, so all of the above holds in every language. At each place it has one that
-  read, in its revision, as the translator wrote it, and two that read the same keep their order.
-  No later step changes how a reference read in a revision.
-- **Translations.** A translation is filed under the wording that its revision had, and changes no
-  other text. A rewording outdates all of that paragraph's translations, and no amendment outdates
-  any others. A paragraph never returns to an earlier wording. A translation of an earlier wording
-  makes nothing current and displaces nothing that is, and one of the present wording counts at
-  once. An edition marks a paragraph as current just if its present wording has a text in that
-  language, and otherwise takes the latest wording that has one, if any does.
-- **Doubt.** A translation is filed with the revision that it was made from, and only another
-  translation of that wording into that language changes that. An edition's row is in doubt exactly
-  when it's a current translation, two of whose references read the same there and don't now.
-- **Words.** A step stores words only under the key of the text that it brings, so a late
-  translation's can't overwrite a newer one's. No two texts of a language have the same key. An
-  edition shows the words that the store gives for the key of the text that it chose.
-- **The comparison.** In all six languages, it pairs the older module's texts with the edition by
-  number, and finds each of these once, and nothing else: a text that only one has as current, two
-  current texts with different words, a reference that differs where the words are the same, and a
-  number that only the older module has. Given the differences before and after a step,
-  `--each-step` picks just those about something on which the two had agreed.
+These rules are proved of the Stet code, for every draft and every step. They cover what happens after
+a step has been read from the record, and before anything is printed. The next section has the rest.
+
+A *wording* is one version of a paragraph's original text. Each rewording or restoration makes a new
+one, even if the words are old. An *edition* is the whole draft in one language, as `text` shows it.
+
+- **Refusals.** A refused step changes nothing, and a mistake is never called overtaken. A step is
+  refused in just these cases:
+  - An amendment without `of` names a place that the draft lacks, or cites one that it wouldn't have.
+  - An amendment with `of` names an unknown revision, or would have been refused in that revision.
+  - An amendment with `of` is overtaken, as the table under "Amendments to a revision" says.
+  - A restoration has one of the mistakes above, or names a paragraph or a revision that isn't there.
+  - A revision's name is already taken.
+  - A translation is into the original language, or its revision, its paragraph or its references
+    don't match what was circulated.
+- **Amendments to a revision.** One acts where that table says, which is just where it's written if the
+  draft hasn't changed since. It never rewords or strikes a wording that the revision didn't have. Each
+  of its references is to the paragraphs of the revision that it cited, and to no other paragraph of
+  that revision. It changes numbers, other references and translations as any amendment does.
+- **Restorations.** The paragraph that's named gets the words that the store gives for its text in that
+  revision. It gets that text's references too, in order, with all that they cover and their marks. No
+  number, revision or other paragraph changes.
+- **Numbers.** Every edition has each paragraph that stands, in order, and under the same number in all
+  six languages. An amendment acts at the place that it names. Other articles keep their paragraphs,
+  though their numbers may shift. No amendment reorders paragraphs, and one is removed exactly when it
+  or its article is struck out.
+- **References.** A text that's typed in has just the references that were written, in order. Without
+  `of`, they at first read as written. A reference to a paragraph follows it through every later step,
+  and reads as its present number. Any reference reads as `{struck}` exactly when all of its text is
+  struck out, and it never comes back from that. An edition shows each text's references in that
+  text's order, as they read now.
+- **References to whole articles.** Without `of`, a newly written one covers just those articles'
+  paragraphs. Once it's in the draft, any such reference keeps its paragraphs, and gains just each
+  inserted paragraph whose neighbour it covers. It names the articles that now hold that text, in order
+  and once each. It's marked exactly when an amendment strikes the last of that text from one of them.
+  The mark stays, and shows as in `{2, struck}` for as long as any of the text stands.
+- **References in translations.** A translation shares the references of the wording that it
+  translates, so these rules hold in every language. Each stands where the translator put it, and two
+  that read the same in its revision keep the original's order. No later step changes how a reference
+  read in a revision.
+- **Translations.** A translation belongs to the wording that its revision had, and changes no other
+  text. One of the present wording is current at once. One of an earlier wording never is, and never
+  displaces one that is. A rewording or a restoration outdates all of that paragraph's translations for
+  good, and nothing else outdates any. An edition shows the current text, or else the translation of
+  the latest wording that has one, as outdated, or else none.
+- **Doubt.** An edition has a text in doubt exactly when it's a current translation, two of whose
+  references read the same in the revision that it was made from, and don't now. Only entering that
+  translation again changes which revision it's judged by.
+- **Words.** Each text has a place of its own in the store, and a step writes only to the places of the
+  texts that it brings. So a late translation can't overwrite that of a newer wording. An edition
+  takes each text's words from that text's place.
+- **The comparison.** In all six languages, it pairs the two modules' texts by number. It finds each of
+  these once, and nothing else: a text that only one has as current, two current texts with different
+  words, a reference that differs where the words are the same, and a number that only the older module
+  has. After a step, `--each-step` picks just the differences about something on which the two had
+  agreed before it.
 
 ## What's only tested
-- Reading the record and the older module's texts, and printing, which includes all of `flags`,
-  the words `[CHECK REFERENCES]` and the order of the differences.
+- Reading the record and the older module's texts, and printing. That includes all of `flags`, the
+  words `[CHECK REFERENCES]`, the order of the differences, the messages and the exit statuses.
 - That each command replays every step in order, that `compare` gives both modules the same steps,
   and that `--each-step` compares after each one.
-- For an amendment to a revision: which of its own new paragraphs its references cover, what they
-  take in and how they're marked by the steps since the revision, and so that `of` makes no
-  difference to them straight after the circulation. Also that its words are kept when it's converted,
-  the references that the older module is given, and which change an overtaken one's message names.
-- For a restoration: that its words survive being read from the store and put back, and the
-  references that the older module is given.
-- That an amendment stores all of its texts, that the store gives back what was put in it, and all
-  of the Python. That the words come back with the right count of references is checked at run time.
-- That an edition or a comparison is made at all. The claims on them allow a run to stop with 3.
+- That words come through the store unchanged: that an amendment stores all of its texts, and that
+  they're written out, kept and read back correctly. So this part of "a restored paragraph says what
+  it said" isn't proved. That a text comes back with the right count of references is checked on
+  every read.
+- That a valid restoration is made at all, or an edition or a comparison. The proofs would let any of
+  them stop the run with exit 3, even if no text was lost or damaged.
+- For an amendment to a revision, that it keeps its words, which new paragraphs its references are to
+  (its own, or those inserted since), and that they're marked where text has been struck since. So it's
+  also only tested that `of` makes no difference to them straight after the circulation.
+- The references that the older module is given for a restoration or an amendment to a revision.
+- All of the Python.
 - That the program doesn't crash. The proofs are about calls that end with an answer or a refusal.
 
 src/model.tests has a plain model, which writes generated sessions in all six languages and predicts
