@@ -57,3 +57,54 @@ Each of these follows a written rule, so none is counted as a bug. Each could st
 6. **A restoration that changes no words still outdates the translations.** Reword 1.1, restore it from
    R, circulate and translate it, and enter `restore 1.1 from R` again by mistake. It's accepted, and
    the new translations are all outdated. `flags` does list them. Should it be refused?
+
+## 2027-01-07, a second review of the same code
+**No bug found.** I looked where the review above didn't, and didn't repeat its random records.
+
+### What I tried
+- The release, built as README.md says, and moved to a folder with spaces and accents in its name. On
+  examples/river.txt it prints the same as the plain build.
+- The command line and its surroundings: wrong arguments, odd file names, an empty or misleading Python
+  environment, closed streams, a link to the program, 24 runs at once, and its output as its record.
+- examples/river.txt cut short at every byte. It never crashed, and a refusal printed no results.
+- Text as Arabic and Chinese keyboards give it, two records joined, a merge conflict in a record, and
+  translations that only the older module keeps, followed through later steps.
+- `--each-step` with 320 articles and about 1,300 amendments. It takes 6 minutes, and nearly 10 if each
+  paragraph cites a paragraph and three articles, with other runs on the machine. See case 12.
+- Other shapes. With 53,000 translations, or references to 319 articles, `text` and `flags` take under
+  a second and `compare` 22 s. With 5,000 revisions of one paragraph, each takes 0.2 s at most. With one
+  article of 2,000 paragraphs that all cite it, each takes 3 to 9 s.
+
+### For the owner to decide
+These are besides the six above, which are still open. None is counted as a bug, since each follows a
+written rule or starts from a slip in the record. Worst first:
+
+7. **Replacing an article's only paragraph puts the new one in the next article.** Article 1 is "Old
+   duty" and article 2 is "Disputes". These steps print one article, with 1.1 New duty and 1.2
+   Disputes, because the strike takes the article with it. A reference to the Disputes article now
+   covers the new duty too, and neither `flags` nor `compare` lists it. With `of`, the second step is
+   refused as overtaken. Should striking an only paragraph have to be written `strike article`?
+
+       strike paragraph 1.1
+       insert paragraph 1.1: New duty.
+
+8. **A mistyped number overwrites another paragraph's translation.** 1.1 and 1.2 are translated, and
+   neither has references. 1.2 is reworded, and its new French is entered as `translate 1.1 of S`. That
+   replaces 1.1's French, and counts as current. `flags` still asks for 1.2, but once that's entered,
+   `flags` and `compare` both exit with 0, and the French has 1.2's text twice. Should replacing a
+   current translation be listed?
+9. **A reference in full-width braces is plain text.** In a Chinese original, `见第｛2｝条` isn't
+   renumbered, and after `strike article 2` it names the former article 3, unflagged. A Chinese input
+   method can give those braces. `{1，2}` and `{٢}` are refused. Should `｛2｝` be refused too?
+10. **Ordinary editing can change the treaty without a warning.** A long paragraph that's wrapped onto a
+    second indented line becomes two, even if that line is indented further, so `{1.2}` can point to
+    the second half of 1.1. A last line that's cut short is taken as it stands, though it has no line
+    end: `strike article 12` cut to `strike article 1` strikes article 1. Each exits with 0.
+11. **A warning that's pasted back in counts as a current translation.** After a rewording, enter
+    `translate 1.1 of S into fr: [OUTDATED] Elles peuvent pêcher.`, as copied from `text fr`. `text`
+    prints just what it did before, but `flags` no longer lists the French. The same goes for
+    `[NOT TRANSLATED]`. Should a text that begins with one of the program's warnings be refused?
+12. **`--each-step` can take longer than the ten minutes that were accepted, and can waste them.** Each
+    translation is a step, so the full-size treaty takes nearly 13 minutes if it's translated three
+    times. And with `strike article 999` as the last line of the 6-minute record, it ran for those 6
+    minutes and then printed only that mistake, which `text` finds in 0.1 s.
