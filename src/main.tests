@@ -386,6 +386,64 @@ test "an added paragraph goes with the one before it, or after it if it's first"
   })
 }
 
+test "flags lists a reference that takes in other text, after any line about deleted text"
+    with scenarios {
+  with_tool(() => {
+    record = citing(
+      [`See article {2}, articles {2, 3}, paragraph {3.1}, articles {3, 4} and article {5}.`],
+      [
+        "article 5\n  Disputes.",
+        "circulate Rev.1",
+        `translate 1.1 of Rev.1 into fr: Voir {2}, {2, 3}, {3.1}, {3, 4} et {5}.`,
+        "strike article 4",
+        "merge articles 2 and 3",
+        `reword 3.1: Disputes under article {2}.`,
+      ],
+    )
+
+    expect run_on("flags", record) == printed(1, [
+      "1.1: reference 1 takes in other text after a merger",
+      "1.1: reference 4 is partly to deleted text",
+      "1.1: reference 4 takes in other text after a merger",
+      "1.1: not translated into ar, es, ru, zh",
+      "2.1: not translated into ar, es, fr, ru, zh",
+      "2.2: not translated into ar, es, fr, ru, zh",
+      "3.1: not translated into ar, es, fr, ru, zh",
+    ])
+  })
+}
+
+test "whether a reference takes in other text goes by the draft as it now stands" with scenarios {
+  with_tool(() => {
+    record = citing(
+      [`See articles {2} and {4}.`],
+      [
+        "article 5\n  Disputes.",
+        "circulate Rev.1",
+        "merge articles 4 and 5",
+        "insert paragraph 4.2: Yearly reports.",
+        "strike paragraph 4.3",
+        "merge articles 2 and 3",
+        "split article 2 before paragraph 2",
+        "merge articles 1 and 2",
+        `reword 3.1 of Rev.1: Fees under article {2}.`,
+        "split article 1 before paragraph 2",
+        "merge articles 2 and 3",
+      ],
+    )
+
+    expect run_on("flags", record) == printed(1, [
+      "1.1: reference 1 takes in other text after a merger",
+      "1.1: not translated into ar, es, fr, ru, zh",
+      "2.1: not translated into ar, es, fr, ru, zh",
+      "2.2: reference 1 takes in other text after a merger",
+      "2.2: not translated into ar, es, fr, ru, zh",
+      "3.1: not translated into ar, es, fr, ru, zh",
+      "3.2: not translated into ar, es, fr, ru, zh",
+    ])
+  })
+}
+
 // Article 1 has these paragraphs, and each of the two articles after it has one.
 fn water(paragraphs: [Str], steps: [Str]) -> Text {
   later = "article 2\n  Drinking water comes first.\narticle 3\n  Irrigation is free."
