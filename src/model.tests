@@ -7,9 +7,10 @@ import ./conversion { Overtaken }
 import ./draft { Draft, ReferenceId, Refusal, TextId }
 import ./language { Language }
 import ./old_draft { OldDraft }
+import ./passage { Citation }
 import ./record { Event, Record }
 import ./report
-import ./treaty { Treaty }
+import ./treaty { Row, Treaty }
 
 // Each pick is taken modulo the number of choices.
 pub type Move =
@@ -485,10 +486,17 @@ fn Model.flags(self) -> Text {
   var output = ""
   for place in @paper.places() {
     number = place.number()
-    for at, reading in @paper.readings(@paper.at(place)) {
-      if not reading.contains("struck") { continue }
-      extent = if reading == `{struck}` { "" } else { "partly " }
-      output.add("{number}: reference {at + 1} is {extent}to deleted text\n")
+    for at, reference in @paper.references[@paper.at(place).wording] {
+      reading = @paper.reading(reference)
+      if reading.contains("struck") {
+        extent = if reading == `{struck}` { "" } else { "partly " }
+        output.add("{number}: reference {at + 1} is {extent}to deleted text\n")
+      }
+
+      named = @paper.named(reference).flat_map(article => @paper.articles[article - 1])
+      if reference.is_article and named.size > @paper.covered(reference).size {
+        output.add("{number}: reference {at + 1} takes in other text after a merger\n")
+      }
     }
 
     var in_doubt = List<Text>(), outdated = List<Text>(), missing = List<Text>()
@@ -806,6 +814,47 @@ fn events(lines: [Text]) -> List<Event> {
   Record.parse(lines.join("\n")).steps.map(step => step.event)
 }
 
+// Makes an article of every paragraph, so that each reference shows just what it covers.
+fn split_all(edit treaty: Treaty) {
+  for number in treaty.draft.outline.numbers().reversed() {
+    if number.paragraph > 1 { _ = treaty.apply(:amend(:split(number))) }
+  }
+}
+
+fn Row.citations(self) -> List<Citation> {
+  (@content.passage() else panic("the original has every text")).citations
+}
+
+// A reader takes a reference to mean what it would if it were written today. This goes only by what
+// the program shows, and not by the model's rule.
+test "flags lists a reference just when a reader would take it for other text than it covers" (
+  moves: List<Move>,
+) {
+  record = session(:en, each([], merger, reworded) + moves.first_items(each(4, 40))).lines
+  var meant = Treaty.new(:en), afresh = Treaty.new(:en)
+  for event in events(record) {
+    _ = meant.apply(event)
+    _ = afresh.apply(event)
+  }
+
+  flags = report.flags(meant.draft).lines()
+  rows = meant.edition(:en)
+  for row in rows {
+    passage = row.content.passage() else panic("the original has every text")
+    _ = afresh.apply(:amend(:reword(row.number, passage)))
+  }
+
+  split_all(edit meant)
+  split_all(edit afresh)
+  understood = afresh.edition(:en)
+  for at, row in meant.edition(:en) {
+    for nth, covered in row.citations() {
+      line = "{rows[at].number}: reference {nth + 1} takes in other text after a merger"
+      expect flags.has(line) == (covered != understood[at].citations()[nth])
+    }
+  }
+}
+
 // Random moves soon leave little of a revision. These give it longer articles, and more of them.
 // One is split off from the paragraph that it was added to, so references mustn't take it in again.
 const longer: List<Move> = [
@@ -831,14 +880,8 @@ fn check_conversions(model: Model) {
     }
   }
 
-  // Once every paragraph is an article, each reference shows just what it covers.
+  split_all(edit treaty)
   var paper = model.paper
-  for place in reverse model.paper.places() {
-    if place.index == 0 { continue }
-    split = "split article {place.article + 1} before paragraph {place.index + 1}"
-    _ = treaty.apply(events(["draft in en", split])[1])
-  }
-
   paper.articles = paper.places().map(place => [paper.at(place)])
   expect report.edition(:en, treaty.edition(:en)) == Model { ..model, paper }.edition(:en)
 }
