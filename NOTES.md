@@ -25,6 +25,8 @@ None.
 14. A restored paragraph says what it said in the revision that it's restored from. It has the same
     words, and its references mean the text that they meant there, or are flagged as deleted.
 15. A restoration changes no other paragraph, no paragraph's number and no revision.
+16. `flags` lists a reference to whole articles as taking in other text exactly when an article that
+    it names holds text that it doesn't cover.
 
 ## Other rules
 - One of the six languages is the original, in which every amendment is worded, and the other five
@@ -70,9 +72,10 @@ None.
 - Doubt depends only on how the references read in the translation's revision and how they read now,
   and not on when it arrived or what happened in between. So the warning goes if the two come to read
   the same again, and it's given if just one of them comes to read as struck or partly struck.
-- For each paragraph, `flags` lists its references to deleted text, and then its translations that
-  are in doubt, outdated and missing, in that order.
-- `flags` lists a reference to deleted text once, by its place in the original. It leaves out one
+- For each paragraph, `flags` lists its references by their numbers, and then its translations that
+  are in doubt, outdated and missing, in that order. A reference's line about deleted text comes before
+  its line about other text.
+- `flags` lists a reference by its place in the original, and not for each language. It leaves out one
   that only an outdated translation has, since that translation is already listed, and must be redone.
 - `compare` compares references only where both modules hold the same words. It lists one that the
   new module flags as struck even if the old one's number points to nothing.

@@ -25,7 +25,7 @@ Building needs Python 3.11 or later and a C compiler. Ship the whole of out/.
 | `compare RECORD` | where the two disagree at the end |
 | `compare --each-step RECORD` | before that, the step at which the two began to disagree about each text or reference |
 | `text LANGUAGE RECORD` | the amended draft in `ar`, `en`, `es`, `fr`, `ru` or `zh` |
-| `flags RECORD` | the original's references wholly or partly to deleted text, and translations that are in doubt, outdated or missing |
+| `flags RECORD` | the original's references that are wholly or partly to deleted text or take in other text, and translations that are in doubt, outdated or missing |
 
 Each run replays the record, and saves nothing. It exits with 1 if `compare` or `flags` lists
 anything, with 2 for a mistake in the command line or the record or for an overtaken amendment, with
@@ -191,6 +191,10 @@ since. It names each article that now holds one of them, so a split can widen it
   paragraph while other text that the reference covers remains in that article.
 - The mark stays through every later step, in each text that has the reference, outdated ones too.
   Only a newly written text is free of it, and a restored one isn't. It outdates no translation.
+- A merger doesn't widen what it covers, so an article that it names may hold other text too. For as
+  long as one does, `flags` prints a line such as `1.1: reference 1 takes in other text after a merger`,
+  though `text` and `compare` say nothing of it. The line goes if that other text is split off or
+  struck, or the reference is written afresh in today's numbers.
 
 ## Where the older module goes wrong
 It stores paragraphs by number, and shifts the references when numbers move up or down. But:

@@ -4,7 +4,7 @@ import ./conversion { Overtaken }
 import ./language { Language }
 import ./outline { Outline, ParagraphId, one_number_each }
 import ./passage { Citation, Number, Ordinal, Passage }
-import ./reference { Change, Target }
+import ./reference { Change, Flaw, Target }
 import ./renumbering
 
 part restoration, revisions, tabled
@@ -222,6 +222,15 @@ pub fn Draft.citations(self, text: TextId) -> List<Citation> {
     and every at, id in @texts[text].references { result[at] == @targets[id].citation(@outline) }
 
   @texts[text].references.map(id => @targets[id].citation(@outline))
+}
+
+// Returns the flaws of each reference that the paragraph now has in the original.
+pub fn Draft.flaws(self, paragraph: ParagraphId) -> List<List<Flaw>> {
+  claim @texts.get(@present(paragraph, @original)) is some(filed)
+    and result.size == filed.references.size
+    and every at, id in filed.references { result[at] == @targets[id].flaws(@outline) }
+
+  @texts[@present(paragraph, @original)].references.map(id => @targets[id].flaws(@outline))
 }
 
 data NewWording { paragraph: ParagraphId, targets: List<Target> }

@@ -16,7 +16,7 @@ import ./treaty { LostText, Treaty }
 type Command =
   | compare(record: cli.File, CompareOptions)  // list where the old module and the new one disagree
   | text(language: Language, record: cli.File)  // print the amended draft in one language
-  | flags(record: cli.File)  // list references to deleted text, and translations that are due
+  | flags(record: cli.File)  // list references to deleted or other text, and translations due
 
 data CompareOptions {
   each_step: Bool,  // also compare after each step, and say where each difference arose

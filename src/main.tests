@@ -546,7 +546,10 @@ test "the warning alone makes flags exit with 1" with scenarios {
     }
 
     merged = water([prevails], [steps.join("\n")])
-    expect run_on("flags", merged) == printed(0, [])
+    expect run_on("flags", merged) == printed(1, [
+      "1.1: reference 1 takes in other text after a merger",
+      "1.1: reference 2 takes in other text after a merger",
+    ])
     expect run_on("flags", merged + "split article 2 before paragraph 2")
       == printed(1, ["1.1: check the order of references in ar, es, fr, ru, zh"])
   })

@@ -243,6 +243,43 @@ pub fn Target.citation(self, outline: Outline) -> Citation {
   }
 }
 
+// What a drafter has to be told about a reference.
+pub type Flaw = deleted | partly_deleted | other_text
+
+// Whether an article that the reference names holds a paragraph that it doesn't cover.
+pub spec fn Target.takes_in_other_text(self, outline: Outline) -> Bool {
+  opaque
+  @citation(outline) is :articles(named) | :partly_struck(named)
+    and any article in named, id in outline.members(article) { not @covers(id) }
+}
+
+pub fn Target.flaws(self, outline: Outline) -> List<Flaw> {
+  claim result.has(:deleted) == @is_deleted(outline)
+  claim result.has(:partly_deleted) == (@citation(outline) is :partly_struck(_))
+  claim result.has(:other_text) == @takes_in_other_text(outline)
+
+  cited = @citation(outline)
+  var flaws = List<Flaw>()
+  if cited is :struck { flaws.push(:deleted) }
+  if cited is :partly_struck(_) { flaws.push(:partly_deleted) }
+  if self is :articles(covered, _) and cited is :articles(named) | :partly_struck(named) {
+    if not are_within(named, Set.of(covered), outline) { flaws.push(:other_text) }
+  }
+
+  flaws
+}
+
+fn are_within(articles: [Ordinal], ids: Set<ParagraphId>, outline: Outline) -> Bool {
+  claim result == every article in articles, id in outline.members(article) { ids.has(id) }
+
+  for article in articles {
+    members = outline.article(article) catch _ { panic("a reference names articles that stand") }
+    if not members.all(id => ids.has(id)) { return false }
+  }
+
+  true
+}
+
 pub spec fn are_holders(articles: [Ordinal], ids: [ParagraphId], outline: Outline) -> Bool {
   (every id in ids {
     if outline.order.has(id) {

@@ -4,6 +4,7 @@ import ./draft { Draft }
 import ./language { Language }
 import ./passage { Ordinal }
 import ./record { Step }
+import ./reference { Flaw }
 import ./treaty { Row }
 
 fn heading(language: Language, article: Ordinal) -> Text {
@@ -38,17 +39,21 @@ pub fn edition(language: Language, rows: [Row]) -> Text {
 
 fn codes(languages: [Language]) -> Text { languages.map(language => language.name).join(", ") }
 
+table describe_flaw(flaw: Flaw) -> Str {
+  :deleted        => "is to deleted text"
+  :partly_deleted => "is partly to deleted text"
+  :other_text     => "takes in other text after a merger"
+}
+
 // Lists what still needs a drafter or a translator. A current translation has its original's
 // references, so just the original's are listed.
 pub fn flags(draft: Draft) -> Text {
   var output = ""
   for at, number in draft.outline.numbers() {
     id = draft.outline.order[at]
-    for nth, citation in draft.citations(draft.present(id, draft.original)) {
-      match citation {
-        :struck => output.add("{number}: reference {nth + 1} is to deleted text\n")
-        :partly_struck(_) => output.add("{number}: reference {nth + 1} is partly to deleted text\n")
-        :paragraph(_) | :articles(_) => {}
+    for nth, flaws in draft.flaws(id) {
+      for flaw in flaws {
+        output.add("{number}: reference {nth + 1} {describe_flaw(flaw)}\n")
       }
     }
 
