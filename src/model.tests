@@ -228,6 +228,7 @@ data Model {
   circulated_at: List<Int> = [],               // where in `layouts` each revision is
   carried: Map<Int, List<Reference>> = Map(),  // for the wordings of an amendment to a revision
   clashes: List<Clash> = [],
+  emptied: Int? = none,  // where an article was, if it has just gone with its only paragraph
 }
 
 fn Model.issue(edit self) -> Int {
@@ -409,6 +410,14 @@ fn Model.enter(edit self, move: Move) -> (Text, Text)? {
     return none
   }
 
+  if move is :insert_paragraph(pick, index, _) and @against is none and @emptied is some(article) {
+    if @paper.articles.is_empty() or Int(pick) % @paper.articles.size == article {
+      step = "insert paragraph {article + 1}.{index % 3 + 1}: a"
+      @clashes.push(Clash { after: @layouts.size, step, is_mistake: true })
+      return none
+    }
+  }
+
   is_amendment = move is not :circulate | :table_against(_) | :translate(_, _, _, _)
   if is_amendment and @against is some(which) { return @make_against(which, move) }
   step = try @make(move)
@@ -565,6 +574,16 @@ fn history(original: Language, moves: [Move]) -> List<Model> {
     (step, converted) = model.enter(move) else {
       models[models.size - 1].clashes = model.clashes
       continue
+    }
+
+    if move is not :translate(_, _, _, _) {
+      before = model.layouts[model.layouts.size - 1].articles
+      is_emptied = move is :strike_paragraph(_) and model.paper.articles.size < before.size
+      model.emptied = if is_emptied {
+        before.find_where(had => not model.paper.articles.has(had))
+      } else {
+        none
+      }
     }
 
     model.lines.push(step)
@@ -913,6 +932,44 @@ test "of makes no difference straight after the circulation" (moves: List<Move>)
   expect report.flags(tabled.draft) == report.flags(plain.draft)
 }
 
+// Random moves seldom insert a paragraph just where one was struck.
+test "an insertion after a strike is made or refused just as the model predicts" (
+  since: List<Move>,
+  struck: u8,
+  between: Move,
+  inserted: u8,
+) {
+  // One strike leaves an article with a single paragraph, and the next may be of that.
+  strikes: List<Move> = [:strike_paragraph(0), :strike_paragraph(each(0, struck))]
+  pause: List<Move> = each([], [:translate(0, 0, 0, [])], [:table_against(0)], [between])
+  insertion: Move = :insert_paragraph(each(0, inserted), inserted, [])
+  check_conversions(session(:en, since.first_items(each(0, 8)) + strikes + pause + [insertion]))
+}
+
+// This goes only by what the program shows, and not by the model's rule.
+test "a paragraph that replaces a struck one changes no number, or else is refused" (
+  moves: List<Move>,
+  pick: u8,
+) {
+  model = session(:en, moves.first_items(each(0, 12)))
+  if model.paper.articles.is_empty() { return }
+  place = model.paper.pick(pick)
+  strike = "strike paragraph {place.number()}" + each("", " of Last")
+  translation = each("", `translate 1.2 of R0 into fr: a {1.1}`)
+  var treaty = Treaty.new(:en)
+  for event in events(model.lines + ["circulate Last", strike, translation]) {
+    _ = treaty.apply(event)
+  }
+
+  replacement = events(["draft in en", "insert paragraph {place.number()}: a"])[1]
+  if model.paper.articles[place.article].size == 1 {
+    expect treaty.apply(replacement) fails Refusal(_)
+  } else {
+    _ = treaty.apply(replacement)
+    expect treaty.draft.outline.numbers() == treaty.draft.revisions["Last"].outline.numbers()
+  }
+}
+
 // Random moves seldom restore anything. These reword each of the opening paragraphs between R1 and
 // R2. In R1, some of their references cover just part of an article.
 const reworded: List<Move> = [
@@ -960,12 +1017,17 @@ test "a restored reference to part of an article can be translated once that's s
 // This goes only by what the program shows, and not by the model's rule.
 test "once all is restored, the draft reads as if nothing had been reworded" (moves: List<Move>) {
   var treaty = Treaty.new(:en), unreworded = Treaty.new(:en)
-  for event in events(session(:en, reworded + moves.first_items(each(4, 20))).lines) {
+  for at, event in events(session(:en, reworded + moves.first_items(each(4, 20))).lines) {
     made = treaty.apply(event)
     is_undone = made is :amend(:reword(number, _))
       and treaty.draft.revisions.get("R1") is some(source)
       and source.outline.order.has(treaty.draft.outline.paragraph(number))
-    if event is not :receive(_) and not is_undone { _ = unreworded.apply(event) }
+    if is_undone {
+      // It may part a strike from an insertion.
+      _ = unreworded.apply(:circulate("No rewording {at}"))
+    } else if event is not :receive(_) {
+      _ = unreworded.apply(event)
+    }
   }
 
   before = copy treaty.draft
