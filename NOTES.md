@@ -50,7 +50,9 @@ None.
   that was inserted since doesn't stand in for them, though a reference to the article covers it.
 - An inserted paragraph's own references cover it just if they cite its article in the revision. All
   other references take it in by its neighbour in today's draft.
-- Striking out an article's only paragraph strikes out the article.
+- An `insert paragraph` that names an article which has just gone with its only paragraph is refused
+  in those words, even if that article was the last, or the insertion has a wrong paragraph number or
+  cites what isn't there.
 - A line or a text is blank if it has only spaces and invisible characters, such as a right-to-left
   mark. Among visible words, such characters are kept.
 - A `#` counts as indented behind any kind of space, such as a no-break one, with or without invisible

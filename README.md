@@ -72,6 +72,11 @@ refused. A `#` later in a line is text, even if it's the first thing after a ste
   original had there, marked or not as they were there, in any order. They're shown as they read now.
   Two that read the same there are taken to be in the original's order, and may come to be
   in doubt.
+- Striking an article's only paragraph strikes the article, and its number passes to the next. So an
+  `insert paragraph` without `of` is refused if it comes straight after such a `strike paragraph`,
+  with or without `of`, and names the number that the article had just before. Translations between
+  the two make no difference, but any other step does. To replace the paragraph, enter the insertion
+  first. To strike the article, write `strike article`.
 
 ## Amendments to a revision
 Any amendment's heading can end with `of` and the name of a circulated revision. It's then entered in
@@ -215,6 +220,8 @@ one, even if the words are old. An *edition* is the whole draft in one language,
 - **Refusals.** A refused step changes nothing, and a mistake is never called overtaken. A step is
   refused in just these cases:
   - An amendment without `of` names a place that the draft lacks, or cites one that it wouldn't have.
+  - An `insert paragraph` without `of` names the article that the last step, translations aside, took
+    away by striking its only paragraph.
   - An amendment with `of` names an unknown revision, or would have been refused in that revision.
   - An amendment with `of` is overtaken, as the table under "Amendments to a revision" says.
   - A restoration has one of the mistakes above, or names a paragraph or a revision that isn't there.

@@ -33,6 +33,7 @@ pub type Refusal =
   | missing_reference(Citation)
   | not_in_revision(Number, Text)
   | unchanged_since(Number, Text)
+  | only_paragraph(article: Ordinal)
 
 pub Refusal is Shown {
   fn text(self) -> Text {
@@ -47,6 +48,8 @@ pub Refusal is Shown {
       :not_in_revision(number, name) => "paragraph {number} wasn't in {name}"
       :unchanged_since(number, name) =>
         "paragraph {number} hasn't been reworded or restored since {name}"
+      :only_paragraph(article) => "the last amendment struck the only paragraph of article {article}, and the article with it. "
+        + `Enter the insertion first, or write "strike article" if you mean to strike that`
     }
   }
 }
