@@ -638,6 +638,27 @@ test "a # later in a line, or after a step's colon, is text" with scenarios {
   })
 }
 
+const other_indent = "its indent differs from that of the article's first paragraph"
+
+test "a wrapped line or a step with a stray space doesn't become a paragraph" with scenarios {
+  slip = each("    and restore the river.", " strike article 2")
+  command = each("text en", "flags", "compare")
+  with_tool(() => {
+    record = """
+      draft in en
+      article 1
+        The Parties shall protect
+      {slip}
+        They shall report.
+      article 2
+        See paragraph \{1.2}.
+      """
+
+    expect run_on(command, record)
+      == CommandResult { exit_code: 2, stderr: "amendments: line 4: {other_indent}\n" }
+  })
+}
+
 test "amendments to a revision are made in today's numbers" with scenarios {
   with_tool(() => {
     record = """
