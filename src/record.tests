@@ -212,3 +212,29 @@ test "no text is taken for a note, or cut short at a #" (picks: List<u8>) {
   expect event("translate 1.1 of A into ar: {leading}") is :receive(translation)
     and translation.passage == text(leading)
 }
+
+type Blank = space | tab
+type Indent = List<Blank> where 1 <= it.size <= 3
+type Indents = List<Indent> where 1 <= it.size <= 4
+
+fn indented(indent: Indent) -> Text {
+  indent.map(blank => if blank is :tab { "\t" } else { " " }).join("") + "b"
+}
+
+test "an article is read if its paragraphs begin alike, and else refused at the first that doesn't" (
+  drawn: Indents,
+  other: Indent,
+) {
+  alike = drawn.map(_ => drawn[0])
+  indents = each(drawn, alike, alike + [other])
+  heading = each("article 2", "insert article 1", "insert article 1 of A")
+  between = each("\n", "\r\n", "\n# note\n", "\n \t \n")
+  opening = "draft in en\narticle 1\n{indented(other)}\n{heading}\n"
+  record = opening + indents.map(indented).join(between)
+  if indents.find_where(indent => indent != indents[0]) is some(at) {
+    line = 5 + at * between.count("\n")
+    expect complaint(record).starts_with("{line}: its indent differs")
+  } else {
+    expect events([record]) == events([opening + " b\n".repeat(indents.size)])
+  }
+}
