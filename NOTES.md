@@ -58,6 +58,8 @@ None.
 - A `#` counts as indented behind any kind of space, such as a no-break one, with or without invisible
   characters. Behind invisible characters alone, its line is refused too, as it's no comment or step.
   But a byte-order mark that begins the file is ignored, even if it's doubled.
+- A paragraph's indent is the plain spaces and tabs that begin its line. Any other kind of space, such
+  as a no-break or an ideographic one, is part of its text, and so is all that follows.
 - A paragraph that begins with `#` can be written only after a step's colon.
 - A control character other than a tab is refused, except in a comment or a blank line.
 - Lines end with LF or CR LF. Any other line break, such as a lone CR or U+2028, is refused even in a

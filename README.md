@@ -62,6 +62,9 @@ refused. A `#` later in a line is text, even if it's the first thing after a ste
     strike article 2
     translate 1.2 of Rev.1 into fr: Celui-ci renvoie au paragraphe {2.1}.
 
+- All the paragraphs under one heading must begin with exactly the same spaces and tabs, and the first
+  that doesn't is refused. Different articles may be indented differently. Keep each paragraph on one
+  line: **a line that's wrapped at the same indent still makes a new paragraph.**
 - A reference is `{3.2}` for a paragraph, or `{3}` or `{3, 5}` for articles. One to deleted text is
   printed as `{struck}`, or as `{3, struck}` if some of its articles remain, and can be written that
   way too. Braces can't be used for anything else.

@@ -63,7 +63,7 @@ fn entries(text: Str) -> List<Entry> {
         fail BadLine { line, message: "the first line can't be indented" }
       }
 
-      found[found.size - 1].below.push(Line { number: line, text: whole.trim() })
+      found[found.size - 1].below.push(Line { number: line, text: whole })
     } else {
       (heading, after_colon) = whole.cut(':')
       found.push(Entry { line, heading: heading.words().list().join(" "), after_colon })
@@ -73,8 +73,10 @@ fn entries(text: Str) -> List<Entry> {
   found
 }
 
+fn Line.indent(self) -> Str { @text[..@text.size - @text.trim_start().size] }
+
 fn Line.passage(self) -> Passage {
-  Passage.parse(@text) catch reason {
+  Passage.parse(@text.trim()) catch reason {
     message = match reason {
       :unpaired_brace => "a brace isn't one of a pair"
       :unreadable(inside) => "\{{inside}} isn't a reference like " + `{3.2}, {3} or {3, 5}`
@@ -104,7 +106,7 @@ fn Entry.refuse_text(self) {
 
 fn Entry.paragraph(self) -> Passage {
   if @after_colon is some(text) and not shows_nothing(text) and @below.is_empty() {
-    return Line { number: @line, text: text.trim() }.passage()
+    return Line { number: @line, text }.passage()
   }
 
   fail @bad("expected a colon and then the paragraph's text, all on this line")
@@ -116,7 +118,16 @@ fn Entry.article(self) -> Article {
   }
 
   var paragraphs = List<Passage>()
-  for line in @below { paragraphs.push(line.passage()) }
+  for line in @below {
+    // It may be the rest of a wrapped paragraph, or a step with a stray space.
+    if line.indent() != @below[0].indent() {
+      message = "its indent differs from that of the article's first paragraph"
+      fail BadLine { line: line.number, message }
+    }
+
+    paragraphs.push(line.passage())
+  }
+
   paragraphs
 }
 

@@ -8,7 +8,7 @@ fn complaint(record: Str) -> Text {
 }
 
 test "the opening articles are the first step" {
-  lines = "\u{feff}# A comment\ndraft in fr\n\narticle 1\n  a: b\n\n\tc #\r\narticle  2\n d \n"
+  lines = "\u{feff}# A comment\ndraft in fr\n\narticle 1\n  a: b\n\n  c #\r\narticle  2\n d \n"
   opening: Amendment = :insert_articles(1, [[text("a: b"), text("c #")], [text("d")]])
   expect Record.parse(lines) == Record {
     original: :fr,
