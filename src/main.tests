@@ -659,6 +659,27 @@ test "a wrapped line or a step with a stray space doesn't become a paragraph" wi
   })
 }
 
+test "an outdated translation can't be pasted back with its warning" with scenarios {
+  command = each("text fr", "flags", "compare")
+  with_tool(() => {
+    record = """
+      draft in en
+      article 1
+        They may fish.
+      circulate Rev.1
+      translate 1.1 of Rev.1 into fr: Elles peuvent pêcher.
+      reword 1.1: They may not fish.
+      circulate Rev.2
+      translate 1.1 of Rev.2 into fr: [OUTDATED] Elles peuvent pêcher.
+      """
+
+    expect run_on(command, record) == CommandResult {
+      exit_code: 2,
+      stderr: "amendments: line 8: the warning [OUTDATED] can't be part of a text\n",
+    }
+  })
+}
+
 test "amendments to a revision are made in today's numbers" with scenarios {
   with_tool(() => {
     record = """
