@@ -37,8 +37,22 @@ pub Citation is Shown {
   }
 }
 
+// What `text` may print before a paragraph's words, or in their place.
+pub table Warning | label: Str {
+  outdated        | "[OUTDATED]"
+  missing         | "[NOT TRANSLATED]"
+  in_doubt        | "[CHECK REFERENCES]"
+}
+
+fn warning_in(text: Str) -> Warning? {
+  Warning.all.first_where(warning => text.contains(warning.label))
+}
+
+// A warning among the words would pass for the program's own.
+pub type Words = Text where warning_in(it) is none
+
 // Each citation stands between two runs of words, which may be empty.
-pub data Passage { words: List<Text>, citations: List<Citation> }
+pub data Passage { words: List<Words>, citations: List<Citation> }
   where words.size == citations.size + 1
 
 pub Passage is Shown {
@@ -75,7 +89,7 @@ fn Citation.parse(inside: Str) -> Citation? {
 }
 
 pub fn Passage.parse(text: Str) -> Passage {
-  var words = List<Text>(), citations = List<Citation>(), rest = text
+  var words = List<Words>(), citations = List<Citation>(), rest = text
   loop {
     (before, opened) = rest.cut('{')
     if before.has('}') { fail BadReference.unpaired_brace }

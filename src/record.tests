@@ -238,3 +238,35 @@ test "an article is read if its paragraphs begin alike, and else refused at the 
     expect events([record]) == events([opening + " b\n".repeat(indents.size)])
   }
 }
+
+// Each way to enter a text. The text ends line 4 of the record.
+const ahead_of_text: List<Str> = [
+  "draft in en\narticle 1\n a\n ",
+  "draft in en\ninsert article 1\n a\n ",
+  "draft in en\ninsert article 1 of A\n a\n ",
+  "draft in en\n\n\ninsert paragraph 1.1: ",
+  "draft in en\n\n\nreword 1.1:",
+  "draft in en\n\n\nreword 1.1 of A: ",
+  "draft in en\n\n\ntranslate 1.1 of A into fr: ",
+]
+
+// A text with this put in at any one place, even inside a reference.
+fn text_with(inserted: Str) -> Text {
+  chars = `[é] {1.1} 条{2}`.char_list().map(char => "{char}")
+  place = each(0..=chars.size)
+  chars[..place].join("") + inserted + chars[place..].join("")
+}
+
+test "no text can have a warning anywhere in it, though a comment can" {
+  warning = each("[OUTDATED]", "[NOT TRANSLATED]", "[CHECK REFERENCES]")
+  words = text_with(warning)
+  ahead = each(ahead_of_text)
+  expect complaint("{ahead}{words}") == "4: the warning {warning} can't be part of a text"
+  expect complaint("{ahead}a\n# {words}") == "accepted"
+}
+
+test "other words in square brackets are text" {
+  words =
+    each("[shall]", "[outdated]", "OUTDATED", "[OUTDATED", "[ OUTDATED ]", "[NOT  TRANSLATED]")
+  expect event("reword 1.1: {words}") is :amend(:reword(_, passage)) and passage.words == [words]
+}

@@ -2,7 +2,7 @@
 import ./comparison { Difference }
 import ./draft { Draft }
 import ./language { Language }
-import ./passage { Ordinal }
+import ./passage { Ordinal, Warning }
 import ./record { Step }
 import ./reference { Flaw }
 import ./treaty { Row }
@@ -27,10 +27,10 @@ pub fn edition(language: Language, rows: [Row]) -> Text {
     }
 
     output.add(match row.content {
-      :current(passage) if row.is_in_doubt => "  {row.number} [CHECK REFERENCES] {passage}\n"
+      :current(passage) if row.is_in_doubt => "  {row.number} {Warning.in_doubt.label} {passage}\n"
       :current(passage) => "  {row.number} {passage}\n"
-      :outdated(passage) => "  {row.number} [OUTDATED] {passage}\n"
-      :missing => "  {row.number} [NOT TRANSLATED]\n"
+      :outdated(passage) => "  {row.number} {Warning.outdated.label} {passage}\n"
+      :missing => "  {row.number} {Warning.missing.label}\n"
     })
   }
 

@@ -1,4 +1,5 @@
 import ./helpers { at, text }
+import ./passage { Words }
 import ./record { Record }
 import ./text_store { TextStores }
 
@@ -37,8 +38,8 @@ test "a text that the store loses or damages is reported" {
   expect treaty.edition(:fr) fails LostText { language: :fr, .. }
 }
 
-test "any words come back from the store as they were written" (before: Text, after: Text) {
-  words = [before, after].map(run => run.replace("\{", "").replace("}", ""))
+test "any words come back from the store as they were written" (before: Words, after: Words) {
+  words = [before, after].map(run => Words(run.replace("\{", "").replace("}", "")))
   passage = Passage { words, citations: [:paragraph(at(3, 1))] }
   var treaty = sample()
   _ = treaty.apply(:amend(:reword(at(1, 1), passage)))
