@@ -27,6 +27,7 @@ None.
 15. A restoration changes no other paragraph, no paragraph's number and no revision.
 16. `flags` lists a reference to whole articles as taking in other text exactly when an article that
     it names holds text that it doesn't cover.
+17. A text that carries `[OUTDATED]`, `[NOT TRANSLATED]` or `[CHECK REFERENCES]` never enters the draft.
 
 ## Other rules
 - One of the six languages is the original, in which every amendment is worded, and the other five

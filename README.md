@@ -68,6 +68,9 @@ refused. A `#` later in a line is text, even if it's the first thing after a ste
 - A reference is `{3.2}` for a paragraph, or `{3}` or `{3, 5}` for articles. One to deleted text is
   printed as `{struck}`, or as `{3, struck}` if some of its articles remain, and can be written that
   way too. Braces can't be used for anything else.
+- A text, original or translated, is refused if it has `[OUTDATED]`, `[NOT TRANSLATED]` or
+  `[CHECK REFERENCES]` anywhere in it, exactly so written, since those are the warnings that `text`
+  prints. Other words in square brackets are text, and a comment may have the warnings too.
 - An amendment's own number is read in the draft as it stood before. The references in its text are
   read in the draft as it stands after. With `of`, both are read in a revision, as explained below.
 - `circulate` names the draft as it stands. A translation says which revision it was made from, and

@@ -63,7 +63,7 @@ pub Passage is Shown {
   }
 }
 
-pub type BadReference = unpaired_brace | unreadable(Text)
+pub type BadText = unpaired_brace | unreadable(Text) | warning(Warning)
 
 pub fn parse_ordinal(text: Str) -> Ordinal? { Ordinal.of(try text.parse_digits(10)) }
 
@@ -89,15 +89,23 @@ fn Citation.parse(inside: Str) -> Citation? {
 }
 
 pub fn Passage.parse(text: Str) -> Passage {
+  claim if text.contains("[OUTDATED]")
+      or text.contains("[NOT TRANSLATED]")
+      or text.contains("[CHECK REFERENCES]") {
+    fails
+  }
+
+  if warning_in(text) is some(warning) { fail BadText.warning(warning) }
+
   var words = List<Words>(), citations = List<Citation>(), rest = text
   loop {
     (before, opened) = rest.cut('{')
-    if before.has('}') { fail BadReference.unpaired_brace }
+    if before.has('}') { fail BadText.unpaired_brace }
     words.push(before)
 
     reference = opened else return Passage { words, citations }
-    (inside, some(after)) = reference.cut('}') else fail BadReference.unpaired_brace
-    citations.push(Citation.parse(inside.trim()) else fail BadReference.unreadable(inside))
+    (inside, some(after)) = reference.cut('}') else fail BadText.unpaired_brace
+    citations.push(Citation.parse(inside.trim()) else fail BadText.unreadable(inside))
     rest = after
   }
 }

@@ -80,6 +80,7 @@ fn Line.passage(self) -> Passage {
     message = match reason {
       :unpaired_brace => "a brace isn't one of a pair"
       :unreadable(inside) => "\{{inside}} isn't a reference like " + `{3.2}, {3} or {3, 5}`
+      :warning(warning) => "the warning {warning.label} can't be part of a text"
     }
 
     fail BadLine { line: @number, message }
