@@ -680,6 +680,54 @@ test "an outdated translation can't be pasted back with its warning" with scenar
   })
 }
 
+test "a reference in full-width braces is refused" with scenarios {
+  command = each("text zh", "flags", "compare")
+  with_tool(() => {
+    record = """
+      draft in zh
+      article 1
+        见第\u{ff5b}2\u{ff5d}条。
+      article 2
+        航行自由。
+      article 3
+        兹设立委员会。
+      strike article 2
+      """
+
+    expect run_on(command, record) == CommandResult {
+      exit_code: 2,
+      stderr: "amendments: line 3: a brace is full-width, so it can't be read as a reference\n",
+    }
+  })
+}
+
+test "comments may have warnings and braces, and each article its own indent" with scenarios {
+  with_tool(() => {
+    record = """
+      draft in en
+      # 1.1 was [OUTDATED] in French, and \u{ff5b}2\u{ff5d} was a slip.
+      article 1
+          The Parties [shall] [should] replace [outdated] gear.
+      # ask the chair
+
+          See article \{2}.
+      article 2
+      \tReports.
+      \tDisputes.
+      """
+
+    expect run_on("text en", record) == printed(0, [
+      "Article 1",
+      "  1.1 The Parties [shall] [should] replace [outdated] gear.",
+      `  1.2 See article {2}.`,
+      "",
+      "Article 2",
+      "  2.1 Reports.",
+      "  2.2 Disputes.",
+    ])
+  })
+}
+
 test "amendments to a revision are made in today's numbers" with scenarios {
   with_tool(() => {
     record = """
