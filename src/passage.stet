@@ -48,8 +48,12 @@ fn warning_in(text: Str) -> Warning? {
   Warning.all.first_where(warning => text.contains(warning.label))
 }
 
-// A warning among the words would pass for the program's own.
-pub type Words = Text where warning_in(it) is none
+fn has_wide_brace(text: Str) -> Bool { text.contains("\u{ff5b}") or text.contains("\u{ff5d}") }
+
+// A warning among the words would pass for the program's own, and a brace for a reference that's
+// being followed.
+pub type Words = Text
+  where warning_in(it) is none and not (it.has('{') or it.has('}') or has_wide_brace(it))
 
 // Each citation stands between two runs of words, which may be empty.
 pub data Passage { words: List<Words>, citations: List<Citation> }

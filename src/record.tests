@@ -265,6 +265,14 @@ test "no text can have a warning anywhere in it, though a comment can" {
   expect complaint("{ahead}a\n# {words}") == "accepted"
 }
 
+test "no text can have a full-width brace anywhere in it, though a comment can" {
+  (left, right) = ("\u{ff5b}", "\u{ff5d}")
+  words = text_with(each("{left}", "{right}", "{left}2{right}", "{left}2}", "\{2{right}"))
+  ahead = each(ahead_of_text)
+  expect complaint("{ahead}{words}").starts_with("4: a brace is full-width")
+  expect complaint("{ahead}a\n# {words}") == "accepted"
+}
+
 test "other words in square brackets are text" {
   words =
     each("[shall]", "[outdated]", "OUTDATED", "[OUTDATED", "[ OUTDATED ]", "[NOT  TRANSLATED]")

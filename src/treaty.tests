@@ -39,8 +39,7 @@ test "a text that the store loses or damages is reported" {
 }
 
 test "any words come back from the store as they were written" (before: Words, after: Words) {
-  words = [before, after].map(run => Words(run.replace("\{", "").replace("}", "")))
-  passage = Passage { words, citations: [:paragraph(at(3, 1))] }
+  passage = Passage { words: [before, after], citations: [:paragraph(at(3, 1))] }
   var treaty = sample()
   _ = treaty.apply(:amend(:reword(at(1, 1), passage)))
   expect treaty.edition(:en)[0].content == :current(passage)
