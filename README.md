@@ -67,7 +67,8 @@ refused. A `#` later in a line is text, even if it's the first thing after a ste
   line: **a line that's wrapped at the same indent still makes a new paragraph.**
 - A reference is `{3.2}` for a paragraph, or `{3}` or `{3, 5}` for articles. One to deleted text is
   printed as `{struck}`, or as `{3, struck}` if some of its articles remain, and can be written that
-  way too. Braces can't be used for anything else.
+  way too. Braces can't be used for anything else. A text that has a full-width brace, `｛` or `｝`,
+  is refused, though a comment may have one.
 - A text, original or translated, is refused if it has `[OUTDATED]`, `[NOT TRANSLATED]` or
   `[CHECK REFERENCES]` anywhere in it, exactly so written, since those are the warnings that `text`
   prints. Other words in square brackets are text, and a comment may have the warnings too.

@@ -67,7 +67,7 @@ pub Passage is Shown {
   }
 }
 
-pub type BadText = unpaired_brace | unreadable(Text) | warning(Warning)
+pub type BadText = unpaired_brace | wide_brace | unreadable(Text) | warning(Warning)
 
 pub fn parse_ordinal(text: Str) -> Ordinal? { Ordinal.of(try text.parse_digits(10)) }
 
@@ -99,7 +99,10 @@ pub fn Passage.parse(text: Str) -> Passage {
     fails
   }
 
+  claim if text.contains("\u{ff5b}") or text.contains("\u{ff5d}") { fails }
+
   if warning_in(text) is some(warning) { fail BadText.warning(warning) }
+  if has_wide_brace(text) { fail BadText.wide_brace }
 
   var words = List<Words>(), citations = List<Citation>(), rest = text
   loop {

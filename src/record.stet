@@ -79,6 +79,7 @@ fn Line.passage(self) -> Passage {
   Passage.parse(@text.trim()) catch reason {
     message = match reason {
       :unpaired_brace => "a brace isn't one of a pair"
+      :wide_brace => "a brace is full-width, so it can't be read as a reference"
       :unreadable(inside) => "\{{inside}} isn't a reference like " + `{3.2}, {3} or {3, 5}`
       :warning(warning) => "the warning {warning.label} can't be part of a text"
     }
