@@ -2,9 +2,9 @@
 """Runs each command of the built program, $PROGRAM, on a treaty as long as the Law of the Sea.
 
 It has 320 articles unless a number is given, all translated, and then four amendments for each.
-A second record, with two for each, has references to whole articles. In a third, every translation
-is in doubt. In a fourth, every amendment is to the first revision. In a fifth, every paragraph is
-reworded and then restored.
+A second record, with two for each, has references to whole articles. In a third, every reference
+takes in other text, and then every translation is in doubt. In a fourth, every amendment is to the
+first revision. In a fifth, every paragraph is reworded and then restored.
 """
 import os
 import subprocess
@@ -91,6 +91,11 @@ alike = f"{WORDS}{{{ARTICLES - 1}}} {{{ARTICLES - 1}}}"
 merged = NUMBERS[:-3] + [(ARTICLES - 1, paragraph) for paragraph in (4, 5, 6)]
 for language in ("ar", "es", "fr", "ru", "zh"):
     lines += [f"translate {a}.{p} of A into {language}: {alike}" for a, p in merged]
+write_record(lines)
+
+other_text = "takes in other text after a merger"
+assert run(1, "flags") == [f"{a}.{p}: reference {nth} {other_text}" for a, p in merged for nth in (1, 2)]
+
 lines.append(f"split article {ARTICLES - 1} before paragraph 4")
 write_record(lines)
 
