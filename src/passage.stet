@@ -108,6 +108,8 @@ pub fn Passage.parse(text: Str) -> Passage {
   loop {
     (before, opened) = rest.cut('{')
     if before.has('}') { fail BadText.unpaired_brace }
+
+    // allow(slow-guard): it only goes through each run of words once more.
     words.push(before)
 
     reference = opened else return Passage { words, citations }
