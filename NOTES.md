@@ -1,7 +1,8 @@
 # Notes
 
 ## Open questions
-None.
+- Should a no-break or an ideographic space count in a paragraph's indent? Today it doesn't, so a line
+  that's wrapped and indented further with only such spaces still makes a new paragraph.
 
 ## Rules that must always hold
 1. Every language has exactly the same article and paragraph numbers.

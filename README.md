@@ -132,8 +132,11 @@ struck. That never stops the amendment.
 | insert an article | as late as it can between the nearest of the revision's paragraphs that still stand on each side, or the draft's start or end | if those two were in different articles, and are now in one |
 | insert a paragraph | likewise, but in the article that holds the nearest standing paragraph of its own article before it, or failing that after it | likewise, or if none of its own article's paragraphs stands |
 
-So several insertions at one place keep the order in which they're entered. An overtaken amendment
-stops the run with exit 2. Adding `strike paragraph 3.1 of Rev.1` to the record above gives:
+So several insertions at one place keep the order in which they're entered. But **insertions to a
+revision may not keep their order once that place has been struck or split**, and nothing warns of it.
+
+An overtaken amendment stops the run with exit 2. Adding `strike paragraph 3.1 of Rev.1` to the record
+above gives:
 
     amendments: line 15: the amendment is overtaken: the revision's paragraph 3.1 has been reworded
 
@@ -218,8 +221,9 @@ It stores paragraphs by number, and shifts the references when numbers move up o
   number now belongs to another paragraph or to none.
 
 ## What's proved
-These rules are proved of the Stet code, for every draft and every step. They cover what happens after
-a step has been read from the record, and before anything is printed. The next section has the rest.
+These rules are proved of the Stet code, for every draft and every step. Apart from the one on warnings
+and braces, they cover what happens after a step has been read from the record, and before anything is
+printed. The next section has the rest.
 
 A *wording* is one version of a paragraph's original text. Each rewording or restoration makes a new
 one, even if the words are old. An *edition* is the whole draft in one language, as `text` shows it.
@@ -256,6 +260,9 @@ one, even if the words are old. An *edition* is the whole draft in one language,
   inserted paragraph whose neighbour it covers. It names the articles that now hold that text, in order
   and once each. It's marked exactly when an amendment strikes the last of that text from one of them.
   The mark stays, and shows as in `{2, struck}` for as long as any of the text stands.
+- **References to flag.** Each reference in a paragraph's present original is found to take in other
+  text exactly when it's to whole articles, and an article that it names holds a paragraph that it
+  doesn't cover. It's found to be wholly or partly to deleted text exactly when it reads that way.
 - **References in translations.** A translation shares the references of the wording that it
   translates, so these rules hold in every language. Each stands where the translator put it, and two
   that read the same in its revision keep the original's order. No later step changes how a reference
@@ -271,6 +278,8 @@ one, even if the words are old. An *edition* is the whole draft in one language,
 - **Words.** Each text has a place of its own in the store, and a step writes only to the places of the
   texts that it brings. So a late translation can't overwrite that of a newer wording. An edition
   takes each text's words from that text's place.
+- **Warnings and braces.** Reading a text fails if it has one of the three warnings or a full-width
+  brace. That no text's words hold a warning or a brace is also checked whenever a text is made.
 - **The comparison.** In all six languages, it pairs the two modules' texts by number. It finds each of
   these once, and nothing else: a text that only one has as current, two current texts with different
   words, a reference that differs where the words are the same, and a number that only the older module
@@ -278,8 +287,9 @@ one, even if the words are old. An *edition* is the whole draft in one language,
   agreed before it.
 
 ## What's only tested
-- Reading the record and the older module's texts, and printing. That includes all of `flags`, the
-  words `[CHECK REFERENCES]`, the order of the differences, the messages and the exit statuses.
+- Reading the record and the older module's texts, and printing. That includes the rule on indents,
+  that other texts are accepted, that `flags` prints all that was found and in what order, the words
+  `[CHECK REFERENCES]`, the order of the differences, the messages and the exit statuses.
 - That each command replays every step in order, that `compare` gives both modules the same steps,
   and that `--each-step` compares after each one.
 - That words come through the store unchanged: that an amendment stores all of its texts, and that
@@ -299,5 +309,7 @@ src/model.tests has a plain model, which writes generated sessions in all six la
 all that `text`, `flags`, `compare` and `--each-step` print. Its translators swap references
 freely, and each current translation has to read as it was meant or have both warnings. Its
 delegates table amendments against any revision, and it predicts how each is converted or overtaken.
-They restore paragraphs too, and restoring them all has to read as if none had been reworded.
+They restore paragraphs too, and restoring them all has to read as if none had been reworded. A
+reference has to be flagged as taking in other text just if writing it afresh would change what it
+covers. A paragraph that replaces a struck one has to leave the numbers as they were, or be refused.
 src/main.tests also tries records with slips in them, and test/large.py runs the full-size treaty.
