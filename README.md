@@ -83,7 +83,7 @@ refused. A `#` later in a line is text, even if it's the first thing after a ste
   `insert paragraph` without `of` is refused if it comes straight after such a `strike paragraph`,
   with or without `of`, and names the number that the article had just before. Translations between
   the two make no difference, but any other step does. To replace the paragraph, enter the insertion
-  first. To strike the article, write `strike article`.
+  first, as the article's second paragraph. To strike the article, write `strike article`.
 
 ## Amendments to a revision
 Any amendment's heading can end with `of` and the name of a circulated revision. It's then entered in

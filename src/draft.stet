@@ -48,8 +48,9 @@ pub Refusal is Shown {
       :not_in_revision(number, name) => "paragraph {number} wasn't in {name}"
       :unchanged_since(number, name) =>
         "paragraph {number} hasn't been reworded or restored since {name}"
-      :only_paragraph(article) => "the last amendment struck the only paragraph of article {article}, and the article with it. "
-        + `Enter the insertion first, or write "strike article" if you mean to strike that`
+      :only_paragraph(article) => "the last amendment struck the only paragraph of article "
+        + "{article}, and the article with it: enter the insertion first, as paragraph "
+        + "{article}.2, or write \"strike article\" if you mean to strike that"
     }
   }
 }

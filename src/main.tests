@@ -945,7 +945,8 @@ test "a mistake in an amendment to a revision is never called overtaken" with sc
 
 fn only_paragraph(line: Int, article: Int) -> CommandResult {
   message = "the last amendment struck the only paragraph of article {article}, and the article "
-    + `with it. Enter the insertion first, or write "strike article" if you mean to strike that`
+    + "with it: enter the insertion first, as paragraph {article}.2, "
+    + `or write "strike article" if you mean to strike that`
   CommandResult { exit_code: 2, stderr: "amendments: line {line}: {message}\n" }
 }
 
@@ -965,6 +966,15 @@ test "an article's only paragraph can't be struck and then replaced" with scenar
       """
 
     expect run_on(command, record) == only_paragraph(9, 1)
+  })
+}
+
+test "an only paragraph is replaced if the insertion is entered as the refusal says"
+    with scenarios {
+  steps = "insert paragraph 1.2: New scope.\nstrike paragraph 1.1" + each("", " of Rev.1")
+  with_tool(() => {
+    expect run_on("text en", scope_and_duty + steps)
+      == printed(0, ["Article 1", "  1.1 New scope.", "", "Article 2", "  2.1 Duty."])
   })
 }
 
