@@ -14,14 +14,14 @@ import ./treaty { Row, Treaty }
 
 // Each pick is taken modulo the number of choices.
 pub type Move =
-  | insert_article(u8, Article)
-  | insert_paragraph(u8, u8, Cites)
-  | reword(u8, Cites)
+  | insert_article(u16, Article)
+  | insert_paragraph(u16, u16, Cites)
+  | reword(u16, Cites)
   | restore(revision: u8, paragraph: u8)  // or the next one that can be restored
-  | split(u8)
-  | merge(u8)
-  | strike_article(u8)
-  | strike_paragraph(u8)
+  | split(u16)
+  | merge(u16)
+  | strike_article(u16)
+  | strike_paragraph(u16)
   | circulate
   | table_against(revision: u8)  // amendments are in its numbers, until the next is circulated
   | translate(revision: u8, paragraph: u8, language: u8, swaps: Picks)
@@ -52,7 +52,7 @@ fn Paper.places(self) -> List<Place> {
   places
 }
 
-fn Paper.pick(self, pick: u8) -> Place { @places()[Int(pick) % @places().size] }
+fn Paper.pick(self, pick: u16) -> Place { @places()[Int(pick) % @places().size] }
 fn Paper.at(self, place: Place) -> Paragraph { @articles[place.article][place.index] }
 fn Place.number(self) -> Text { "{@article + 1}.{@index + 1}" }
 
@@ -148,10 +148,10 @@ fn Paper.standing(self, paragraphs: [Paragraph]) -> List<Place> {
   @places().filter(place => paragraphs.any(paragraph => paragraph.name == @at(place).name))
 }
 
-fn Paper.pick_for(self, place: Place) -> u8 { u8(@places().find(place) else panic("it stands")) }
+fn Paper.pick_for(self, place: Place) -> u16 { u16(@places().find(place) else panic("it stands")) }
 
-fn Paper.same_wording(self, paragraph: Paragraph) -> u8? {
-  u8(try @places().find_where(place => @at(place) == paragraph))
+fn Paper.same_wording(self, paragraph: Paragraph) -> u16? {
+  u16(try @places().find_where(place => @at(place) == paragraph))
 }
 
 fn Paper.holder(self, paragraphs: [Paragraph]) -> Int? {
@@ -183,19 +183,19 @@ fn Paper.converted(self, move: Move, then: Paper) -> Move? {
     :insert_article(pick, paragraphs) => {
       gap = Place { article: Int(pick) % (count + 1), index: 0 }
       starts = List.filled_by(@articles.size + 1, article => Place { article, index: 0 })
-      :insert_article(u8((try @latest_fit(then, gap, starts)).article), paragraphs)
+      :insert_article(u16((try @latest_fit(then, gap, starts)).article), paragraphs)
     }
     :insert_paragraph(pick, at, cites) => {
       own = then.articles[Int(pick) % count]
       gap = Place { article: Int(pick) % count, index: Int(at) % (own.size + 1) }
       article = (try (@standing(own[..gap.index]).last() else @standing(own).first())).article
       inside = List.filled_by(@articles[article].size + 1, index => Place { article, index })
-      :insert_paragraph(u8(article), u8((try @latest_fit(then, gap, inside)).index), cites)
+      :insert_paragraph(u16(article), u16((try @latest_fit(then, gap, inside)).index), cites)
     }
     :reword(pick, cites) => :reword(try @same_wording(then.at(then.pick(pick))), cites)
     :strike_paragraph(pick) => :strike_paragraph(try @same_wording(then.at(then.pick(pick))))
     :strike_article(pick) =>
-      :strike_article(u8(try @articles.find(then.articles[Int(pick) % count])))
+      :strike_article(u16(try @articles.find(then.articles[Int(pick) % count])))
     :split(pick) => {
       place = try @standing([then.at(then.pick(pick))]).first()
       if place.index == 0 { none } else { :split(@pick_for(place)) }
@@ -203,7 +203,7 @@ fn Paper.converted(self, move: Move, then: Paper) -> Move? {
     :merge(pick) => {
       first = Int(pick) % (count - 1)
       article = try @holder(then.articles[first])
-      if @holder(then.articles[first + 1]) == article + 1 { :merge(u8(article)) } else { none }
+      if @holder(then.articles[first + 1]) == article + 1 { :merge(u16(article)) } else { none }
     }
     :restore(_, _) => panic("Model.restore converts it")
     :circulate | :table_against(_) | :translate(_, _, _, _) => panic("it's no amendment")
@@ -912,6 +912,12 @@ test "an amendment to a revision is converted or overtaken just as the model pre
   check_conversions(
     session(:en, longer + since.first_items(each(0, 4, 12)) + [:table_against(1)] + tabled)
   )
+}
+
+test "the model converts an amendment whose place is past the 256th article" {
+  set_time_limit(120s)
+  tabled = List.filled(255, Move.insert_article(163, [[]]))
+  check_conversions(session(:en, longer + [:table_against(1)] + tabled))
 }
 
 test "of makes no difference straight after the circulation" (moves: List<Move>) {
