@@ -1,6 +1,6 @@
 // All that's known about the draft apart from its words, which are in the text store.
 import ./amendment { Amendment, Article, Restoration, Tabled, Translation, paragraph_count }
-import ./conversion { Overtaken }
+import ./placement { Overtaken }
 import ./language { Language }
 import ./outline { Outline, ParagraphId, one_number_each }
 import ./passage { Citation, Number, Ordinal, Passage }
@@ -488,8 +488,8 @@ spec fn Draft.has_followed(self, amendment: Amendment, before: Draft) -> Bool {
     }
 }
 
-// Whether the amendment outdated just the translations that it should.
-spec fn Draft.is_outdated_by(self, amendment: Amendment, before: Draft) -> Bool {
+// Whether the amendment outdated the translations of a paragraph that it reworded, and no others.
+spec fn Draft.outdates_just_the_reworded(self, amendment: Amendment, before: Draft) -> Bool {
   // It changes no text that's there, and every paragraph that it doesn't reword keeps its wording.
   // So their translations are as current as they were.
   before.wordings.size <= @wordings.size
@@ -521,7 +521,7 @@ spec fn Draft.is_amended_by(self, amendment: Amendment, before: Draft) -> Bool {
   opaque
   @is_renumbered_by(amendment, before)
     and @has_followed(amendment, before)
-    and @is_outdated_by(amendment, before)
+    and @outdates_just_the_reworded(amendment, before)
 }
 
 pub fn Draft.amend(edit self, amendment: Amendment) {
@@ -563,7 +563,7 @@ fn Draft.enact(
   claim succeeds and @outline == old outline
   claim @is_renumbered_by(amendment, old self)
   claim @has_followed(amendment, old self)
-  claim @is_outdated_by(amendment, old self)
+  claim @outdates_just_the_reworded(amendment, old self)
   claim every new in old new_wordings { @has_adopted(new) }
 
   change = Change.of(amendment, @outline)

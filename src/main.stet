@@ -3,7 +3,7 @@ import cli
 import io
 import system
 import ./comparison { DamagedText, Difference }
-import ./conversion { Overtaken }
+import ./placement { Overtaken }
 import ./draft { Refusal }
 import ./language { Language }
 import ./old_draft { OldDraft }

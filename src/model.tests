@@ -3,7 +3,7 @@
 // record.
 import ./amendment { Restoration, Tabled }
 import ./comparison
-import ./conversion { Overtaken }
+import ./placement { Overtaken }
 import ./draft { Draft, ReferenceId, Refusal, TextId }
 import ./language { Language }
 import ./old_draft { OldDraft }

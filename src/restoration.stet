@@ -69,7 +69,7 @@ pub fn Draft.text_to_restore(self, restoration: Restoration) -> TextId {
   if wording == then.wordings[paragraph] { fail Refusal.unchanged_since(number, name) }
 
   // This comes last, so that a mistake is never called overtaken.
-  _ = conversion.untouched(number, then, @outline, @wordings)
+  _ = placement.untouched(number, then, @outline, @wordings)
   TextId { paragraph, wording, language: @original }
 }
 

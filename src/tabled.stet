@@ -1,4 +1,5 @@
-// Making an amendment that was tabled against a circulated revision.
+// Making an amendment that was tabled against a circulated revision. placement.stet finds its place
+// in today's draft, and its references are brought up to date here.
 part of draft
 
 // The paragraphs that an amendment adds to a revision take the next identities after the
@@ -110,7 +111,7 @@ pub spec fn Draft.is_well_tabled(self, tabled: Tabled) -> Bool {
 
 pub spec fn Draft.has_overtaken(self, tabled: Tabled) -> Bool {
   @revisions.get(tabled.revision) is some(revision)
-    and conversion.is_overtaken(tabled.amendment, revision, @outline, @wordings)
+    and placement.is_overtaken(tabled.amendment, revision, @outline, @wordings)
 }
 
 // Whether each reference in the paragraph's present wording stems from the one that the passage has
@@ -145,7 +146,7 @@ pub fn Draft.amend_revision(edit self, tabled: Tabled) -> Amendment {
 
   // It acts at the place that it named, and does there what it would in today's numbers.
   claim if succeeds {
-    conversion.is_placed(
+    placement.is_placed(
       result,
       tabled.amendment,
       @revisions[tabled.revision],
@@ -182,7 +183,7 @@ pub fn Draft.amend_revision(edit self, tabled: Tabled) -> Amendment {
   // It's tried on the revision first, so that a mistake is never called overtaken.
   alone = renumbering.renumbered(revision.outline, amendment)
   written = NewWording.for_amendment(amendment, revision.outline, alone)
-  placed = conversion.placed(amendment, revision, @outline, @wordings)
+  placed = placement.placed(amendment, revision, @outline, @wordings)
 
   outline = renumbering.renumbered(@outline, placed)
   prove every id in @outline.order {

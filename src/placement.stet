@@ -1,5 +1,5 @@
-// Finds the place in today's draft that an amendment named in a circulated revision. The code comes
-// first, and then the terms of its claims.
+// Finds the place in today's draft that an amendment named in a circulated revision, or what has
+// overtaken it. The code comes first, and then the terms of its claims.
 import ./amendment { Amendment, LaterArticle }
 import ./draft { Revision }
 import ./outline { Outline, ParagraphId, one_article_each, one_number_each }
