@@ -1,4 +1,5 @@
-// All that's known about the draft apart from its words, which are in the text store.
+// All that's known about the draft apart from its words, which are in the text store. This file has
+// the data and the ways to read it, and each kind of step that changes it has a part of its own.
 import ./amendment { Amendment, Article, Restoration, Tabled, Translation, paragraph_count }
 import ./placement { Overtaken }
 import ./language { Language }
@@ -7,7 +8,7 @@ import ./passage { Citation, Number, Ordinal, Passage }
 import ./reference { Change, Flaw, Target }
 import ./renumbering
 
-part restoration, revisions, tabled
+part amending, restoration, revisions, tabled, translations, wordings
 
 // One wording of one paragraph, in one language. A paragraph's wordings are counted from 1.
 pub data TextId { paragraph: ParagraphId, wording: Size, language: Language }
@@ -206,19 +207,6 @@ pub spec fn Draft.reads_as(self, text: TextId, cited: [Citation], outline: Outli
     and every at, id in filed.references { @targets[id].reads_as(cited[at], outline) }
 }
 
-// Whether the paragraph's present wording refers to just what the passage cites, in its order.
-pub spec fn Draft.is_worded_as(self, paragraph: ParagraphId, passage: Passage) -> Bool {
-  opaque
-  paragraph < @wordings.size
-    and @texts.get(TextId { paragraph, wording: @wordings[paragraph], language: @original })
-      is some(filed)
-    and filed.references.size == passage.citations.size
-    and every at, id in filed.references {
-      @targets[id].means(passage.citations[at], @outline)
-        and @targets[id].reads_as(passage.citations[at], @outline)
-    }
-}
-
 // Returns how a text's references read now.
 pub fn Draft.citations(self, text: TextId) -> List<Citation> {
   claim @reads_as(text, result, @outline)
@@ -235,353 +223,4 @@ pub fn Draft.flaws(self, paragraph: ParagraphId) -> List<List<Flaw>> {
     and every at, id in filed.references { result[at] == @targets[id].flaws(@outline) }
 
   @texts[@present(paragraph, @original)].references.map(id => @targets[id].flaws(@outline))
-}
-
-data NewWording { paragraph: ParagraphId, targets: List<Target> }
-
-spec fn NewWording.means(self, passage: Passage, outline: Outline) -> Bool {
-  @targets.size == passage.citations.size and every at, target in @targets {
-    target.means(passage.citations[at], outline) and target.reads_as(passage.citations[at], outline)
-  }
-}
-
-fn NewWording.of(number: Number, passage: Passage, outline: Outline) -> NewWording {
-  claim succeeds
-    == (outline.has(number)
-      and every cited in passage.citations { reference.exists(cited, outline) })
-  claim if succeeds { result.means(passage, outline) }
-  claim if succeeds {
-    outline.names(number, result.paragraph)
-      and every target in result.targets { target.fits(outline) }
-  }
-
-  paragraph = outline.paragraph(number)
-  var targets = List<Target>()
-  for citation in passage.citations {
-    target = Target.of(citation, outline) catch _ {
-      fail Refusal.unknown_reference(number, citation)
-    }
-
-    targets.push(target)
-  }
-
-  NewWording { paragraph, targets }
-}
-
-fn NewWording.all_of(texts: [(Number, Passage)], outline: Outline) -> List<NewWording> {
-  claim succeeds == every (number, passage) in texts {
-    outline.has(number) and every cited in passage.citations { reference.exists(cited, outline) }
-  }
-
-  claim if succeeds {
-    result.size == texts.size and every at, (number, passage) in texts {
-      outline.names(number, result[at].paragraph) and result[at].means(passage, outline)
-    }
-  }
-
-  claim if succeeds {
-    every new in result, target in new.targets { target.fits(outline) }
-  }
-
-  var wordings = List<NewWording>()
-  for (number, passage) in texts { wordings.push(NewWording.of(number, passage, outline)) }
-  wordings
-}
-
-// Whether each wording is of a paragraph of its own, which is the one that's reworded or a new one.
-spec fn are_wordings_for(
-  wordings: [NewWording],
-  amendment: Amendment,
-  before: Outline,
-  after: Outline,
-) -> Bool {
-  (every new in wordings, target in new.targets { target.fits(after) })
-    and (every i, a in wordings, j, b in wordings { i == j or a.paragraph != b.paragraph })
-    and if amendment is :reword(number, _) {
-      wordings.size >= 1 and every new in wordings { after.names(number, new.paragraph) }
-    } else {
-      every new in wordings { new.paragraph >= before.issued }
-    }
-}
-
-// Returns the wordings that the amendment brings, read in the outline that it leads to.
-fn NewWording.for_amendment(
-  amendment: Amendment,
-  before: Outline,
-  after: Outline,
-) -> List<NewWording> {
-  proved require renumbering.is_renumbered(amendment, before, after)
-  proved require amendment is :reword(_, _) or renumbering.has_place(amendment, before)
-
-  claim succeeds == renumbering.is_valid(amendment, before)
-  claim if succeeds { are_wordings_for(result, amendment, before, after) }
-  claim if succeeds {
-    every number: Number {
-      if amendment.text_for(number) is some(passage) {
-        any new in result {
-          after.names(number, new.paragraph) and new.means(passage, after)
-        }
-      }
-    }
-  }
-
-  texts = amendment.new_texts()
-  prove every (number, passage) in texts {
-    if renumbering.has_place(amendment, before) {
-      after.has(number) and every cited in passage.citations {
-        reference.exists(cited, after) == renumbering.can_cite(amendment, before, cited)
-      }
-    }
-  } by {
-    renumbering.has_room_for_texts(amendment, before, after, number)
-  }
-
-  wordings = NewWording.all_of(texts, after)
-
-  // Each text has its own number, and so its own paragraph.
-  prove every i, a in wordings, j, b in wordings {
-    if a.paragraph == b.paragraph { i == j }
-  } by {
-    one_number_each(after, texts[i].0, texts[j].0, a.paragraph)
-  }
-
-  // Otherwise only new paragraphs are worded, so no translation is outdated.
-  prove if amendment is not :reword(_, _) {
-    every new in wordings { new.paragraph >= before.issued }
-  } by {
-    // The prover doesn't need this, but it says why.
-    renumbering.words_only_new_paragraphs(amendment, before, after)
-  }
-
-  wordings
-}
-
-fn follow_all(edit targets: List<Target>, change: Change?, before: Outline, after: Outline) {
-  proved require reference.accounts_for(change, before, after)
-  proved require after.revives_nothing_of(before), after.struck_count() >= before.struck_count()
-  proved require if change is some(:struck(_, _)) { after.struck_count() > before.struck_count() }
-  proved require if change is some(:added(new, neighbour)) {
-    before.issued <= new < after.issued and before.order.has(neighbour)
-  }
-
-  proved require every target in targets { target.fits(before) }
-
-  claim targets.size == old targets.size and every target in targets { target.fits(after) }
-  claim every id, target in old targets { targets[id].keeps_mark_of(target, before) }
-  claim every id, target in old targets {
-    targets[id].continues(target, before)
-      and targets[id].is_marked() == (target.is_marked() or target.loses_article(before, after))
-      and if target.is_deleted(before) { targets[id].is_deleted(after) }
-  }
-
-  claim every id, target in old targets, new in before.issued..after.issued {
-    targets[id].covers(new)
-      == (change is some(:added(added, neighbour)) and added == new and target.covers(neighbour))
-  }
-
-  prove every target in targets {
-    target.loses_article(before, after)
-      == (change is some(:struck(gone, left))
-        and (any id in gone { target.covers(id) })
-        and not any id in left { target.covers(id) })
-  } by {
-    reference.loss_shows_in_change(target, change, before, after)
-  }
-
-  made = change else return
-  for edit target in targets { target.follow(made, after) }
-}
-
-fn Draft.adopt(edit self, take new: NewWording) {
-  proved require every target in new.targets { target.fits(@outline) }
-
-  claim @outline == old @outline and @targets == old @targets + new.targets
-  claim new.paragraph < @wordings.size
-    and @wordings == (old @wordings).with_item_at(new.paragraph, old @wordings[new.paragraph] + 1)
-  claim every text: TextId {
-    if text == @present(new.paragraph, @original) {
-      @texts.get(text) is some(filed)
-        and filed.references.size == new.targets.size
-        and every at, id in filed.references { id == old @targets.size + at }
-    } else {
-      @texts.get(text) == (old @texts).get(text)
-    }
-  }
-
-  claim every language: Language {
-    @is_current(new.paragraph, language) == (language == @original)
-  }
-
-  claim every _, revision in @revisions {
-    revision.wordings.get(new.paragraph) != @wordings[new.paragraph]
-  }
-
-  @wordings[new.paragraph] += 1
-  @texts[@present(new.paragraph, @original)] = Filed {
-    references: List.filled_by(new.targets.size, at => @targets.size + at),
-    made_from: none,
-  }
-
-  @targets.append(new.targets)
-}
-
-// Whether this is its paragraph's present wording.
-spec fn Draft.has_adopted(self, new: NewWording) -> Bool {
-  new.paragraph < @wordings.size
-    and @texts.get(TextId {
-      paragraph: new.paragraph,
-      wording: @wordings[new.paragraph],
-      language: @original,
-    }) is some(filed)
-    and filed.references.size == new.targets.size
-    and every at, id in filed.references { @targets[id] == new.targets[at] }
-}
-
-fn Draft.adopt_all(edit self, take wordings: List<NewWording>) {
-  proved require every new in wordings, target in new.targets { target.fits(@outline) }
-  proved require every i, a in wordings, j, b in wordings { i == j or a.paragraph != b.paragraph }
-
-  claim every new in old wordings { @has_adopted(new) }
-  claim @outline == old @outline and (old @targets).is_prefix_of(@targets)
-  claim every text, filed in old @texts { @texts.get(text) == filed }
-  claim every text, _ in @texts { text.language == @original or (old @texts).has(text) }
-  claim every id, wording in old @wordings {
-    @wordings[id] == wording or any new in old wordings { new.paragraph == id }
-  }
-
-  claim every text, _ in @texts {
-    (old @texts).has(text) or text.wording > (old @wordings)[text.paragraph]
-  }
-
-  claim every new in old wordings { @wordings[new.paragraph] > (old @wordings)[new.paragraph] }
-
-  for new in take wordings { @adopt(new) }
-}
-
-// Whether the amendment acted on just the place that it names, and reordered nothing.
-spec fn Draft.is_renumbered_by(self, amendment: Amendment, before: Draft) -> Bool {
-  renumbering.is_renumbered(amendment, before.outline, @outline)
-    and renumbering.keeps_order(before.outline, @outline)
-    // Only striking out removes a paragraph, and just one that it names.
-    and (every number: Number, id: ParagraphId {
-      if before.outline.names(number, id) {
-        @outline.order.has(id) != amendment.strikes_out(number)
-      }
-    })
-    and if not amendment.strikes() { @outline.keeps_all_of(before.outline) }
-}
-
-// Whether the references that were there have followed the amendment.
-spec fn Draft.has_followed(self, amendment: Amendment, before: Draft) -> Bool {
-  // One is marked just when striking out takes one of its articles.
-  before.targets.size <= @targets.size
-    and (every id, target in before.targets {
-      @targets[id].is_marked()
-        == (target.is_marked() or target.loses_article(before.outline, @outline))
-    })
-    // It takes in just an inserted paragraph whose neighbour it covers.
-    and every id, target in before.targets, new in before.outline.issued..@outline.issued {
-      @targets[id].covers(new)
-        == (amendment is :insert_paragraph(number, _)
-          and @outline.neighbour(number) is some(neighbour)
-          and target.covers(neighbour))
-    }
-}
-
-// Whether the amendment outdated the translations of a paragraph that it reworded, and no others.
-spec fn Draft.outdates_just_the_reworded(self, amendment: Amendment, before: Draft) -> Bool {
-  // It changes no text that's there, and every paragraph that it doesn't reword keeps its wording.
-  // So their translations are as current as they were.
-  before.wordings.size <= @wordings.size
-    and (every text, filed in before.texts { @texts.get(text) == filed })
-    and (every text, _ in @texts { text.language == @original or before.texts.has(text) })
-    and (every id, wording in before.wordings {
-      (amendment is :reword(number, _) and @outline.names(number, id))
-        or (@wordings[id] == wording and every language: Language {
-          @is_current(id, language) == before.is_current(id, language)
-        })
-    })
-    // No amendment makes a translation current.
-    and (every id: ParagraphId, language: Language {
-      if language != @original and @is_current(id, language) { before.is_current(id, language) }
-    })
-    // A rewording outdates all of the paragraph's translations, and every revision so far.
-    and if amendment is :reword(number, _) {
-      every id: ParagraphId {
-        if @outline.names(number, id) {
-          (every language: Language { @is_current(id, language) == (language == @original) })
-            and every _, revision in @revisions { revision.wordings.get(id) != @wordings[id] }
-        }
-      }
-    }
-}
-
-// All that an amendment does to what was there, however it was entered.
-spec fn Draft.is_amended_by(self, amendment: Amendment, before: Draft) -> Bool {
-  opaque
-  @is_renumbered_by(amendment, before)
-    and @has_followed(amendment, before)
-    and @outdates_just_the_reworded(amendment, before)
-}
-
-pub fn Draft.amend(edit self, amendment: Amendment) {
-  claim succeeds == renumbering.is_valid(amendment, old @outline)
-  claim if fails { identical(self, old self) }
-  claim if succeeds { @is_amended_by(amendment, old self) }
-
-  // Each new wording has the references that were written, one for one and in order.
-  claim if succeeds {
-    every number: Number {
-      if amendment.text_for(number) is some(passage) {
-        @outline.paragraph_at(number) is some(id) and @is_worded_as(id, passage)
-      }
-    }
-  }
-
-  // Everything that can be refused comes before the first change.
-  outline = renumbering.renumbered(@outline, amendment)
-  @enact(amendment, outline, NewWording.for_amendment(amendment, @outline, outline))
-}
-
-// Makes an amendment that has been accepted, given the outline and the wordings that it leads to.
-fn Draft.enact(
-  edit self,
-  amendment: Amendment,
-  take outline: Outline,
-  take new_wordings: List<NewWording>,
-) {
-  proved require renumbering.has_place(amendment, @outline)
-  proved require renumbering.leads_to(amendment, @outline, outline)
-  proved require renumbering.is_its_change(
-    Change.of(amendment, @outline),
-    amendment,
-    @outline,
-    outline,
-  )
-  proved require are_wordings_for(new_wordings, amendment, @outline, outline)
-
-  claim succeeds and @outline == old outline
-  claim @is_renumbered_by(amendment, old self)
-  claim @has_followed(amendment, old self)
-  claim @outdates_just_the_reworded(amendment, old self)
-  claim every new in old new_wordings { @has_adopted(new) }
-
-  change = Change.of(amendment, @outline)
-
-  // Earlier wordings follow too, since their translations may be shown or still be on the way.
-  follow_all(edit @targets, change, @outline, outline)
-  prove every _, revision in @revisions, id, target in old @targets {
-    @targets[id].reads_like(target, revision.outline)
-  } by {
-    reference.past_readings_stay(target, @targets[id], revision.outline, @outline)
-  }
-
-  if change is some(made) { @changes.push(made) }
-  @wordings.grow_to(outline.issued, 0)
-  @outline = outline
-  @adopt_all(new_wordings)
-
-  prove if amendment is :reword(number, _) {
-    @outline.names(number, (old new_wordings)[0].paragraph) and @has_adopted((old new_wordings)[0])
-  }
 }
