@@ -124,9 +124,7 @@ pub spec fn Draft.is_worded_from(
   revision: Outline,
 ) -> Bool {
   opaque
-  paragraph < @wordings.size
-    and @texts.get(TextId { paragraph, wording: @wordings[paragraph], language: @original })
-      is some(filed)
+  @present_original(paragraph) is some(filed)
     and filed.references.size == passage.citations.size
     and every at, id in filed.references {
       any written: Target {

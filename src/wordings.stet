@@ -52,12 +52,15 @@ fn NewWording.all_of(texts: [(Number, Passage)], outline: Outline) -> List<NewWo
   wordings
 }
 
+// The original's text of the paragraph's present wording, or none if it has no wording yet.
+spec fn Draft.present_original(self, paragraph: ParagraphId) -> Filed? {
+  @texts.get(TextId { paragraph, wording: try @wordings.get(paragraph), language: @original })
+}
+
 // Whether the paragraph's present wording refers to just what the passage cites, in its order.
 pub spec fn Draft.is_worded_as(self, paragraph: ParagraphId, passage: Passage) -> Bool {
   opaque
-  paragraph < @wordings.size
-    and @texts.get(TextId { paragraph, wording: @wordings[paragraph], language: @original })
-      is some(filed)
+  @present_original(paragraph) is some(filed)
     and filed.references.size == passage.citations.size
     and every at, id in filed.references {
       @targets[id].means(passage.citations[at], @outline)
@@ -100,12 +103,7 @@ fn Draft.adopt(edit self, take new: NewWording) {
 
 // Whether this is its paragraph's present wording.
 spec fn Draft.has_adopted(self, new: NewWording) -> Bool {
-  new.paragraph < @wordings.size
-    and @texts.get(TextId {
-      paragraph: new.paragraph,
-      wording: @wordings[new.paragraph],
-      language: @original,
-    }) is some(filed)
+  @present_original(new.paragraph) is some(filed)
     and filed.references.size == new.targets.size
     and every at, id in filed.references { @targets[id] == new.targets[at] }
 }
