@@ -163,16 +163,44 @@ spec fn Draft.outdates_just_the_reworded(self, amendment: Amendment, before: Dra
     }
 }
 
+// Whether `vacated` is set just if the amendment struck an article's only paragraph.
+spec fn Draft.is_vacated_just_by(self, amendment: Amendment, before: Draft) -> Bool {
+  @vacated == match amendment {
+    :strike_paragraph(number) if before.outline.size_of(number.article) == 1 => number.article
+    else => none
+  }
+}
+
 // All that an amendment does to what was there, however it was entered.
 spec fn Draft.is_amended_by(self, amendment: Amendment, before: Draft) -> Bool {
   opaque
   @is_renumbered_by(amendment, before)
     and @has_followed(amendment, before)
     and @outdates_just_the_reworded(amendment, before)
+    and @is_vacated_just_by(amendment, before)
+}
+
+pub spec fn Draft.can_amend(self, amendment: Amendment) -> Bool {
+  renumbering.is_valid(amendment, @outline)
+    and not (amendment is :insert_paragraph(number, _) and @vacated == number.article)
+}
+
+// The article that goes because the amendment strikes its only paragraph.
+fn vacated_by(amendment: Amendment, before: Outline) -> Ordinal? {
+  :strike_paragraph(number) = amendment else return none
+  if before.has(Number { ..number, paragraph: 2 }) { none } else { number.article }
+}
+
+// That article's number has passed to the next, so a paragraph that was meant to replace the struck
+// one would land there.
+fn Draft.refuse_vacated(self, amendment: Amendment) {
+  if amendment is :insert_paragraph(number, _) and @vacated == number.article {
+    fail Refusal.only_paragraph(number.article)
+  }
 }
 
 pub fn Draft.amend(edit self, amendment: Amendment) {
-  claim succeeds == renumbering.is_valid(amendment, old @outline)
+  claim succeeds == (old self).can_amend(amendment)
   claim if fails { identical(self, old self) }
   claim if succeeds { @is_amended_by(amendment, old self) }
 
@@ -186,6 +214,7 @@ pub fn Draft.amend(edit self, amendment: Amendment) {
   }
 
   // Everything that can be refused comes before the first change.
+  @refuse_vacated(amendment)
   outline = renumbering.renumbered(@outline, amendment)
   @enact(amendment, outline, NewWording.for_amendment(amendment, @outline, outline))
 }
@@ -211,6 +240,7 @@ fn Draft.enact(
   claim @is_renumbered_by(amendment, old self)
   claim @has_followed(amendment, old self)
   claim @outdates_just_the_reworded(amendment, old self)
+  claim @is_vacated_just_by(amendment, old self)
   claim every new in old new_wordings { @has_adopted(new) }
 
   change = Change.of(amendment, @outline)
@@ -224,6 +254,7 @@ fn Draft.enact(
   }
 
   if change is some(made) { @changes.push(made) }
+  @vacated = vacated_by(amendment, @outline)
   @wordings.grow_to(outline.issued, 0)
   @outline = outline
   @adopt_all(new_wordings)

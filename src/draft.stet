@@ -64,6 +64,9 @@ pub type Draft {
   pub readonly targets: List<Target> = [],  // what each reference refers to, by its identity
   pub readonly revisions: Map<Text, Revision> = Map(),
   pub readonly changes: List<Change> = [],  // all that references have had to follow, in order
+  // The number that an article had, if the last step took it away by striking its only paragraph.
+  // Translations don't count as steps here.
+  pub readonly vacated: Ordinal? = none,
 }
   claim @wordings.size == @outline.issued
   claim every target in @targets { target.fits(@outline) }

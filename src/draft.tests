@@ -187,6 +187,18 @@ test "a translation that doesn't fit its revision is refused" {
   expect draft.receive(english) fails :into_original
 }
 
+test "a paragraph can't go in an article that has just gone with its only one" {
+  var draft = sample()
+  draft.circulate("A")
+  draft.amend(:strike_paragraph(at(1, 1)))
+  _ = draft.french("A", at(2, 1), "premier")
+  expect draft.circulate("A") fails :revision_exists(_)
+  expect draft.amend(:insert_paragraph(at(1, 1), text("new"))) fails :only_paragraph(1)
+
+  draft.circulate("B")
+  expect draft.amend(:insert_paragraph(at(1, 1), text("new"))) succeeds
+}
+
 // The sample with a third article, circulated as A.
 fn circulated() -> Draft {
   var draft = sample()
@@ -304,4 +316,12 @@ test "a restoration revives no translation, however late it arrives, and needs a
   draft.circulate("C")
   fresh = draft.french("C", at(1, 1), `{2.2} {2.1}`)
   expect draft.standing(0, :fr) == :current(fresh)
+}
+
+test "a restoration parts the strike of an only paragraph from an insertion" {
+  var draft = circulated()
+  draft.amend(:reword(at(3, 1), text("changed")))
+  draft.amend(:strike_paragraph(at(1, 1)))
+  draft.restore_from("A", at(2, 1))
+  expect draft.amend(:insert_paragraph(at(1, 1), text("new"))) succeeds
 }

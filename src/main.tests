@@ -978,7 +978,7 @@ test "an only paragraph is replaced if the insertion is entered as the refusal s
   })
 }
 
-test "the lost article goes by its number just before the strike, even if it was the last"
+test "the vacated article goes by its number just before the strike, even if it was the last"
     with scenarios {
   with_tool(() => {
     struck = scope_and_duty + "insert article 1\n  Terms.\nstrike paragraph 2.1 of Rev.1\n"

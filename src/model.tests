@@ -228,7 +228,7 @@ data Model {
   circulated_at: List<Int> = [],               // where in `layouts` each revision is
   carried: Map<Int, List<Reference>> = Map(),  // for the wordings of an amendment to a revision
   clashes: List<Clash> = [],
-  emptied: Int? = none,  // where an article was, if it has just gone with its only paragraph
+  vacated: Int? = none,  // where an article was, if it has just gone with its only paragraph
 }
 
 fn Model.issue(edit self) -> Int {
@@ -410,7 +410,7 @@ fn Model.enter(edit self, move: Move) -> (Text, Text)? {
     return none
   }
 
-  if move is :insert_paragraph(pick, index, _) and @against is none and @emptied is some(article) {
+  if move is :insert_paragraph(pick, index, _) and @against is none and @vacated is some(article) {
     if @paper.articles.is_empty() or Int(pick) % @paper.articles.size == article {
       step = "insert paragraph {article + 1}.{index % 3 + 1}: a"
       @clashes.push(Clash { after: @layouts.size, step, is_mistake: true })
@@ -578,8 +578,8 @@ fn history(original: Language, moves: [Move]) -> List<Model> {
 
     if move is not :translate(_, _, _, _) {
       before = model.layouts[model.layouts.size - 1].articles
-      is_emptied = move is :strike_paragraph(_) and model.paper.articles.size < before.size
-      model.emptied = if is_emptied {
+      is_vacated = move is :strike_paragraph(_) and model.paper.articles.size < before.size
+      model.vacated = if is_vacated {
         before.find_where(had => not model.paper.articles.has(had))
       } else {
         none

@@ -99,5 +99,6 @@ pub fn Draft.restore(edit self, earlier: TextId) -> Number {
   // those can't cite just one part of a merged article.
   targets = @texts[earlier].references.map(id => @targets[id])
   @adopt(NewWording { paragraph: earlier.paragraph, targets })
+  @vacated = none
   number
 }

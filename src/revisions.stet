@@ -13,7 +13,8 @@ fn Draft.as_revision(self) -> Revision {
 
 pub fn Draft.circulate(edit self, name: Str) {
   claim succeeds == not (old @revisions).has(name)
-  claim identical(self, Draft { ..old self, revisions: @revisions })
+  claim identical(self, Draft { ..old self, revisions: @revisions, vacated: @vacated })
+  claim @vacated == if succeeds { none } else { old @vacated }
   claim if succeeds {
     @revisions.get(name) == Revision {
       outline: @outline,
@@ -25,4 +26,5 @@ pub fn Draft.circulate(edit self, name: Str) {
 
   if @revisions.has(name) { fail Refusal.revision_exists(name) }
   @revisions[name] = @as_revision()
+  @vacated = none
 }

@@ -1,21 +1,14 @@
 // The new way of keeping the draft. The words stay in the older module's text store, under keys
 // that never change, and the numbers, references and flags all come from the Draft.
 import ./amendment { Amendment }
-import ./draft { Draft, Refusal, TextId }
+import ./draft { Draft, TextId }
 import ./language { Language }
 import ./outline { ParagraphId }
-import ./passage { Number, Ordinal, Passage }
+import ./passage { Number, Passage }
 import ./record { Event }
-import ./renumbering
 import ./text_store { TextStore }
 
-pub type Treaty {
-  pub readonly draft: Draft,
-  store: TextStore,
-  // The number that an article had, if the last step took it away by striking its only paragraph.
-  // Translations don't count as steps here.
-  pub readonly lost_article: Ordinal? = none,
-}
+pub type Treaty { pub readonly draft: Draft, store: TextStore }
 
 pub type Content = current(Passage) | outdated(Passage) | missing
 
@@ -33,7 +26,7 @@ pub data Row { id: ParagraphId, number: Number, content: Content, is_in_doubt: B
 pub data LostText { language: Language, key: Text }
 
 pub fn Treaty.new(original: Language) -> Treaty {
-  claim result.draft.original == original and result.lost_article is none
+  claim result.draft.original == original and result.draft.vacated is none
 
   Treaty { draft: Draft.new(original), store: TextStore.open() }
 }
@@ -93,32 +86,16 @@ spec fn is_brought_by(amendment: Amendment, text: TextId, passage: Passage, draf
     }
 }
 
-// Whether the step puts a paragraph in the article that has just gone, whose number is now the next
-// article's.
-spec fn Treaty.is_to_lost_article(self, event: Event) -> Bool {
-  event is :amend(:insert_paragraph(number, _)) and @lost_article == number.article
-}
-
 // Takes the step, and returns it. An amendment to a revision is returned in today's numbers, and a
 // restoration as a rewording.
 pub fn Treaty.apply(edit self, event: Event) -> Event {
   claim (succeeds or fails LostText(_)) == match event {
-    :amend(amendment) => renumbering.is_valid(amendment, old @draft.outline)
-      and not (old self).is_to_lost_article(event)
+    :amend(amendment) => (old @draft).can_amend(amendment)
     :amend_revision(tabled) =>
       (old @draft).is_well_tabled(tabled) and not (old @draft).has_overtaken(tabled)
     :restore(restoration) => (old @draft).can_restore(restoration)
     :circulate(name) => not (old @draft.revisions).has(name)
     :receive(translation) => (old @draft).can_receive(translation)
-  }
-
-  claim if succeeds {
-    @lost_article == match result {
-      :amend(:strike_paragraph(number)) if (old @draft.outline).size_of(number.article) == 1 =>
-        number.article
-      :receive(_) => old @lost_article
-      else => none
-    }
   }
 
   // Only a restoration needs anything from the store.
@@ -130,7 +107,7 @@ pub fn Treaty.apply(edit self, event: Event) -> Event {
       + Draft.text_to_restore.calls.size
       + Draft.circulate.calls.size
       + Draft.receive.calls.size
-    == if (old self).is_to_lost_article(event) { 0 } else { 1 }
+    == 1
   claim before Draft.amend(_, amendment) { event == :amend(amendment) }
   claim before Draft.amend_revision(_, tabled) { event == :amend_revision(tabled) }
   claim before Draft.text_to_restore(_, restoration) { event == :restore(restoration) }
@@ -155,7 +132,6 @@ pub fn Treaty.apply(edit self, event: Event) -> Event {
   claim every Draft.circulate(draft, _) returned _ { identical(draft, @draft) }
   claim every Draft.receive(draft, _) returned _ { identical(draft, @draft) }
   claim if fails { identical(@draft, old @draft) and Treaty.save never called }
-  claim if fails { @lost_article == old @lost_article }
 
   claim if succeeds {
     if event is :amend_revision(_) {
@@ -194,12 +170,7 @@ pub fn Treaty.apply(edit self, event: Event) -> Event {
   // And a restored paragraph would have no words at all.
   claim if succeeds and event is :restore(_) { Treaty.save called }
 
-  if event is :amend(:insert_paragraph(number, _)) and @lost_article == number.article {
-    fail Refusal.only_paragraph(number.article)
-  }
-
-  article_count = @draft.outline.sizes.size
-  taken: Event = match event {
+  match event {
     :amend(amendment) => {
       @draft.amend(amendment)
       @save_texts(amendment)
@@ -227,14 +198,6 @@ pub fn Treaty.apply(edit self, event: Event) -> Event {
       event
     }
   }
-
-  @lost_article = match taken {
-    :amend(:strike_paragraph(number)) if @draft.outline.sizes.size < article_count => number.article
-    :receive(_) => @lost_article
-    else => none
-  }
-
-  taken
 }
 
 // Whether the row has the references of the latest text in that language, as they read now.
