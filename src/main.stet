@@ -8,9 +8,9 @@ import ./draft { Refusal }
 import ./language { Language }
 import ./old_draft { OldDraft }
 import ./outline { Misplaced }
-import ./record { BadLine, Event, Record, Step }
+import ./record { BadLine, Record, Step }
 import ./report
-import ./treaty { LostText, Treaty }
+import ./treaty { Converted, LostText, Treaty }
 
 // Follows a treaty's six parallel texts through the amendments in a record.
 type Command =
@@ -27,7 +27,7 @@ CompareOptions is cli.Cli { each_step as "--each-step" }
 
 fn read_record(file: cli.File) -> Record { Record.parse(io.read_text(file.path())) }
 
-fn apply(edit amended: Treaty, step: Step) -> Event {
+fn apply(edit amended: Treaty, step: Step) -> Converted {
   amended.apply(step.event) catch e {
     message = match e {
       Misplaced(reason) => "{reason}"

@@ -5,6 +5,7 @@ import ./amendment { Restoration, Tabled }
 import ./comparison
 import ./placement { Overtaken }
 import ./draft { Draft, ReferenceId, Refusal, TextId }
+import ./helpers { plain_steps }
 import ./language { Language }
 import ./old_draft { OldDraft }
 import ./passage { Citation }
@@ -683,10 +684,10 @@ pub data Prediction { record: Text, at_end: Text, at_each_step: Text }
 pub fn predict_comparison(original: Language, moves: [Move]) -> Prediction {
   whole = session(original, moves)
   record = whole.lines.join("\n")
-  steps = Record.parse(whole.converted.join("\n")).steps
+  steps = plain_steps(whole.converted.join("\n"))
   var older = OldDraft.open(original.name), listed = List<Listed>(), at_each_step = ""
   for at, model in history(original, moves) {
-    older.apply(steps[at].event)
+    older.apply(steps[at])
     known = listed.map(found => found.subject)
     listed = model.differences(older)
 
@@ -885,7 +886,7 @@ const longer: List<Move> = [
 ]
 
 fn check_conversions(model: Model) {
-  converted = events(model.converted)
+  converted = plain_steps(model.converted.join("\n"))
   var treaty = Treaty.new(:en)
   for at, event in events(model.lines) {
     expect treaty.apply(event) == converted[at]
@@ -927,7 +928,8 @@ test "of makes no difference straight after the circulation" (moves: List<Move>)
     made = plain.apply(event)
     if event is :amend(amendment) {
       _ = tabled.apply(:circulate("Just now {at}"))
-      expect tabled.apply(:amend_revision(Tabled { revision: "Just now {at}", amendment })) == event
+      expect tabled.apply(:amend_revision(Tabled { revision: "Just now {at}", amendment }))
+        == :amend(amendment)
     } else {
       expect tabled.apply(event) == made
     }

@@ -1,6 +1,6 @@
 // The older module's own numbering, references and flags. old_draft.py answers the port.
 import ./passage { Number, Ordinal }
-import ./record { Event }
+import ./treaty { Converted }
 
 pub data OldText { number: Number, text: Text, is_outdated: Bool }
 
@@ -19,9 +19,9 @@ pub port OldDrafts {
   OldDraft.texts(self, language: Str) readonly -> List<OldText>
 }
 
-// The older module checks nothing, so give it only events that the Treaty has returned.
-pub fn OldDraft.apply(edit self, event: Event) {
-  match event {
+// The older module checks nothing, so give it only steps that the Treaty has returned.
+pub fn OldDraft.apply(edit self, step: Converted) {
+  match step {
     :amend(:insert_articles(first, articles)) =>
       @insert_articles(first, articles.map(article => article.map(passage => "{passage}")))
     :amend(:insert_paragraph(number, passage)) => @insert_paragraph(number, "{passage}")
@@ -30,7 +30,6 @@ pub fn OldDraft.apply(edit self, event: Event) {
     :amend(:merge(article)) => @merge(article)
     :amend(:strike_article(article)) => @strike_article(article)
     :amend(:strike_paragraph(number)) => @strike_paragraph(number)
-    :amend_revision(_) | :restore(_) => panic("the Treaty has converted it to a plain amendment")
 
     // It knows nothing of revisions, so a translation goes under the number that it bears.
     :circulate(_) => {}

@@ -1,5 +1,5 @@
 // These tests call the real Python. They pin down what it gets wrong as well as what it gets right.
-import ./record { Record }
+import ./helpers { plain_steps }
 
 const opening = """
   draft in en
@@ -18,7 +18,7 @@ const opening = """
 // Lists a language's texts after these steps, with a star on those that are outdated.
 fn after(steps: Str, language: Str) -> Text {
   var draft = OldDraft.open("en")
-  for step in Record.parse("{opening}\n{steps}").steps { draft.apply(step.event) }
+  for step in plain_steps("{opening}\n{steps}") { draft.apply(step) }
   draft.texts(language)
     .map(text => "{text.number}{if text.is_outdated { "*" } else { "" }} {text.text}")
     .join("; ")

@@ -1,6 +1,6 @@
 // The new way of keeping the draft. The words stay in the older module's text store, under keys
 // that never change, and the numbers, references and flags all come from the Draft.
-import ./amendment { Amendment }
+import ./amendment { Amendment, Translation }
 import ./draft { Draft, TextId }
 import ./language { Language }
 import ./outline { ParagraphId }
@@ -86,9 +86,12 @@ spec fn is_brought_by(amendment: Amendment, text: TextId, passage: Passage, draf
     }
 }
 
-// Takes the step, and returns it. An amendment to a revision is returned in today's numbers, and a
-// restoration as a rewording.
-pub fn Treaty.apply(edit self, event: Event) -> Event {
+// A step as it was taken. An amendment to a revision is in today's numbers, and a restoration is a
+// rewording.
+pub type Converted = amend(Amendment) | circulate(Text) | receive(Translation)
+
+// Takes the step, and returns it as it was taken.
+pub fn Treaty.apply(edit self, event: Event) -> Converted {
   claim (succeeds or fails LostText(_)) == match event {
     :amend(amendment) => (old @draft).can_amend(amendment)
     :amend_revision(tabled) =>
@@ -134,14 +137,14 @@ pub fn Treaty.apply(edit self, event: Event) -> Event {
   claim if fails { identical(@draft, old @draft) and Treaty.save never called }
 
   claim if succeeds {
-    if event is :amend_revision(_) {
-      last Draft.amend_revision returned made and result == :amend(made)
-    } else if event is :restore(_) {
-      last Draft.restore returned number
+    match event {
+      :amend(amendment) => result == :amend(amendment)
+      :amend_revision(_) => last Draft.amend_revision returned made and result == :amend(made)
+      :restore(_) => last Draft.restore returned number
         and last Treaty.load returned passage
         and result == :amend(:reword(number, passage))
-    } else {
-      result == event
+      :circulate(name) => result == :circulate(name)
+      :receive(translation) => result == :receive(translation)
     }
   }
 
@@ -174,7 +177,7 @@ pub fn Treaty.apply(edit self, event: Event) -> Event {
     :amend(amendment) => {
       @draft.amend(amendment)
       @save_texts(amendment)
-      event
+      :amend(amendment)
     }
     :amend_revision(tabled) => {
       made = @draft.amend_revision(tabled)
@@ -190,12 +193,12 @@ pub fn Treaty.apply(edit self, event: Event) -> Event {
     }
     :circulate(name) => {
       @draft.circulate(name)
-      event
+      :circulate(name)
     }
     :receive(translation) => {
       text = @draft.receive(translation)
       @save(text, translation.passage)
-      event
+      :receive(translation)
     }
   }
 }
