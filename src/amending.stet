@@ -180,7 +180,7 @@ spec fn Draft.is_amended_by(self, amendment: Amendment, before: Draft) -> Bool {
     and @is_vacated_just_by(amendment, before)
 }
 
-pub spec fn Draft.can_amend(self, amendment: Amendment) -> Bool {
+spec fn Draft.can_amend(self, amendment: Amendment) -> Bool {
   renumbering.is_valid(amendment, @outline)
     and not (amendment is :insert_paragraph(number, _) and @vacated == number.article)
 }

@@ -119,14 +119,13 @@ pub fn Amendment.new_texts(self) -> List<(Number, Passage)> {
   }
 }
 
-// An amendment in the numbers of a circulated revision. It's read as if it were the only one made
-// to that revision.
-pub data Tabled { revision: Text, amendment: Amendment }
-  where amendment is not :insert_articles(_, [])  // only a record's opening can be empty
-
 // Gives a paragraph the text that it had in the `source` revision. Once that text has been found,
-// it's a rewording. Its number is today's, unless it was tabled against a revision.
-pub data Restoration { number: Number, source: Text, against: Text? = none }
+// it's a rewording.
+pub data Restoration { number: Number, source: Text }
+
+// What can be entered either in today's numbers, or against a circulated revision and in its
+// numbers.
+pub type Proposal = amend(Amendment) | restore(Restoration)
 
 // A translator works from a circulated revision, so the number and the references are that
 // revision's, whatever has happened to the draft since.

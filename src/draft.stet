@@ -1,6 +1,6 @@
 // All that's known about the draft apart from its words, which are in the text store. This file has
 // the data and the ways to read it, and each kind of step that changes it has a part of its own.
-import ./amendment { Amendment, Article, Restoration, Tabled, Translation, paragraph_count }
+import ./amendment { Amendment, Article, Proposal, Restoration, Translation, paragraph_count }
 import ./placement { Overtaken }
 import ./language { Language }
 import ./outline { Outline, ParagraphId, one_number_each }
@@ -8,7 +8,7 @@ import ./passage { Citation, Number, Ordinal, Passage }
 import ./reference { Change, Flaw, Target }
 import ./renumbering
 
-part amending, restoration, revisions, tabled, translations, wordings
+part amending, proposals, restoration, revisions, tabled, translations, wordings
 
 // One wording of one paragraph, in one language. A paragraph's wordings are counted from 1.
 pub data TextId { paragraph: ParagraphId, wording: Size, language: Language }

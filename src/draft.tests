@@ -207,9 +207,7 @@ fn circulated() -> Draft {
   draft
 }
 
-fn Draft.amend_a(edit self, amendment: Amendment) -> Amendment {
-  @amend_revision(Tabled { revision: "A", amendment })
-}
+fn Draft.amend_a(edit self, amendment: Amendment) -> Amendment { @amend_revision(amendment, "A") }
 
 test "an amendment to a revision has its references follow every step since" {
   var draft = circulated()
@@ -267,14 +265,12 @@ test "a mistake in an amendment to a revision comes before a clash, and neither 
   expect draft.amend_a(:reword(at(3, 1), text(`{4}`))) fails :unknown_reference(_, _)
   expect draft.amend_a(:strike_article(4)) fails :no_article(4)
   expect draft.amend_a(:reword(at(3, 1), text(`{3}`))) fails :reworded(_)
-  expect draft.amend_revision(Tabled { revision: "B", amendment: :merge(2) }) fails :no_revision(
-    "B"
-  )
+  expect draft.amend_revision(:merge(2), "B") fails :no_revision("B")
   expect draft == before
 }
 
 fn Draft.restore_from(edit self, source: Str, number: Number) {
-  expect @restore(@text_to_restore(Restoration { number, source })) == number
+  expect @restore(@text_to_restore(Restoration { number, source }, none)) == number
 }
 
 test "a restored text's references have followed every step since its revision" {

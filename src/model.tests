@@ -1,11 +1,11 @@
 // Checks generated sessions against a plain model, written from the spec and README.md. The model
 // writes a record and predicts what's printed. It calls the program's code only to replay that
 // record.
-import ./amendment { Restoration, Tabled }
+import ./amendment { Restoration }
 import ./comparison
 import ./placement { Overtaken }
 import ./draft { Draft, ReferenceId, Refusal, TextId }
-import ./helpers { plain_steps }
+import ./helpers { plain_steps, plainly }
 import ./language { Language }
 import ./old_draft { OldDraft }
 import ./passage { Citation }
@@ -837,7 +837,7 @@ fn events(lines: [Text]) -> List<Event> {
 // Makes an article of every paragraph, so that each reference shows just what it covers.
 fn split_all(edit treaty: Treaty) {
   for number in treaty.draft.outline.numbers().reversed() {
-    if number.paragraph > 1 { _ = treaty.apply(:amend(:split(number))) }
+    if number.paragraph > 1 { _ = treaty.apply(plainly(:split(number))) }
   }
 }
 
@@ -861,7 +861,7 @@ test "flags lists a reference just when a reader would take it for other text th
   rows = meant.edition(:en)
   for row in rows {
     passage = row.content.passage() else panic("the original has every text")
-    _ = afresh.apply(:amend(:reword(row.number, passage)))
+    _ = afresh.apply(plainly(:reword(row.number, passage)))
   }
 
   split_all(edit meant)
@@ -926,10 +926,9 @@ test "of makes no difference straight after the circulation" (moves: List<Move>)
   in_todays_numbers = moves.filter(move => move is not :table_against(_))
   for at, event in events(session(:en, each(moves, in_todays_numbers)).lines) {
     made = plain.apply(event)
-    if event is :amend(amendment) {
+    if event is :propose(:amend(amendment), none) {
       _ = tabled.apply(:circulate("Just now {at}"))
-      expect tabled.apply(:amend_revision(Tabled { revision: "Just now {at}", amendment }))
-        == :amend(amendment)
+      expect tabled.apply(:propose(:amend(amendment), "Just now {at}")) == :amend(amendment)
     } else {
       expect tabled.apply(event) == made
     }
@@ -1041,7 +1040,7 @@ test "once all is restored, the draft reads as if nothing had been reworded" (mo
   before = copy treaty.draft
   for row in treaty.edition(:en) {
     if not before.revisions["R1"].outline.order.has(row.id) { continue }
-    _ = treaty.apply(:restore(Restoration { number: row.number, source: "R1" }))
+    _ = treaty.apply(:propose(:restore(Restoration { number: row.number, source: "R1" }), none))
   }
 
   expect treaty.edition(:en) == unreworded.edition(:en)
@@ -1052,9 +1051,9 @@ test "of makes no difference to a restoration straight after the circulation" (m
   var plain = Treaty.new(:en), tabled = Treaty.new(:en)
   for at, event in events(session(:en, reworded + [:restore(1, 3)] + moves).lines) {
     var same = copy event
-    if edit same is :restore(restoration) and restoration.against is none {
+    if event is :propose(:restore(restoration), none) {
       _ = tabled.apply(:circulate("Just now {at}"))
-      restoration.against = "Just now {at}"
+      same = :propose(:restore(restoration), "Just now {at}")
     }
 
     expect tabled.apply(same) == plain.apply(event)

@@ -1,5 +1,5 @@
 import ./draft { Draft }
-import ./record { Record }
+import ./helpers { plain_steps }
 
 const opening = "draft in en\narticle 1\n a\n b\n c\narticle 2\n d\narticle 3\n e\n f"
 
@@ -16,8 +16,8 @@ fn amendments(steps: Str) -> List<Amendment> {
     )
   }
 
-  Record.parse(lines.join("\n")).steps.filter_map(step => {
-    if step.event is :amend(amendment) { amendment } else { none }
+  plain_steps(lines.join("\n")).filter_map(step => {
+    if step is :amend(amendment) { amendment } else { none }
   })
 }
 

@@ -1,14 +1,13 @@
 // Reads the secretariat's record: the opening draft, and then all that happened to it, in order.
 // README.md gives the format.
 import unicode
-import ./amendment { Amendment, Article, LaterArticle, Restoration, Tabled, Translation }
+import ./amendment { Amendment, Article, LaterArticle, Proposal, Restoration, Translation }
 import ./language { Language }
 import ./passage { Number, Passage, parse_ordinal }
 
+// A step as it's entered.
 pub type Event =
-  | amend(Amendment)
-  | amend_revision(Tabled)
-  | restore(Restoration)
+  | propose(Proposal, against: Text?)  // the revision that's named after `of`
   | circulate(Text)
   | receive(Translation)
 
@@ -153,6 +152,13 @@ fn Entry.amendment(self, words: [Str]) -> Amendment {
   }
 }
 
+fn Entry.proposal(self, words: [Str]) -> Proposal {
+  match words {
+    ["restore", number, "from", source] => :restore(Restoration { number: @number(number), source })
+    else => :amend(@amendment(words))
+  }
+}
+
 fn Entry.event(self) -> Event {
   words = @heading.words().list()
   if words.first() is some("circulate" | "split" | "merge" | "strike" | "restore") {
@@ -167,12 +173,8 @@ fn Entry.event(self) -> Event {
       language: @language(language),
       passage: @paragraph(),
     })
-    ["restore", number, "from", source] => :restore(Restoration { number: @number(number), source })
-    ["restore", number, "from", source, "of", against] =>
-      :restore(Restoration { number: @number(number), source, against })
-    [.., "of", revision] =>
-      :amend_revision(Tabled { revision, amendment: @amendment(words[..words.size - 2]) })
-    else => :amend(@amendment(words))
+    [.., "of", revision] => :propose(@proposal(words[..words.size - 2]), revision)
+    else => :propose(@proposal(words), none)
   }
 }
 
@@ -196,7 +198,7 @@ pub fn Record.parse(text: Str) -> Record {
   }
 
   later = all[1 + articles.size..]
-  opening: Event = :amend(:insert_articles(1, articles))
+  opening: Event = :propose(:amend(:insert_articles(1, articles)), none)
   var steps: List<Step> = [Step { line: first.line, heading: first.heading, event: opening }]
   for entry in later {
     steps.push(Step { line: entry.line, heading: entry.heading, event: entry.event() })

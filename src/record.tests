@@ -1,4 +1,4 @@
-import ./helpers { at, text }
+import ./helpers { at, plainly, text }
 
 fn event(lines: Str) -> Event { Record.parse("draft in en\n{lines}").steps[1].event }
 
@@ -12,19 +12,20 @@ test "the opening articles are the first step" {
   opening: Amendment = :insert_articles(1, [[text("a: b"), text("c #")], [text("d")]])
   expect Record.parse(lines) == Record {
     original: :fr,
-    steps: [Step { line: 2, heading: "draft in fr", event: :amend(opening) }],
+    steps: [Step { line: 2, heading: "draft in fr", event: plainly(opening) }],
   }
 }
 
 test "each kind of step is read" {
-  expect event("insert article 2\n a\n b") == :amend(:insert_articles(2, [[text("a"), text("b")]]))
-  expect event("insert paragraph 2.3: a: b") == :amend(:insert_paragraph(at(2, 3), text("a: b")))
-  expect event(`reword 2.3:see {1}`) == :amend(:reword(at(2, 3), text(`see {1}`)))
-  expect event("split article 2 before paragraph 3") == :amend(:split(at(2, 3)))
-  expect event("merge articles 2 and 3") == :amend(:merge(3))
-  expect event("strike article 2") == :amend(:strike_article(2))
-  expect event("strike paragraph 2.3") == :amend(:strike_paragraph(at(2, 3)))
-  expect event("restore 2.3 from A/1") == :restore(Restoration { number: at(2, 3), source: "A/1" })
+  expect event("insert article 2\n a\n b") == plainly(:insert_articles(2, [[text("a"), text("b")]]))
+  expect event("insert paragraph 2.3: a: b") == plainly(:insert_paragraph(at(2, 3), text("a: b")))
+  expect event(`reword 2.3:see {1}`) == plainly(:reword(at(2, 3), text(`see {1}`)))
+  expect event("split article 2 before paragraph 3") == plainly(:split(at(2, 3)))
+  expect event("merge articles 2 and 3") == plainly(:merge(3))
+  expect event("strike article 2") == plainly(:strike_article(2))
+  expect event("strike paragraph 2.3") == plainly(:strike_paragraph(at(2, 3)))
+  expect event("restore 2.3 from A/1")
+    == :propose(:restore(Restoration { number: at(2, 3), source: "A/1" }), none)
   expect event("circulate A/1") == :circulate("A/1")
   expect event("translate 2.3 of A/1 into ar: نص") == :receive(Translation {
     revision: "A/1",
@@ -46,16 +47,15 @@ test "each kind of amendment can name a revision, whatever that's called" {
   )
 
   revision = each("Rev.1", "of", "3")
-  :amend(amendment) = event("{heading}{rest}") else panic("it names no revision")
-  expect event("{heading} of {revision}{rest}") == :amend_revision(Tabled { revision, amendment })
+  :propose(:amend(amendment), none) = event("{heading}{rest}") else panic("it names no revision")
+  expect event("{heading} of {revision}{rest}") == :propose(:amend(amendment), revision)
 }
 
 test "a restoration can name a second revision, whatever the two are called" {
   (source, against) = (each("Rev.1", "of", "from"), each("Rev.3", "of", "from"))
-  plain = Restoration { number: at(2, 3), source }
-  expect event("restore 2.3 from {source}") == :restore(plain)
-  expect event("restore 2.3 from {source} of {against}")
-    == :restore(Restoration { ..plain, against })
+  proposal: Proposal = :restore(Restoration { number: at(2, 3), source })
+  expect event("restore 2.3 from {source}") == :propose(proposal, none)
+  expect event("restore 2.3 from {source} of {against}") == :propose(proposal, against)
 }
 
 test "only an amendment ends with a revision, and with just one" {
@@ -109,7 +109,7 @@ test "a mistake is reported with its line" {
 
 test "a line with only a right-to-left mark is blank, and takes no number" {
   record = Record.parse("draft in ar\narticle 1\n a\n \u{200f}\n b")
-  expect record.steps[0].event == :amend(:insert_articles(1, [[text("a"), text("b")]]))
+  expect record.steps[0].event == plainly(:insert_articles(1, [[text("a"), text("b")]]))
 }
 
 test "a translation with only a right-to-left mark has no text" {
@@ -155,8 +155,8 @@ test "a step's text has to show something, and then it's kept whole" (picks: Lis
   expect complaint("draft in en\n{step}: {run}").starts_with("2: expected a colon")
 
   words = "\u{200f}{run}نص{run}\u{200f}"
-  expect event("reword 1.1: {words}") == :amend(:reword(at(1, 1), text(words)))
-  expect event("insert article 1\n {words}") == :amend(:insert_articles(1, [[text(words)]]))
+  expect event("reword 1.1: {words}") == plainly(:reword(at(1, 1), text(words)))
+  expect event("insert article 1\n {words}") == plainly(:insert_articles(1, [[text(words)]]))
 }
 
 test "a step isn't lost in the comment or the paragraph before it" {
@@ -203,12 +203,12 @@ test "a comment may follow the file's byte-order mark, even a doubled one" {
 test "no text is taken for a note, or cut short at a #" (picks: List<u8>) {
   run = unseen_run(picks)
   words = each("a", "1.", "(", "نص") + "{run}#{run}4"
-  expect event("insert article 1\n {words}") == :amend(:insert_articles(1, [[text(words)]]))
+  expect event("insert article 1\n {words}") == plainly(:insert_articles(1, [[text(words)]]))
 
   leading = "#{words}"
-  expect event("reword 1.1: {leading}") == :amend(:reword(at(1, 1), text(leading)))
+  expect event("reword 1.1: {leading}") == plainly(:reword(at(1, 1), text(leading)))
   expect event("insert paragraph 1.1:{leading}")
-    == :amend(:insert_paragraph(at(1, 1), text(leading)))
+    == plainly(:insert_paragraph(at(1, 1), text(leading)))
   expect event("translate 1.1 of A into ar: {leading}") is :receive(translation)
     and translation.passage == text(leading)
 }
@@ -276,5 +276,6 @@ test "no text can have a full-width brace anywhere in it, though a comment can" 
 test "other words in square brackets are text" {
   words =
     each("[shall]", "[outdated]", "OUTDATED", "[OUTDATED", "[ OUTDATED ]", "[NOT  TRANSLATED]")
-  expect event("reword 1.1: {words}") is :amend(:reword(_, passage)) and passage.words == [words]
+  expect event("reword 1.1: {words}") is :propose(:amend(:reword(_, passage)), none)
+    and passage.words == [words]
 }

@@ -13,48 +13,32 @@ spec fn Revision.words_otherwise(self, number: Number, outline: Outline, wording
     and @wordings.get(id) != wordings.get(id)
 }
 
-// Whether it's free of mistakes, today or else straight after its revision was circulated.
-pub spec fn Draft.is_sound(self, restoration: Restoration) -> Bool {
-  @revisions.get(restoration.source) is some(source) and match restoration.against {
-    none => source.words_otherwise(restoration.number, @outline, @wordings)
-    some(name) => @revisions.get(name) is some(then)
-      and source.position <= then.position
-      and source.words_otherwise(restoration.number, then.outline, then.wordings)
-  }
-}
-
-// It's overtaken just when a rewording would be.
-pub spec fn Draft.can_restore(self, restoration: Restoration) -> Bool {
-  @is_sound(restoration)
-    and if restoration.against is some(revision) {
-      not @has_overtaken(Tabled { revision, amendment: rewording_of(restoration.number) })
-    }
-}
-
 // Returns the text that the restoration goes back to.
-pub fn Draft.text_to_restore(self, restoration: Restoration) -> TextId {
-  claim succeeds == @can_restore(restoration)
+pub fn Draft.text_to_restore(self, restoration: Restoration, against: Text?) -> TextId {
+  claim succeeds == @can_make(:restore(restoration), against)
 
   // A mistake is never called overtaken, and a clash always is.
-  claim if fails { (fails Overtaken) == @is_sound(restoration) }
+  claim if fails {
+    (fails Overtaken) == @is_sound(:restore(restoration), against)
+  }
 
   // It's the text that the source had for the very paragraph that was named, which still stands.
   claim if succeeds {
     result.language == @original
       and @revisions[restoration.source].wordings.get(result.paragraph) == result.wording
       and @outline.order.has(result.paragraph)
-      and match restoration.against {
+      and match against {
         some(name) => @revisions[name].outline.names(restoration.number, result.paragraph)
         none => @outline.names(restoration.number, result.paragraph)
       }
   }
 
   // No wording is replaced unless the delegates had it in front of them.
-  claim if succeeds and restoration.against is some(name) {
+  claim if succeeds and against is some(name) {
     @revisions[name].wordings.get(result.paragraph) == @wordings[result.paragraph]
   }
 
-  Restoration { number, source: name, against } = restoration
+  Restoration { number, source: name } = restoration
   then = match against {
     some(other) => @revisions.get(other) else fail Refusal.no_revision(other)
     none => @as_revision()

@@ -103,17 +103,6 @@ fn Draft.reread_texts(self, made: Amendment) -> Amendment {
   }
 }
 
-// Whether it names a revision, and could have been made straight after that was circulated.
-pub spec fn Draft.is_well_tabled(self, tabled: Tabled) -> Bool {
-  @revisions.get(tabled.revision) is some(revision)
-    and renumbering.is_valid(tabled.amendment, revision.outline)
-}
-
-pub spec fn Draft.has_overtaken(self, tabled: Tabled) -> Bool {
-  @revisions.get(tabled.revision) is some(revision)
-    and placement.is_overtaken(tabled.amendment, revision, @outline, @wordings)
-}
-
 // Whether each reference in the paragraph's present wording stems from the one that the passage has
 // in its place, as that was read in the amended revision.
 pub spec fn Draft.is_worded_from(
@@ -134,23 +123,22 @@ pub spec fn Draft.is_worded_from(
     }
 }
 
-// Makes the amendment, and returns it in today's numbers, with its references as they then read.
-pub fn Draft.amend_revision(edit self, tabled: Tabled) -> Amendment {
-  claim succeeds == ((old self).is_well_tabled(tabled) and not (old self).has_overtaken(tabled))
+// Makes an amendment that's read as if it were the only one made to the named revision. Returns it
+// in today's numbers, with its references as they then read.
+pub fn Draft.amend_revision(edit self, amendment: Amendment, name: Text) -> Amendment {
+  require amendment is not :insert_articles(_, [])  // only a record's opening can be empty
+
+  claim succeeds == (old self).can_make(:amend(amendment), name)
   claim if fails { identical(self, old self) }
 
   // A mistake is never called overtaken, and a clash always is.
-  claim if fails { (fails Overtaken) == (old self).is_well_tabled(tabled) }
+  claim if fails {
+    (fails Overtaken) == (old self).is_sound(:amend(amendment), name)
+  }
 
   // It acts at the place that it named, and does there what it would in today's numbers.
   claim if succeeds {
-    placement.is_placed(
-      result,
-      tabled.amendment,
-      @revisions[tabled.revision],
-      old @outline,
-      old @wordings,
-    )
+    placement.is_placed(result, amendment, @revisions[name], old @outline, old @wordings)
   }
 
   claim if succeeds { @is_amended_by(result, old self) }
@@ -159,23 +147,22 @@ pub fn Draft.amend_revision(edit self, tabled: Tabled) -> Amendment {
   claim if succeeds {
     every id in old @outline.order {
       (@outline.order.has(id) and @wordings[id] == (old @wordings)[id])
-        or @revisions[tabled.revision].wordings.get(id) == (old @wordings)[id]
+        or @revisions[name].wordings.get(id) == (old @wordings)[id]
     }
   }
 
   // Its references mean the text that they meant in the revision, as it alone would leave that.
   claim if succeeds {
-    then = @revisions[tabled.revision].outline
-    renumbering.renumbered(then, tabled.amendment) returns amended and every number: Number {
-      if tabled.amendment.text_for(number) is some(passage) {
-        result.counterpart(number, tabled.amendment) is some(today)
+    then = @revisions[name].outline
+    renumbering.renumbered(then, amendment) returns amended and every number: Number {
+      if amendment.text_for(number) is some(passage) {
+        result.counterpart(number, amendment) is some(today)
           and @outline.paragraph_at(today) is some(id)
           and @is_worded_from(id, passage, amended, then)
       }
     }
   }
 
-  Tabled { revision: name, amendment } = tabled
   revision = @revisions.get(name) else fail Refusal.no_revision(name)
 
   // It's tried on the revision first, so that a mistake is never called overtaken.

@@ -93,16 +93,13 @@ pub type Converted = amend(Amendment) | circulate(Text) | receive(Translation)
 // Takes the step, and returns it as it was taken.
 pub fn Treaty.apply(edit self, event: Event) -> Converted {
   claim (succeeds or fails LostText(_)) == match event {
-    :amend(amendment) => (old @draft).can_amend(amendment)
-    :amend_revision(tabled) =>
-      (old @draft).is_well_tabled(tabled) and not (old @draft).has_overtaken(tabled)
-    :restore(restoration) => (old @draft).can_restore(restoration)
+    :propose(proposal, against) => (old @draft).can_make(proposal, against)
     :circulate(name) => not (old @draft.revisions).has(name)
     :receive(translation) => (old @draft).can_receive(translation)
   }
 
   // Only a restoration needs anything from the store.
-  claim if fails LostText(_) { event is :restore(_) }
+  claim if fails LostText(_) { event is :propose(:restore(_), _) }
 
   // The draft takes just this step, once.
   claim Draft.amend.calls.size
@@ -111,10 +108,17 @@ pub fn Treaty.apply(edit self, event: Event) -> Converted {
       + Draft.circulate.calls.size
       + Draft.receive.calls.size
     == 1
-  claim before Draft.amend(_, amendment) { event == :amend(amendment) }
-  claim before Draft.amend_revision(_, tabled) { event == :amend_revision(tabled) }
-  claim before Draft.text_to_restore(_, restoration) { event == :restore(restoration) }
-  claim Draft.restore.calls.size == if succeeds and event is :restore(_) { 1 } else { 0 }
+  claim before Draft.amend(_, amendment) { event == :propose(:amend(amendment), none) }
+  claim before Draft.amend_revision(_, amendment, name) {
+    event == :propose(:amend(amendment), name)
+  }
+
+  claim before Draft.text_to_restore(_, restoration, against) {
+    event == :propose(:restore(restoration), against)
+  }
+
+  claim Draft.restore.calls.size
+    == if succeeds and event is :propose(:restore(_), _) { 1 } else { 0 }
   claim before Draft.restore(_, text) {
     last Draft.text_to_restore returned found and found == text
   }
@@ -124,13 +128,13 @@ pub fn Treaty.apply(edit self, event: Event) -> Converted {
 
   // It's the treaty's own draft that takes it, and nothing else changes that draft.
   claim before Draft.amend(draft, _) { identical(draft, old @draft) }
-  claim before Draft.amend_revision(draft, _) { identical(draft, old @draft) }
-  claim before Draft.text_to_restore(draft, _) { identical(draft, old @draft) }
+  claim before Draft.amend_revision(draft, _, _) { identical(draft, old @draft) }
+  claim before Draft.text_to_restore(draft, _, _) { identical(draft, old @draft) }
   claim before Draft.restore(draft, _) { identical(draft, old @draft) }
   claim before Draft.circulate(draft, _) { identical(draft, old @draft) }
   claim before Draft.receive(draft, _) { identical(draft, old @draft) }
   claim every Draft.amend(draft, _) returned _ { identical(draft, @draft) }
-  claim every Draft.amend_revision(draft, _) returned _ { identical(draft, @draft) }
+  claim every Draft.amend_revision(draft, _, _) returned _ { identical(draft, @draft) }
   claim every Draft.restore(draft, _) returned _ { identical(draft, @draft) }
   claim every Draft.circulate(draft, _) returned _ { identical(draft, @draft) }
   claim every Draft.receive(draft, _) returned _ { identical(draft, @draft) }
@@ -138,9 +142,10 @@ pub fn Treaty.apply(edit self, event: Event) -> Converted {
 
   claim if succeeds {
     match event {
-      :amend(amendment) => result == :amend(amendment)
-      :amend_revision(_) => last Draft.amend_revision returned made and result == :amend(made)
-      :restore(_) => last Draft.restore returned number
+      :propose(:amend(amendment), none) => result == :amend(amendment)
+      :propose(:amend(_), some(_)) =>
+        last Draft.amend_revision returned made and result == :amend(made)
+      :propose(:restore(_), _) => last Draft.restore returned number
         and last Treaty.load returned passage
         and result == :amend(:reword(number, passage))
       :circulate(name) => result == :circulate(name)
@@ -155,10 +160,10 @@ pub fn Treaty.apply(edit self, event: Event) -> Converted {
   claim never uses TextStore.put except [Treaty.save]
   claim before Treaty.save(treaty, text, passage) {
     match event {
-      :amend(amendment) => is_brought_by(amendment, text, passage, treaty.draft)
-      :amend_revision(_) =>
+      :propose(:amend(amendment), none) => is_brought_by(amendment, text, passage, treaty.draft)
+      :propose(:amend(_), some(_)) =>
         last Draft.amend_revision returned made and is_brought_by(made, text, passage, treaty.draft)
-      :restore(_) => last Draft.restore returned number
+      :propose(:restore(_), _) => last Draft.restore returned number
         and last Treaty.load returned loaded
         and is_brought_by(:reword(number, loaded), text, passage, treaty.draft)
       :circulate(_) => false
@@ -171,21 +176,21 @@ pub fn Treaty.apply(edit self, event: Event) -> Converted {
   claim if succeeds and event is :receive(_) { Treaty.save called }
 
   // And a restored paragraph would have no words at all.
-  claim if succeeds and event is :restore(_) { Treaty.save called }
+  claim if succeeds and event is :propose(:restore(_), _) { Treaty.save called }
 
   match event {
-    :amend(amendment) => {
+    :propose(:amend(amendment), none) => {
       @draft.amend(amendment)
       @save_texts(amendment)
       :amend(amendment)
     }
-    :amend_revision(tabled) => {
-      made = @draft.amend_revision(tabled)
+    :propose(:amend(amendment), some(name)) => {
+      made = @draft.amend_revision(amendment, name)
       @save_texts(made)
       :amend(made)
     }
-    :restore(restoration) => {
-      earlier = @draft.text_to_restore(restoration)
+    :propose(:restore(restoration), against) => {
+      earlier = @draft.text_to_restore(restoration, against)
       passage = @load(earlier)  // This comes first, so that a lost text changes nothing.
       made: Amendment = :reword(@draft.restore(earlier), passage)
       @save_texts(made)

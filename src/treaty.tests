@@ -1,4 +1,4 @@
-import ./helpers { at, text }
+import ./helpers { at, plainly, text }
 import ./passage { Words }
 import ./record { Record }
 import ./text_store { TextStores }
@@ -41,6 +41,6 @@ test "a text that the store loses or damages is reported" {
 test "any words come back from the store as they were written" (before: Words, after: Words) {
   passage = Passage { words: [before, after], citations: [:paragraph(at(3, 1))] }
   var treaty = sample()
-  _ = treaty.apply(:amend(:reword(at(1, 1), passage)))
+  _ = treaty.apply(plainly(:reword(at(1, 1), passage)))
   expect treaty.edition(:en)[0].content == :current(passage)
 }
