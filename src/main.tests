@@ -5,19 +5,39 @@ import ./model { Move, predict_comparison }
 import ./old_draft { OldDrafts, OldText }
 import ./text_store { TextStores }
 
-const river: [u8] = embed "../examples/river.txt"
+const river: Str = embed "../examples/river.txt"
 
-fn with_tool(scene: fn()) {
-  scenarios.run(main, autostart: false, files: [("river", river)], scene)
+fn with_tool(scene: fn()) { scenarios.run(main, autostart: false, scene) }
+
+fn run_on(command: Str, record: Str) -> CommandResult {
+  write_file("record", record)
+  run_command("{command} record")
+}
+
+// A record in English, whose opening articles have these paragraphs.
+fn record_of(articles: [List<Text>], steps: [Str]) -> Text {
+  var record = "draft in en\n"
+  for at, paragraphs in articles {
+    record.add("article {at + 1}\n")
+    for paragraph in paragraphs { record.add("  {paragraph}\n") }
+  }
+
+  record + steps.map(step => "{step}\n").join("")
 }
 
 fn printed(exit_code: u8, lines: [Str]) -> CommandResult {
   CommandResult { exit_code, stdout: lines.map(line => "{line}\n").join("") }
 }
 
+fn stopped(exit_code: u8, message: Str) -> CommandResult {
+  CommandResult { exit_code, stderr: "amendments: {message}\n" }
+}
+
+fn refused(line: Int, message: Str) -> CommandResult { stopped(2, "line {line}: {message}") }
+
 test "text prints one language, with its flags" with scenarios {
   with_tool(() => {
-    expect run_command("text fr river") == printed(0, [
+    expect run_on("text fr", river) == printed(0, [
       "Article 1",
       "  1.1 [OUTDATED] Les Parties protègent le fleuve.",
       `  1.2 Les différends sont réglés selon le paragraphe {5.1}.`,
@@ -35,14 +55,14 @@ test "text prints one language, with its flags" with scenarios {
       "Article 5",
       "  5.1 [NOT TRANSLATED]",
     ])
-    expect run_command("text en river").stdout.ends_with("under article \{struck}.\n")
-    expect run_command("text zh river").stdout.contains("第4条\n  4.1 兹设立委员会。\n")
+    expect run_on("text en", river).stdout.ends_with("under article \{struck}.\n")
+    expect run_on("text zh", river).stdout.contains("第4条\n  4.1 兹设立委员会。\n")
   })
 }
 
 test "flags lists references to deleted text, and translations that are due" with scenarios {
   with_tool(() => {
-    expect run_command("flags river") == printed(1, [
+    expect run_on("flags", river) == printed(1, [
       "1.1: outdated in ar, es, fr, ru",
       "1.1: not translated into zh",
       "1.2: not translated into ar, es, ru, zh",
@@ -55,14 +75,14 @@ test "flags lists references to deleted text, and translations that are due" wit
     ])
 
     translations = ["ar", "en", "es", "fr", "zh"].map(code => "translate 1.1 of A into {code}: b\n")
-    write_file("done", "draft in ru\narticle 1\n a\ncirculate A\n" + translations.join(""))
-    expect run_command("flags done") == printed(0, [])
+    done = "draft in ru\narticle 1\n a\ncirculate A\n" + translations.join("")
+    expect run_on("flags", done) == printed(0, [])
   })
 }
 
 test "compare lists the references and translations on which the two disagree" with scenarios {
   with_tool(() => {
-    expect run_command("compare river") == printed(1, [
+    expect run_on("compare", river) == printed(1, [
       "References that point to different places:",
       `  1.2 en: reference 1 is {4.2} in the old module, and {5.1} in the new one`,
       `  1.2 fr: reference 1 is {4.2} in the old module, and {5.1} in the new one`,
@@ -73,8 +93,8 @@ test "compare lists the references and translations on which the two disagree" w
       "  4.1 fr: current only in the new one",
     ])
 
-    write_file("calm", "draft in en\narticle 1\n a \{1}\ninsert article 1\n b")
-    expect run_command("compare calm") == printed(0, [])
+    calm = record_of([[`a {1}`]], ["insert article 1\n b"])
+    expect run_on("compare", calm) == printed(0, [])
   })
 }
 
@@ -93,28 +113,23 @@ test "--each-step says where each difference arose, once, in that moment's numbe
       "  4.1 fr: current only in the new one",
     ])
 
-    expect run_command("compare --each-step river") == CommandResult {
-      exit_code: 1,
-      stdout: history.stdout + run_command("compare river").stdout,
-    }
+    expect run_on("compare --each-step", river)
+      == CommandResult { exit_code: 1, stdout: history.stdout + run_on("compare", river).stdout }
   })
 }
 
 test "--each-step finds a difference that a later step removes" with scenarios {
   with_tool(() => {
-    write_file(
-      "mended",
-      "draft in en\narticle 1\n a \{1.2}\n b\nstrike paragraph 1.2\nreword 1.1: a",
-    )
-    expect run_command("compare mended") == printed(0, [])
-    expect run_command("compare --each-step mended") == printed(1, [
+    mended = record_of([[`a {1.2}`, "b"]], ["strike paragraph 1.2", "reword 1.1: a"])
+    expect run_on("compare", mended) == printed(0, [])
+    expect run_on("compare --each-step", mended) == printed(1, [
       "After line 5, strike paragraph 1.2:",
       `  1.1 en: reference 1 is {1.2} in the old module, and {struck} in the new one`,
     ])
   })
 }
 
-table Refused | step: Str                            | message: Str {
+table Mistake | step: Str                            | message: Str {
   unreadable  | "strike it"                          | `there's no step like "strike it"`
   no_article  | "strike article 6"                   | "there's no article 6"
   gap         | "insert paragraph 1.4: a"            | "paragraph 1.4 would leave a gap in the numbers"
@@ -125,21 +140,19 @@ table Refused | step: Str                            | message: Str {
 }
 
 test "a step that can't be applied stops the run, and nothing is printed" with scenarios {
-  refused = each(Refused.all)
+  mistake = each(Mistake.all)
   command = each("text en", "flags", "compare")
   with_tool(() => {
-    write_file("bad", concat([river, refused.step]))
-    expect run_command("{command} bad")
-      == CommandResult { exit_code: 2, stderr: "amendments: line 34: {refused.message}\n" }
+    expect run_on(command, "{river}{mistake.step}") == refused(34, mistake.message)
   })
 }
 
 test "a wrong command line or file exits with 2, and lost output with 3" with scenarios {
   with_tool(() => {
-    expect run_command("text en x")
-      == CommandResult { exit_code: 2, stderr: "amendments: \"x\": no such file or folder\n" }
-    expect run_command("text de river").exit_code == 2
+    expect run_command("text en x") == stopped(2, "\"x\": no such file or folder")
+    expect run_on("text de", river).exit_code == 2
 
+    write_file("river", river)
     process = start_command("text en river")
     process.close_output()
     expect process.wait_for_exit(1m) == 3
@@ -149,39 +162,24 @@ test "a wrong command line or file exits with 2, and lost output with 3" with sc
 test "a text that Python loses or damages stops the run with 3" with scenarios {
   with_tool(() => {
     TextStores.get.answer_next(none)
-    expect run_command("text en river") == CommandResult {
-      exit_code: 3,
-      stderr: "amendments: the text store lost paragraph 0, wording 2, in en\n",
-    }
+    expect run_on("text en", river)
+      == stopped(3, "the text store lost paragraph 0, wording 2, in en")
 
     OldDrafts.texts.answer_next([OldText { number: at(1, 2), text: `a {`, is_outdated: false }])
-    expect run_command("compare river")
-      == CommandResult { exit_code: 3, stderr: "amendments: the old module damaged 1.2, in ar\n" }
+    expect run_on("compare", river) == stopped(3, "the old module damaged 1.2, in ar")
   })
 }
 
-// Article 1 has these paragraphs, and each of the three articles after it has one.
-fn citing(paragraphs: [Str], steps: [Str]) -> Text {
-  later = [
-    "article 2\n  Navigation is free.",
-    "article 3\n  Each Party shall report.",
-    "article 4\n  A Commission is established.",
-  ]
-
-  "draft in en\narticle 1\n  {paragraphs.join("\n  ")}\n{later.join("\n")}\n{steps.join("\n")}\n"
-}
-
-fn run_on(command: Str, record: Str) -> CommandResult {
-  write_file("record", record)
-  run_command("{command} record")
-}
-
+const navigation = "Navigation is free."
+const reports = "Each Party shall report."
+const commission = "A Commission is established."
 const no_reservation = `No reservation may be made to articles {2, 3}.`
 
 test "a reference that loses one of its articles reads as partly struck" with scenarios {
   step = each("strike article 2", "strike paragraph 2.1")
   with_tool(() => {
-    expect run_on("text en", citing([no_reservation], [step])) == printed(0, [
+    record = record_of([[no_reservation], [navigation], [reports], [commission]], [step])
+    expect run_on("text en", record) == printed(0, [
       "Article 1",
       `  1.1 No reservation may be made to articles {2, struck}.`,
       "",
@@ -196,14 +194,14 @@ test "a reference that loses one of its articles reads as partly struck" with sc
 
 test "flags tells a partly struck reference from a wholly struck one" with scenarios {
   with_tool(() => {
-    record = citing(
-      [`See articles {2, 3, 4}, article {2}, article {4} and articles {2, 3}.`],
+    record = record_of(
       [
-        "  It meets every year.",
-        "strike article 2",
-        "strike paragraph 2.1",
-        "strike paragraph 2.2",
+        [`See articles {2, 3, 4}, article {2}, article {4} and articles {2, 3}.`],
+        [navigation],
+        [reports],
+        [commission, "It meets every year."],
       ],
+      ["strike article 2", "strike paragraph 2.1", "strike paragraph 2.2"],
     )
 
     expect run_on("flags", record) == printed(1, [
@@ -218,8 +216,8 @@ test "flags tells a partly struck reference from a wholly struck one" with scena
 
 test "compare lists a partly struck reference in each language that has it" with scenarios {
   with_tool(() => {
-    record = citing(
-      [no_reservation],
+    record = record_of(
+      [[no_reservation], [navigation], [reports], [commission]],
       [
         "circulate Rev.1",
         `translate 1.1 of Rev.1 into fr: Aucune réserve aux articles {2, 3}.`,
@@ -237,10 +235,9 @@ test "compare lists a partly struck reference in each language that has it" with
 
 test "a translation gives the mark as its revision had it, and shows it as it is" with scenarios {
   with_tool(() => {
-    record = citing(
-      [no_reservation, `The Commission reviews articles {2, 3}.`],
+    record = record_of(
+      [[no_reservation, `The Commission reviews articles {2, 3}.`], [navigation], [reports]],
       [
-        "strike article 4",
         "circulate Rev.1",
         "strike article 2",
         "circulate Rev.2",
@@ -268,8 +265,8 @@ test "a translation gives the mark as its revision had it, and shows it as it is
 
 test "a translation that leaves out its revision's mark is refused" with scenarios {
   with_tool(() => {
-    record = citing(
-      [no_reservation],
+    record = record_of(
+      [[no_reservation], [navigation], [reports], [commission]],
       [
         "strike article 2",
         "circulate Rev.2",
@@ -277,10 +274,8 @@ test "a translation that leaves out its revision's mark is refused" with scenari
       ],
     )
 
-    expect run_on("text fr", record) == CommandResult {
-      exit_code: 2,
-      stderr: "amendments: line 12: the translation has a reference to \{2} that its original lacks\n",
-    }
+    expect run_on("text fr", record)
+      == refused(12, `the translation has a reference to {2} that its original lacks`)
   })
 }
 
@@ -323,10 +318,13 @@ test "the mark goes by the articles that a reference names at that moment" with 
 test "a reference covers the paragraphs added to its article, even in a late translation"
     with scenarios {
   with_tool(() => {
-    record = citing(
-      [`Disputes under article {2} or article {3} go to the Commission.`],
+    record = record_of(
       [
-        "strike article 4",
+        [`Disputes under article {2} or article {3} go to the Commission.`],
+        [navigation],
+        [reports],
+      ],
+      [
         "circulate Rev.1",
         "insert paragraph 2.2: Navigation is open to all Parties.",
         "strike paragraph 2.1",
@@ -354,10 +352,9 @@ test "a reference covers the paragraphs added to its article, even in a late tra
 
 test "an added paragraph goes with the one before it, or after it if it's first" with scenarios {
   with_tool(() => {
-    record = citing(
-      [`See article {2}, article {3} and paragraph {2.1}.`],
+    record = record_of(
+      [[`See article {2}, article {3} and paragraph {2.1}.`], [navigation], [reports]],
       [
-        "strike article 4",
         "merge articles 2 and 3",
         "insert paragraph 2.1: The river is open.",
         "insert paragraph 2.3: No toll is charged.",
@@ -389,10 +386,15 @@ test "an added paragraph goes with the one before it, or after it if it's first"
 test "flags lists a reference that takes in other text, after any line about deleted text"
     with scenarios {
   with_tool(() => {
-    record = citing(
-      [`See article {2}, articles {2, 3}, paragraph {3.1}, articles {3, 4} and article {5}.`],
+    record = record_of(
       [
-        "article 5\n  Disputes.",
+        [`See article {2}, articles {2, 3}, paragraph {3.1}, articles {3, 4} and article {5}.`],
+        [navigation],
+        [reports],
+        [commission],
+        ["Disputes."],
+      ],
+      [
         "circulate Rev.1",
         `translate 1.1 of Rev.1 into fr: Voir {2}, {2, 3}, {3.1}, {3, 4} et {5}.`,
         "strike article 4",
@@ -415,10 +417,9 @@ test "flags lists a reference that takes in other text, after any line about del
 
 test "whether a reference takes in other text goes by the draft as it now stands" with scenarios {
   with_tool(() => {
-    record = citing(
-      [`See articles {2} and {4}.`],
+    record = record_of(
+      [[`See articles {2} and {4}.`], [navigation], [reports], [commission], ["Disputes."]],
       [
-        "article 5\n  Disputes.",
         "circulate Rev.1",
         "merge articles 4 and 5",
         "insert paragraph 4.2: Yearly reports.",
@@ -444,13 +445,11 @@ test "whether a reference takes in other text goes by the draft as it now stands
   })
 }
 
-// Article 1 has these paragraphs, and each of the two articles after it has one.
-fn water(paragraphs: [Str], steps: [Str]) -> Text {
-  later = "article 2\n  Drinking water comes first.\narticle 3\n  Irrigation is free."
-  "draft in en\narticle 1\n  {paragraphs.join("\n  ")}\n{later}\n{steps.join("\n")}\n"
-}
-
 const prevails = `Article {2} prevails over article {3}.`
+const drinking = "Drinking water comes first."
+const irrigation = "Irrigation is free."
+const water: List<List<Text>> = [[prevails], [drinking], [irrigation]]
+
 const yields = `L'article {2} cède devant l'article {2}.`
 
 // The French names article 3 first, but it's made while both references read {2}.
@@ -472,7 +471,7 @@ const untranslated: List<Str> = [
 
 test "text warns when references that read the same for the translator come apart" with scenarios {
   with_tool(() => {
-    record = water([prevails], swapped)
+    record = record_of(water, swapped)
     french: List<Str> = [
       "Article 1",
       `  1.1 [CHECK REFERENCES] L'article {2} cède devant l'article {3}.`,
@@ -485,22 +484,19 @@ test "text warns when references that read the same for the translator come apar
 
 test "a translation is judged by its own revision, whenever it arrives" with scenarios {
   with_tool(() => {
-    record = water(
-      [prevails],
-      [
-        "circulate Rev.1",
-        "merge articles 2 and 3",
-        "circulate Rev.2",
-        `translate 1.1 of Rev.1 into ru: Статья {3} уступает статье {2}.`,
-        `translate 1.1 of Rev.1 into zh: 第{2}条优先于第{3}条。`,
-        "translate 1.1 of Rev.2 into fr: {yields}",
-        "split article 2 before paragraph 2",
-        "circulate Rev.3",
-        `translate 1.1 of Rev.2 into es: El artículo {2} prevalece sobre el artículo {2}.`,
-        `translate 1.1 of Rev.2 into zh: 第{2}条优先于第{2}条。`,
-        `translate 1.1 of Rev.3 into fr: L'article {3} cède devant l'article {2}.`,
-      ],
-    )
+    record = record_of(water, [
+      "circulate Rev.1",
+      "merge articles 2 and 3",
+      "circulate Rev.2",
+      `translate 1.1 of Rev.1 into ru: Статья {3} уступает статье {2}.`,
+      `translate 1.1 of Rev.1 into zh: 第{2}条优先于第{3}条。`,
+      "translate 1.1 of Rev.2 into fr: {yields}",
+      "split article 2 before paragraph 2",
+      "circulate Rev.3",
+      `translate 1.1 of Rev.2 into es: El artículo {2} prevalece sobre el artículo {2}.`,
+      `translate 1.1 of Rev.2 into zh: 第{2}条优先于第{2}条。`,
+      `translate 1.1 of Rev.3 into fr: L'article {3} cède devant l'article {2}.`,
+    ])
 
     expect run_on("flags", record) == printed(1, [
       "1.1: check the order of references in es, zh",
@@ -513,18 +509,15 @@ test "a translation is judged by its own revision, whenever it arrives" with sce
 
 test "flags warns after deleted text, and before translations that are due" with scenarios {
   with_tool(() => {
-    record = water(
-      [prevails],
-      [
-        "circulate Rev.1",
-        `translate 1.1 of Rev.1 into es: El artículo {2} prevalece sobre el artículo {3}.`,
-        `reword 1.1: Article {2} always prevails over article {3}.`,
-        "merge articles 2 and 3",
-        "circulate Rev.2",
-        `translate 1.1 of Rev.2 into fr: L'article {2} cède toujours devant l'article {2}.`,
-        "strike paragraph 2.2",
-      ],
-    )
+    record = record_of(water, [
+      "circulate Rev.1",
+      `translate 1.1 of Rev.1 into es: El artículo {2} prevalece sobre el artículo {3}.`,
+      `reword 1.1: Article {2} always prevails over article {3}.`,
+      "merge articles 2 and 3",
+      "circulate Rev.2",
+      `translate 1.1 of Rev.2 into fr: L'article {2} cède toujours devant l'article {2}.`,
+      "strike paragraph 2.2",
+    ])
 
     expect run_on("flags", record) == printed(1, [
       "1.1: reference 2 is to deleted text",
@@ -545,7 +538,7 @@ test "the warning alone makes flags exit with 1" with scenarios {
       }
     }
 
-    merged = water([prevails], [steps.join("\n")])
+    merged = record_of(water, [steps.join("\n")])
     expect run_on("flags", merged) == printed(1, [
       "1.1: reference 1 takes in other text after a merger",
       "1.1: reference 2 takes in other text after a merger",
@@ -558,8 +551,8 @@ test "the warning alone makes flags exit with 1" with scenarios {
 test "there's no warning on an outdated text, or on one that cites an article twice"
     with scenarios {
   with_tool(() => {
-    record = water(
-      [prevails, `Article {2} applies as article {2} provides.`],
+    record = record_of(
+      [[prevails, `Article {2} applies as article {2} provides.`], [drinking], [irrigation]],
       [
         "merge articles 2 and 3",
         "circulate Rev.1",
@@ -585,14 +578,14 @@ test "the warning goes when the references read the same again" with scenarios {
   with_tool(() => {
     steps = swapped + ["merge articles 2 and 3", "insert article 2\n  The river is shared."]
     french: List<Str> = ["Article 1", `  1.1 L'article {3} cède devant l'article {3}.`]
-    expect run_on("text fr", water([prevails], steps))
+    expect run_on("text fr", record_of(water, steps))
       == printed(0, french + untranslated + ["  3.2 [NOT TRANSLATED]"])
   })
 }
 
 test "compare takes a translation in doubt as current" with scenarios {
   with_tool(() => {
-    expect run_on("compare", water([prevails], swapped)) == printed(1, [
+    expect run_on("compare", record_of(water, swapped)) == printed(1, [
       "References that point to different places:",
       `  1.1 en: reference 2 is {4} in the old module, and {3} in the new one`,
       `  1.1 fr: reference 2 is {2} in the old module, and {3} in the new one`,
@@ -613,10 +606,7 @@ test "an indented note is refused, and doesn't take a paragraph's number" with s
         See paragraph \{1.2}.
       """
 
-    expect run_on(command, record) == CommandResult {
-      exit_code: 2,
-      stderr: "amendments: line 3: a comment must not be indented\n",
-    }
+    expect run_on(command, record) == refused(3, "a comment must not be indented")
   })
 }
 
@@ -654,8 +644,7 @@ test "a wrapped line or a step with a stray space doesn't become a paragraph" wi
         See paragraph \{1.2}.
       """
 
-    expect run_on(command, record)
-      == CommandResult { exit_code: 2, stderr: "amendments: line 4: {other_indent}\n" }
+    expect run_on(command, record) == refused(4, other_indent)
   })
 }
 
@@ -673,10 +662,7 @@ test "an outdated translation can't be pasted back with its warning" with scenar
       translate 1.1 of Rev.2 into fr: [OUTDATED] Elles peuvent pêcher.
       """
 
-    expect run_on(command, record) == CommandResult {
-      exit_code: 2,
-      stderr: "amendments: line 8: the warning [OUTDATED] can't be part of a text\n",
-    }
+    expect run_on(command, record) == refused(8, "the warning [OUTDATED] can't be part of a text")
   })
 }
 
@@ -694,10 +680,8 @@ test "a reference in full-width braces is refused" with scenarios {
       strike article 2
       """
 
-    expect run_on(command, record) == CommandResult {
-      exit_code: 2,
-      stderr: "amendments: line 3: a brace is full-width, so it can't be read as a reference\n",
-    }
+    expect run_on(command, record)
+      == refused(3, "a brace is full-width, so it can't be read as a reference")
   })
 }
 
@@ -914,15 +898,13 @@ table Clash | steps: Str | line: Int | change: Str {
   joined    | "merge articles 1 and 2 of Rev.1\ninsert paragraph 2.1 of Rev.1: Purpose." | 8 | "paragraphs 1.1 and 2.1 are now in one article"
 }
 
-const scope_and_duty = "draft in en\narticle 1\n  Scope.\narticle 2\n  Duty.\ncirculate Rev.1\n"
-
 test "an overtaken amendment stops the run, with its line and what has changed" with scenarios {
   clash = each(Clash.all)
   command = each("text en", "flags", "compare")
   with_tool(() => {
     message = "the amendment is overtaken: the revision's {clash.change}"
-    expect run_on(command, scope_and_duty + clash.steps)
-      == CommandResult { exit_code: 2, stderr: "amendments: line {clash.line}: {message}\n" }
+    record = record_of([["Scope."], ["Duty."]], ["circulate Rev.1", clash.steps])
+    expect run_on(command, record) == refused(clash.line, message)
   })
 }
 
@@ -937,9 +919,9 @@ test "a mistake in an amendment to a revision is never called overtaken" with sc
   )
 
   with_tool(() => {
-    since = "strike article 2\ninsert article 1\n a\ninsert article 1\n b\n"
-    expect run_on("text en", scope_and_duty + since + step)
-      == CommandResult { exit_code: 2, stderr: "amendments: line 12: {message}\n" }
+    since = "strike article 2\ninsert article 1\n a\ninsert article 1\n b"
+    record = record_of([["Scope."], ["Duty."]], ["circulate Rev.1", since, step])
+    expect run_on("text en", record) == refused(12, message)
   })
 }
 
@@ -947,7 +929,7 @@ fn only_paragraph(line: Int, article: Int) -> CommandResult {
   message = "the last amendment struck the only paragraph of article {article}, and the article "
     + "with it: enter the insertion first, as paragraph {article}.2, "
     + `or write "strike article" if you mean to strike that`
-  CommandResult { exit_code: 2, stderr: "amendments: line {line}: {message}\n" }
+  refused(line, message)
 }
 
 test "an article's only paragraph can't be struck and then replaced" with scenarios {
@@ -971,9 +953,14 @@ test "an article's only paragraph can't be struck and then replaced" with scenar
 
 test "an only paragraph is replaced if the insertion is entered as the refusal says"
     with scenarios {
-  steps = "insert paragraph 1.2: New scope.\nstrike paragraph 1.1" + each("", " of Rev.1")
+  strike = each("strike paragraph 1.1", "strike paragraph 1.1 of Rev.1")
   with_tool(() => {
-    expect run_on("text en", scope_and_duty + steps)
+    record = record_of(
+      [["Scope."], ["Duty."]],
+      ["circulate Rev.1", "insert paragraph 1.2: New scope.", strike],
+    )
+
+    expect run_on("text en", record)
       == printed(0, ["Article 1", "  1.1 New scope.", "", "Article 2", "  2.1 Duty."])
   })
 }
@@ -981,7 +968,11 @@ test "an only paragraph is replaced if the insertion is entered as the refusal s
 test "the vacated article goes by its number just before the strike, even if it was the last"
     with scenarios {
   with_tool(() => {
-    struck = scope_and_duty + "insert article 1\n  Terms.\nstrike paragraph 2.1 of Rev.1\n"
+    struck = record_of(
+      [["Scope."], ["Duty."]],
+      ["circulate Rev.1", "insert article 1\n  Terms.", "strike paragraph 2.1 of Rev.1"],
+    )
+
     expect run_on("text en", struck + each("insert paragraph 3.1: a", "insert paragraph 3.7: a"))
       == only_paragraph(10, 3)
     expect run_on("text en", struck + "insert paragraph 2.1: a").exit_code == 0
@@ -1028,26 +1019,19 @@ test "an insertion stands if it has of, or follows any step but the strike of an
 
 const six_months = "Each Party shall give notice within six months."
 
-// Paragraph 2.1 has this text. The steps begin at line 10.
-fn convention(notice: Str, steps: [Str]) -> Text {
-  """
-    draft in en
-    article 1
-      This Convention applies to the river.
-    article 2
-      {notice}
-      The notice shall be in writing.
-    article 3
-      Disputes go to arbitration.
-    circulate Rev.1
-    {steps.join("\n")}
-    """
-}
+// The steps that follow these articles begin at line 9.
+const convention: List<List<Text>> = [
+  ["This Convention applies to the river."],
+  [six_months, "The notice shall be in writing."],
+  ["Disputes go to arbitration."],
+]
 
 test "a paragraph is restored to a revision's text, and no other changes" with scenarios {
   with_tool(() => {
     notice = `Each Party shall give notice within six months of any works under article {1}.`
-    record = convention(notice, [
+    articles: List<List<Text>> = [convention[0], [notice, convention[1][1]], convention[2]]
+    record = record_of(articles, [
+      "circulate Rev.1",
       "reword 2.1: Each Party shall give notice within three months.",
       "reword 2.1: Each Party may give notice.",
       "reword 2.2: The notice shall be public.",
@@ -1070,7 +1054,8 @@ test "a paragraph is restored to a revision's text, and no other changes" with s
 
 test "a restored paragraph gets its own text, whatever its number was" with scenarios {
   with_tool(() => {
-    record = convention(six_months, [
+    record = record_of(convention, [
+      "circulate Rev.1",
       "reword 2.2: The notice shall be public.",
       `reword 3.1: Disputes about paragraph {2.2} go to arbitration.`,
       "insert article 1\n  Definitions.",
@@ -1099,7 +1084,8 @@ test "a restored paragraph gets its own text, whatever its number was" with scen
 
 test "a paragraph can be restored more than once, and from any revision" with scenarios {
   with_tool(() => {
-    record = convention(six_months, [
+    record = record_of(convention, [
+      "circulate Rev.1",
       "reword 3.1: Disputes go to the Court.",
       "circulate Rev.2",
       "restore 3.1 from Rev.1",
@@ -1125,7 +1111,8 @@ test "a paragraph can be restored more than once, and from any revision" with sc
 
 test "compare gives the old module a restoration as a rewording" with scenarios {
   with_tool(() => {
-    record = convention(six_months, [
+    record = record_of(convention, [
+      "circulate Rev.1",
       "reword 2.2: The notice shall be public.",
       `reword 3.1: Disputes about paragraph {2.2} go to arbitration.`,
       "split article 2 before paragraph 2",
@@ -1140,23 +1127,25 @@ test "compare gives the old module a restoration as a rewording" with scenarios 
 }
 
 test "a mistake in a restoration stops the run, with its line" with scenarios {
-  (steps, complaint) = each(
-    ("restore 2.3 from Rev.1", "10: there's no paragraph 2.3"),
-    ("restore 2.2 from Rev.2", "10: Rev.2 hasn't been circulated"),
+  (steps, line, message) = each(
+    ("restore 2.3 from Rev.1", 10, "there's no paragraph 2.3"),
+    ("restore 2.2 from Rev.2", 10, "Rev.2 hasn't been circulated"),
     (
       "insert paragraph 2.2: The notice shall give reasons.\n"
         + "reword 2.2: The notice may give reasons.\nrestore 2.2 from Rev.1",
-      "12: paragraph 2.2 wasn't in Rev.1",
+      12,
+      "paragraph 2.2 wasn't in Rev.1",
     ),
     (
       "reword 2.1: Each Party may give notice.\nrestore 2.2 from Rev.1",
-      "11: paragraph 2.2 hasn't been reworded or restored since Rev.1",
+      11,
+      "paragraph 2.2 hasn't been reworded or restored since Rev.1",
     ),
   )
 
   with_tool(() => {
-    expect run_on("text en", convention(six_months, [steps]))
-      == CommandResult { exit_code: 2, stderr: "amendments: line {complaint}\n" }
+    expect run_on("text en", record_of(convention, ["circulate Rev.1", steps]))
+      == refused(line, message)
   })
 }
 
@@ -1164,7 +1153,8 @@ const court = "reword 3.1: Disputes go to the Court."
 
 test "a restoration can be entered in a revision's numbers" with scenarios {
   with_tool(() => {
-    record = convention(six_months, [
+    record = record_of(convention, [
+      "circulate Rev.1",
       court,
       "strike article 1",
       "circulate Rev.2",
@@ -1194,8 +1184,8 @@ test "a restoration is overtaken, and overtakes, as a rewording is and does" wit
 
   with_tool(() => {
     message = "the amendment is overtaken: the revision's paragraph 3.1 has been {change}"
-    expect run_on("flags", convention(six_months, [court, "circulate Rev.2", first, second]))
-      == CommandResult { exit_code: 2, stderr: "amendments: line 13: {message}\n" }
+    record = record_of(convention, ["circulate Rev.1", court, "circulate Rev.2", first, second])
+    expect run_on("flags", record) == refused(13, message)
   })
 }
 
@@ -1211,7 +1201,8 @@ test "a restoration's mistakes are judged as its revision was circulated" with s
   )
 
   with_tool(() => {
-    record = convention(six_months, [
+    record = record_of(convention, [
+      "circulate Rev.1",
       court,
       "insert paragraph 3.2: a",
       "circulate Rev.2",
@@ -1224,19 +1215,16 @@ test "a restoration's mistakes are judged as its revision was circulated" with s
       "restore {step}",
     ])
 
-    expect run_on("text en", record)
-      == CommandResult { exit_code: 2, stderr: "amendments: line 19: {message}\n" }
+    expect run_on("text en", record) == refused(19, message)
   })
 }
 
 test "a text that Python has lost can't be restored, and stops the run with 3" with scenarios {
   with_tool(() => {
     TextStores.get.answer_next(none)
-    expect run_on("flags", convention(six_months, ["reword 1.1: a", "restore 1.1 from Rev.1"]))
-      == CommandResult {
-        exit_code: 3,
-        stderr: "amendments: the text store lost paragraph 0, wording 1, in en\n",
-      }
+    record = record_of(convention, ["circulate Rev.1", "reword 1.1: a", "restore 1.1 from Rev.1"])
+    expect run_on("flags", record)
+      == stopped(3, "the text store lost paragraph 0, wording 1, in en")
   })
 }
 
@@ -1315,7 +1303,7 @@ const to_revisions = """
 test "a record with slips is refused by every command alike, or by none" (slips: Slips)
     with scenarios {
   set_time_limit(120s)
-  record = slipped(each(river.utf8() else panic("the example is text"), to_revisions), slips)
+  record = slipped(each(river, to_revisions), slips)
   with_tool(() => {
     edition = run_on("text fr", record)
     if edition.exit_code != 0 {
