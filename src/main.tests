@@ -1,4 +1,5 @@
-// These tests run the real main, and the real Python, on a simulated machine.
+// These tests run the real main, and the real Python, on a simulated machine. Those in commands/
+// use the same helpers, and each file there tries one subject.
 import server/scenarios { CommandResult, run_command, start_command, write_file }
 import ./helpers { at }
 import ./model { Move, predict_comparison }
@@ -7,15 +8,15 @@ import ./text_store { TextStores }
 
 const river: Str = embed "../examples/river.txt"
 
-fn with_tool(scene: fn()) { scenarios.run(main, autostart: false, scene) }
+pub fn with_tool(scene: fn()) { scenarios.run(main, autostart: false, scene) }
 
-fn run_on(command: Str, record: Str) -> CommandResult {
+pub fn run_on(command: Str, record: Str) -> CommandResult {
   write_file("record", record)
   run_command("{command} record")
 }
 
 // A record in English, whose opening articles have these paragraphs.
-fn record_of(articles: [List<Text>], steps: [Str]) -> Text {
+pub fn record_of(articles: [List<Text>], steps: [Str]) -> Text {
   var record = "draft in en\n"
   for at, paragraphs in articles {
     record.add("article {at + 1}\n")
@@ -25,15 +26,15 @@ fn record_of(articles: [List<Text>], steps: [Str]) -> Text {
   record + steps.map(step => "{step}\n").join("")
 }
 
-fn printed(exit_code: u8, lines: [Str]) -> CommandResult {
+pub fn printed(exit_code: u8, lines: [Str]) -> CommandResult {
   CommandResult { exit_code, stdout: lines.map(line => "{line}\n").join("") }
 }
 
-fn stopped(exit_code: u8, message: Str) -> CommandResult {
+pub fn stopped(exit_code: u8, message: Str) -> CommandResult {
   CommandResult { exit_code, stderr: "amendments: {message}\n" }
 }
 
-fn refused(line: Int, message: Str) -> CommandResult { stopped(2, "line {line}: {message}") }
+pub fn refused(line: Int, message: Str) -> CommandResult { stopped(2, "line {line}: {message}") }
 
 test "text prints one language, with its flags" with scenarios {
   with_tool(() => {
@@ -167,429 +168,6 @@ test "a text that Python loses or damages stops the run with 3" with scenarios {
 
     OldDrafts.texts.answer_next([OldText { number: at(1, 2), text: `a {`, is_outdated: false }])
     expect run_on("compare", river) == stopped(3, "the old module damaged 1.2, in ar")
-  })
-}
-
-const navigation = "Navigation is free."
-const reports = "Each Party shall report."
-const commission = "A Commission is established."
-const no_reservation = `No reservation may be made to articles {2, 3}.`
-
-test "a reference that loses one of its articles reads as partly struck" with scenarios {
-  step = each("strike article 2", "strike paragraph 2.1")
-  with_tool(() => {
-    record = record_of([[no_reservation], [navigation], [reports], [commission]], [step])
-    expect run_on("text en", record) == printed(0, [
-      "Article 1",
-      `  1.1 No reservation may be made to articles {2, struck}.`,
-      "",
-      "Article 2",
-      "  2.1 Each Party shall report.",
-      "",
-      "Article 3",
-      "  3.1 A Commission is established.",
-    ])
-  })
-}
-
-test "flags tells a partly struck reference from a wholly struck one" with scenarios {
-  with_tool(() => {
-    record = record_of(
-      [
-        [`See articles {2, 3, 4}, article {2}, article {4} and articles {2, 3}.`],
-        [navigation],
-        [reports],
-        [commission, "It meets every year."],
-      ],
-      ["strike article 2", "strike paragraph 2.1", "strike paragraph 2.2"],
-    )
-
-    expect run_on("flags", record) == printed(1, [
-      "1.1: reference 1 is partly to deleted text",
-      "1.1: reference 2 is to deleted text",
-      "1.1: reference 4 is to deleted text",
-      "1.1: not translated into ar, es, fr, ru, zh",
-      "2.1: not translated into ar, es, fr, ru, zh",
-    ])
-  })
-}
-
-test "compare lists a partly struck reference in each language that has it" with scenarios {
-  with_tool(() => {
-    record = record_of(
-      [[no_reservation], [navigation], [reports], [commission]],
-      [
-        "circulate Rev.1",
-        `translate 1.1 of Rev.1 into fr: Aucune réserve aux articles {2, 3}.`,
-        "strike article 2",
-      ],
-    )
-
-    expect run_on("compare", record) == printed(1, [
-      "References that point to different places:",
-      `  1.1 en: reference 1 is {2} in the old module, and {2, struck} in the new one`,
-      `  1.1 fr: reference 1 is {2} in the old module, and {2, struck} in the new one`,
-    ])
-  })
-}
-
-test "a translation gives the mark as its revision had it, and shows it as it is" with scenarios {
-  with_tool(() => {
-    record = record_of(
-      [[no_reservation, `The Commission reviews articles {2, 3}.`], [navigation], [reports]],
-      [
-        "circulate Rev.1",
-        "strike article 2",
-        "circulate Rev.2",
-        "insert article 2\n  Each Party shall monitor the water.",
-        `reword 1.2: The Commission reviews article {3}.`,
-        `translate 1.1 of Rev.2 into fr: Aucune réserve aux articles {2, struck}.`,
-        `translate 1.2 of Rev.1 into fr: La Commission examine les articles {2, 3}.`,
-      ],
-    )
-
-    expect run_on("text fr", record) == printed(0, [
-      "Article 1",
-      `  1.1 Aucune réserve aux articles {3, struck}.`,
-      `  1.2 [OUTDATED] La Commission examine les articles {3, struck}.`,
-      "",
-      "Article 2",
-      "  2.1 [NOT TRANSLATED]",
-      "",
-      "Article 3",
-      "  3.1 [NOT TRANSLATED]",
-    ])
-    expect run_on("text en", record).stdout.contains(`1.2 The Commission reviews article {3}.`)
-  })
-}
-
-test "a translation that leaves out its revision's mark is refused" with scenarios {
-  with_tool(() => {
-    record = record_of(
-      [[no_reservation], [navigation], [reports], [commission]],
-      [
-        "strike article 2",
-        "circulate Rev.2",
-        `translate 1.1 of Rev.2 into fr: Aucune réserve à l'article {2}.`,
-      ],
-    )
-
-    expect run_on("text fr", record)
-      == refused(12, `the translation has a reference to {2} that its original lacks`)
-  })
-}
-
-test "the mark goes by the articles that a reference names at that moment" with scenarios {
-  with_tool(() => {
-    record = """
-      draft in en
-      article 1
-        Article \{2} applies.
-        Articles \{3, 4} apply.
-        Articles \{2, 4} apply.
-      article 2
-        Navigation is free.
-        No toll is charged.
-      article 3
-        Each Party shall report.
-      article 4
-        A Commission is established.
-      split article 2 before paragraph 2
-      strike article 3
-      merge articles 3 and 4
-      strike paragraph 3.2
-      """
-
-    expect run_on("text en", record) == printed(0, [
-      "Article 1",
-      `  1.1 Article {2, struck} applies.`,
-      `  1.2 Articles {3} apply.`,
-      `  1.3 Articles {2, struck} apply.`,
-      "",
-      "Article 2",
-      "  2.1 Navigation is free.",
-      "",
-      "Article 3",
-      "  3.1 Each Party shall report.",
-    ])
-  })
-}
-
-test "a reference covers the paragraphs added to its article, even in a late translation"
-    with scenarios {
-  with_tool(() => {
-    record = record_of(
-      [
-        [`Disputes under article {2} or article {3} go to the Commission.`],
-        [navigation],
-        [reports],
-      ],
-      [
-        "circulate Rev.1",
-        "insert paragraph 2.2: Navigation is open to all Parties.",
-        "strike paragraph 2.1",
-        "insert paragraph 3.2: Reports are public.",
-        "split article 3 before paragraph 2",
-        `translate 1.1 of Rev.1 into fr: Les différends relevant de l'article {2} ou de l'article {3} vont à la Commission.`,
-      ],
-    )
-
-    expect run_on("text fr", record) == printed(0, [
-      "Article 1",
-      `  1.1 Les différends relevant de l'article {2} ou de l'article {3, 4} vont à la Commission.`,
-      "",
-      "Article 2",
-      "  2.1 [NOT TRANSLATED]",
-      "",
-      "Article 3",
-      "  3.1 [NOT TRANSLATED]",
-      "",
-      "Article 4",
-      "  4.1 [NOT TRANSLATED]",
-    ])
-  })
-}
-
-test "an added paragraph goes with the one before it, or after it if it's first" with scenarios {
-  with_tool(() => {
-    record = record_of(
-      [[`See article {2}, article {3} and paragraph {2.1}.`], [navigation], [reports]],
-      [
-        "merge articles 2 and 3",
-        "insert paragraph 2.1: The river is open.",
-        "insert paragraph 2.3: No toll is charged.",
-        "split article 2 before paragraph 2",
-        "split article 3 before paragraph 2",
-        "split article 4 before paragraph 2",
-      ],
-    )
-
-    expect run_on("text en", record) == printed(0, [
-      "Article 1",
-      `  1.1 See article {2, 3, 4}, article {5} and paragraph {3.1}.`,
-      "",
-      "Article 2",
-      "  2.1 The river is open.",
-      "",
-      "Article 3",
-      "  3.1 Navigation is free.",
-      "",
-      "Article 4",
-      "  4.1 No toll is charged.",
-      "",
-      "Article 5",
-      "  5.1 Each Party shall report.",
-    ])
-  })
-}
-
-test "flags lists a reference that takes in other text, after any line about deleted text"
-    with scenarios {
-  with_tool(() => {
-    record = record_of(
-      [
-        [`See article {2}, articles {2, 3}, paragraph {3.1}, articles {3, 4} and article {5}.`],
-        [navigation],
-        [reports],
-        [commission],
-        ["Disputes."],
-      ],
-      [
-        "circulate Rev.1",
-        `translate 1.1 of Rev.1 into fr: Voir {2}, {2, 3}, {3.1}, {3, 4} et {5}.`,
-        "strike article 4",
-        "merge articles 2 and 3",
-        `reword 3.1: Disputes under article {2}.`,
-      ],
-    )
-
-    expect run_on("flags", record) == printed(1, [
-      "1.1: reference 1 takes in other text after a merger",
-      "1.1: reference 4 is partly to deleted text",
-      "1.1: reference 4 takes in other text after a merger",
-      "1.1: not translated into ar, es, ru, zh",
-      "2.1: not translated into ar, es, fr, ru, zh",
-      "2.2: not translated into ar, es, fr, ru, zh",
-      "3.1: not translated into ar, es, fr, ru, zh",
-    ])
-  })
-}
-
-test "whether a reference takes in other text goes by the draft as it now stands" with scenarios {
-  with_tool(() => {
-    record = record_of(
-      [[`See articles {2} and {4}.`], [navigation], [reports], [commission], ["Disputes."]],
-      [
-        "circulate Rev.1",
-        "merge articles 4 and 5",
-        "insert paragraph 4.2: Yearly reports.",
-        "strike paragraph 4.3",
-        "merge articles 2 and 3",
-        "split article 2 before paragraph 2",
-        "merge articles 1 and 2",
-        `reword 3.1 of Rev.1: Fees under article {2}.`,
-        "split article 1 before paragraph 2",
-        "merge articles 2 and 3",
-      ],
-    )
-
-    expect run_on("flags", record) == printed(1, [
-      "1.1: reference 1 takes in other text after a merger",
-      "1.1: not translated into ar, es, fr, ru, zh",
-      "2.1: not translated into ar, es, fr, ru, zh",
-      "2.2: reference 1 takes in other text after a merger",
-      "2.2: not translated into ar, es, fr, ru, zh",
-      "3.1: not translated into ar, es, fr, ru, zh",
-      "3.2: not translated into ar, es, fr, ru, zh",
-    ])
-  })
-}
-
-const prevails = `Article {2} prevails over article {3}.`
-const drinking = "Drinking water comes first."
-const irrigation = "Irrigation is free."
-const water: List<List<Text>> = [[prevails], [drinking], [irrigation]]
-
-const yields = `L'article {2} cède devant l'article {2}.`
-
-// The French names article 3 first, but it's made while both references read {2}.
-const swapped: List<Str> = [
-  "merge articles 2 and 3",
-  "circulate Rev.1",
-  `translate 1.1 of Rev.1 into fr: L'article {2} cède devant l'article {2}.`,
-  "split article 2 before paragraph 2",
-]
-
-const untranslated: List<Str> = [
-  "",
-  "Article 2",
-  "  2.1 [NOT TRANSLATED]",
-  "",
-  "Article 3",
-  "  3.1 [NOT TRANSLATED]",
-]
-
-test "text warns when references that read the same for the translator come apart" with scenarios {
-  with_tool(() => {
-    record = record_of(water, swapped)
-    french: List<Str> = [
-      "Article 1",
-      `  1.1 [CHECK REFERENCES] L'article {2} cède devant l'article {3}.`,
-    ]
-
-    expect run_on("text fr", record) == printed(0, french + untranslated)
-    expect run_on("text en", record).stdout.starts_with("Article 1\n  1.1 {prevails}\n")
-  })
-}
-
-test "a translation is judged by its own revision, whenever it arrives" with scenarios {
-  with_tool(() => {
-    record = record_of(water, [
-      "circulate Rev.1",
-      "merge articles 2 and 3",
-      "circulate Rev.2",
-      `translate 1.1 of Rev.1 into ru: Статья {3} уступает статье {2}.`,
-      `translate 1.1 of Rev.1 into zh: 第{2}条优先于第{3}条。`,
-      "translate 1.1 of Rev.2 into fr: {yields}",
-      "split article 2 before paragraph 2",
-      "circulate Rev.3",
-      `translate 1.1 of Rev.2 into es: El artículo {2} prevalece sobre el artículo {2}.`,
-      `translate 1.1 of Rev.2 into zh: 第{2}条优先于第{2}条。`,
-      `translate 1.1 of Rev.3 into fr: L'article {3} cède devant l'article {2}.`,
-    ])
-
-    expect run_on("flags", record) == printed(1, [
-      "1.1: check the order of references in es, zh",
-      "1.1: not translated into ar",
-      "2.1: not translated into ar, es, fr, ru, zh",
-      "3.1: not translated into ar, es, fr, ru, zh",
-    ])
-  })
-}
-
-test "flags warns after deleted text, and before translations that are due" with scenarios {
-  with_tool(() => {
-    record = record_of(water, [
-      "circulate Rev.1",
-      `translate 1.1 of Rev.1 into es: El artículo {2} prevalece sobre el artículo {3}.`,
-      `reword 1.1: Article {2} always prevails over article {3}.`,
-      "merge articles 2 and 3",
-      "circulate Rev.2",
-      `translate 1.1 of Rev.2 into fr: L'article {2} cède toujours devant l'article {2}.`,
-      "strike paragraph 2.2",
-    ])
-
-    expect run_on("flags", record) == printed(1, [
-      "1.1: reference 2 is to deleted text",
-      "1.1: check the order of references in fr",
-      "1.1: outdated in es",
-      "1.1: not translated into ar, ru, zh",
-      "2.1: not translated into ar, es, fr, ru, zh",
-    ])
-  })
-}
-
-test "the warning alone makes flags exit with 1" with scenarios {
-  with_tool(() => {
-    var steps: List<Text> = ["merge articles 2 and 3", "circulate A"]
-    for code in ["zh", "ru", "fr", "es", "ar"] {
-      for (number, words) in [("1.1", yields), ("2.1", "a"), ("2.2", "b")] {
-        steps.push("translate {number} of A into {code}: {words}")
-      }
-    }
-
-    merged = record_of(water, [steps.join("\n")])
-    expect run_on("flags", merged) == printed(1, [
-      "1.1: reference 1 takes in other text after a merger",
-      "1.1: reference 2 takes in other text after a merger",
-    ])
-    expect run_on("flags", merged + "split article 2 before paragraph 2")
-      == printed(1, ["1.1: check the order of references in ar, es, fr, ru, zh"])
-  })
-}
-
-test "there's no warning on an outdated text, or on one that cites an article twice"
-    with scenarios {
-  with_tool(() => {
-    record = record_of(
-      [[prevails, `Article {2} applies as article {2} provides.`], [drinking], [irrigation]],
-      [
-        "merge articles 2 and 3",
-        "circulate Rev.1",
-        "translate 1.1 of Rev.1 into fr: {yields}",
-        `translate 1.2 of Rev.1 into fr: L'article {2} s'applique comme le prévoit l'article {2}.`,
-        "split article 2 before paragraph 2",
-        `reword 1.1: Article {2} always prevails over article {3}.`,
-      ],
-    )
-
-    french: List<Str> = [
-      "Article 1",
-      `  1.1 [OUTDATED] L'article {2} cède devant l'article {3}.`,
-      `  1.2 L'article {2} s'applique comme le prévoit l'article {2}.`,
-    ]
-
-    expect run_on("text fr", record) == printed(0, french + untranslated)
-    expect not run_on("flags", record).stdout.contains("check")
-  })
-}
-
-test "the warning goes when the references read the same again" with scenarios {
-  with_tool(() => {
-    steps = swapped + ["merge articles 2 and 3", "insert article 2\n  The river is shared."]
-    french: List<Str> = ["Article 1", `  1.1 L'article {3} cède devant l'article {3}.`]
-    expect run_on("text fr", record_of(water, steps))
-      == printed(0, french + untranslated + ["  3.2 [NOT TRANSLATED]"])
-  })
-}
-
-test "compare takes a translation in doubt as current" with scenarios {
-  with_tool(() => {
-    expect run_on("compare", record_of(water, swapped)) == printed(1, [
-      "References that point to different places:",
-      `  1.1 en: reference 2 is {4} in the old module, and {3} in the new one`,
-      `  1.1 fr: reference 2 is {2} in the old module, and {3} in the new one`,
-    ])
   })
 }
 
