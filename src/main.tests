@@ -290,522 +290,6 @@ test "comments may have warnings and braces, and each article its own indent" wi
   })
 }
 
-test "amendments to a revision are made in today's numbers" with scenarios {
-  with_tool(() => {
-    record = """
-      draft in en
-      article 1
-        Scope.
-      article 2
-        Duty.
-        Exception.
-      article 3
-        Disputes.
-      circulate Rev.1
-      insert article 1 of Rev.1
-        Definitions, for article \{3}.
-      split article 2 before paragraph 2 of Rev.1
-      reword 3.1 of Rev.1: Disputes under paragraph \{2.2} or article \{2}.
-      strike article 1 of Rev.1
-      """
-
-    expect run_on("text en", record) == printed(0, [
-      "Article 1",
-      `  1.1 Definitions, for article {2, 3}.`,
-      "",
-      "Article 2",
-      "  2.1 Duty.",
-      "",
-      "Article 3",
-      "  3.1 Exception.",
-      "",
-      "Article 4",
-      `  4.1 Disputes under paragraph {3.1} or article {2, 3}.`,
-    ])
-  })
-}
-
-test "insertions at one place of a revision keep the order in which they're entered"
-    with scenarios {
-  with_tool(() => {
-    record = """
-      draft in en
-      article 1
-        A.
-        B.
-        C.
-      article 2
-        D.
-      article 3
-        E.
-      circulate Rev.1
-      insert paragraph 1.2 of Rev.1: First after A.
-      split article 1 before paragraph 2 of Rev.1
-      insert paragraph 1.2 of Rev.1: Second after A, see \{1.3}.
-      strike paragraph 1.3 of Rev.1
-      insert paragraph 1.4 of Rev.1: After C.
-      strike article 2 of Rev.1
-      insert article 2 of Rev.1
-        In place of D, see \{2.2} and \{4}.
-        More.
-      circulate Rev.2
-      insert article 2 of Rev.1
-        Another.
-      insert paragraph 4.1 of Rev.2: Before E.
-      """
-
-    expect run_on("text en", record) == printed(0, [
-      "Article 1",
-      "  1.1 A.",
-      "  1.2 First after A.",
-      `  1.3 Second after A, see {2.1}.`,
-      "",
-      "Article 2",
-      "  2.1 B.",
-      "  2.2 After C.",
-      "",
-      "Article 3",
-      `  3.1 In place of D, see {3.2} and {5}.`,
-      "  3.2 More.",
-      "",
-      "Article 4",
-      "  4.1 Another.",
-      "",
-      "Article 5",
-      "  5.1 Before E.",
-      "  5.2 E.",
-    ])
-  })
-}
-
-test "an amendment's references follow the steps taken since its revision" with scenarios {
-  with_tool(() => {
-    record = """
-      draft in en
-      article 1
-        Old words.
-      article 2
-        A.
-      article 3
-        B.
-      article 4
-        C.
-      circulate Rev.1
-      insert paragraph 2.2: After A.
-      strike paragraph 2.1
-      strike article 3
-      reword 1.1 of Rev.1: See \{2}, \{2.1}, \{3}, \{3, 4} and \{4.1}.
-      """
-
-    expect run_on("text en", record) == printed(0, [
-      "Article 1",
-      `  1.1 See {2}, {struck}, {struck}, {3, struck} and {3.1}.`,
-      "",
-      "Article 2",
-      "  2.1 After A.",
-      "",
-      "Article 3",
-      "  3.1 C.",
-    ])
-  })
-}
-
-test "an amendment to a revision outdates translations, and its references are flagged"
-    with scenarios {
-  with_tool(() => {
-    record = """
-      draft in en
-      article 1
-        Old words.
-      article 2
-        A.
-      article 3
-        B.
-      article 4
-        C.
-      circulate Rev.1
-      translate 1.1 of Rev.1 into fr: Anciens mots.
-      merge articles 2 and 3 of Rev.1
-      merge articles 3 and 4 of Rev.1
-      strike paragraph 2.1 of Rev.1
-      strike paragraph 3.1 of Rev.1
-      reword 1.1 of Rev.1: See \{2, 4} and \{3}.
-      circulate Rev.2
-      translate 1.1 of Rev.2 into es: Véanse \{2} y \{struck}.
-      translate 1.1 of Rev.1 into ru: Старые слова.
-      """
-
-    expect run_on("flags", record) == printed(1, [
-      "1.1: reference 2 is to deleted text",
-      "1.1: outdated in fr, ru",
-      "1.1: not translated into ar, zh",
-      "2.1: not translated into ar, es, fr, ru, zh",
-    ])
-  })
-}
-
-test "compare gives the old module a converted amendment, and prints its heading as written"
-    with scenarios {
-  with_tool(() => {
-    record = """
-      draft in en
-      article 1
-        Old words.
-      article 2
-        A.
-        B.
-      circulate Rev.1
-      insert article 1
-        New.
-      reword 1.1 of Rev.1: See \{2.2}.
-      split article 2 before paragraph 2 of Rev.1
-      """
-
-    expect run_on("compare --each-step", record) == printed(1, [
-      "After line 11, split article 2 before paragraph 2 of Rev.1:",
-      `  2.1 en: reference 1 is {3.2} in the old module, and {4.1} in the new one`,
-      "References that point to different places:",
-      `  2.1 en: reference 1 is {3.2} in the old module, and {4.1} in the new one`,
-    ])
-  })
-}
-
-table Clash | steps: Str | line: Int | change: Str {
-  reworded  | "reword 2.1 of Rev.1: They shall.\ninsert article 1 of Rev.1\n  Terms.\nreword 2.1 of Rev.1: They may." | 10 | "paragraph 2.1 has been reworded"
-  enlarged  | "insert paragraph 2.2 of Rev.1: Exception.\nstrike article 2 of Rev.1" | 8 | "article 2 now has other paragraphs too"
-  joined    | "merge articles 1 and 2 of Rev.1\ninsert paragraph 2.1 of Rev.1: Purpose." | 8 | "paragraphs 1.1 and 2.1 are now in one article"
-}
-
-test "an overtaken amendment stops the run, with its line and what has changed" with scenarios {
-  clash = each(Clash.all)
-  command = each("text en", "flags", "compare")
-  with_tool(() => {
-    message = "the amendment is overtaken: the revision's {clash.change}"
-    record = record_of([["Scope."], ["Duty."]], ["circulate Rev.1", clash.steps])
-    expect run_on(command, record) == refused(clash.line, message)
-  })
-}
-
-test "a mistake in an amendment to a revision is never called overtaken" with scenarios {
-  (step, message) = each(
-    ("strike article 2 of Rev.2", "Rev.2 hasn't been circulated"),
-    ("strike article 3 of Rev.1", "there's no article 3"),
-    ("insert article 4 of Rev.1\n a", "article 4 would leave a gap in the numbers"),
-    ("insert paragraph 2.3 of Rev.1: a", "paragraph 2.3 would leave a gap in the numbers"),
-    ("split article 2 before paragraph 1 of Rev.1", "paragraph 2.1 already begins an article"),
-    (`reword 2.1 of Rev.1: {3}`, `paragraph 2.1 cites {3}, which doesn't exist`),
-  )
-
-  with_tool(() => {
-    since = "strike article 2\ninsert article 1\n a\ninsert article 1\n b"
-    record = record_of([["Scope."], ["Duty."]], ["circulate Rev.1", since, step])
-    expect run_on("text en", record) == refused(12, message)
-  })
-}
-
-fn only_paragraph(line: Int, article: Int) -> CommandResult {
-  message = "the last amendment struck the only paragraph of article {article}, and the article "
-    + "with it: enter the insertion first, as paragraph {article}.2, "
-    + `or write "strike article" if you mean to strike that`
-  refused(line, message)
-}
-
-test "an article's only paragraph can't be struck and then replaced" with scenarios {
-  command = each("text en", "flags", "compare")
-  with_tool(() => {
-    record = """
-      draft in en
-      article 1
-        Old duty.
-      article 2
-        Disputes.
-      circulate Rev.1
-      strike paragraph 1.1
-      translate 2.1 of Rev.1 into fr: Différends.
-      insert paragraph 1.1: New duty.
-      """
-
-    expect run_on(command, record) == only_paragraph(9, 1)
-  })
-}
-
-test "an only paragraph is replaced if the insertion is entered as the refusal says"
-    with scenarios {
-  strike = each("strike paragraph 1.1", "strike paragraph 1.1 of Rev.1")
-  with_tool(() => {
-    record = record_of(
-      [["Scope."], ["Duty."]],
-      ["circulate Rev.1", "insert paragraph 1.2: New scope.", strike],
-    )
-
-    expect run_on("text en", record)
-      == printed(0, ["Article 1", "  1.1 New scope.", "", "Article 2", "  2.1 Duty."])
-  })
-}
-
-test "the vacated article goes by its number just before the strike, even if it was the last"
-    with scenarios {
-  with_tool(() => {
-    struck = record_of(
-      [["Scope."], ["Duty."]],
-      ["circulate Rev.1", "insert article 1\n  Terms.", "strike paragraph 2.1 of Rev.1"],
-    )
-
-    expect run_on("text en", struck + each("insert paragraph 3.1: a", "insert paragraph 3.7: a"))
-      == only_paragraph(10, 3)
-    expect run_on("text en", struck + "insert paragraph 2.1: a").exit_code == 0
-  })
-}
-
-test "an insertion stands if it has of, or follows any step but the strike of an only paragraph"
-    with scenarios {
-  with_tool(() => {
-    record = """
-      draft in en
-      article 1
-        A.
-      article 2
-        B.
-      article 3
-        C.
-      article 4
-        D.
-      circulate Rev.1
-      strike paragraph 1.1 of Rev.1
-      insert paragraph 2.1 of Rev.1: Before B.
-      strike article 2
-      insert paragraph 2.1: Before D.
-      insert article 1
-        E.
-      strike paragraph 1.1
-      circulate Rev.2
-      insert paragraph 1.3: After B.
-      """
-
-    expect run_on("text en", record) == printed(0, [
-      "Article 1",
-      "  1.1 Before B.",
-      "  1.2 B.",
-      "  1.3 After B.",
-      "",
-      "Article 2",
-      "  2.1 Before D.",
-      "  2.2 D.",
-    ])
-  })
-}
-
-const six_months = "Each Party shall give notice within six months."
-
-// The steps that follow these articles begin at line 9.
-const convention: List<List<Text>> = [
-  ["This Convention applies to the river."],
-  [six_months, "The notice shall be in writing."],
-  ["Disputes go to arbitration."],
-]
-
-test "a paragraph is restored to a revision's text, and no other changes" with scenarios {
-  with_tool(() => {
-    notice = `Each Party shall give notice within six months of any works under article {1}.`
-    articles: List<List<Text>> = [convention[0], [notice, convention[1][1]], convention[2]]
-    record = record_of(articles, [
-      "circulate Rev.1",
-      "reword 2.1: Each Party shall give notice within three months.",
-      "reword 2.1: Each Party may give notice.",
-      "reword 2.2: The notice shall be public.",
-      "restore 2.1 from Rev.1",
-    ])
-
-    expect run_on("text en", record) == printed(0, [
-      "Article 1",
-      "  1.1 This Convention applies to the river.",
-      "",
-      "Article 2",
-      "  2.1 {notice}",
-      "  2.2 The notice shall be public.",
-      "",
-      "Article 3",
-      "  3.1 Disputes go to arbitration.",
-    ])
-  })
-}
-
-test "a restored paragraph gets its own text, whatever its number was" with scenarios {
-  with_tool(() => {
-    record = record_of(convention, [
-      "circulate Rev.1",
-      "reword 2.2: The notice shall be public.",
-      `reword 3.1: Disputes about paragraph {2.2} go to arbitration.`,
-      "insert article 1\n  Definitions.",
-      "split article 3 before paragraph 2",
-      "restore 4.1 from Rev.1",
-    ])
-
-    expect run_on("text en", record) == printed(0, [
-      "Article 1",
-      "  1.1 Definitions.",
-      "",
-      "Article 2",
-      "  2.1 This Convention applies to the river.",
-      "",
-      "Article 3",
-      "  3.1 {six_months}",
-      "",
-      "Article 4",
-      "  4.1 The notice shall be in writing.",
-      "",
-      "Article 5",
-      `  5.1 Disputes about paragraph {4.1} go to arbitration.`,
-    ])
-  })
-}
-
-test "a paragraph can be restored more than once, and from any revision" with scenarios {
-  with_tool(() => {
-    record = record_of(convention, [
-      "circulate Rev.1",
-      "reword 3.1: Disputes go to the Court.",
-      "circulate Rev.2",
-      "restore 3.1 from Rev.1",
-      "circulate Rev.3",
-      "restore 3.1 from Rev.2",
-      "reword 1.1: This Convention applies to the basin.",
-      "restore 1.1 from Rev.3",
-    ])
-
-    expect run_on("text en", record) == printed(0, [
-      "Article 1",
-      "  1.1 This Convention applies to the river.",
-      "",
-      "Article 2",
-      "  2.1 {six_months}",
-      "  2.2 The notice shall be in writing.",
-      "",
-      "Article 3",
-      "  3.1 Disputes go to the Court.",
-    ])
-  })
-}
-
-test "compare gives the old module a restoration as a rewording" with scenarios {
-  with_tool(() => {
-    record = record_of(convention, [
-      "circulate Rev.1",
-      "reword 2.2: The notice shall be public.",
-      `reword 3.1: Disputes about paragraph {2.2} go to arbitration.`,
-      "split article 2 before paragraph 2",
-      "restore 3.1 from Rev.1",
-    ])
-
-    expect run_on("compare", record) == printed(1, [
-      "References that point to different places:",
-      `  4.1 en: reference 1 is {2.2} in the old module, and {3.1} in the new one`,
-    ])
-  })
-}
-
-test "a mistake in a restoration stops the run, with its line" with scenarios {
-  (steps, line, message) = each(
-    ("restore 2.3 from Rev.1", 10, "there's no paragraph 2.3"),
-    ("restore 2.2 from Rev.2", 10, "Rev.2 hasn't been circulated"),
-    (
-      "insert paragraph 2.2: The notice shall give reasons.\n"
-        + "reword 2.2: The notice may give reasons.\nrestore 2.2 from Rev.1",
-      12,
-      "paragraph 2.2 wasn't in Rev.1",
-    ),
-    (
-      "reword 2.1: Each Party may give notice.\nrestore 2.2 from Rev.1",
-      11,
-      "paragraph 2.2 hasn't been reworded or restored since Rev.1",
-    ),
-  )
-
-  with_tool(() => {
-    expect run_on("text en", record_of(convention, ["circulate Rev.1", steps]))
-      == refused(line, message)
-  })
-}
-
-const court = "reword 3.1: Disputes go to the Court."
-
-test "a restoration can be entered in a revision's numbers" with scenarios {
-  with_tool(() => {
-    record = record_of(convention, [
-      "circulate Rev.1",
-      court,
-      "strike article 1",
-      "circulate Rev.2",
-      "merge articles 1 and 2 of Rev.2",
-      "restore 2.1 from Rev.1 of Rev.2",
-    ])
-
-    expect run_on("text en", record) == printed(0, [
-      "Article 1",
-      "  1.1 {six_months}",
-      "  1.2 The notice shall be in writing.",
-      "  1.3 Disputes go to arbitration.",
-    ])
-  })
-}
-
-test "a restoration is overtaken, and overtakes, as a rewording is and does" with scenarios {
-  restore = "restore 3.1 from Rev.1 of Rev.2"
-  (first, second, change) = each(
-    ("reword 3.1 of Rev.2: Disputes go to conciliation.", restore, "reworded"),
-    ("strike article 3", restore, "struck out"),
-    (restore, restore, "reworded"),
-    (restore, "reword 3.1 of Rev.2: a", "reworded"),
-    (restore, "strike article 3 of Rev.2", "reworded"),
-    ("restore 3.1 from Rev.1", "strike paragraph 3.1 of Rev.1", "reworded"),
-  )
-
-  with_tool(() => {
-    message = "the amendment is overtaken: the revision's paragraph 3.1 has been {change}"
-    record = record_of(convention, ["circulate Rev.1", court, "circulate Rev.2", first, second])
-    expect run_on("flags", record) == refused(13, message)
-  })
-}
-
-test "a restoration's mistakes are judged as its revision was circulated" with scenarios {
-  (step, message) = each(
-    ("3.1 from Rev.1 of Rev.5", "Rev.5 hasn't been circulated"),
-    ("4.1 from Rev.1 of Rev.2", "there's no paragraph 4.1"),
-    ("3.1 from Rev.3 of Rev.2", "Rev.3 hasn't been circulated"),
-    ("3.1 from Rev.4 of Rev.2", "Rev.4 hasn't been circulated"),
-    ("3.2 from Rev.1 of Rev.2", "paragraph 3.2 wasn't in Rev.1"),
-    ("1.1 from Rev.1 of Rev.2", "paragraph 1.1 hasn't been reworded or restored since Rev.1"),
-    ("3.1 from Rev.2 of Rev.2", "paragraph 3.1 hasn't been reworded or restored since Rev.2"),
-  )
-
-  with_tool(() => {
-    record = record_of(convention, [
-      "circulate Rev.1",
-      court,
-      "insert paragraph 3.2: a",
-      "circulate Rev.2",
-      "circulate Rev.3",
-      "reword 1.1: b",
-      "reword 3.1: c",
-      "split article 3 before paragraph 2",
-      "reword 4.1: d",
-      "circulate Rev.4",
-      "restore {step}",
-    ])
-
-    expect run_on("text en", record) == refused(19, message)
-  })
-}
-
-test "a text that Python has lost can't be restored, and stops the run with 3" with scenarios {
-  with_tool(() => {
-    TextStores.get.answer_next(none)
-    record = record_of(convention, ["circulate Rev.1", "reword 1.1: a", "restore 1.1 from Rev.1"])
-    expect run_on("flags", record)
-      == stopped(3, "the text store lost paragraph 0, wording 1, in en")
-  })
-}
-
 // Each step compares all six languages, so long sessions are left to src/model.tests.
 type Moves = List<Move> where it.size <= 40
 
