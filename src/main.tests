@@ -6,7 +6,7 @@ import ./model { Move, predict_comparison }
 import ./old_draft { OldDrafts, OldText }
 import ./text_store { TextStores }
 
-const river: Str = embed "../examples/river.txt"
+pub const river: Str = embed "../examples/river.txt"
 
 pub fn with_tool(scene: fn()) { scenarios.run(main, autostart: false, scene) }
 
@@ -171,125 +171,6 @@ test "a text that Python loses or damages stops the run with 3" with scenarios {
   })
 }
 
-test "an indented note is refused, and doesn't take a paragraph's number" with scenarios {
-  command = each("text en", "flags", "compare")
-  with_tool(() => {
-    record = """
-      draft in en
-      article 1
-        # ask the chair
-        Water is shared.
-        Costs are shared.
-      article 2
-        See paragraph \{1.2}.
-      """
-
-    expect run_on(command, record) == refused(3, "a comment must not be indented")
-  })
-}
-
-test "a # later in a line, or after a step's colon, is text" with scenarios {
-  with_tool(() => {
-    record = """
-      draft in en
-      article 1
-      # ask the chair
-        Water is shared at gauge #4.
-      insert paragraph 1.2: #5 is the spare gauge.
-      """
-
-    expect run_on("text en", record) == printed(0, [
-      "Article 1",
-      "  1.1 Water is shared at gauge #4.",
-      "  1.2 #5 is the spare gauge.",
-    ])
-  })
-}
-
-const other_indent = "its indent differs from that of the article's first paragraph"
-
-test "a wrapped line or a step with a stray space doesn't become a paragraph" with scenarios {
-  slip = each("    and restore the river.", " strike article 2")
-  command = each("text en", "flags", "compare")
-  with_tool(() => {
-    record = """
-      draft in en
-      article 1
-        The Parties shall protect
-      {slip}
-        They shall report.
-      article 2
-        See paragraph \{1.2}.
-      """
-
-    expect run_on(command, record) == refused(4, other_indent)
-  })
-}
-
-test "an outdated translation can't be pasted back with its warning" with scenarios {
-  command = each("text fr", "flags", "compare")
-  with_tool(() => {
-    record = """
-      draft in en
-      article 1
-        They may fish.
-      circulate Rev.1
-      translate 1.1 of Rev.1 into fr: Elles peuvent pêcher.
-      reword 1.1: They may not fish.
-      circulate Rev.2
-      translate 1.1 of Rev.2 into fr: [OUTDATED] Elles peuvent pêcher.
-      """
-
-    expect run_on(command, record) == refused(8, "the warning [OUTDATED] can't be part of a text")
-  })
-}
-
-test "a reference in full-width braces is refused" with scenarios {
-  command = each("text zh", "flags", "compare")
-  with_tool(() => {
-    record = """
-      draft in zh
-      article 1
-        见第\u{ff5b}2\u{ff5d}条。
-      article 2
-        航行自由。
-      article 3
-        兹设立委员会。
-      strike article 2
-      """
-
-    expect run_on(command, record)
-      == refused(3, "a brace is full-width, so it can't be read as a reference")
-  })
-}
-
-test "comments may have warnings and braces, and each article its own indent" with scenarios {
-  with_tool(() => {
-    record = """
-      draft in en
-      # 1.1 was [OUTDATED] in French, and \u{ff5b}2\u{ff5d} was a slip.
-      article 1
-          The Parties [shall] [should] replace [outdated] gear.
-      # ask the chair
-
-          See article \{2}.
-      article 2
-      \tReports.
-      \tDisputes.
-      """
-
-    expect run_on("text en", record) == printed(0, [
-      "Article 1",
-      "  1.1 The Parties [shall] [should] replace [outdated] gear.",
-      `  1.2 See article {2}.`,
-      "",
-      "Article 2",
-      "  2.1 Reports.",
-      "  2.2 Disputes.",
-    ])
-  })
-}
-
 // Each step compares all six languages, so long sessions are left to src/model.tests.
 type Moves = List<Move> where it.size <= 40
 
@@ -306,81 +187,6 @@ test "compare prints what the model predicts, at the end and at each step" (
     ] {
       expect run_on(command, predicted.record)
         == CommandResult { exit_code: if stdout.is_empty() { 0 } else { 1 }, stdout }
-    }
-  })
-}
-
-// Each pick is taken modulo the number of choices.
-type Slip = drop_line(u8) | repeat_line(u8, at: u8) | change_digit(pick: u8, to: u8)
-
-fn slipped(record: Str, slips: [Slip]) -> Text {
-  var lines = record.lines().map(line => copy line)
-  for slip in slips {
-    match slip {
-      :drop_line(pick) => lines[Int(pick) % lines.size] = ""
-      :repeat_line(pick, at) =>
-        lines.insert(Int(at) % lines.size + 1, copy lines[Int(pick) % lines.size])
-      :change_digit(pick, to) => {
-        text = lines.join("\n")
-        digits = List.filled_by(text.size, at => at).filter(at => text[at].is_digit())
-        at = digits[Int(pick) % digits.size]
-        number = ["1", "2", "3", "4", "5", "6", "0", "9223372036854775807"][Int(to) % 8]
-        lines = "{text[..at]}{number}{text[at + 1..]}".split('\n').map(line => copy line)
-      }
-    }
-  }
-
-  lines.join("\n")
-}
-
-type Slips = List<Slip> where it.size <= 3
-
-const to_revisions = """
-  draft in en
-  article 1
-    a \{2}
-    b
-  article 2
-    c
-  article 3
-    d
-  article 4
-    e
-  circulate A
-  insert article 1 of A
-    f \{1} \{3.1}
-  split article 1 before paragraph 2 of A
-  insert paragraph 1.2 of A: g \{1.3}
-  merge articles 2 and 3 of A
-  strike article 4 of A
-  strike paragraph 3.1 of A
-  reword 2.1 of A: h \{2, 4}
-  reword 1.1 of A: i
-  circulate B
-  restore 2.1 from A of B
-  restore 4.1 from A
-  """
-
-// The claims don't rule out a panic, and Stet damages no input of a test that calls Python.
-test "a record with slips is refused by every command alike, or by none" (slips: Slips)
-    with scenarios {
-  set_time_limit(120s)
-  record = slipped(each(river, to_revisions), slips)
-  with_tool(() => {
-    edition = run_on("text fr", record)
-    if edition.exit_code != 0 {
-      expect edition.exit_code == 2 and edition.stdout == ""
-      expect edition.stderr.starts_with("amendments: line ")
-    }
-
-    for command in ["flags", "compare --each-step"] {
-      outcome = run_on(command, record)
-      if edition.exit_code != 0 {
-        expect outcome == edition
-      } else {
-        expect outcome.stderr == ""
-          and outcome.exit_code == if outcome.stdout == "" { 0 } else { 1 }
-      }
     }
   })
 }
