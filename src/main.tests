@@ -2,7 +2,7 @@
 // use the same helpers, and each file there tries one subject.
 import server/scenarios { CommandResult, run_command, start_command, write_file }
 import ./helpers { at }
-import ./model { Move, predict_comparison }
+import ./model { Draw, moves_of, predict_comparison }
 import ./old_draft { OldDrafts, OldText }
 import ./text_store { TextStores }
 
@@ -172,14 +172,14 @@ test "a text that Python loses or damages stops the run with 3" with scenarios {
 }
 
 // Each step compares all six languages, so long sessions are left to src/model.tests.
-type Moves = List<Move> where it.size <= 40
+type Draws = List<Draw> where it.size <= 40
 
 test "compare prints what the model predicts, at the end and at each step" (
   original: Language,
-  moves: Moves,
+  draws: Draws,
 ) with scenarios {
   set_time_limit(120s)
-  predicted = predict_comparison(original, moves)
+  predicted = predict_comparison(original, moves_of(draws))
   with_tool(() => {
     for (command, stdout) in [
       ("compare", predicted.at_end),

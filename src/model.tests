@@ -13,23 +13,40 @@ import ./record { Event, Record }
 import ./report
 import ./treaty { Row, Treaty }
 
-// Each pick is taken modulo the number of choices.
+// A choice of a place, a revision or a language. It's taken modulo the number of choices, so any
+// value will do. It's as wide as a position, since a converted amendment picks today's place.
+pub type Pick = Size
+
+pub type Amendment =
+  | insert_article(Pick, Article)
+  | insert_paragraph(article: Pick, index: Pick, Cites)
+  | reword(Pick, Cites)
+  | split(Pick)
+  | merge(Pick)
+  | strike_article(Pick)
+  | strike_paragraph(Pick)
+
 pub type Move =
-  | insert_article(u16, Article)
-  | insert_paragraph(u16, u16, Cites)
-  | reword(u16, Cites)
-  | restore(revision: u8, paragraph: u8)  // or the next one that can be restored
-  | split(u16)
-  | merge(u16)
-  | strike_article(u16)
-  | strike_paragraph(u16)
+  | amend(Amendment)
+  | restore(revision: Pick, paragraph: Pick)  // or the next one that can be restored
   | circulate
-  | table_against(revision: u8)  // amendments are in its numbers, until the next is circulated
-  | translate(revision: u8, paragraph: u8, language: u8, swaps: Picks)
+  | table_against(revision: Pick)  // amendments are in its numbers, until the next is circulated
+  | translate(revision: Pick, paragraph: Pick, language: Pick, swaps: Picks)
+
+// What a test generates. A variant's cases are drawn about equally often, so only one Move in five
+// would be an amendment, for all seven kinds together. This makes it three in five.
+pub type Draw = move(Move) | amendment(Amendment)
+
+pub fn moves_of(draws: [Draw]) -> List<Move> {
+  draws.map(draw => match draw {
+    :move(move) => move
+    :amendment(amendment) => :amend(amendment)
+  })
+}
 
 // A reference to articles also names those of the `others`, and may be written with the mark.
-pub type Cite = paragraph(u8) | articles(u8, others: Picks, is_marked: Bool) | struck
-pub type Picks = List<u8> where it.size <= 2
+pub type Cite = paragraph(Pick) | articles(Pick, others: Picks, is_marked: Bool) | struck
+pub type Picks = List<Pick> where it.size <= 2
 pub type Cites = List<Cite> where it.size <= 3
 pub type Article = List<Cites> where 1 <= it.size <= 3
 
@@ -53,7 +70,7 @@ fn Paper.places(self) -> List<Place> {
   places
 }
 
-fn Paper.pick(self, pick: u16) -> Place { @places()[Int(pick) % @places().size] }
+fn Paper.pick(self, pick: Pick) -> Place { @places()[pick % @places().size] }
 fn Paper.at(self, place: Place) -> Paragraph { @articles[place.article][place.index] }
 fn Place.number(self) -> Text { "{@article + 1}.{@index + 1}" }
 
@@ -105,11 +122,11 @@ fn Paper.translated(self, version: Version, order: [Int]) -> Text {
 }
 
 // A translator swaps neighbours, whether or not they read the same.
-fn reordered(count: Size, swaps: [u8]) -> List<Int> {
+fn reordered(count: Size, swaps: [Pick]) -> List<Int> {
   var order = List.filled_by(count, at => Int(at))
   if order.size < 2 { return order }
   for pick in swaps {
-    at = Int(pick) % (order.size - 1)
+    at = pick % (order.size - 1)
     order.swap(at, at + 1)
   }
 
@@ -149,10 +166,10 @@ fn Paper.standing(self, paragraphs: [Paragraph]) -> List<Place> {
   @places().filter(place => paragraphs.any(paragraph => paragraph.name == @at(place).name))
 }
 
-fn Paper.pick_for(self, place: Place) -> u16 { u16(@places().find(place) else panic("it stands")) }
+fn Paper.pick_for(self, place: Place) -> Pick { @places().find(place) else panic("it stands") }
 
-fn Paper.same_wording(self, paragraph: Paragraph) -> u16? {
-  u16(try @places().find_where(place => @at(place) == paragraph))
+fn Paper.same_wording(self, paragraph: Paragraph) -> Pick? {
+  @places().find_where(place => @at(place) == paragraph)
 }
 
 fn Paper.holder(self, paragraphs: [Paragraph]) -> Int? {
@@ -177,37 +194,35 @@ fn Paper.latest_fit(self, then: Paper, gap: Place, choices: [Place]) -> Place? {
   })
 }
 
-// Returns the move that does today what this one did to the revision, or none if it's overtaken.
-fn Paper.converted(self, move: Move, then: Paper) -> Move? {
+// Returns the amendment that does today what this one did to the revision, or none if it's
+// overtaken.
+fn Paper.converted(self, amendment: Amendment, then: Paper) -> Amendment? {
   count = then.articles.size
-  match move {
+  match amendment {
     :insert_article(pick, paragraphs) => {
-      gap = Place { article: Int(pick) % (count + 1), index: 0 }
+      gap = Place { article: pick % (count + 1), index: 0 }
       starts = List.filled_by(@articles.size + 1, article => Place { article, index: 0 })
-      :insert_article(u16((try @latest_fit(then, gap, starts)).article), paragraphs)
+      :insert_article((try @latest_fit(then, gap, starts)).article, paragraphs)
     }
     :insert_paragraph(pick, at, cites) => {
-      own = then.articles[Int(pick) % count]
-      gap = Place { article: Int(pick) % count, index: Int(at) % (own.size + 1) }
+      own = then.articles[pick % count]
+      gap = Place { article: pick % count, index: at % (own.size + 1) }
       article = (try (@standing(own[..gap.index]).last() else @standing(own).first())).article
       inside = List.filled_by(@articles[article].size + 1, index => Place { article, index })
-      :insert_paragraph(u16(article), u16((try @latest_fit(then, gap, inside)).index), cites)
+      :insert_paragraph(article, (try @latest_fit(then, gap, inside)).index, cites)
     }
     :reword(pick, cites) => :reword(try @same_wording(then.at(then.pick(pick))), cites)
     :strike_paragraph(pick) => :strike_paragraph(try @same_wording(then.at(then.pick(pick))))
-    :strike_article(pick) =>
-      :strike_article(u16(try @articles.find(then.articles[Int(pick) % count])))
+    :strike_article(pick) => :strike_article(try @articles.find(then.articles[pick % count]))
     :split(pick) => {
       place = try @standing([then.at(then.pick(pick))]).first()
       if place.index == 0 { none } else { :split(@pick_for(place)) }
     }
     :merge(pick) => {
-      first = Int(pick) % (count - 1)
+      first = pick % (count - 1)
       article = try @holder(then.articles[first])
-      if @holder(then.articles[first + 1]) == article + 1 { :merge(u16(article)) } else { none }
+      if @holder(then.articles[first + 1]) == article + 1 { :merge(article) } else { none }
     }
-    :restore(_, _) => panic("Model.restore converts it")
-    :circulate | :table_against(_) | :translate(_, _, _, _) => panic("it's no amendment")
   }
 }
 
@@ -267,19 +282,19 @@ fn Model.insert_articles(edit self, first: Int, articles: [Article]) -> List<Tex
   bodies
 }
 
-// Makes the move and returns its step in the record, or none if it isn't possible.
-fn Model.make(edit self, move: Move) -> Text? {
+// Makes the amendment and returns its step in the record, or none if it isn't possible.
+fn Model.make(edit self, amendment: Amendment) -> Text? {
   count = @paper.articles.size
-  if count == 0 and move is not :insert_article(_, _) { return none }
-  match move {
+  if count == 0 and amendment is not :insert_article(_, _) { return none }
+  match amendment {
     :insert_article(pick, paragraphs) => {
-      article = Int(pick) % (count + 1)
+      article = pick % (count + 1)
       "insert article {article + 1}{@insert_articles(article, [paragraphs])[0]}"
     }
     :insert_paragraph(pick, index, cites) => {
       fresh = Paragraph { name: @issue(), wording: 0 }
-      article = Int(pick) % count
-      place = Place { article, index: Int(index) % (@paper.articles[article].size + 1) }
+      article = pick % count
+      place = Place { article, index: index % (@paper.articles[article].size + 1) }
       @paper.articles[article].insert(place.index, fresh)
       neighbour = @paper.articles[article][if place.index == 0 { 1 } else { place.index - 1 }]
       for _, edit references in @paper.references {
@@ -296,7 +311,6 @@ fn Model.make(edit self, move: Move) -> Text? {
       place = @paper.pick(pick)
       "reword {place.number()}: {@word(place, cites)}"
     }
-    :restore(_, _) => panic("Model.restore makes it")
     :split(pick) => {
       place = @paper.pick(pick)
       if place.index == 0 { return none }
@@ -306,43 +320,42 @@ fn Model.make(edit self, move: Move) -> Text? {
     }
     :merge(pick) => {
       if count < 2 { return none }
-      article = Int(pick) % (count - 1)
+      article = pick % (count - 1)
       next = @paper.articles.remove(article + 1)
       @paper.articles[article].append(next)
       "merge articles {article + 1} and {article + 2}"
     }
     :strike_article(pick) => {
-      @paper.strike(@paper.articles[Int(pick) % count])
-      "strike article {Int(pick) % count + 1}"
+      @paper.strike(@paper.articles[pick % count])
+      "strike article {pick % count + 1}"
     }
     :strike_paragraph(pick) => {
       place = @paper.pick(pick)
       @paper.strike([@paper.at(place)])
       "strike paragraph {place.number()}"
     }
-    :circulate => {
-      @revisions.push(@paper)
-      @circulated_at.push(@layouts.size)
-      @against = none
-      "circulate R{@revisions.size - 1}"
-    }
-    :table_against(revision) => {
-      @against = Int(revision) % @revisions.size
-      none
-    }
-    :translate(revision, pick, into, swaps) => {
-      if @revisions.is_empty() { return none }
-      which = Int(revision) % @revisions.size
-      paper = @revisions[which]
-      seen = paper.at(paper.pick(pick))
-      meant = reordered(paper.readings(seen).size, swaps)
-      language = Language.all.filter(other => other != @original)[Int(into) % 5]
-      version = Version { of: seen, language, revision: which, words: "version {@issue()}", meant }
-      @versions.push(version)
-      number = paper.pick(pick).number()
-      "translate {number} of R{which} into {language.name}: {paper.translated(version, meant)}"
-    }
   }
+}
+
+// An empty draft isn't circulated, so that a revision always has something to pick.
+fn Model.circulate(edit self) -> Text? {
+  if @paper.articles.is_empty() { return none }
+  @revisions.push(@paper)
+  @circulated_at.push(@layouts.size)
+  @against = none
+  "circulate R{@revisions.size - 1}"
+}
+
+fn Model.translate(edit self, revision: Pick, pick: Pick, into: Pick, swaps: [Pick]) -> Text {
+  which = revision % @revisions.size
+  paper = @revisions[which]
+  seen = paper.at(paper.pick(pick))
+  meant = reordered(paper.readings(seen).size, swaps)
+  language = Language.all.filter(other => other != @original)[into % 5]
+  version = Version { of: seen, language, revision: which, words: "version {@issue()}", meant }
+  @versions.push(version)
+  number = paper.pick(pick).number()
+  "translate {number} of R{which} into {language.name}: {paper.translated(version, meant)}"
 }
 
 fn with_revision(step: Str, name: Str) -> Text {
@@ -359,11 +372,11 @@ fn Model.catch_up(self, edit references: List<Reference>, which: Int) {
 
 // Makes an amendment to a revision, and returns its step both as it's entered and as it's
 // converted.
-fn Model.make_against(edit self, which: Int, move: Move) -> (Text, Text)? {
-  // The copy issues the same names and wordings as the converted move will.
+fn Model.make_against(edit self, which: Int, amendment: Amendment) -> (Text, Text)? {
+  // The copy issues the same names and wordings as the converted amendment will.
   var alone = Model { original: @original, paper: @revisions[which], issued: @issued, lines: [] }
-  step = with_revision(try alone.make(move), "R{which}")
-  converted = @paper.converted(move, @revisions[which]) else {
+  step = with_revision(try alone.make(amendment), "R{which}")
+  converted = @paper.converted(amendment, @revisions[which]) else {
     @clashes.push(Clash { after: @layouts.size, step })
     return none
   }
@@ -375,7 +388,7 @@ fn Model.make_against(edit self, which: Int, move: Move) -> (Text, Text)? {
     @carried[wording] = references
   }
 
-  (step, @make(converted) else panic("a converted move is possible"))
+  (step, @make(converted) else panic("a converted amendment is possible"))
 }
 
 // Returns the step both as it's entered and as a rewording, or none if it's refused.
@@ -399,29 +412,43 @@ fn Model.restore(edit self, source: Int, named: Place, then: Paper) -> (Text, Te
   (step, "reword {place.number()}: {@paper.original(restored)}")
 }
 
-fn Model.enter(edit self, move: Move) -> (Text, Text)? {
-  if move is :restore(revision, pick) {
-    then = copy if @against is some(which) { @revisions[which] } else { @paper }
-    places = then.places()
-    for offset in 0..places.size {
-      named = places[(Int(pick) + offset) % places.size]
-      if @restore(Int(revision) % @revisions.size, named, then) is some(steps) { return steps }
-    }
-
-    return none
+fn Model.restore_next(edit self, revision: Pick, pick: Pick) -> (Text, Text)? {
+  then = copy if @against is some(which) { @revisions[which] } else { @paper }
+  places = then.places()
+  for offset in 0..places.size {
+    named = places[(pick + offset) % places.size]
+    if @restore(revision % @revisions.size, named, then) is some(steps) { return steps }
   }
 
-  if move is :insert_paragraph(pick, index, _) and @against is none and @vacated is some(article) {
-    if @paper.articles.is_empty() or Int(pick) % @paper.articles.size == article {
+  none
+}
+
+fn Model.amend(edit self, amendment: Amendment) -> (Text, Text)? {
+  if @against is some(which) { return @make_against(which, amendment) }
+  if amendment is :insert_paragraph(pick, index, _) and @vacated is some(article) {
+    if @paper.articles.is_empty() or pick % @paper.articles.size == article {
       step = "insert paragraph {article + 1}.{index % 3 + 1}: a"
       @clashes.push(Clash { after: @layouts.size, step, is_mistake: true })
       return none
     }
   }
 
-  is_amendment = move is not :circulate | :table_against(_) | :translate(_, _, _, _)
-  if is_amendment and @against is some(which) { return @make_against(which, move) }
-  step = try @make(move)
+  step = try @make(amendment)
+  (step, step)
+}
+
+fn Model.enter(edit self, move: Move) -> (Text, Text)? {
+  step = match move {
+    :amend(amendment) => return @amend(amendment)
+    :restore(revision, pick) => return @restore_next(revision, pick)
+    :circulate => try @circulate()
+    :table_against(revision) => {
+      @against = revision % @revisions.size
+      return none
+    }
+    :translate(revision, pick, into, swaps) => @translate(revision, pick, into, swaps)
+  }
+
   (step, step)
 }
 
@@ -552,7 +579,7 @@ const opening_moves: List<Move> = [
 // Random moves seldom translate two references that read the same. These make 1.4 have two, and
 // translate it into each language, in various orders.
 const merger: List<Move> = [
-  :merge(0),
+  :amend(:merge(0)),
   :circulate,
   :translate(1, 3, 0, []),
   :translate(1, 3, 1, [0]),
@@ -579,7 +606,7 @@ fn history(original: Language, moves: [Move]) -> List<Model> {
 
     if move is not :translate(_, _, _, _) {
       before = model.layouts[model.layouts.size - 1].articles
-      is_vacated = move is :strike_paragraph(_) and model.paper.articles.size < before.size
+      is_vacated = move is :amend(:strike_paragraph(_)) and model.paper.articles.size < before.size
       model.vacated = if is_vacated {
         before.find_where(had => not model.paper.articles.has(had))
       } else {
@@ -708,16 +735,16 @@ pub fn predict_comparison(original: Language, moves: [Move]) -> Prediction {
   Prediction { record, at_end, at_each_step }
 }
 
-test "each language is printed as the model predicts" (original: Language, moves: List<Move>) {
-  model = session(original, each([], merger) + moves)
+test "each language is printed as the model predicts" (original: Language, draws: List<Draw>) {
+  model = session(original, each([], merger) + moves_of(draws))
   (_, newer) = model.replay()
   for language in Language.all {
     expect report.edition(language, newer.edition(language)) == model.edition(language)
   }
 }
 
-test "flags lists just what the model predicts" (original: Language, moves: List<Move>) {
-  model = session(original, each([], merger) + moves)
+test "flags lists just what the model predicts" (original: Language, draws: List<Draw>) {
+  model = session(original, each([], merger) + moves_of(draws))
   (_, newer) = model.replay()
   expect report.flags(newer.draft) == model.flags()
 }
@@ -725,9 +752,9 @@ test "flags lists just what the model predicts" (original: Language, moves: List
 // This goes by what each translator meant, and not by the model's rule for the warning.
 test "a current translation reads as it was meant, or both text and flags warn of it" (
   original: Language,
-  moves: List<Move>,
+  draws: List<Draw>,
 ) {
-  model = session(original, merger + moves)
+  model = session(original, merger + moves_of(draws))
   (_, newer) = model.replay()
   flags = report.flags(newer.draft).lines()
   for language in Language.all {
@@ -750,9 +777,9 @@ test "a current translation reads as it was meant, or both text and flags warn o
 // Each wording has its own words, so two lines are the same just if their texts and flags are.
 test "a paragraph is listed just when the old module differs from the model" (
   original: Language,
-  moves: List<Move>,
+  draws: List<Draw>,
 ) {
-  model = session(original, each([], merger) + moves)
+  model = session(original, each([], merger) + moves_of(draws))
   (older, newer) = model.replay()
   for language in Language.all {
     old_lines = older.texts(language.name)
@@ -793,9 +820,9 @@ fn readings(draft: Draft) -> Map<(TextId, ReferenceId), List<Text>> {
 
 // This looks only at what the program shows before and after each step, and not at the model's
 // rule.
-test "striking out never shortens a reference unflagged, and a flag stays" (moves: List<Move>) {
+test "striking out never shortens a reference unflagged, and a flag stays" (draws: List<Draw>) {
   var treaty = Treaty.new(:en)
-  for step in Record.parse(session(:en, moves).lines.join("\n")).steps {
+  for step in Record.parse(session(:en, moves_of(draws)).lines.join("\n")).steps {
     before = readings(treaty.draft)
     _ = treaty.apply(step.event)
     after = readings(treaty.draft)
@@ -809,9 +836,9 @@ test "striking out never shortens a reference unflagged, and a flag stays" (move
 
 // Only a merger can leave a reference with part of an article. So without one, no paragraph's
 // history may show: what matters is just which articles stand.
-test "a reference to an article keeps all of it for as long as it stands" (moves: List<Move>) {
+test "a reference to an article keeps all of it for as long as it stands" (draws: List<Draw>) {
   var treaty = Treaty.new(:en)
-  unmerged = moves.filter(move => move is not :merge(_))
+  unmerged = moves_of(draws).filter(move => move is not :amend(:merge(_)))
   for step in Record.parse(session(:en, unmerged).lines.join("\n")).steps {
     before = readings(treaty.draft)
     count = treaty.draft.outline.sizes.size
@@ -848,9 +875,9 @@ fn Row.citations(self) -> List<Citation> {
 // A reader takes a reference to mean what it would if it were written today. This goes only by what
 // the program shows, and not by the model's rule.
 test "flags lists a reference just when a reader would take it for other text than it covers" (
-  moves: List<Move>,
+  draws: List<Draw>,
 ) {
-  record = session(:en, each([], merger, reworded) + moves.first_items(each(4, 40))).lines
+  record = session(:en, each([], merger, reworded) + moves_of(draws.first_items(each(4, 40)))).lines
   var meant = Treaty.new(:en), afresh = Treaty.new(:en)
   for event in events(record) {
     _ = meant.apply(event)
@@ -878,10 +905,10 @@ test "flags lists a reference just when a reader would take it for other text th
 // Random moves soon leave little of a revision. These give it longer articles, and more of them.
 // One is split off from the paragraph that it was added to, so references mustn't take it in again.
 const longer: List<Move> = [
-  :insert_article(1, [[], [], []]),
-  :insert_article(4, [[], []]),
-  :insert_paragraph(0, 2, []),
-  :split(2),
+  :amend(:insert_article(1, [[], [], []])),
+  :amend(:insert_article(4, [[], []])),
+  :amend(:insert_paragraph(0, 2, [])),
+  :amend(:split(2)),
   :circulate,
 ]
 
@@ -907,22 +934,22 @@ fn check_conversions(model: Model) {
 }
 
 test "an amendment to a revision is converted or overtaken just as the model predicts" (
-  since: List<Move>,
-  tabled: List<Move>,
+  since: List<Draw>,
+  tabled: List<Draw>,
 ) {
-  check_conversions(
-    session(:en, longer + since.first_items(each(0, 4, 12)) + [:table_against(1)] + tabled)
-  )
+  before = longer + moves_of(since.first_items(each(0, 4, 12)))
+  check_conversions(session(:en, before + [:table_against(1)] + moves_of(tabled)))
 }
 
 test "the model converts an amendment whose place is past the 256th article" {
   set_time_limit(120s)
-  tabled = List.filled(255, Move.insert_article(163, [[]]))
+  tabled = List.filled(255, Move.amend(:insert_article(163, [[]])))
   check_conversions(session(:en, longer + [:table_against(1)] + tabled))
 }
 
-test "of makes no difference straight after the circulation" (moves: List<Move>) {
+test "of makes no difference straight after the circulation" (draws: List<Draw>) {
   var plain = Treaty.new(:en), tabled = Treaty.new(:en)
+  moves = moves_of(draws)
   in_todays_numbers = moves.filter(move => move is not :table_against(_))
   for at, event in events(session(:en, each(moves, in_todays_numbers)).lines) {
     made = plain.apply(event)
@@ -941,24 +968,25 @@ test "of makes no difference straight after the circulation" (moves: List<Move>)
 
 // Random moves seldom insert a paragraph just where one was struck.
 test "an insertion after a strike is made or refused just as the model predicts" (
-  since: List<Move>,
-  struck: u8,
-  between: Move,
-  inserted: u8,
+  since: List<Draw>,
+  struck: Pick,
+  between: Draw,
+  inserted: Pick,
 ) {
   // One strike leaves an article with a single paragraph, and the next may be of that.
-  strikes: List<Move> = [:strike_paragraph(0), :strike_paragraph(each(0, struck))]
-  pause: List<Move> = each([], [:translate(0, 0, 0, [])], [:table_against(0)], [between])
-  insertion: Move = :insert_paragraph(each(0, inserted), inserted, [])
-  check_conversions(session(:en, since.first_items(each(0, 8)) + strikes + pause + [insertion]))
+  strikes: List<Move> = [:amend(:strike_paragraph(0)), :amend(:strike_paragraph(each(0, struck)))]
+  pause: List<Move> = each([], [:translate(0, 0, 0, [])], [:table_against(0)], moves_of([between]))
+  insertion: Move = :amend(:insert_paragraph(each(0, inserted), inserted, []))
+  before = moves_of(since.first_items(each(0, 8)))
+  check_conversions(session(:en, before + strikes + pause + [insertion]))
 }
 
 // This goes only by what the program shows, and not by the model's rule.
 test "a paragraph that replaces a struck one changes no number, or else is refused" (
-  moves: List<Move>,
-  pick: u8,
+  draws: List<Draw>,
+  pick: Pick,
 ) {
-  model = session(:en, moves.first_items(each(0, 12)))
+  model = session(:en, moves_of(draws.first_items(each(0, 12))))
   if model.paper.articles.is_empty() { return }
   place = model.paper.pick(pick)
   strike = "strike paragraph {place.number()}" + each("", " of Last")
@@ -980,51 +1008,51 @@ test "a paragraph that replaces a struck one changes no number, or else is refus
 // Random moves seldom restore anything. These reword each of the opening paragraphs between R1 and
 // R2. In R1, some of their references cover just part of an article.
 const reworded: List<Move> = [
-  :merge(0),
+  :amend(:merge(0)),
   :circulate,
-  :reword(0, []),
-  :reword(1, [:articles(0, [], false)]),
-  :reword(2, []),
-  :reword(3, [:paragraph(4)]),
-  :reword(4, [:articles(4, [], true)]),
+  :amend(:reword(0, [])),
+  :amend(:reword(1, [:articles(0, [], false)])),
+  :amend(:reword(2, [])),
+  :amend(:reword(3, [:paragraph(4)])),
+  :amend(:reword(4, [:articles(4, [], true)])),
   :circulate,
 ]
 
 test "a restoration is made or refused just as the model predicts" (
-  since: List<Move>,
+  since: List<Draw>,
   picks: Picks,
-  later: List<Move>,
+  later: List<Draw>,
 ) {
   numbering: List<Move> = each([], [:table_against(2)])
   restorations: List<Move> = picks.flat_map(pick => [:restore(1, pick), :restore(pick, 3)])
-  moves = since.first_items(each(4, 12)) + numbering + restorations + later.first_items(12)
-  check_conversions(session(:en, reworded + moves))
+  (before, after) = (moves_of(since.first_items(each(4, 12))), moves_of(later.first_items(12)))
+  check_conversions(session(:en, reworded + before + numbering + restorations + after))
 }
 
 test "a restored reference to part of an article can be translated once that's split off" {
   check_conversions(session(:en, [
-    :merge(13),
-    :strike_article(0),
-    :insert_article(0, [[]]),
-    :insert_article(0, [[], [], []]),
-    :insert_article(0, [[]]),
+    :amend(:merge(13)),
+    :amend(:strike_article(0)),
+    :amend(:insert_article(0, [[]])),
+    :amend(:insert_article(0, [[], [], []])),
+    :amend(:insert_article(0, [[]])),
     :circulate,
-    :strike_article(0),
+    :amend(:strike_article(0)),
     :circulate,
-    :reword(26, []),
+    :amend(:reword(26, [])),
     :restore(0, 0),
     :circulate,
-    :insert_article(0, [[]]),
-    :split(7),
+    :amend(:insert_article(0, [[]])),
+    :amend(:split(7)),
     :circulate,
     :translate(4, 6, 0, []),
   ]))
 }
 
 // This goes only by what the program shows, and not by the model's rule.
-test "once all is restored, the draft reads as if nothing had been reworded" (moves: List<Move>) {
+test "once all is restored, the draft reads as if nothing had been reworded" (draws: List<Draw>) {
   var treaty = Treaty.new(:en), unreworded = Treaty.new(:en)
-  for at, event in events(session(:en, reworded + moves.first_items(each(4, 20))).lines) {
+  for at, event in events(session(:en, reworded + moves_of(draws.first_items(each(4, 20)))).lines) {
     made = treaty.apply(event)
     is_undone = made is :amend(:reword(number, _))
       and treaty.draft.revisions.get("R1") is some(source)
@@ -1047,9 +1075,9 @@ test "once all is restored, the draft reads as if nothing had been reworded" (mo
   expect treaty.draft.outline == before.outline and treaty.draft.revisions == before.revisions
 }
 
-test "of makes no difference to a restoration straight after the circulation" (moves: List<Move>) {
+test "of makes no difference to a restoration straight after the circulation" (draws: List<Draw>) {
   var plain = Treaty.new(:en), tabled = Treaty.new(:en)
-  for at, event in events(session(:en, reworded + [:restore(1, 3)] + moves).lines) {
+  for at, event in events(session(:en, reworded + [:restore(1, 3)] + moves_of(draws)).lines) {
     var same = copy event
     if event is :propose(:restore(restoration), none) {
       _ = tabled.apply(:circulate("Just now {at}"))
