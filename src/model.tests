@@ -226,8 +226,14 @@ fn Paper.converted(self, amendment: Amendment, then: Paper) -> Amendment? {
   }
 }
 
-// A step that's overtaken once this many have been taken, or else is a mistake.
-data Clash { after: Int, step: Text, is_mistake: Bool = false }
+// A step as it's entered, and without `of` or `restore`, as the older module gets it. A Treaty
+// can't replay the converted steps, since a reference to part of a merged article reads as one to
+// all of it.
+data Step { entered: Text, converted: Text, layout: Paper }
+
+// The model fails with a step that the program has to refuse.
+data Refused { step: Text, reason: Reason }
+type Reason = mistake | overtaken
 
 data Model {
   original: Language,
@@ -235,16 +241,18 @@ data Model {
   revisions: List<Paper> = [],
   versions: List<Version> = [],  // in the order that they arrived
   issued: Int = 0,
-  lines: List<Text>,
-  // The same lines without `of` or `restore`, as the older module gets them. A Treaty can't replay
-  // these, since a reference to part of a merged article reads as one to all of it.
-  converted: List<Text> = [],
-  against: Int? = none,                        // the revision whose numbers are in use
-  layouts: List<Paper> = [],                   // the articles as each step left them
-  circulated_at: List<Int> = [],               // where in `layouts` each revision is
+  steps: List<Step> = [],                      // the opening articles are the first
+  circulated_at: List<Int> = [],               // where in `steps` each revision is
   carried: Map<Int, List<Reference>> = Map(),  // for the wordings of an amendment to a revision
-  clashes: List<Clash> = [],
-  vacated: Int? = none,  // where an article was, if it has just gone with its only paragraph
+}
+
+fn Model.record(self) -> Text { @steps.map(step => step.entered).join("\n") }
+fn Model.converted_record(self) -> Text { @steps.map(step => step.converted).join("\n") }
+
+// Notes the step that has just been taken, and the articles as it left them.
+fn Model.note(edit self, entered: Text, converted: Text? = none) {
+  layout = Paper { articles: @paper.articles }
+  @steps.push(Step { entered, converted: converted else entered, layout })
 }
 
 fn Model.issue(edit self) -> Int {
@@ -280,6 +288,13 @@ fn Model.insert_articles(edit self, first: Int, articles: [Article]) -> List<Tex
   }
 
   bodies
+}
+
+fn Model.open(original: Language, articles: [Article]) -> Model {
+  var model = Model { original }, opening = "draft in {original.name}"
+  for at, body in model.insert_articles(0, articles) { opening.add("\narticle {at + 1}{body}") }
+  model.note(opening)
+  model
 }
 
 // Makes the amendment and returns its step in the record, or none if it isn't possible.
@@ -337,16 +352,34 @@ fn Model.make(edit self, amendment: Amendment) -> Text? {
   }
 }
 
-// An empty draft isn't circulated, so that a revision always has something to pick.
-fn Model.circulate(edit self) -> Text? {
-  if @paper.articles.is_empty() { return none }
-  @revisions.push(@paper)
-  @circulated_at.push(@layouts.size)
-  @against = none
-  "circulate R{@revisions.size - 1}"
+// A paragraph can't be inserted where an article has just gone with its only paragraph.
+// Translations since then make no difference.
+fn Model.refuse_vacated(self, amendment: Amendment) {
+  :insert_paragraph(pick, index, _) = amendment else return
+  last = @steps.find_last_where(step => not step.entered.starts_with("translate"))
+    else panic("there's an opening step")
+  if not @steps[last].entered.starts_with("strike paragraph") { return }
+
+  (before, now) = (@steps[last - 1].layout.articles, @paper.articles)
+  if now.size == before.size { return }
+  vacated = before.find_where(article => not now.has(article)) else panic("one has gone")
+  if now.is_empty() or pick % now.size == vacated {
+    fail Refused { step: "insert paragraph {vacated + 1}.{index % 3 + 1}: a", reason: :mistake }
+  }
 }
 
-fn Model.translate(edit self, revision: Pick, pick: Pick, into: Pick, swaps: [Pick]) -> Text {
+fn Model.amend(edit self, amendment: Amendment) {
+  @refuse_vacated(amendment)
+  if @make(amendment) is some(step) { @note(step) }
+}
+
+fn Model.circulate(edit self) {
+  @revisions.push(@paper)
+  @circulated_at.push(@steps.size)
+  @note("circulate R{@revisions.size - 1}")
+}
+
+fn Model.translate(edit self, revision: Pick, pick: Pick, into: Pick, swaps: [Pick]) {
   which = revision % @revisions.size
   paper = @revisions[which]
   seen = paper.at(paper.pick(pick))
@@ -355,7 +388,8 @@ fn Model.translate(edit self, revision: Pick, pick: Pick, into: Pick, swaps: [Pi
   version = Version { of: seen, language, revision: which, words: "version {@issue()}", meant }
   @versions.push(version)
   number = paper.pick(pick).number()
-  "translate {number} of R{which} into {language.name}: {paper.translated(version, meant)}"
+  text = paper.translated(version, meant)
+  @note("translate {number} of R{which} into {language.name}: {text}")
 }
 
 fn with_revision(step: Str, name: Str) -> Text {
@@ -365,21 +399,17 @@ fn with_revision(step: Str, name: Str) -> Text {
 
 // Takes references that were read in a revision through each step since.
 fn Model.catch_up(self, edit references: List<Reference>, which: Int) {
-  for at in @circulated_at[which] + 1..@layouts.size {
-    for edit reference in references { reference.follow(@layouts[at - 1], @layouts[at]) }
+  for at in @circulated_at[which] + 1..@steps.size {
+    for edit reference in references { reference.follow(@steps[at - 1].layout, @steps[at].layout) }
   }
 }
 
-// Makes an amendment to a revision, and returns its step both as it's entered and as it's
-// converted.
-fn Model.make_against(edit self, which: Int, amendment: Amendment) -> (Text, Text)? {
+fn Model.amend_revision(edit self, amendment: Amendment, which: Int) {
   // The copy issues the same names and wordings as the converted amendment will.
-  var alone = Model { original: @original, paper: @revisions[which], issued: @issued, lines: [] }
-  step = with_revision(try alone.make(amendment), "R{which}")
-  converted = @paper.converted(amendment, @revisions[which]) else {
-    @clashes.push(Clash { after: @layouts.size, step })
-    return none
-  }
+  var alone = Model { original: @original, paper: @revisions[which], issued: @issued }
+  step = with_revision(alone.make(amendment) else return, "R{which}")
+  converted = @paper.converted(amendment, @revisions[which])
+    else fail Refused { step, reason: :overtaken }
 
   @carried = Map()
   for wording, edit references in alone.paper.references {
@@ -388,68 +418,33 @@ fn Model.make_against(edit self, which: Int, amendment: Amendment) -> (Text, Tex
     @carried[wording] = references
   }
 
-  (step, @make(converted) else panic("a converted amendment is possible"))
+  made = @make(converted) else panic("a converted amendment is possible")
+  @note(step, converted: made)
 }
 
-// Returns the step both as it's entered and as a rewording, or none if it's refused.
-fn Model.restore(edit self, source: Int, named: Place, then: Paper) -> (Text, Text)? {
+// The draft in whose numbers a step is entered.
+fn Model.numbering(self, against: Int?) -> read Paper {
+  if against is some(which) { @revisions[which] } else { @paper }
+}
+
+fn Model.restore(edit self, named: Place, source: Int, against: Int?) {
   plain = "restore {named.number()} from R{source}"
-  step = if @against is some(which) { with_revision(plain, "R{which}") } else { plain }
-  paragraph = then.at(named)
-  had = @revisions[source].standing([paragraph]).first().map(place => @revisions[source].at(place))
-  is_mistake = (@against is some(which) and source > which) or had is none or had == paragraph
-  today = @paper.places().first_where(place => @paper.at(place) == paragraph)
-  (some(earlier), some(place), false) = (had, today, is_mistake) else {
-    @clashes.push(Clash { after: @layouts.size, step, is_mistake })
-    return none
-  }
+  step = if against is some(which) { with_revision(plain, "R{which}") } else { plain }
+  paragraph = @numbering(against).at(named)
+  mistake = Refused { step, reason: :mistake }
+  if against is some(which) and source > which { fail mistake }
+  had = @revisions[source].standing([paragraph]).first() else fail mistake
+  earlier = @revisions[source].at(had)
+  if earlier == paragraph { fail mistake }
+  place = @paper.places().first_where(place => @paper.at(place) == paragraph)
+    else fail Refused { step, reason: :overtaken }
 
   restored = Paragraph { ..earlier, wording: @issue() }
   var references = @revisions[source].references[earlier.wording]
   @catch_up(edit references, source)
   @paper.references[restored.wording] = references
   @paper.articles[place.article][place.index] = restored
-  (step, "reword {place.number()}: {@paper.original(restored)}")
-}
-
-fn Model.restore_next(edit self, revision: Pick, pick: Pick) -> (Text, Text)? {
-  then = copy if @against is some(which) { @revisions[which] } else { @paper }
-  places = then.places()
-  for offset in 0..places.size {
-    named = places[(pick + offset) % places.size]
-    if @restore(revision % @revisions.size, named, then) is some(steps) { return steps }
-  }
-
-  none
-}
-
-fn Model.amend(edit self, amendment: Amendment) -> (Text, Text)? {
-  if @against is some(which) { return @make_against(which, amendment) }
-  if amendment is :insert_paragraph(pick, index, _) and @vacated is some(article) {
-    if @paper.articles.is_empty() or pick % @paper.articles.size == article {
-      step = "insert paragraph {article + 1}.{index % 3 + 1}: a"
-      @clashes.push(Clash { after: @layouts.size, step, is_mistake: true })
-      return none
-    }
-  }
-
-  step = try @make(amendment)
-  (step, step)
-}
-
-fn Model.enter(edit self, move: Move) -> (Text, Text)? {
-  step = match move {
-    :amend(amendment) => return @amend(amendment)
-    :restore(revision, pick) => return @restore_next(revision, pick)
-    :circulate => try @circulate()
-    :table_against(revision) => {
-      @against = revision % @revisions.size
-      return none
-    }
-    :translate(revision, pick, into, swaps) => @translate(revision, pick, into, swaps)
-  }
-
-  (step, step)
+  @note(step, converted: "reword {place.number()}: {@paper.original(restored)}")
 }
 
 // The sort is stable, so this is the last to arrive of the latest wording translated.
@@ -588,49 +583,78 @@ const merger: List<Move> = [
   :translate(1, 3, 4, [1, 0]),
 ]
 
-// Returns the model after each step of the record. The opening articles are the first step.
-fn history(original: Language, moves: [Move]) -> List<Model> {
-  var model = Model { original, lines: ["draft in {original.name}"] }
-  for at, body in model.insert_articles(0, opening_articles) {
-    model.lines.push("article {at + 1}{body}")
-  }
+data Session {
+  model: Model,
+  against: Int? = none,                      // the revision whose numbers are in use
+  refused: Map<Int, List<Refused>> = Map(),  // by the step that they came straight after
+}
 
-  model.converted = model.lines
-  model.layouts.push(Paper { articles: model.paper.articles })
-  var models: List<Model> = [model]
-  for move in opening_moves + moves {
-    (step, converted) = model.enter(move) else {
-      models[models.size - 1].clashes = model.clashes
+fn Session.open(original: Language) -> Session {
+  Session { model: Model.open(original, opening_articles) }
+}
+
+fn Session.set_aside(edit self, refused: Refused) {
+  @refused.get_or_insert(@model.steps.size - 1, []).push(refused)
+}
+
+fn Session.amend(edit self, amendment: Amendment) {
+  match @against {
+    some(which) => @model.amend_revision(amendment, which)
+    none => @model.amend(amendment)
+  }
+}
+
+fn Session.restore_next(edit self, revision: Pick, pick: Pick) {
+  places = @model.numbering(@against).places()
+  for offset in 0..places.size {
+    named = places[(pick + offset) % places.size]
+    @model.restore(named, revision % @model.revisions.size, @against) catch refused {
+      @set_aside(refused)
       continue
     }
 
-    if move is not :translate(_, _, _, _) {
-      before = model.layouts[model.layouts.size - 1].articles
-      is_vacated = move is :amend(:strike_paragraph(_)) and model.paper.articles.size < before.size
-      model.vacated = if is_vacated {
-        before.find_where(had => not model.paper.articles.has(had))
-      } else {
-        none
-      }
-    }
+    return
+  }
+}
 
-    model.lines.push(step)
-    model.converted.push(converted)
-    model.layouts.push(Paper { articles: model.paper.articles })
-    models.push(model)
+// Adds a step to the record, unless the move is impossible or refused, or only chooses a revision.
+fn Session.enter(edit self, move: Move) {
+  match move {
+    :amend(amendment) => @amend(amendment) catch refused { @set_aside(refused) }
+    :restore(revision, pick) => @restore_next(revision, pick)
+
+    // An empty draft isn't circulated, so that a revision always has something to pick.
+    :circulate => if not @model.paper.articles.is_empty() {
+      @model.circulate()
+      @against = none
+    }
+    :table_against(revision) => @against = revision % @model.revisions.size
+    :translate(revision, pick, into, swaps) => @model.translate(revision, pick, into, swaps)
+  }
+}
+
+fn Session.of(original: Language, moves: [Move]) -> Session {
+  var session = Session.open(original)
+  for move in opening_moves + moves { session.enter(move) }
+  session
+}
+
+fn model_after(original: Language, moves: [Move]) -> Model { Session.of(original, moves).model }
+
+// Returns the model after each step of the record.
+fn history(original: Language, moves: [Move]) -> List<Model> {
+  var session = Session.open(original), models: List<Model> = [session.model]
+  for move in opening_moves + moves {
+    session.enter(move)
+    if session.model.steps.size > models.size { models.push(session.model) }
   }
 
   models
 }
 
-fn session(original: Language, moves: [Move]) -> Model {
-  history(original, moves).last() else panic("there's an opening step")
-}
-
 fn Model.replay(self) -> (OldDraft, Treaty) {
   var older = OldDraft.open(@original.name), newer = Treaty.new(@original)
-  for step in Record.parse(@lines.join("\n")).steps { older.apply(newer.apply(step.event)) }
-
+  for step in Record.parse(@record()).steps { older.apply(newer.apply(step.event)) }
   (older, newer)
 }
 
@@ -709,17 +733,17 @@ pub data Prediction { record: Text, at_end: Text, at_each_step: Text }
 
 // What the older module holds is an input here. It comes from the real Python.
 pub fn predict_comparison(original: Language, moves: [Move]) -> Prediction {
-  whole = session(original, moves)
-  record = whole.lines.join("\n")
-  steps = plain_steps(whole.converted.join("\n"))
+  whole = model_after(original, moves)
+  record = whole.record()
+  steps = plain_steps(whole.converted_record())
   var older = OldDraft.open(original.name), listed = List<Listed>(), at_each_step = ""
   for at, model in history(original, moves) {
     older.apply(steps[at])
     known = listed.map(found => found.subject)
     listed = model.differences(older)
 
-    step = model.lines[model.lines.size - 1]
-    line = model.lines.join("\n").count("\n") + 1 - step.count("\n")
+    step = model.steps[at].entered
+    line = model.record().count("\n") + 1 - step.count("\n")
     title = "After line {line}, {step.cut('\n').0.cut(':').0}"
     at_each_step.add(titled(title, listed.filter(found => not known.has(found.subject))))
   }
@@ -736,7 +760,7 @@ pub fn predict_comparison(original: Language, moves: [Move]) -> Prediction {
 }
 
 test "each language is printed as the model predicts" (original: Language, draws: List<Draw>) {
-  model = session(original, each([], merger) + moves_of(draws))
+  model = model_after(original, each([], merger) + moves_of(draws))
   (_, newer) = model.replay()
   for language in Language.all {
     expect report.edition(language, newer.edition(language)) == model.edition(language)
@@ -744,7 +768,7 @@ test "each language is printed as the model predicts" (original: Language, draws
 }
 
 test "flags lists just what the model predicts" (original: Language, draws: List<Draw>) {
-  model = session(original, each([], merger) + moves_of(draws))
+  model = model_after(original, each([], merger) + moves_of(draws))
   (_, newer) = model.replay()
   expect report.flags(newer.draft) == model.flags()
 }
@@ -754,7 +778,7 @@ test "a current translation reads as it was meant, or both text and flags warn o
   original: Language,
   draws: List<Draw>,
 ) {
-  model = session(original, merger + moves_of(draws))
+  model = model_after(original, merger + moves_of(draws))
   (_, newer) = model.replay()
   flags = report.flags(newer.draft).lines()
   for language in Language.all {
@@ -779,7 +803,7 @@ test "a paragraph is listed just when the old module differs from the model" (
   original: Language,
   draws: List<Draw>,
 ) {
-  model = session(original, each([], merger) + moves_of(draws))
+  model = model_after(original, each([], merger) + moves_of(draws))
   (older, newer) = model.replay()
   for language in Language.all {
     old_lines = older.texts(language.name)
@@ -822,7 +846,7 @@ fn readings(draft: Draft) -> Map<(TextId, ReferenceId), List<Text>> {
 // rule.
 test "striking out never shortens a reference unflagged, and a flag stays" (draws: List<Draw>) {
   var treaty = Treaty.new(:en)
-  for step in Record.parse(session(:en, moves_of(draws)).lines.join("\n")).steps {
+  for step in Record.parse(model_after(:en, moves_of(draws)).record()).steps {
     before = readings(treaty.draft)
     _ = treaty.apply(step.event)
     after = readings(treaty.draft)
@@ -839,7 +863,7 @@ test "striking out never shortens a reference unflagged, and a flag stays" (draw
 test "a reference to an article keeps all of it for as long as it stands" (draws: List<Draw>) {
   var treaty = Treaty.new(:en)
   unmerged = moves_of(draws).filter(move => move is not :amend(:merge(_)))
-  for step in Record.parse(session(:en, unmerged).lines.join("\n")).steps {
+  for step in Record.parse(model_after(:en, unmerged).record()).steps {
     before = readings(treaty.draft)
     count = treaty.draft.outline.sizes.size
     made = treaty.apply(step.event)
@@ -857,9 +881,10 @@ test "a reference to an article keeps all of it for as long as it stands" (draws
   }
 }
 
-fn events(lines: [Text]) -> List<Event> {
-  Record.parse(lines.join("\n")).steps.map(step => step.event)
-}
+fn events(record: Str) -> List<Event> { Record.parse(record).steps.map(step => step.event) }
+
+// Reads one step that isn't part of a record.
+fn event_of(step: Str) -> Event { events("draft in en\n{step}")[1] }
 
 // Makes an article of every paragraph, so that each reference shows just what it covers.
 fn split_all(edit treaty: Treaty) {
@@ -877,7 +902,8 @@ fn Row.citations(self) -> List<Citation> {
 test "flags lists a reference just when a reader would take it for other text than it covers" (
   draws: List<Draw>,
 ) {
-  record = session(:en, each([], merger, reworded) + moves_of(draws.first_items(each(4, 40)))).lines
+  record =
+    model_after(:en, each([], merger, reworded) + moves_of(draws.first_items(each(4, 40)))).record()
   var meant = Treaty.new(:en), afresh = Treaty.new(:en)
   for event in events(record) {
     _ = meant.apply(event)
@@ -912,17 +938,18 @@ const longer: List<Move> = [
   :circulate,
 ]
 
-fn check_conversions(model: Model) {
-  converted = plain_steps(model.converted.join("\n"))
+// Checks that the Treaty takes or refuses each step as the model does, and that each reference then
+// covers what it does in the model.
+fn check_against_model(moves: [Move]) {
+  Session { model, refused, .. } = Session.of(:en, moves)
+  converted = plain_steps(model.converted_record())
   var treaty = Treaty.new(:en)
-  for at, event in events(model.lines) {
+  for at, event in events(model.record()) {
     expect treaty.apply(event) == converted[at]
-    for clash in model.clashes.filter(clash => clash.after == at + 1) {
-      refused = events(["draft in en", clash.step])[1]
-      if clash.is_mistake {
-        expect treaty.apply(refused) fails Refusal(_)
-      } else {
-        expect treaty.apply(refused) fails Overtaken(_)
+    for Refused { step, reason } in refused.get(at) else [] {
+      match reason {
+        :mistake => expect treaty.apply(event_of(step)) fails Refusal(_)
+        :overtaken => expect treaty.apply(event_of(step)) fails Overtaken(_)
       }
     }
   }
@@ -938,20 +965,20 @@ test "an amendment to a revision is converted or overtaken just as the model pre
   tabled: List<Draw>,
 ) {
   before = longer + moves_of(since.first_items(each(0, 4, 12)))
-  check_conversions(session(:en, before + [:table_against(1)] + moves_of(tabled)))
+  check_against_model(before + [:table_against(1)] + moves_of(tabled))
 }
 
 test "the model converts an amendment whose place is past the 256th article" {
   set_time_limit(120s)
   tabled = List.filled(255, Move.amend(:insert_article(163, [[]])))
-  check_conversions(session(:en, longer + [:table_against(1)] + tabled))
+  check_against_model(longer + [:table_against(1)] + tabled)
 }
 
 test "of makes no difference straight after the circulation" (draws: List<Draw>) {
   var plain = Treaty.new(:en), tabled = Treaty.new(:en)
   moves = moves_of(draws)
   in_todays_numbers = moves.filter(move => move is not :table_against(_))
-  for at, event in events(session(:en, each(moves, in_todays_numbers)).lines) {
+  for at, event in events(model_after(:en, each(moves, in_todays_numbers)).record()) {
     made = plain.apply(event)
     if event is :propose(:amend(amendment), none) {
       _ = tabled.apply(:circulate("Just now {at}"))
@@ -978,7 +1005,7 @@ test "an insertion after a strike is made or refused just as the model predicts"
   pause: List<Move> = each([], [:translate(0, 0, 0, [])], [:table_against(0)], moves_of([between]))
   insertion: Move = :amend(:insert_paragraph(each(0, inserted), inserted, []))
   before = moves_of(since.first_items(each(0, 8)))
-  check_conversions(session(:en, before + strikes + pause + [insertion]))
+  check_against_model(before + strikes + pause + [insertion])
 }
 
 // This goes only by what the program shows, and not by the model's rule.
@@ -986,17 +1013,17 @@ test "a paragraph that replaces a struck one changes no number, or else is refus
   draws: List<Draw>,
   pick: Pick,
 ) {
-  model = session(:en, moves_of(draws.first_items(each(0, 12))))
+  model = model_after(:en, moves_of(draws.first_items(each(0, 12))))
   if model.paper.articles.is_empty() { return }
   place = model.paper.pick(pick)
   strike = "strike paragraph {place.number()}" + each("", " of Last")
   translation = each("", `translate 1.2 of R0 into fr: a {1.1}`)
   var treaty = Treaty.new(:en)
-  for event in events(model.lines + ["circulate Last", strike, translation]) {
+  for event in events("{model.record()}\ncirculate Last\n{strike}\n{translation}") {
     _ = treaty.apply(event)
   }
 
-  replacement = events(["draft in en", "insert paragraph {place.number()}: a"])[1]
+  replacement = event_of("insert paragraph {place.number()}: a")
   if model.paper.articles[place.article].size == 1 {
     expect treaty.apply(replacement) fails Refusal(_)
   } else {
@@ -1026,11 +1053,11 @@ test "a restoration is made or refused just as the model predicts" (
   numbering: List<Move> = each([], [:table_against(2)])
   restorations: List<Move> = picks.flat_map(pick => [:restore(1, pick), :restore(pick, 3)])
   (before, after) = (moves_of(since.first_items(each(4, 12))), moves_of(later.first_items(12)))
-  check_conversions(session(:en, reworded + before + numbering + restorations + after))
+  check_against_model(reworded + before + numbering + restorations + after)
 }
 
 test "a restored reference to part of an article can be translated once that's split off" {
-  check_conversions(session(:en, [
+  check_against_model([
     :amend(:merge(13)),
     :amend(:strike_article(0)),
     :amend(:insert_article(0, [[]])),
@@ -1046,13 +1073,15 @@ test "a restored reference to part of an article can be translated once that's s
     :amend(:split(7)),
     :circulate,
     :translate(4, 6, 0, []),
-  ]))
+  ])
 }
 
 // This goes only by what the program shows, and not by the model's rule.
 test "once all is restored, the draft reads as if nothing had been reworded" (draws: List<Draw>) {
   var treaty = Treaty.new(:en), unreworded = Treaty.new(:en)
-  for at, event in events(session(:en, reworded + moves_of(draws.first_items(each(4, 20)))).lines) {
+  for at, event in events(
+    model_after(:en, reworded + moves_of(draws.first_items(each(4, 20)))).record()
+  ) {
     made = treaty.apply(event)
     is_undone = made is :amend(:reword(number, _))
       and treaty.draft.revisions.get("R1") is some(source)
@@ -1077,7 +1106,9 @@ test "once all is restored, the draft reads as if nothing had been reworded" (dr
 
 test "of makes no difference to a restoration straight after the circulation" (draws: List<Draw>) {
   var plain = Treaty.new(:en), tabled = Treaty.new(:en)
-  for at, event in events(session(:en, reworded + [:restore(1, 3)] + moves_of(draws)).lines) {
+  for at, event in events(
+    model_after(:en, reworded + [:restore(1, 3)] + moves_of(draws)).record()
+  ) {
     var same = copy event
     if event is :propose(:restore(restoration), none) {
       _ = tabled.apply(:circulate("Just now {at}"))
