@@ -2,7 +2,6 @@
 // use the same helpers, and each file there tries one subject.
 import server/scenarios { CommandResult, run_command, start_command, write_file }
 import ./helpers { at }
-import ./model { Draw, moves_of, predict_comparison }
 import ./old_draft { OldDrafts, OldText }
 import ./text_store { TextStores }
 
@@ -168,25 +167,5 @@ test "a text that Python loses or damages stops the run with 3" with scenarios {
 
     OldDrafts.texts.answer_next([OldText { number: at(1, 2), text: `a {`, is_outdated: false }])
     expect run_on("compare", river) == stopped(3, "the old module damaged 1.2, in ar")
-  })
-}
-
-// Each step compares all six languages, so long sessions are left to src/model.tests.
-type Draws = List<Draw> where it.size <= 40
-
-test "compare prints what the model predicts, at the end and at each step" (
-  original: Language,
-  draws: Draws,
-) with scenarios {
-  set_time_limit(120s)
-  predicted = predict_comparison(original, moves_of(draws))
-  with_tool(() => {
-    for (command, stdout) in [
-      ("compare", predicted.at_end),
-      ("compare --each-step", predicted.at_each_step + predicted.at_end),
-    ] {
-      expect run_on(command, predicted.record)
-        == CommandResult { exit_code: if stdout.is_empty() { 0 } else { 1 }, stdout }
-    }
   })
 }

@@ -1,17 +1,8 @@
-// Checks generated sessions against a plain model, written from the spec and README.md. The model
-// writes a record and predicts what's printed. It calls the program's code only to replay that
-// record.
-import ./amendment { Restoration }
-import ./comparison
-import ./placement { Overtaken }
-import ./draft { Draft, ReferenceId, Refusal, TextId }
-import ./helpers { plain_steps, plainly }
+// A plain model, written from the spec and README.md. It writes a record and predicts what's
+// printed. The tests in sessions/ check the program against it.
+import ./helpers { plain_steps }
 import ./language { Language }
 import ./old_draft { OldDraft }
-import ./passage { Citation }
-import ./record { Event, Record }
-import ./report
-import ./treaty { Row, Treaty }
 
 // A choice of a place, a revision or a language. It's taken modulo the number of choices, so any
 // value will do. It's as wide as a position, since a converted amendment picks today's place.
@@ -52,16 +43,16 @@ pub type Article = List<Cites> where 1 <= it.size <= 3
 
 // Names and wordings are never used twice, and a later wording has a higher number. A restored
 // paragraph has an earlier wording's words.
-data Paragraph { name: Int, wording: Int, words: Int = 0 }
+pub data Paragraph { name: Int, wording: Int, words: Int = 0 }
 data Reference { covered: List<Int>, is_article: Bool, is_marked: Bool }
-data Place { article: Int, index: Int }
+pub data Place { article: Int, index: Int }
 
-data Paper {
+pub data Paper {
   articles: List<List<Paragraph>> = [],
   references: Map<Int, List<Reference>> = Map(),  // those that each wording so far has
 }
 
-fn Paper.places(self) -> List<Place> {
+pub fn Paper.places(self) -> List<Place> {
   var places = List<Place>()
   for article, paragraphs in @articles {
     for index in 0..paragraphs.size { places.push(Place { article, index }) }
@@ -70,9 +61,9 @@ fn Paper.places(self) -> List<Place> {
   places
 }
 
-fn Paper.pick(self, pick: Pick) -> Place { @places()[pick % @places().size] }
-fn Paper.at(self, place: Place) -> Paragraph { @articles[place.article][place.index] }
-fn Place.number(self) -> Text { "{@article + 1}.{@index + 1}" }
+pub fn Paper.pick(self, pick: Pick) -> Place { @places()[pick % @places().size] }
+pub fn Paper.at(self, place: Place) -> Paragraph { @articles[place.article][place.index] }
+pub fn Place.number(self) -> Text { "{@article + 1}.{@index + 1}" }
 
 fn Paper.covered(self, reference: Reference) -> List<Place> {
   @places().filter(place => reference.covered.has(@at(place).name))
@@ -114,9 +105,9 @@ fn Paper.original(self, paragraph: Paragraph) -> Text {
 }
 
 // `meant` says which of the original's references the translator put at each place.
-data Version { of: Paragraph, language: Language, revision: Int, words: Text, meant: List<Int> }
+pub data Version { of: Paragraph, language: Language, revision: Int, words: Text, meant: List<Int> }
 
-fn Paper.translated(self, version: Version, order: [Int]) -> Text {
+pub fn Paper.translated(self, version: Version, order: [Int]) -> Text {
   readings = @readings(version.of)
   version.words + order.map(at => " {readings[at]}").join("")
 }
@@ -232,10 +223,10 @@ fn Paper.converted(self, amendment: Amendment, then: Paper) -> Amendment? {
 data Step { entered: Text, converted: Text, layout: Paper }
 
 // The model fails with a step that the program has to refuse.
-data Refused { step: Text, reason: Reason }
-type Reason = mistake | overtaken
+pub data Refused { step: Text, reason: Reason }
+pub type Reason = mistake | overtaken
 
-data Model {
+pub data Model {
   original: Language,
   paper: Paper = Paper {},
   revisions: List<Paper> = [],
@@ -246,8 +237,8 @@ data Model {
   carried: Map<Int, List<Reference>> = Map(),  // for the wordings of an amendment to a revision
 }
 
-fn Model.record(self) -> Text { @steps.map(step => step.entered).join("\n") }
-fn Model.converted_record(self) -> Text { @steps.map(step => step.converted).join("\n") }
+pub fn Model.record(self) -> Text { @steps.map(step => step.entered).join("\n") }
+pub fn Model.converted_record(self) -> Text { @steps.map(step => step.converted).join("\n") }
 
 // Notes the step that has just been taken, and the articles as it left them.
 fn Model.note(edit self, entered: Text, converted: Text? = none) {
@@ -448,7 +439,7 @@ fn Model.restore(edit self, named: Place, source: Int, against: Int?) {
 }
 
 // The sort is stable, so this is the last to arrive of the latest wording translated.
-fn Model.latest(self, place: Place, language: Language) -> Version? {
+pub fn Model.latest(self, place: Place, language: Language) -> Version? {
   @versions
     .filter(version => version.of.name == @paper.at(place).name and version.language == language)
     .sorted_by(version => version.of.wording)
@@ -494,7 +485,7 @@ table heading(language: Language) -> Str {
   :zh        => "第N条"
 }
 
-fn Model.edition(self, language: Language) -> Text {
+pub fn Model.edition(self, language: Language) -> Text {
   var articles = List<Text>()
   for place in @paper.places() {
     text = match @entry(place, language) {
@@ -514,7 +505,7 @@ fn Model.edition(self, language: Language) -> Text {
   articles.join("\n")
 }
 
-fn Model.flags(self) -> Text {
+pub fn Model.flags(self) -> Text {
   var output = ""
   for place in @paper.places() {
     number = place.number()
@@ -571,19 +562,7 @@ const opening_moves: List<Move> = [
   :translate(0, 0, 4, []),
 ]
 
-// Random moves seldom translate two references that read the same. These make 1.4 have two, and
-// translate it into each language, in various orders.
-const merger: List<Move> = [
-  :amend(:merge(0)),
-  :circulate,
-  :translate(1, 3, 0, []),
-  :translate(1, 3, 1, [0]),
-  :translate(1, 3, 2, [1]),
-  :translate(1, 3, 3, [0, 1]),
-  :translate(1, 3, 4, [1, 0]),
-]
-
-data Session {
+pub data Session {
   model: Model,
   against: Int? = none,                      // the revision whose numbers are in use
   refused: Map<Int, List<Refused>> = Map(),  // by the step that they came straight after
@@ -633,13 +612,13 @@ fn Session.enter(edit self, move: Move) {
   }
 }
 
-fn Session.of(original: Language, moves: [Move]) -> Session {
+pub fn Session.of(original: Language, moves: [Move]) -> Session {
   var session = Session.open(original)
   for move in opening_moves + moves { session.enter(move) }
   session
 }
 
-fn model_after(original: Language, moves: [Move]) -> Model { Session.of(original, moves).model }
+pub fn model_after(original: Language, moves: [Move]) -> Model { Session.of(original, moves).model }
 
 // Returns the model after each step of the record.
 fn history(original: Language, moves: [Move]) -> List<Model> {
@@ -650,12 +629,6 @@ fn history(original: Language, moves: [Move]) -> List<Model> {
   }
 
   models
-}
-
-fn Model.replay(self) -> (OldDraft, Treaty) {
-  var older = OldDraft.open(@original.name), newer = Treaty.new(@original)
-  for step in Record.parse(@record()).steps { older.apply(newer.apply(step.event)) }
-  (older, newer)
 }
 
 // A line of `compare`. It's the same difference for as long as it has the same `subject`.
@@ -757,366 +730,4 @@ pub fn predict_comparison(original: Language, moves: [Move]) -> Prediction {
       listed.filter(found => not found.is_reference),
     )
   Prediction { record, at_end, at_each_step }
-}
-
-test "each language is printed as the model predicts" (original: Language, draws: List<Draw>) {
-  model = model_after(original, each([], merger) + moves_of(draws))
-  (_, newer) = model.replay()
-  for language in Language.all {
-    expect report.edition(language, newer.edition(language)) == model.edition(language)
-  }
-}
-
-test "flags lists just what the model predicts" (original: Language, draws: List<Draw>) {
-  model = model_after(original, each([], merger) + moves_of(draws))
-  (_, newer) = model.replay()
-  expect report.flags(newer.draft) == model.flags()
-}
-
-// This goes by what each translator meant, and not by the model's rule for the warning.
-test "a current translation reads as it was meant, or both text and flags warn of it" (
-  original: Language,
-  draws: List<Draw>,
-) {
-  model = model_after(original, merger + moves_of(draws))
-  (_, newer) = model.replay()
-  flags = report.flags(newer.draft).lines()
-  for language in Language.all {
-    lines = report.edition(language, newer.edition(language)).lines()
-    for place in model.paper.places() {
-      version = model.latest(place, language) else continue
-      if version.of != model.paper.at(place) { continue }
-      number = place.number()
-      if lines.has("  {number} {model.paper.translated(version, version.meant)}") { continue }
-
-      expect lines.any(line => line.starts_with("  {number} [CHECK REFERENCES] "))
-      expect flags.any(line => {
-        line.strip_prefix("{number}: check the order of references in ") is some(codes)
-          and codes.contains(language.name)
-      })
-    }
-  }
-}
-
-// Each wording has its own words, so two lines are the same just if their texts and flags are.
-test "a paragraph is listed just when the old module differs from the model" (
-  original: Language,
-  draws: List<Draw>,
-) {
-  model = model_after(original, each([], merger) + moves_of(draws))
-  (older, newer) = model.replay()
-  for language in Language.all {
-    old_lines = older.texts(language.name)
-      .map(text => "  {text.number} {if text.is_outdated { "[OUTDATED] " } else { "" }}{text.text}")
-    new_lines = model.edition(language)
-      .lines()
-      .filter(line => line.starts_with(" ") and not line.ends_with("]"))
-      .map(line => line.replace("[CHECK REFERENCES] ", ""))
-    unshared = old_lines.filter(line => not new_lines.has(line))
-      + new_lines.filter(line => not old_lines.has(line))
-
-    // An outdated line only matters if the other side has the same words.
-    expected = unshared
-      .filter(
-        line => not line.contains("[OUTDATED]")
-          or unshared.count(other => other.cut('{').0 == line.cut('{').0) > 1
-      )
-      .map(line => "{line.trim().cut(' ').0}")
-    listed = comparison.differences(older, newer).filter(found => found.language == language)
-    expect Set.of(listed.map(found => "{found.number}")) == Set.of(expected)
-  }
-}
-
-// Returns the items between the braces of each text's references, in every language and wording.
-// They go by identity, since a second translation may put them in another order.
-fn readings(draft: Draft) -> Map<(TextId, ReferenceId), List<Text>> {
-  var found = Map<(TextId, ReferenceId), List<Text>>()
-  for text, filed in draft.texts {
-    for at, citation in draft.citations(text) {
-      printed = "{citation}"
-      found[(text, filed.references[at])] =
-        printed[1..printed.size - 1].split(',').map(item => "{item.trim()}")
-    }
-  }
-
-  found
-}
-
-// This looks only at what the program shows before and after each step, and not at the model's
-// rule.
-test "striking out never shortens a reference unflagged, and a flag stays" (draws: List<Draw>) {
-  var treaty = Treaty.new(:en)
-  for step in Record.parse(model_after(:en, moves_of(draws)).record()).steps {
-    before = readings(treaty.draft)
-    _ = treaty.apply(step.event)
-    after = readings(treaty.draft)
-    for cited, items in before {
-      is_shortened = step.heading.starts_with("strike") and after[cited].size < items.size
-      if is_shortened or items.has("struck") { expect after[cited].has("struck") }
-      if items == ["struck"] { expect after[cited] == items }
-    }
-  }
-}
-
-// Only a merger can leave a reference with part of an article. So without one, no paragraph's
-// history may show: what matters is just which articles stand.
-test "a reference to an article keeps all of it for as long as it stands" (draws: List<Draw>) {
-  var treaty = Treaty.new(:en)
-  unmerged = moves_of(draws).filter(move => move is not :amend(:merge(_)))
-  for step in Record.parse(model_after(:en, unmerged).record()).steps {
-    before = readings(treaty.draft)
-    count = treaty.draft.outline.sizes.size
-    made = treaty.apply(step.event)
-    after = readings(treaty.draft)
-    for cited, items in before {
-      if made is :amend(:split(number)) and items.has("{number.article}") {
-        expect after[cited].has("{number.article}") and after[cited].has("{number.article + 1}")
-      }
-
-      is_to_articles = not items[0].has('.')
-      if is_to_articles and treaty.draft.outline.sizes.size == count {
-        expect after[cited] == items
-      }
-    }
-  }
-}
-
-fn events(record: Str) -> List<Event> { Record.parse(record).steps.map(step => step.event) }
-
-// Reads one step that isn't part of a record.
-fn event_of(step: Str) -> Event { events("draft in en\n{step}")[1] }
-
-// Makes an article of every paragraph, so that each reference shows just what it covers.
-fn split_all(edit treaty: Treaty) {
-  for number in treaty.draft.outline.numbers().reversed() {
-    if number.paragraph > 1 { _ = treaty.apply(plainly(:split(number))) }
-  }
-}
-
-fn Row.citations(self) -> List<Citation> {
-  (@content.passage() else panic("the original has every text")).citations
-}
-
-// A reader takes a reference to mean what it would if it were written today. This goes only by what
-// the program shows, and not by the model's rule.
-test "flags lists a reference just when a reader would take it for other text than it covers" (
-  draws: List<Draw>,
-) {
-  record =
-    model_after(:en, each([], merger, reworded) + moves_of(draws.first_items(each(4, 40)))).record()
-  var meant = Treaty.new(:en), afresh = Treaty.new(:en)
-  for event in events(record) {
-    _ = meant.apply(event)
-    _ = afresh.apply(event)
-  }
-
-  flags = report.flags(meant.draft).lines()
-  rows = meant.edition(:en)
-  for row in rows {
-    passage = row.content.passage() else panic("the original has every text")
-    _ = afresh.apply(plainly(:reword(row.number, passage)))
-  }
-
-  split_all(edit meant)
-  split_all(edit afresh)
-  understood = afresh.edition(:en)
-  for at, row in meant.edition(:en) {
-    for nth, covered in row.citations() {
-      line = "{rows[at].number}: reference {nth + 1} takes in other text after a merger"
-      expect flags.has(line) == (covered != understood[at].citations()[nth])
-    }
-  }
-}
-
-// Random moves soon leave little of a revision. These give it longer articles, and more of them.
-// One is split off from the paragraph that it was added to, so references mustn't take it in again.
-const longer: List<Move> = [
-  :amend(:insert_article(1, [[], [], []])),
-  :amend(:insert_article(4, [[], []])),
-  :amend(:insert_paragraph(0, 2, [])),
-  :amend(:split(2)),
-  :circulate,
-]
-
-// Checks that the Treaty takes or refuses each step as the model does, and that each reference then
-// covers what it does in the model.
-fn check_against_model(moves: [Move]) {
-  Session { model, refused, .. } = Session.of(:en, moves)
-  converted = plain_steps(model.converted_record())
-  var treaty = Treaty.new(:en)
-  for at, event in events(model.record()) {
-    expect treaty.apply(event) == converted[at]
-    for Refused { step, reason } in refused.get(at) else [] {
-      match reason {
-        :mistake => expect treaty.apply(event_of(step)) fails Refusal(_)
-        :overtaken => expect treaty.apply(event_of(step)) fails Overtaken(_)
-      }
-    }
-  }
-
-  split_all(edit treaty)
-  var paper = model.paper
-  paper.articles = paper.places().map(place => [paper.at(place)])
-  expect report.edition(:en, treaty.edition(:en)) == Model { ..model, paper }.edition(:en)
-}
-
-test "an amendment to a revision is converted or overtaken just as the model predicts" (
-  since: List<Draw>,
-  tabled: List<Draw>,
-) {
-  before = longer + moves_of(since.first_items(each(0, 4, 12)))
-  check_against_model(before + [:table_against(1)] + moves_of(tabled))
-}
-
-test "the model converts an amendment whose place is past the 256th article" {
-  set_time_limit(120s)
-  tabled = List.filled(255, Move.amend(:insert_article(163, [[]])))
-  check_against_model(longer + [:table_against(1)] + tabled)
-}
-
-test "of makes no difference straight after the circulation" (draws: List<Draw>) {
-  var plain = Treaty.new(:en), tabled = Treaty.new(:en)
-  moves = moves_of(draws)
-  in_todays_numbers = moves.filter(move => move is not :table_against(_))
-  for at, event in events(model_after(:en, each(moves, in_todays_numbers)).record()) {
-    made = plain.apply(event)
-    if event is :propose(:amend(amendment), none) {
-      _ = tabled.apply(:circulate("Just now {at}"))
-      expect tabled.apply(:propose(:amend(amendment), "Just now {at}")) == :amend(amendment)
-    } else {
-      expect tabled.apply(event) == made
-    }
-
-    expect readings(tabled.draft) == readings(plain.draft)
-  }
-
-  expect report.flags(tabled.draft) == report.flags(plain.draft)
-}
-
-// Random moves seldom insert a paragraph just where one was struck.
-test "an insertion after a strike is made or refused just as the model predicts" (
-  since: List<Draw>,
-  struck: Pick,
-  between: Draw,
-  inserted: Pick,
-) {
-  // One strike leaves an article with a single paragraph, and the next may be of that.
-  strikes: List<Move> = [:amend(:strike_paragraph(0)), :amend(:strike_paragraph(each(0, struck)))]
-  pause: List<Move> = each([], [:translate(0, 0, 0, [])], [:table_against(0)], moves_of([between]))
-  insertion: Move = :amend(:insert_paragraph(each(0, inserted), inserted, []))
-  before = moves_of(since.first_items(each(0, 8)))
-  check_against_model(before + strikes + pause + [insertion])
-}
-
-// This goes only by what the program shows, and not by the model's rule.
-test "a paragraph that replaces a struck one changes no number, or else is refused" (
-  draws: List<Draw>,
-  pick: Pick,
-) {
-  model = model_after(:en, moves_of(draws.first_items(each(0, 12))))
-  if model.paper.articles.is_empty() { return }
-  place = model.paper.pick(pick)
-  strike = "strike paragraph {place.number()}" + each("", " of Last")
-  translation = each("", `translate 1.2 of R0 into fr: a {1.1}`)
-  var treaty = Treaty.new(:en)
-  for event in events("{model.record()}\ncirculate Last\n{strike}\n{translation}") {
-    _ = treaty.apply(event)
-  }
-
-  replacement = event_of("insert paragraph {place.number()}: a")
-  if model.paper.articles[place.article].size == 1 {
-    expect treaty.apply(replacement) fails Refusal(_)
-  } else {
-    _ = treaty.apply(replacement)
-    expect treaty.draft.outline.numbers() == treaty.draft.revisions["Last"].outline.numbers()
-  }
-}
-
-// Random moves seldom restore anything. These reword each of the opening paragraphs between R1 and
-// R2. In R1, some of their references cover just part of an article.
-const reworded: List<Move> = [
-  :amend(:merge(0)),
-  :circulate,
-  :amend(:reword(0, [])),
-  :amend(:reword(1, [:articles(0, [], false)])),
-  :amend(:reword(2, [])),
-  :amend(:reword(3, [:paragraph(4)])),
-  :amend(:reword(4, [:articles(4, [], true)])),
-  :circulate,
-]
-
-test "a restoration is made or refused just as the model predicts" (
-  since: List<Draw>,
-  picks: Picks,
-  later: List<Draw>,
-) {
-  numbering: List<Move> = each([], [:table_against(2)])
-  restorations: List<Move> = picks.flat_map(pick => [:restore(1, pick), :restore(pick, 3)])
-  (before, after) = (moves_of(since.first_items(each(4, 12))), moves_of(later.first_items(12)))
-  check_against_model(reworded + before + numbering + restorations + after)
-}
-
-test "a restored reference to part of an article can be translated once that's split off" {
-  check_against_model([
-    :amend(:merge(13)),
-    :amend(:strike_article(0)),
-    :amend(:insert_article(0, [[]])),
-    :amend(:insert_article(0, [[], [], []])),
-    :amend(:insert_article(0, [[]])),
-    :circulate,
-    :amend(:strike_article(0)),
-    :circulate,
-    :amend(:reword(26, [])),
-    :restore(0, 0),
-    :circulate,
-    :amend(:insert_article(0, [[]])),
-    :amend(:split(7)),
-    :circulate,
-    :translate(4, 6, 0, []),
-  ])
-}
-
-// This goes only by what the program shows, and not by the model's rule.
-test "once all is restored, the draft reads as if nothing had been reworded" (draws: List<Draw>) {
-  var treaty = Treaty.new(:en), unreworded = Treaty.new(:en)
-  for at, event in events(
-    model_after(:en, reworded + moves_of(draws.first_items(each(4, 20)))).record()
-  ) {
-    made = treaty.apply(event)
-    is_undone = made is :amend(:reword(number, _))
-      and treaty.draft.revisions.get("R1") is some(source)
-      and source.outline.order.has(treaty.draft.outline.paragraph(number))
-    if is_undone {
-      // It may part a strike from an insertion.
-      _ = unreworded.apply(:circulate("No rewording {at}"))
-    } else if event is not :receive(_) {
-      _ = unreworded.apply(event)
-    }
-  }
-
-  before = copy treaty.draft
-  for row in treaty.edition(:en) {
-    if not before.revisions["R1"].outline.order.has(row.id) { continue }
-    _ = treaty.apply(:propose(:restore(Restoration { number: row.number, source: "R1" }), none))
-  }
-
-  expect treaty.edition(:en) == unreworded.edition(:en)
-  expect treaty.draft.outline == before.outline and treaty.draft.revisions == before.revisions
-}
-
-test "of makes no difference to a restoration straight after the circulation" (draws: List<Draw>) {
-  var plain = Treaty.new(:en), tabled = Treaty.new(:en)
-  for at, event in events(
-    model_after(:en, reworded + [:restore(1, 3)] + moves_of(draws)).record()
-  ) {
-    var same = copy event
-    if event is :propose(:restore(restoration), none) {
-      _ = tabled.apply(:circulate("Just now {at}"))
-      same = :propose(:restore(restoration), "Just now {at}")
-    }
-
-    expect tabled.apply(same) == plain.apply(event)
-  }
-
-  expect readings(tabled.draft) == readings(plain.draft)
 }
