@@ -2,7 +2,10 @@
 // model, and the others look for harm in what it shows, without the model's rule.
 import ../draft { Draft, ReferenceId, Refusal, TextId }
 import ../helpers { plain_steps, plainly }
-import ../model { Model, Move, Refused, Session }
+import ../model/model { Model, Refused }
+import ../model/moves { Move }
+import ../model/printing { predict_edition }
+import ../model/session { Session }
 import ../old_draft { OldDraft }
 import ../placement { Overtaken }
 import ../record { Event, Record }
@@ -86,5 +89,5 @@ pub fn check_against_model(moves: [Move]) {
   split_all(edit treaty)
   var paper = model.paper
   paper.articles = paper.places().map(place => [paper.at(place)])
-  expect report.edition(:en, treaty.edition(:en)) == Model { ..model, paper }.edition(:en)
+  expect report.edition(:en, treaty.edition(:en)) == predict_edition(Model { ..model, paper }, :en)
 }

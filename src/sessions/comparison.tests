@@ -3,7 +3,10 @@ import server/scenarios { CommandResult }
 import ../comparison
 import ../language { Language }
 import ../main { run_on, with_tool }
-import ../model { Draw, model_after, moves_of, predict_comparison }
+import ../model/differences { predict_comparison }
+import ../model/moves { Draw, moves_of }
+import ../model/printing { predict_edition }
+import ../model/session { model_after }
 import ./common { merger, replay }
 
 // Each wording has its own words, so two lines are the same just if their texts and flags are.
@@ -16,7 +19,7 @@ test "a paragraph is listed just when the old module differs from the model" (
   for language in Language.all {
     old_lines = older.texts(language.name)
       .map(text => "  {text.number} {if text.is_outdated { "[OUTDATED] " } else { "" }}{text.text}")
-    new_lines = model.edition(language)
+    new_lines = predict_edition(model, language)
       .lines()
       .filter(line => line.starts_with(" ") and not line.ends_with("]"))
       .map(line => line.replace("[CHECK REFERENCES] ", ""))

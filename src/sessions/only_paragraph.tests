@@ -1,6 +1,7 @@
 // Generated insertions that follow the strike of a paragraph.
 import ../draft { Refusal }
-import ../model { Draw, Move, Pick, model_after, moves_of }
+import ../model/moves { Draw, Move, Pick, moves_of }
+import ../model/session { model_after }
 import ../treaty { Treaty }
 import ./common { check_against_model, event_of, events }
 

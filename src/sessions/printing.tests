@@ -1,6 +1,8 @@
 // What `text` and `flags` print for a generated session.
 import ../language { Language }
-import ../model { Draw, model_after, moves_of }
+import ../model/moves { Draw, moves_of }
+import ../model/printing { predict_edition, predict_flags }
+import ../model/session { model_after }
 import ../report
 import ./common { merger, replay }
 
@@ -8,14 +10,14 @@ test "each language is printed as the model predicts" (original: Language, draws
   model = model_after(original, each([], merger) + moves_of(draws))
   (_, newer) = replay(model)
   for language in Language.all {
-    expect report.edition(language, newer.edition(language)) == model.edition(language)
+    expect report.edition(language, newer.edition(language)) == predict_edition(model, language)
   }
 }
 
 test "flags lists just what the model predicts" (original: Language, draws: List<Draw>) {
   model = model_after(original, each([], merger) + moves_of(draws))
   (_, newer) = replay(model)
-  expect report.flags(newer.draft) == model.flags()
+  expect report.flags(newer.draft) == predict_flags(model)
 }
 
 // This goes by what each translator meant, and not by the model's rule for the warning.

@@ -1,6 +1,7 @@
 // What becomes of the references in a generated session.
 import ../helpers { plainly }
-import ../model { Draw, model_after, moves_of }
+import ../model/moves { Draw, moves_of }
+import ../model/session { model_after }
 import ../passage { Citation }
 import ../record { Record }
 import ../report

@@ -1,6 +1,7 @@
 // Generated restorations.
 import ../amendment { Restoration }
-import ../model { Draw, Move, Picks, model_after, moves_of }
+import ../model/moves { Draw, Move, Picks, moves_of }
+import ../model/session { model_after }
 import ../treaty { Treaty }
 import ./common { check_against_model, events, readings, reworded }
 

@@ -1,5 +1,6 @@
 // Generated amendments to a revision.
-import ../model { Draw, Move, model_after, moves_of }
+import ../model/moves { Draw, Move, moves_of }
+import ../model/session { model_after }
 import ../report
 import ../treaty { Treaty }
 import ./common { check_against_model, events, readings }
