@@ -98,6 +98,30 @@ test "compare lists the references and translations on which the two disagree" w
   })
 }
 
+test "compare lists differing words, and a number that only the old module has" with scenarios {
+  with_tool(() => {
+    record = record_of(
+      [["Scope."], ["Duty."], ["Disputes."]],
+      [
+        "circulate Rev.1",
+        "reword 1.1: Wider scope.",
+        "circulate Rev.2",
+        "translate 1.1 of Rev.2 into fr: Champ élargi.",
+        "translate 1.1 of Rev.1 into fr: Champ.",
+        "strike article 2",
+        "translate 3.1 of Rev.1 into es: Controversias.",
+      ],
+    )
+
+    expect run_on("compare", record) == printed(1, [
+      "Translations that only one considers current:",
+      "  1.1 fr: each has a different text as current",
+      "  2.1 es: current only in the new one",
+      "  3.1 es: only the old module has this number",
+    ])
+  })
+}
+
 test "--each-step says where each difference arose, once, in that moment's numbers" with scenarios {
   with_tool(() => {
     history = printed(1, [

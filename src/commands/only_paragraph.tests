@@ -93,3 +93,37 @@ test "an insertion stands if it has of, or follows any step but the strike of an
     ])
   })
 }
+
+test "a strike with of vacates the article under today's number" with scenarios {
+  with_tool(() => {
+    record = record_of(
+      [["Old duty."], ["Disputes."]],
+      [
+        "circulate Rev.1",
+        "insert article 1\n  Terms.",
+        "strike paragraph 1.1 of Rev.1",
+        "insert paragraph 2.1: New duty.",
+      ],
+    )
+
+    expect run_on("compare", record) == only_paragraph(10, 2)
+  })
+}
+
+test "an insertion stands if a restoration comes between it and the strike" with scenarios {
+  with_tool(() => {
+    record = record_of(
+      [["Old duty."], ["Disputes."]],
+      [
+        "circulate Rev.1",
+        "reword 2.1: Disputes go to the Court.",
+        "strike paragraph 1.1",
+        "restore 1.1 from Rev.1",
+        "insert paragraph 1.1: Talks come first.",
+      ],
+    )
+
+    expect run_on("text en", record)
+      == printed(0, ["Article 1", "  1.1 Talks come first.", "  1.2 Disputes."])
+  })
+}

@@ -120,3 +120,38 @@ test "comments may have warnings and braces, and each article its own indent" wi
     ])
   })
 }
+
+test "a record may have a byte-order mark and CR LF, and any original language" with scenarios {
+  with_tool(() => {
+    lines = [
+      "\u{feff}draft in ar",
+      "article 1",
+      `  انظر المادة {2}.`,
+      "article 2",
+      "  الملاحة حرة.",
+      "circulate Rev.1",
+      `translate 1.1 of Rev.1 into ru: См. статью {2}.`,
+      "insert article 2",
+      "  تعاريف.",
+    ]
+
+    expect run_on("text ru", lines.join("\r\n") + "\r\n") == printed(0, [
+      "Статья 1",
+      `  1.1 См. статью {3}.`,
+      "",
+      "Статья 2",
+      "  2.1 [NOT TRANSLATED]",
+      "",
+      "Статья 3",
+      "  3.1 [NOT TRANSLATED]",
+    ])
+  })
+}
+
+test "only plain spaces and tabs are indent" with scenarios {
+  with_tool(() => {
+    record = "draft in zh\narticle 1\n  航行自由。\n  \u{3000}\u{3000}不收通行费。\n"
+    expect run_on("text zh", record)
+      == printed(0, ["第1条", "  1.1 航行自由。", "  1.2 \u{3000}\u{3000}不收通行费。"])
+  })
+}

@@ -112,6 +112,31 @@ test "compare gives the old module a restoration as a rewording" with scenarios 
   })
 }
 
+test "a restored paragraph's references are flagged, and its translations outdated" with scenarios {
+  with_tool(() => {
+    record = record_of(
+      [[`See article {2} and paragraph {4.1}.`], ["Duty."], ["Fees."], ["Reports."]],
+      [
+        "circulate Rev.1",
+        `translate 1.1 of Rev.1 into fr: Voir l'article {2} et le paragraphe {4.1}.`,
+        "reword 1.1: No reference.",
+        "merge articles 2 and 3",
+        "strike article 3",
+        "restore 1.1 from Rev.1",
+      ],
+    )
+
+    expect run_on("flags", record) == printed(1, [
+      "1.1: reference 1 takes in other text after a merger",
+      "1.1: reference 2 is to deleted text",
+      "1.1: outdated in fr",
+      "1.1: not translated into ar, es, ru, zh",
+      "2.1: not translated into ar, es, fr, ru, zh",
+      "2.2: not translated into ar, es, fr, ru, zh",
+    ])
+  })
+}
+
 test "a mistake in a restoration stops the run, with its line" with scenarios {
   (steps, line, message) = each(
     ("restore 2.3 from Rev.1", 10, "there's no paragraph 2.3"),
@@ -154,6 +179,50 @@ test "a restoration can be entered in a revision's numbers" with scenarios {
       "  1.2 The notice shall be in writing.",
       "  1.3 Disputes go to arbitration.",
     ])
+  })
+}
+
+test "--each-step follows a restoration that's entered in a revision's numbers" with scenarios {
+  with_tool(() => {
+    record = record_of(
+      [[`Disputes under paragraph {2.2}.`], ["Duty.", "Exception."]],
+      [
+        "circulate Rev.1",
+        "reword 1.1: Disputes go to the Court.",
+        "circulate Rev.2",
+        "insert article 1\n  Definitions.",
+        "restore 1.1 from Rev.1 of Rev.2",
+        `translate 1.1 of Rev.1 into es: Controversias del párrafo {2.2}.`,
+        "split article 2 before paragraph 2 of Rev.2",
+      ],
+    )
+
+    expect run_on("compare --each-step", record) == printed(1, [
+      "After line 13, translate 1.1 of Rev.1 into es:",
+      "  1.1 es: current only in the old module",
+      "After line 14, split article 2 before paragraph 2 of Rev.2:",
+      `  2.1 en: reference 1 is {3.2} in the old module, and {4.1} in the new one`,
+      "References that point to different places:",
+      `  2.1 en: reference 1 is {3.2} in the old module, and {4.1} in the new one`,
+      "Translations that only one considers current:",
+      "  1.1 es: current only in the old module",
+    ])
+  })
+}
+
+test "a restoration can't go back to a later revision than its own" with scenarios {
+  with_tool(() => {
+    record = record_of(
+      [["Duty."]],
+      [
+        "circulate Rev.1",
+        "reword 1.1: Wider duty.",
+        "circulate Rev.2",
+        "restore 1.1 from Rev.2 of Rev.1",
+      ],
+    )
+
+    expect run_on("text en", record) == refused(7, "Rev.2 hasn't been circulated")
   })
 }
 
