@@ -6,6 +6,7 @@ import ./old_draft { OldDrafts, OldText }
 import ./text_store { TextStores }
 
 pub const river: Str = embed "../examples/river.txt"
+const short: Str = embed "../examples/short.txt"
 
 pub fn with_tool(scene: fn()) { scenarios.run(main, autostart: false, scene) }
 
@@ -95,6 +96,17 @@ test "compare lists the references and translations on which the two disagree" w
 
     calm = record_of([[`a {1}`]], ["insert article 1\n b"])
     expect run_on("compare", calm) == printed(0, [])
+  })
+}
+
+test "the example in README.md prints what's shown there" with scenarios {
+  with_tool(() => {
+    expect run_on("compare", short) == printed(1, [
+      "References that point to different places:",
+      `  1.1 en: reference 1 is {2.2} in the old module, and {3.1} in the new one`,
+      "Translations that only one considers current:",
+      "  2.1 fr: current only in the old module",
+    ])
   })
 }
 

@@ -1,5 +1,5 @@
 // Reads the secretariat's record: the opening draft, and then all that happened to it, in order.
-// README.md gives the format.
+// README.md gives the format, and NOTES.md its finer rules.
 import unicode
 import ./amendment { Amendment, Article, LaterArticle, Proposal, Restoration, Translation }
 import ./language { Language }

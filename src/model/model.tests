@@ -1,6 +1,6 @@
-// A plain model, written from the spec and README.md. It takes each kind of step, or refuses it,
-// and says what each language then has. It calls none of the code that it checks. The tests in
-// ../sessions compare the two.
+// A plain model, written from the spec, README.md and NOTES.md. It takes each kind of step, or
+// refuses it, and says what each language then has. It calls none of the code that it checks. The
+// tests in ../sessions compare the two.
 import ../language { Language }
 import ./moves { Amendment, Article, Cite, Pick }
 import ./paper { Paper, Paragraph, Place, Reference, Version }
